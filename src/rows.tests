@@ -1,0 +1,34 @@
+// The snapshot in which the first `count` transactions have ended.
+fn after(count: TransactionId) -> Snapshot { Snapshot { next_id: count } }
+
+fn sample() -> Rows {
+  var rows = Rows.new()
+  rows.commit(0, [Write { key: "b", value: "1" }, Write { key: "a", value: "1" }])
+  rows.commit(1, [Write { key: "a", value: "2" }, Write { key: "b", value: none }])
+  rows.commit(2, [Write { key: "b", value: "3" }, Write { key: "c", value: none }])
+  rows
+}
+
+test "each snapshot reads the versions of its own time" {
+  rows = sample()
+  expect rows.scan(KeyRange {}, after(0)).is_empty()
+  expect rows.scan(KeyRange {}, after(1)) == [("a", "1"), ("b", "1")]
+  expect rows.scan(KeyRange {}, after(2)) == [("a", "2")]
+  expect rows.scan(KeyRange {}, after(3)) == [("a", "2"), ("b", "3")]
+  expect rows.get("b", after(1)) == "1"
+  expect rows.get("b", after(2)) is none
+  expect rows.get("c", after(3)) is none
+}
+
+test "a range includes its start and not its end" {
+  expect sample().scan(KeyRange { from: "a", to: "b" }, after(3)) == [("a", "2")]
+  expect sample().scan(KeyRange { from: "b" }, after(3)) == [("b", "3")]
+  expect sample().scan(KeyRange { from: "b", to: "a" }, after(3)).is_empty()
+}
+
+test "a row has changed if it was added, replaced or deleted after the snapshot" {
+  rows = sample()
+  expect rows.has_changed_since("a", after(0)) and rows.has_changed_since("a", after(1))
+  expect rows.has_changed_since("b", after(2))
+  expect not rows.has_changed_since("a", after(2)) and not rows.has_changed_since("c", after(0))
+}

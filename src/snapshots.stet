@@ -1,0 +1,56 @@
+// Which transactions a reader may see. Both stores build snapshots from transaction starts and
+// ends: the primary as they happen, and the standby as it finds them in the log.
+
+pub type TransactionId = Int where it >= 0
+
+// Ids are given out in order, so the transactions that had ended at one instant are those below
+// `next_id` that weren't open. Only committed transactions leave row versions, so a snapshot
+// needn't tell a commit from an abort.
+pub data Snapshot { next_id: TransactionId = 0, open: Set<TransactionId> = Set() }
+
+pub fn Snapshot.has_ended(self, id: TransactionId) -> Bool { id < @next_id and not @open.has(id) }
+
+pub fn Snapshot.start_transaction(edit self) -> TransactionId {
+  claim @open.has(result) and result == old @next_id
+  claim every id: TransactionId { @has_ended(id) == (old self).has_ended(id) }
+
+  started = @next_id
+  @open.add(started)
+  @next_id += 1
+  started
+}
+
+pub fn Snapshot.end_transaction(edit self, ended: TransactionId) {
+  require ended < @next_id and @open.has(ended)
+  claim every id: TransactionId { @has_ended(id) == (id == ended or (old self).has_ended(id)) }
+
+  _ = @open.swap_remove(ended)
+}
+
+// The transaction that wrote a row version, and the one that replaced or deleted it.
+pub data Lifespan { created_by: TransactionId, deleted_by: TransactionId? = none }
+
+pub fn Snapshot.sees(self, lifespan: Lifespan) -> Bool {
+  @has_ended(lifespan.created_by) and not @has_seen_deletion(lifespan)
+}
+
+pub fn Snapshot.has_seen_deletion(self, lifespan: Lifespan) -> Bool {
+  lifespan.deleted_by is some(id) and @has_ended(id)
+}
+
+test "a snapshot sees what had ended, in whatever order it began" {
+  var now = Snapshot {}
+  slow = now.start_transaction()
+  quick = now.start_transaction()
+  now.end_transaction(quick)
+  snapshot = copy now
+  now.end_transaction(slow)
+  later = now.start_transaction()
+  now.end_transaction(later)
+
+  expect snapshot.sees(Lifespan { created_by: quick })
+  expect not snapshot.sees(Lifespan { created_by: slow })
+  expect not snapshot.sees(Lifespan { created_by: later })
+  expect snapshot.sees(Lifespan { created_by: quick, deleted_by: slow })
+  expect not now.sees(Lifespan { created_by: quick, deleted_by: slow })
+}
