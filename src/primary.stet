@@ -1,0 +1,94 @@
+// The store that takes writes. It runs transactions under snapshot isolation, and logs them.
+import ./clock { Millis }
+import ./log { Entry, Log, Record }
+import ./rows { KeyRange, Rows, Write }
+import ./snapshots { Snapshot, TransactionId }
+
+// An open transaction. Its writes stay here until it commits, so an abort has nothing to undo.
+type Writer { id: TransactionId, writes: Map<Text, Text?> = Map() }
+
+// Writers and readers go by their names in the script.
+pub type Primary {
+  pub readonly rows: Rows = Rows.new(),
+  pub readonly log: Log = Log.new(0),
+  pub readonly transactions: Snapshot = Snapshot {},
+  snapshots: Map<Text, Snapshot> = Map(),  // Every writer and reader has one.
+  writers: Map<Text, Writer> = Map(),
+  locked_keys: Set<Text> = Set(),  // The keys that open transactions have written.
+}
+
+pub fn Primary.new() -> Primary { Primary {} }
+
+pub fn Primary.open_reader(edit self, name: Text) {
+  require not @snapshots.has(name)
+
+  @snapshots[name] = @transactions
+}
+
+pub fn Primary.close_reader(edit self, name: Text) {
+  require @snapshots.has(name) and not @writers.has(name)
+
+  _ = @snapshots.swap_remove(name)
+}
+
+pub fn Primary.begin(edit self, name: Text, now: Millis) {
+  @open_reader(name)
+  id = @transactions.start_transaction()
+  @writers[name] = Writer { id }
+  @append(:begin(id), now)
+}
+
+// The first transaction to write a key wins. A later one gets false, and has to abort.
+pub fn Primary.write(edit self, name: Text, take write: Write) -> Bool {
+  edit writer = @writers.get(name) else panic("only an open transaction writes")
+  if not writer.writes.has(write.key) {
+    if @locked_keys.has(write.key) { return false }
+    if @rows.has_changed_since(write.key, @snapshots[name]) { return false }
+    @locked_keys.add(write.key)
+  }
+
+  writer.writes[write.key] = write.value
+  true
+}
+
+pub fn Primary.commit(edit self, name: Text, now: Millis) {
+  writer = @end_writer(name)
+  writes = writer.writes.map((key, value) => Write { key, value })
+  @rows.commit(writer.id, writes)
+  @append(:commit(writer.id, writes), now)
+}
+
+pub fn Primary.abort(edit self, name: Text, now: Millis) {
+  writer = @end_writer(name)
+  @append(:abort(writer.id), now)
+}
+
+fn Primary.end_writer(edit self, name: Text) -> Writer {
+  writer = @writers.swap_remove(name) else panic("only an open transaction ends")
+  for key, _ in writer.writes { _ = @locked_keys.swap_remove(key) }
+  @transactions.end_transaction(writer.id)
+  @close_reader(name)
+  writer
+}
+
+fn Primary.append(edit self, take record: Record, now: Millis) {
+  @log.append(Entry { logged_at: now, record })
+}
+
+// A writer sees its own writes on top of its snapshot, here and in `scan`.
+pub fn Primary.get(self, name: Text, key: Text) -> Text? {
+  if @writers.get(name) is some(writer) and writer.writes.has(key) { return writer.writes[key] }
+  @rows.get(key, @snapshots[name])
+}
+
+pub fn Primary.scan(self, name: Text, range: KeyRange) -> List<(Text, Text)> {
+  var found = @rows.scan(range, @snapshots[name])
+  writer = @writers.get(name) else return found
+  found.retain(((key, _)) => not writer.writes.has(key))
+  for key, written in writer.writes {
+    if range.has(key) and written is some(value) { found.push((key, value)) }
+  }
+
+  found.sort()
+  found
+}

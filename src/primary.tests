@@ -1,0 +1,47 @@
+fn Primary.put(edit self, name: Text, key: Text, value: Text?) -> Bool {
+  @write(name, Write { key, value })
+}
+
+// Commits one write in a transaction of its own.
+fn Primary.set(edit self, key: Text, value: Text?) {
+  @begin("setter", 0)
+  expect @put("setter", key, value)
+  @commit("setter", 0)
+}
+
+test "a writer sees its own writes, and others see them only in a later snapshot" {
+  var primary = Primary.new()
+  primary.set("b", "1")
+  primary.set("c", "1")
+  primary.begin("w", 0)
+  expect primary.put("w", "a", "2") and primary.put("w", "b", none)
+  primary.open_reader("early")
+  expect primary.scan("w", KeyRange {}) == [("a", "2"), ("c", "1")]
+  expect primary.get("w", "b") is none
+
+  primary.commit("w", 0)
+  primary.open_reader("late")
+  expect primary.scan("early", KeyRange {}) == [("b", "1"), ("c", "1")]
+  expect primary.scan("late", KeyRange {}) == [("a", "2"), ("c", "1")]
+}
+
+test "of two transactions that write one key, the first wins" {
+  var primary = Primary.new()
+  for name in ["first", "second", "third"] { primary.begin(name, 0) }
+  expect primary.put("first", "a", "1")
+  expect not primary.put("second", "a", "2")
+  primary.commit("first", 0)
+  expect not primary.put("third", "a", "3")
+}
+
+test "an abort frees its keys, and logs none of its writes" {
+  var primary = Primary.new()
+  primary.begin("first", 0)
+  primary.begin("second", 0)
+  expect primary.put("first", "a", "1")
+  primary.abort("first", 0)
+  expect primary.put("second", "a", "2")
+  primary.commit("second", 0)
+  expect primary.log.entries_from(0).map(entry => entry.record)
+    == [:begin(0), :begin(1), :abort(0), :commit(1, [Write { key: "a", value: "2" }])]
+}
