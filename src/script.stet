@@ -1,0 +1,75 @@
+// The language of scripts: one command on each line.
+import ./clock { Millis }
+import ./rows { KeyRange, Write }
+
+pub type Store = primary
+
+// Each Text is the name of a writer or a reader, apart from `key`.
+pub type Command =
+  | begin(Text)
+  | write(Text, Write)
+  | commit(Text)
+  | abort(Text)
+  | open(Text, Store)
+  | get(Text, key: Text)
+  | scan(Text, KeyRange)
+  | close(Text)
+  | wait(Millis)
+
+// A line that can't be run, whether for its spelling or for where it stands in the script.
+pub data Mistake { message: Text }
+
+table Verb | usage: Str {
+  begin    | "begin WRITER"
+  put      | "put WRITER KEY VALUE"
+  delete   | "delete WRITER KEY"
+  commit   | "commit WRITER"
+  abort    | "abort WRITER"
+  open     | "open READER primary"
+  get      | "get NAME KEY"
+  scan     | "scan NAME [FROM [TO]]"
+  close    | "close READER"
+  wait     | "wait TIME, such as 500ms, 30s, 5m or 2h"
+}
+
+// Returns none for a blank line or a comment.
+pub fn parse(line: [u8]) -> Command? {
+  text = line.utf8() else fail Mistake { message: "the line isn't UTF-8" }
+  words = text.words().list()
+  first = try words.first()
+  if first.starts_with("#") { return none }
+
+  verb = Verb.from_name(first) else fail Mistake { message: "there's no command called {first}" }
+  command = parse_operands(verb, words[1..], text)
+    else fail Mistake { message: "expected {verb.usage}" }
+  command
+}
+
+fn parse_operands(verb: Verb, operands: [Str], line: Str) -> Command? {
+  match (verb, operands) {
+    (:begin, [name]) => :begin(name)
+    (:put, [name, key, _, ..]) => :write(name, Write { key, value: after_words(line, 3) })
+    (:delete, [name, key]) => :write(name, Write { key, value: none })
+    (:commit, [name]) => :commit(name)
+    (:abort, [name]) => :abort(name)
+    (:open, [name, store]) => :open(name, try Store.from_name(store))
+    (:get, [name, key]) => :get(name, key)
+    (:scan, [name]) => :scan(name, KeyRange {})
+    (:scan, [name, from]) => :scan(name, KeyRange { from })
+    (:scan, [name, from, to]) => :scan(name, KeyRange { from, to })
+    (:close, [name]) => :close(name)
+    (:wait, [time]) => :wait(try clock.parse(time))
+    else => none
+  }
+}
+
+// Returns the rest of the line, with the spaces inside it as they were.
+fn after_words(line: Str, count: Size) -> Str {
+  var rest = line.trim()
+  for index, word in line.words() {
+    if index == count { break }
+    rest = rest[word.size..].trim_start()
+  }
+
+  rest
+}
