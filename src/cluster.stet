@@ -1,0 +1,144 @@
+// Runs a script's commands against the stores, and writes the transcript. It uses no files.
+import ./clock { Millis }
+import ./primary { Primary }
+import ./rows { KeyRange, Write }
+import ./script { Command, Mistake, Store }
+
+// Why a session stopped before the script ended it.
+table Ending     | message: Str {
+  write_conflict | "aborted by a write conflict"
+}
+
+type Role = writer | reader(Store)
+
+// A script can't branch, so it may go on using a session that has stopped. Each use is then
+// answered with the ending.
+type Session { role: Role, ending: Ending? = none }
+
+pub type Cluster {
+  pub readonly primary: Primary,
+  pub readonly transcript: Text = "",
+  now: Millis = 0,
+  sessions: Map<Text, Session> = Map(),
+}
+
+pub fn Cluster.new(take primary: Primary) -> Cluster { Cluster { primary } }
+
+pub fn Cluster.take_transcript(edit self) -> Text { replace(edit @transcript, "") }
+
+fn Cluster.say(edit self, speaker: Str, message: Str) {
+  @transcript.add("[{clock.text(@now)}] {speaker}: {message}\n")
+}
+
+// A command that fails with a Mistake has changed nothing.
+pub fn Cluster.run(edit self, take command: Command) {
+  match command {
+    :begin(name) => @begin(name)
+    :write(name, write) => @write(name, write)
+    :commit(name) => @commit(name)
+    :abort(name) => @abort(name)
+    :open(name, store) => @open(name, store)
+    :get(name, key) => @get(name, key)
+    :scan(name, range) => @scan(name, range)
+    :close(name) => @close(name)
+    :wait(time) => @wait(time)
+  }
+}
+
+fn Cluster.add_session(edit self, name: Text, role: Role) {
+  if @sessions.get(name) is some(session) and session.ending is none {
+    fail Mistake { message: "{name} is already open" }
+  }
+
+  @sessions[name] = Session { role }
+}
+
+fn Cluster.role(self, name: Text) -> Role {
+  session = @sessions.get(name) else fail Mistake { message: "{name} isn't open" }
+  session.role
+}
+
+fn Cluster.check_is_writer(self, name: Text) {
+  if @role(name) is not :writer {
+    fail Mistake { message: "{name} is a reader, and can't write" }
+  }
+}
+
+fn Cluster.stop_session(edit self, name: Text, ending: Ending) {
+  @sessions[name].ending = ending
+  @say(name, ending.message)
+}
+
+// If the session has stopped, says why and returns true.
+fn Cluster.report_if_stopped(edit self, name: Text) -> Bool {
+  ending = @sessions[name].ending else return false
+  @say(name, ending.message)
+  true
+}
+
+// Frees the name, and returns whether its session was still running.
+fn Cluster.remove_session(edit self, name: Text) -> Bool {
+  session = @sessions.swap_remove(name) else panic("the caller has checked the name")
+  session.ending is none
+}
+
+fn Cluster.begin(edit self, name: Text) {
+  @add_session(name, :writer)
+  @primary.begin(name, @now)
+}
+
+fn Cluster.write(edit self, name: Text, write: Write) {
+  @check_is_writer(name)
+  if @report_if_stopped(name) { return }
+  if not @primary.write(name, write) {
+    @primary.abort(name, @now)
+    @stop_session(name, :write_conflict)
+  }
+}
+
+fn Cluster.commit(edit self, name: Text) {
+  @check_is_writer(name)
+  if not @report_if_stopped(name) {
+    @primary.commit(name, @now)
+    @say(name, "committed")
+  }
+
+  _ = @remove_session(name)
+}
+
+fn Cluster.abort(edit self, name: Text) {
+  @check_is_writer(name)
+  if @remove_session(name) { @primary.abort(name, @now) }
+}
+
+fn Cluster.open(edit self, name: Text, store: Store) {
+  @add_session(name, :reader(store))
+  @primary.open_reader(name)
+}
+
+fn Cluster.close(edit self, name: Text) {
+  if @role(name) is :writer {
+    fail Mistake { message: "{name} is a writer, so commit or abort it" }
+  }
+
+  if @remove_session(name) { @primary.close_reader(name) }
+}
+
+fn Cluster.get(edit self, name: Text, key: Text) {
+  _ = @role(name)
+  if @report_if_stopped(name) { return }
+  found = @primary.get(name, key)
+  @say(name, if found is some(value) { "{key} = {value}" } else { "no row for {key}" })
+}
+
+fn Cluster.scan(edit self, name: Text, range: KeyRange) {
+  _ = @role(name)
+  if @report_if_stopped(name) { return }
+  found = @primary.scan(name, range)
+  for (key, value) in found { @say(name, "{key} = {value}") }
+  @say(name, found.size.with_noun("row", "rows"))
+}
+
+fn Cluster.wait(edit self, time: Millis) {
+  @now = @now.checked_add(time) else fail Mistake { message: "the clock can't go that far" }
+}
