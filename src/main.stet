@@ -1,34 +1,44 @@
-// standby [SCRIPT]
+// standby FOLDER [SCRIPT]
 import cli
+import error
 import io
 import system
-import ./cluster { Cluster }
-import ./primary { Primary }
+import ./engine { Engine }
 import ./script { Mistake }
 
-// Runs a script of writers and readers. With no SCRIPT, it reads standard input.
-data Options { script: cli.File? }
+// Runs a script of writers and readers against the stores in FOLDER, which is made if it's missing.
+// With no SCRIPT, it reads standard input.
+data Options { folder: cli.File, script: cli.File? }
 
-Options is cli.Cli { script as "SCRIPT" }
+Options is cli.Cli { folder as "FOLDER", script as "SCRIPT" }
 
 data BadLine { number: Int, message: Text }
 
+// How much output may wait for the next save.
+const transcript_batch_bytes = 1 << 20
+
+// The lines that have already arrived share one save. A script that's typed gets one for each line.
 fn run(options: Options) {
   var input = io.reader_or_stdin(options.script?.path())
-  var cluster = Cluster.new(Primary.new()), line_number = 0
+  var engine = Engine.open(options.folder.path()), line_number = 0
   while input.read_line() is some(line) {
     line_number += 1
-    run_line(edit cluster, line) catch Mistake(mistake) {
+    run_line(edit engine, line) catch Mistake(mistake) {
+      save_and_print(edit engine)
       fail BadLine { number: line_number, message: mistake.message }
     }
 
-    io.write_stdout(cluster.take_transcript())
+    if not input.buffered().has('\n') or engine.cluster.transcript.size >= transcript_batch_bytes {
+      save_and_print(edit engine)
+    }
   }
 }
 
-fn run_line(edit cluster: Cluster, line: [u8]) {
-  if script.parse(line) is some(command) { cluster.run(command) }
+fn run_line(edit engine: Engine, line: [u8]) {
+  if script.parse(line) is some(command) { engine.run(command) }
 }
+
+fn save_and_print(edit engine: Engine) { io.write_stdout(engine.save_and_take_transcript()) }
 
 fn report(exit_code: u8, message: Str) -> u8 {
   io.report(exit_code, "standby: {system.unquoted_line(message)}")
@@ -40,6 +50,7 @@ fn main() -> u8 {
     return match failure {
       BadLine(line) => report(1, "line {line.number}: {line.message}")
       io.Error(e) => report(2, "{e}")
+      error.Error(e) => report(3, e.operator_message())
     }
   }
 

@@ -1,14 +1,20 @@
 // These tests run the real main on a simulated machine.
-import server/scenarios { CommandResult, run_command }
+import server/scenarios { CommandResult, becomes_true, run_command, start_command }
 
-fn with_tool(scene: fn()) { scenarios.run(main, autostart: false, scene) }
+// The scene starts with empty stores in db. Making them logs a note, which no later run repeats.
+fn with_tool(scene: fn()) {
+  scenarios.run(main, autostart: false, () => {
+    expect run_command("db").exit_code == 0
+    scene()
+  })
+}
 
 // Runs the lines of a dialogue that don't begin with a time, and expects it to print those that do.
 fn play(dialogue: Str) {
   lines = dialogue.lines()
   commands = lines.filter(line => not line.starts_with("[")).join("\n")
   printed = lines.filter(line => line.starts_with("[")).map(line => "{line}\n").join("")
-  expect run_command("", input: commands) == CommandResult { stdout: printed }
+  expect run_command("db", input: commands) == CommandResult { stdout: printed }
 }
 
 test "a reader on the primary keeps its snapshot" with scenarios {
@@ -60,14 +66,59 @@ test "a mistake stops the script, and names its line" with scenarios {
     ("wait 1ms\nwait 9223372036854775807ms", "the clock can't go that far"),
   )
   with_tool(() => {
-    expect run_command("", input: "{lines}\nbegin later\ncommit later")
+    expect run_command("db", input: "{lines}\nbegin later\ncommit later")
       == CommandResult { exit_code: 1, stderr: "standby: line 2: {message}\n" }
   })
 }
 
 test "a script that can't be read is reported" with scenarios {
   with_tool(() => {
-    expect run_command("x")
+    expect run_command("db x")
       == CommandResult { exit_code: 2, stderr: "standby: \"x\": no such file or folder\n" }
+  })
+}
+
+test "the next run has the commits, and none of what was left open" with scenarios {
+  with_tool(() => {
+    play("""
+      begin open
+      put open a 1
+      begin w
+      put w b 2
+      commit w
+      [0s] w: committed
+      """)
+    play("""
+      begin w
+      put w a 3
+      scan w
+      [0s] w: a = 3
+      [0s] w: b = 2
+      [0s] w: 2 rows
+      """)
+  })
+}
+
+test "the commits before a mistake are kept and reported" with scenarios {
+  with_tool(() => {
+    result = run_command("db", input: "begin w\nput w a 1\ncommit w\noops\n")
+    expect result.exit_code == 1 and result.stdout == "[0s] w: committed\n"
+    play("open r primary\nget r a\n[0s] r: a = 1")
+  })
+}
+
+test "a typed line is answered at once, and a second run is kept out meanwhile" with scenarios {
+  with_tool(() => {
+    process = start_command("db")
+    process.type_text("begin w\nput w a 1\ncommit w\nbeg")
+    expect becomes_true(1s, () => process.stdout() == "[0s] w: committed\n")
+    expect run_command("db") == CommandResult {
+      exit_code: 3,
+      stderr: "standby: another process is using the journal: busy\n",
+    }
+
+    process.signal(:kill)
+    scenarios.power_loss()
+    play("open r primary\nget r a\n[0s] r: a = 1")
   })
 }

@@ -19,6 +19,18 @@ pub type Primary {
 
 pub fn Primary.new() -> Primary { Primary {} }
 
+// Repeats an entry of the primary's own log as it starts. A transaction that never committed has
+// left no rows, and so simply isn't open any more.
+pub fn Primary.redo(edit self, take entry: Entry) {
+  match entry.record {
+    :begin(id) => @transactions.next_id = id + 1
+    :commit(id, writes) => @rows.commit(id, writes)
+    :abort(_) => {}
+  }
+
+  @log.append(entry)
+}
+
 pub fn Primary.open_reader(edit self, name: Text) {
   require not @snapshots.has(name)
 

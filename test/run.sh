@@ -19,10 +19,10 @@ expect_text() {
 }
 
 printf 'begin w\nput w a 1\ncommit w\n' > in
-expect_exit 0 "$PROGRAM" in
+expect_exit 0 "$PROGRAM" db in
 expect_text out 'w: committed'
 
-expect_exit 2 "$PROGRAM" missing
+expect_exit 2 "$PROGRAM" db missing
 expect_text err 'no such file or folder'
 
 expect_exit 0 "$PROGRAM" --help
