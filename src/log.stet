@@ -1,12 +1,30 @@
 // The primary's log, which is all that the standby hears from it.
 import ./clock { Millis }
-import ./rows { Write }
-import ./snapshots { TransactionId }
+import ./rows { Rows, Write }
+import ./snapshots { Snapshot, TransactionId }
 
 // A place in the log, as the number of entries that come before it.
 pub type Position = Int where it >= 0
 
-pub type Record = begin(TransactionId) | commit(TransactionId, List<Write>) | abort(TransactionId)
+pub type Record =
+  | begin(TransactionId)
+  | commit(TransactionId, List<Write>)
+  | abort(TransactionId)
+  | open_transactions(Snapshot)  // All that are open at this point in the log.
+
+pub fn Record.changes_rows(self) -> Bool {
+  match self {
+    :commit(_, _) => true
+    :begin(_) | :abort(_) | :open_transactions(_) => false
+  }
+}
+
+pub fn Record.apply_to(self, edit rows: Rows) {
+  match self {
+    :commit(id, writes) => rows.commit(id, writes)
+    :begin(_) | :abort(_) | :open_transactions(_) => {}
+  }
+}
 
 pub data Entry { logged_at: Millis, record: Record }
 

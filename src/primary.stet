@@ -22,12 +22,8 @@ pub fn Primary.new() -> Primary { Primary {} }
 // Repeats an entry of the primary's own log as it starts. A transaction that never committed has
 // left no rows, and so simply isn't open any more.
 pub fn Primary.redo(edit self, take entry: Entry) {
-  match entry.record {
-    :begin(id) => @transactions.next_id = id + 1
-    :commit(id, writes) => @rows.commit(id, writes)
-    :abort(_) => {}
-  }
-
+  if entry.record is :begin(id) { @transactions.next_id = id + 1 }
+  entry.record.apply_to(edit @rows)
   @log.append(entry)
 }
 
@@ -82,6 +78,9 @@ fn Primary.end_writer(edit self, name: Text) -> Writer {
   @close_reader(name)
   writer
 }
+
+// Logs which transactions are open, for a standby that has missed their starts.
+pub fn Primary.announce(edit self, now: Millis) { @append(:open_transactions(@transactions), now) }
 
 fn Primary.append(edit self, take record: Record, now: Millis) {
   @log.append(Entry { logged_at: now, record })
