@@ -1,15 +1,25 @@
 // Runs a script's commands against the stores, and writes the transcript. It uses no files.
 import ./clock { Millis }
+import ./log { Record }
 import ./primary { Primary }
 import ./rows { KeyRange, Write }
 import ./script { Command, Mistake, Store }
+import ./standby { Standby }
 
 // Why a session stopped before the script ended it.
 table Ending     | message: Str {
   write_conflict | "aborted by a write conflict"
+  refused        | "refused: the standby doesn't know yet which transactions are open"
 }
 
 type Role = writer | reader(Store)
+
+fn Role.store(self) -> Store {
+  match self {
+    :writer => :primary
+    :reader(store) => store
+  }
+}
 
 // A script can't branch, so it may go on using a session that has stopped. Each use is then
 // answered with the ending.
@@ -17,12 +27,22 @@ type Session { role: Role, ending: Ending? = none }
 
 pub type Cluster {
   pub readonly primary: Primary,
+  pub readonly standby: Standby,
   pub readonly transcript: Text = "",
   now: Millis = 0,
+  is_connected: Bool = true,
   sessions: Map<Text, Session> = Map(),
 }
 
-pub fn Cluster.new(take primary: Primary) -> Cluster { Cluster { primary } }
+// The primary starts by logging that nothing is open, so the standby catches up and is ready.
+pub fn Cluster.new(take primary: Primary, take standby: Standby) -> Cluster {
+  var cluster = Cluster { primary, standby }
+  cluster.primary.announce(cluster.now)
+  cluster.replicate()
+  cluster
+}
+
+pub fn Cluster.take_standby_changes(edit self) -> List<Record> { @standby.take_unsaved_changes() }
 
 pub fn Cluster.take_transcript(edit self) -> Text { replace(edit @transcript, "") }
 
@@ -42,7 +62,20 @@ pub fn Cluster.run(edit self, take command: Command) {
     :scan(name, range) => @scan(name, range)
     :close(name) => @close(name)
     :wait(time) => @wait(time)
+    :disconnect => @is_connected = false
+    :connect => @is_connected = true
   }
+
+  @replicate()
+}
+
+// Sends the standby the log's new records, and has it replay them. That takes no time.
+fn Cluster.replicate(edit self) {
+  if @is_connected {
+    for entry in @primary.log.entries_from(@standby.received()) { @standby.receive(entry.record) }
+  }
+
+  while @standby.replay_next() is :replayed {}
 }
 
 fn Cluster.add_session(edit self, name: Text, role: Role) {
@@ -113,28 +146,41 @@ fn Cluster.abort(edit self, name: Text) {
 
 fn Cluster.open(edit self, name: Text, store: Store) {
   @add_session(name, :reader(store))
-  @primary.open_reader(name)
+  match store {
+    :primary => @primary.open_reader(name)
+    :standby => if not @standby.open_reader(name) { @stop_session(name, :refused) }
+  }
 }
 
 fn Cluster.close(edit self, name: Text) {
-  if @role(name) is :writer {
-    fail Mistake { message: "{name} is a writer, so commit or abort it" }
+  :reader(store) = @role(name)
+    else fail Mistake { message: "{name} is a writer, so commit or abort it" }
+  if not @remove_session(name) { return }
+  match store {
+    :primary => @primary.close_reader(name)
+    :standby => @standby.close_reader(name)
   }
-
-  if @remove_session(name) { @primary.close_reader(name) }
 }
 
 fn Cluster.get(edit self, name: Text, key: Text) {
-  _ = @role(name)
+  store = @role(name).store()
   if @report_if_stopped(name) { return }
-  found = @primary.get(name, key)
+  found = match store {
+    :primary => @primary.get(name, key)
+    :standby => @standby.get(name, key)
+  }
+
   @say(name, if found is some(value) { "{key} = {value}" } else { "no row for {key}" })
 }
 
 fn Cluster.scan(edit self, name: Text, range: KeyRange) {
-  _ = @role(name)
+  store = @role(name).store()
   if @report_if_stopped(name) { return }
-  found = @primary.scan(name, range)
+  found = match store {
+    :primary => @primary.scan(name, range)
+    :standby => @standby.scan(name, range)
+  }
+
   for (key, value) in found { @say(name, "{key} = {value}") }
   @say(name, found.size.with_noun("row", "rows"))
 }

@@ -1,19 +1,37 @@
 // Ties the stores in memory to their files.
+import error
 import ./cluster { Cluster }
 import ./primary_file { PrimaryFile }
 import ./script { Command }
+import ./standby_file { StandbyFile }
 
-pub type Engine { pub readonly cluster: Cluster, primary_file: PrimaryFile }
+pub type Engine {
+  pub readonly cluster: Cluster,
+  primary_file: PrimaryFile,
+  standby_file: StandbyFile,
+}
 
 pub fn Engine.open(folder: Path) -> Engine {
-  (file, primary) = primary_file.open("{folder}/primary")
-  Engine { cluster: Cluster.new(primary), primary_file: file }
+  (log_file, primary) = primary_file.open("{folder}/primary")
+  (rows_file, standby) = standby_file.open("{folder}/standby")
+  if standby.replayed > primary.log.end() {
+    fail error.other("the standby is ahead of the primary, whose files must have been replaced")
+  }
+
+  Engine { cluster: Cluster.new(primary, standby), primary_file: log_file, standby_file: rows_file }
 }
 
 pub fn Engine.run(edit self, take command: Command) { @cluster.run(command) }
 
 // The transcript reports commits, so it's only handed out once they're durable.
 pub fn Engine.save_and_take_transcript(edit self) -> Text {
-  @primary_file.save(@cluster.primary)
+  @save()
   @cluster.take_transcript()
+}
+
+// The primary goes first, so that no crash leaves the standby with rows that the primary has lost.
+fn Engine.save(edit self) {
+  @primary_file.save(@cluster.primary)
+  changes = @cluster.take_standby_changes()
+  @standby_file.save(changes, @cluster.standby.replayed)
 }

@@ -122,3 +122,41 @@ test "a typed line is answered at once, and a second run is kept out meanwhile" 
     play("open r primary\nget r a\n[0s] r: a = 1")
   })
 }
+
+test "a standby that's cut off answers from what it has, and then catches up" with scenarios {
+  with_tool(() => play("""
+    begin w
+    put w a 1
+    commit w
+    [0s] w: committed
+    disconnect
+    begin w
+    put w a 2
+    commit w
+    [0s] w: committed
+    open stale standby
+    connect
+    open fresh standby
+    get stale a
+    [0s] stale: a = 1
+    get fresh a
+    [0s] fresh: a = 2
+    """))
+}
+
+test "a run begins by sending the standby what it missed in the last one" with scenarios {
+  with_tool(() => {
+    play("disconnect\nbegin w\nput w a 1\ncommit w\n[0s] w: committed")
+    play("open r standby\nget r a\n[0s] r: a = 1")
+  })
+}
+
+test "a standby that has outlived its primary's files is refused" with scenarios {
+  with_tool(() => {
+    play("begin w\nput w a 1\ncommit w\n[0s] w: committed")
+    for name in ["log.0", "log.1"] { scenarios.remove_file("db/primary/{name}") }
+    result = run_command("db", input: "open r standby\nscan r")
+    expect result.exit_code == 3 and result.stdout == ""
+    expect result.stderr.contains("the standby is ahead of the primary")
+  })
+}

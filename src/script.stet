@@ -2,7 +2,7 @@
 import ./clock { Millis }
 import ./rows { KeyRange, Write }
 
-pub type Store = primary
+pub type Store = primary | standby
 
 // Each Text is the name of a writer or a reader, apart from `key`.
 pub type Command =
@@ -15,21 +15,25 @@ pub type Command =
   | scan(Text, KeyRange)
   | close(Text)
   | wait(Millis)
+  | disconnect
+  | connect
 
 // A line that can't be run, whether for its spelling or for where it stands in the script.
 pub data Mistake { message: Text }
 
-table Verb | usage: Str {
-  begin    | "begin WRITER"
-  put      | "put WRITER KEY VALUE"
-  delete   | "delete WRITER KEY"
-  commit   | "commit WRITER"
-  abort    | "abort WRITER"
-  open     | "open READER primary"
-  get      | "get NAME KEY"
-  scan     | "scan NAME [FROM [TO]]"
-  close    | "close READER"
-  wait     | "wait TIME, such as 500ms, 30s, 5m or 2h"
+table Verb   | usage: Str {
+  begin      | "begin WRITER"
+  put        | "put WRITER KEY VALUE"
+  delete     | "delete WRITER KEY"
+  commit     | "commit WRITER"
+  abort      | "abort WRITER"
+  open       | "open READER primary|standby"
+  get        | "get NAME KEY"
+  scan       | "scan NAME [FROM [TO]]"
+  close      | "close READER"
+  wait       | "wait TIME, such as 500ms, 30s, 5m or 2h"
+  disconnect | "disconnect"
+  connect    | "connect"
 }
 
 // Returns none for a blank line or a comment.
@@ -59,6 +63,8 @@ fn parse_operands(verb: Verb, operands: [Str], line: Str) -> Command? {
     (:scan, [name, from, to]) => :scan(name, KeyRange { from, to })
     (:close, [name]) => :close(name)
     (:wait, [time]) => :wait(try clock.parse(time))
+    (:disconnect, []) => :disconnect
+    (:connect, []) => :connect
     else => none
   }
 }

@@ -1,0 +1,42 @@
+// The standby's files, which hold its rows and how far it has replayed. Which transactions are open
+// is only ever in memory.
+import bytes { Bytes }
+import server/wal
+import ./log { Position, Record }
+import ./rows { Rows }
+import ./standby { Standby }
+
+// One record of the file, which survives a crash whole or not at all.
+type Saved = changes(List<Record>, up_to: Position)
+
+Saved is Bytes { is_saved = true }
+
+pub type StandbyFile { file: wal.BlockingLog, saved_to: Position }
+
+type Contents { rows: Rows = Rows.new(), replayed: Position = 0 }
+
+fn Contents.restore(edit self, record: [u8]) -> Bool {
+  saved = bytes.try_decode<Saved>(record) else return false
+  match take saved {
+    :changes(changes, up_to) => {
+      for change in changes { change.apply_to(edit @rows) }
+      @replayed = up_to
+    }
+  }
+
+  true
+}
+
+// Returns the file, which stays locked until the program ends, and the standby that it holds.
+pub fn open(folder: Path) -> (StandbyFile, Standby) {
+  var contents = Contents {}
+  file = wal.open_blocking(folder, "rows", record => contents.restore(record))
+  (StandbyFile { file, saved_to: contents.replayed }, Standby.new(contents.rows, contents.replayed))
+}
+
+// Makes what the standby has replayed durable. `changes` are its changes since the last save.
+pub fn StandbyFile.save(edit self, take changes: List<Record>, replayed: Position) {
+  if @saved_to == replayed { return }
+  @file.append(bytes.encode(Saved.changes(changes, replayed)))
+  @saved_to = replayed
+}
