@@ -1,6 +1,6 @@
 // The primary's log, which is all that the standby hears from it.
 import ./clock { Millis }
-import ./rows { Rows, Write }
+import ./rows { Cleanup, Rows, Write }
 import ./snapshots { Snapshot, TransactionId }
 
 // A place in the log, as the number of entries that come before it.
@@ -10,11 +10,12 @@ pub type Record =
   | begin(TransactionId)
   | commit(TransactionId, List<Write>)
   | abort(TransactionId)
+  | cleanup(Cleanup)
   | open_transactions(Snapshot)  // All that are open at this point in the log.
 
 pub fn Record.changes_rows(self) -> Bool {
   match self {
-    :commit(_, _) => true
+    :commit(_, _) | :cleanup(_) => true
     :begin(_) | :abort(_) | :open_transactions(_) => false
   }
 }
@@ -22,6 +23,7 @@ pub fn Record.changes_rows(self) -> Bool {
 pub fn Record.apply_to(self, edit rows: Rows) {
   match self {
     :commit(id, writes) => rows.commit(id, writes)
+    :cleanup(cleanup) => rows.clean(cleanup)
     :begin(_) | :abort(_) | :open_transactions(_) => {}
   }
 }

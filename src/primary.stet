@@ -1,8 +1,8 @@
 // The store that takes writes. It runs transactions under snapshot isolation, and logs them.
 import ./clock { Millis }
 import ./log { Entry, Log, Record }
-import ./rows { KeyRange, Rows, Write }
-import ./snapshots { Snapshot, TransactionId }
+import ./rows { KeyRange, Rows, Space, Write }
+import ./snapshots { Lifespan, Snapshot, TransactionId }
 
 // An open transaction. Its writes stay here until it commits, so an abort has nothing to undo.
 type Writer { id: TransactionId, writes: Map<Text, Text?> = Map() }
@@ -77,6 +77,34 @@ fn Primary.end_writer(edit self, name: Text) -> Writer {
   @transactions.end_transaction(writer.id)
   @close_reader(name)
   writer
+}
+
+// What became of the old versions in one vacuum.
+pub data VacuumReport { removed: Space = Space {}, kept_for_primary: Space = Space {} }
+
+// Removes every old version that no snapshot sees, even from between two that have to stay.
+pub fn Primary.vacuum(edit self, now: Millis) -> VacuumReport {
+  var report = VacuumReport {}
+  cleanup = @rows.plan_cleanup((key, version) => {
+    if @is_in_use(version.lifespan) {
+      report.kept_for_primary.add(key, version)
+      return false
+    }
+
+    report.removed.add(key, version)
+    true
+  })
+
+  if not cleanup.keys.is_empty() {
+    @rows.clean(cleanup)
+    @append(:cleanup(cleanup), now)
+  }
+
+  report
+}
+
+fn Primary.is_in_use(self, lifespan: Lifespan) -> Bool {
+  @snapshots.any((_, snapshot) => snapshot.sees(lifespan))
 }
 
 // Logs which transactions are open, for a standby that has missed their starts.

@@ -45,3 +45,19 @@ test "an abort frees its keys, and logs none of its writes" {
   expect primary.log.entries_from(0).map(entry => entry.record)
     == [:begin(0), :begin(1), :abort(0), :commit(1, [Write { key: "a", value: "2" }])]
 }
+
+test "a vacuum keeps just the old versions that a snapshot sees" {
+  var primary = Primary.new()
+  primary.set("a", "first")
+  primary.open_reader("r")
+  primary.set("a", "2")
+  primary.set("a", "3")
+  (first, second) = (Space { versions: 1, bytes: 6 }, Space { versions: 1, bytes: 2 })
+  expect primary.vacuum(0) == VacuumReport { removed: second, kept_for_primary: first }
+  expect primary.get("r", "a") == "first"
+
+  primary.close_reader("r")
+  expect primary.vacuum(0) == VacuumReport { removed: first }
+  logged = primary.log.end()
+  expect primary.vacuum(0) == VacuumReport {} and primary.log.end() == logged
+}

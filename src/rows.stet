@@ -12,8 +12,28 @@ pub data KeyRange { from: Text = "", to: Text? = none }
 
 pub fn KeyRange.has(self, key: Str) -> Bool { key >= @from and not (@to is some(to) and key >= to) }
 
-// Each key's committed versions, oldest first.
-pub type Rows { versions: SortedMap<Text, List<Version>> = SortedMap.new() }
+// Removes the versions of these keys that have one of these lifespans. Whether a snapshot sees a
+// version depends only on its lifespan, so the versions that share one all go together.
+pub data Cleanup { keys: List<Text> = [], lifespans: Set<Lifespan> = Set() }
+
+pub fn Cleanup.conflicts_with(self, snapshot: Snapshot) -> Bool {
+  @lifespans.any(lifespan => snapshot.sees(lifespan))
+}
+
+// A number of versions, and the size of their keys and values.
+pub data Space { versions: Size = 0, bytes: Size = 0 }
+
+pub fn Space.add(edit self, key: Str, version: Version) {
+  @versions += 1
+  @bytes += key.size + version.value.size
+}
+
+pub type Rows {
+  versions: SortedMap<Text, List<Version>> = SortedMap.new(),  // Each key's, oldest first.
+  keys_with_old_versions: Set<Text> = Set(),  // These are all that a vacuum has to visit.
+}
+
+fn Version.is_old(self) -> Bool { @lifespan.deleted_by is not none }
 
 pub fn Rows.new() -> Rows { Rows {} }
 
@@ -40,7 +60,7 @@ pub fn Rows.scan(self, range: KeyRange, snapshot: Snapshot) -> List<(Text, Text)
 // Returns whether the row that the snapshot sees, or its absence, is no longer the latest.
 pub fn Rows.has_changed_since(self, key: Text, snapshot: Snapshot) -> Bool {
   versions = @versions.get(key) else return false
-  versions.any(version => snapshot.sees(version.lifespan) != (version.lifespan.deleted_by is none))
+  versions.any(version => snapshot.sees(version.lifespan) == version.is_old())
 }
 
 pub fn Rows.commit(edit self, id: TransactionId, writes: [Write]) {
@@ -49,15 +69,48 @@ pub fn Rows.commit(edit self, id: TransactionId, writes: [Write]) {
 
 fn Rows.write(edit self, id: TransactionId, write: Write) {
   if write.value is none and not @versions.has(write.key) { return }
-  add_version(edit @versions.get_or_insert(write.key, []), id, write.value)
+  edit versions = @versions.get_or_insert(write.key, [])
+  if not versions.is_empty() { @keys_with_old_versions.add(write.key) }
+  add_version(edit versions, id, write.value)
 }
 
 fn add_version(edit versions: List<Version>, id: TransactionId, value: Text?) {
-  if edit versions.last() is some(latest) and latest.lifespan.deleted_by is none {
+  if edit versions.last() is some(latest) and not latest.is_old() {
     latest.lifespan.deleted_by = id
   }
 
   if value is some(text) {
     versions.push(Version { value: text, lifespan: Lifespan { created_by: id } })
+  }
+}
+
+// Offers each version that has been replaced or deleted to `should_remove`.
+pub fn Rows.plan_cleanup(self, should_remove: fn(Str, Version) -> Bool) -> Cleanup {
+  var cleanup = Cleanup {}
+  for key in @keys_with_old_versions {
+    versions = @versions.get(key) else panic("a key with old versions has versions")
+    var is_chosen = false
+    for version in versions {
+      if version.is_old() and should_remove(key, version) {
+        cleanup.lifespans.add(version.lifespan)
+        is_chosen = true
+      }
+    }
+
+    if is_chosen { cleanup.keys.push(key) }
+  }
+
+  cleanup
+}
+
+pub fn Rows.clean(edit self, cleanup: Cleanup) {
+  for key in cleanup.keys {
+    edit versions = @versions.get(key) else panic("a cleanup names only keys that have versions")
+    versions.retain(version => not cleanup.lifespans.has(version.lifespan))
+    if not versions.any(version => version.is_old()) {
+      _ = @keys_with_old_versions.swap_remove(key)
+    }
+
+    if versions.is_empty() { _ = @versions.remove(key) }
   }
 }

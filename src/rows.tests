@@ -32,3 +32,21 @@ test "a row has changed if it was added, replaced or deleted after the snapshot"
   expect rows.has_changed_since("b", after(2))
   expect not rows.has_changed_since("a", after(2)) and not rows.has_changed_since("c", after(0))
 }
+
+test "a cleanup conflicts only with the snapshots that see what it removes" {
+  var rows = sample()
+  cleanup = rows.plan_cleanup((_, _) => true)
+  expect [0, 1, 2, 3].filter(count => cleanup.conflicts_with(after(count))) == [1]
+
+  rows.clean(cleanup)
+  expect rows.scan(KeyRange {}, after(1)).is_empty()
+  expect rows.scan(KeyRange {}, after(3)) == [("a", "2"), ("b", "3")]
+  expect rows.keys_with_old_versions.is_empty()
+}
+
+test "a deleted row leaves nothing behind once it's cleaned" {
+  var rows = sample()
+  rows.commit(3, [Write { key: "a", value: none }])
+  rows.clean(rows.plan_cleanup((_, _) => true))
+  expect rows.versions.keys() == ["b"]
+}

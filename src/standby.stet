@@ -72,6 +72,6 @@ fn follow_transactions(edit transactions: Snapshot?, record: Record) {
   match record {
     :begin(id) => if known.start_transaction() != id { panic("the log skips a transaction") }
     :commit(id, _) | :abort(id) => known.end_transaction(id)
-    :open_transactions(_) => {}
+    :cleanup(_) | :open_transactions(_) => {}
   }
 }
