@@ -2,14 +2,17 @@
 import ./clock { Millis }
 import ./log { Record }
 import ./primary { Primary }
-import ./rows { KeyRange, Write }
+import ./rows { KeyRange, Space, Write }
 import ./script { Command, Mistake, Store }
-import ./standby { Standby }
+import ./standby { Allowance, Standby }
+
+const default_allowance: Allowance = :limited(30_000)
 
 // Why a session stopped before the script ended it.
 table Ending     | message: Str {
   write_conflict | "aborted by a write conflict"
   refused        | "refused: the standby doesn't know yet which transactions are open"
+  canceled       | "canceled: replay had to remove rows of its snapshot"
 }
 
 type Role = writer | reader(Store)
@@ -31,6 +34,8 @@ pub type Cluster {
   pub readonly transcript: Text = "",
   now: Millis = 0,
   is_connected: Bool = true,
+  allowance: Allowance = default_allowance,
+  paused_since: Millis? = none,
   sessions: Map<Text, Session> = Map(),
 }
 
@@ -61,7 +66,9 @@ pub fn Cluster.run(edit self, take command: Command) {
     :get(name, key) => @get(name, key)
     :scan(name, range) => @scan(name, range)
     :close(name) => @close(name)
+    :vacuum => @vacuum()
     :wait(time) => @wait(time)
+    :delay(allowance) => @set_allowance(allowance)
     :disconnect => @is_connected = false
     :connect => @is_connected = true
   }
@@ -72,10 +79,47 @@ pub fn Cluster.run(edit self, take command: Command) {
 // Sends the standby the log's new records, and has it replay them. That takes no time.
 fn Cluster.replicate(edit self) {
   if @is_connected {
-    for entry in @primary.log.entries_from(@standby.received()) { @standby.receive(entry.record) }
+    for entry in @primary.log.entries_from(@standby.received()) {
+      @standby.receive(entry.record, @now)
+    }
   }
 
-  while @standby.replay_next() is :replayed {}
+  // A pause can end only when a reader closes or the deadline comes, and those call `replay`.
+  if @paused_since is none { @replay() }
+}
+
+// Replays until the standby has caught up, or has to wait for readers.
+fn Cluster.replay(edit self) {
+  loop {
+    match @standby.replay_next(@now, @allowance) {
+      :caught_up => return
+      :waiting(readers) => {
+        if @paused_since is none { @start_pause(readers) }
+        return
+      }
+      :replayed(canceled) => {
+        for name in canceled { @stop_session(name, :canceled) }
+        if @paused_since.take() is some(start) {
+          @say("standby", "replay resumed after {clock.text(@now - start)}")
+        }
+      }
+    }
+  }
+}
+
+fn Cluster.start_pause(edit self, readers: [Text]) {
+  @paused_since = @now
+  limit = match @standby.deadline(@allowance) {
+    some(deadline) => "until {clock.text(deadline)} at most"
+    none => "with no limit"
+  }
+
+  @say("standby", "replay paused for {readers.join(", ")}, {limit}")
+}
+
+fn Cluster.set_allowance(edit self, allowance: Allowance) {
+  @allowance = allowance
+  @replay()
 }
 
 fn Cluster.add_session(edit self, name: Text, role: Role) {
@@ -158,7 +202,10 @@ fn Cluster.close(edit self, name: Text) {
   if not @remove_session(name) { return }
   match store {
     :primary => @primary.close_reader(name)
-    :standby => @standby.close_reader(name)
+    :standby => {
+      @standby.close_reader(name)
+      @replay()
+    }
   }
 }
 
@@ -185,6 +232,26 @@ fn Cluster.scan(edit self, name: Text, range: KeyRange) {
   @say(name, found.size.with_noun("row", "rows"))
 }
 
+fn space_text(space: Space) -> Text {
+  "{space.versions.with_noun("version", "versions")} ({space.bytes.with_noun("byte", "bytes")})"
+}
+
+fn Cluster.vacuum(edit self) {
+  report = @primary.vacuum(@now)
+  var message = "vacuum removed {space_text(report.removed)}"
+  if report.kept_for_primary.versions > 0 {
+    message.add(", kept {space_text(report.kept_for_primary)} for its own sessions")
+  }
+
+  @say("primary", message)
+}
+
 fn Cluster.wait(edit self, time: Millis) {
-  @now = @now.checked_add(time) else fail Mistake { message: "the clock can't go that far" }
+  until = @now.checked_add(time) else fail Mistake { message: "the clock can't go that far" }
+  while @standby.deadline(@allowance) is some(deadline) and deadline <= until {
+    @now = deadline
+    @replay()
+  }
+
+  @now = until
 }

@@ -160,3 +160,72 @@ test "a standby that has outlived its primary's files is refused" with scenarios
     expect result.stderr.contains("the standby is ahead of the primary")
   })
 }
+
+// The lines of a dialogue that commit one write at the given time.
+fn update(time: Str, key: Str, value: Str) -> Text {
+  "begin w\nput w {key} {value}\ncommit w\n[{time}] w: committed"
+}
+
+test "a report that finishes within the allowance only delays replay" with scenarios {
+  with_tool(() => play("""
+    {update("0s", "a", "1")}
+    open report standby
+    {update("0s", "a", "2")}
+    vacuum
+    [0s] primary: vacuum removed 1 version (2 bytes)
+    [0s] standby: replay paused for report, until 30s at most
+    {update("0s", "a", "3")}
+    wait 29999ms
+    open meanwhile standby
+    get report a
+    [29.999s] report: a = 1
+    close report
+    [29.999s] standby: replay resumed after 29.999s
+    get meanwhile a
+    [29.999s] meanwhile: a = 2
+    """))
+}
+
+test "pauses in a row share the allowance, and each cancels only its own readers" with scenarios {
+  with_tool(() => play("""
+    delay 10s
+    open empty standby
+    {update("0s", "a", "1")}
+    open first standby
+    {update("0s", "a", "2")}
+    open second standby
+    vacuum
+    [0s] primary: vacuum removed 1 version (2 bytes)
+    [0s] standby: replay paused for first, until 10s at most
+    wait 3s
+    {update("3s", "a", "3")}
+    vacuum
+    [3s] primary: vacuum removed 1 version (2 bytes)
+    wait 1m
+    [10s] first: canceled: replay had to remove rows of its snapshot
+    [10s] standby: replay resumed after 10s
+    [10s] standby: replay paused for second, until 13s at most
+    [13s] second: canceled: replay had to remove rows of its snapshot
+    [13s] standby: replay resumed after 3s
+    scan first
+    [63s] first: canceled: replay had to remove rows of its snapshot
+    scan empty
+    [63s] empty: 0 rows
+    """))
+}
+
+test "a new allowance applies to a pause that has begun" with scenarios {
+  with_tool(() => play("""
+    delay forever
+    {update("0s", "a", "1")}
+    open report standby
+    {update("0s", "a", "2")}
+    vacuum
+    [0s] primary: vacuum removed 1 version (2 bytes)
+    [0s] standby: replay paused for report, with no limit
+    wait 1h
+    delay 5s
+    [3600s] report: canceled: replay had to remove rows of its snapshot
+    [3600s] standby: replay resumed after 3600s
+    """))
+}

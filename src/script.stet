@@ -1,6 +1,7 @@
 // The language of scripts: one command on each line.
 import ./clock { Millis }
 import ./rows { KeyRange, Write }
+import ./standby { Allowance }
 
 pub type Store = primary | standby
 
@@ -14,7 +15,9 @@ pub type Command =
   | get(Text, key: Text)
   | scan(Text, KeyRange)
   | close(Text)
+  | vacuum
   | wait(Millis)
+  | delay(Allowance)
   | disconnect
   | connect
 
@@ -31,7 +34,9 @@ table Verb   | usage: Str {
   get        | "get NAME KEY"
   scan       | "scan NAME [FROM [TO]]"
   close      | "close READER"
+  vacuum     | "vacuum"
   wait       | "wait TIME, such as 500ms, 30s, 5m or 2h"
+  delay      | "delay TIME|forever"
   disconnect | "disconnect"
   connect    | "connect"
 }
@@ -62,7 +67,10 @@ fn parse_operands(verb: Verb, operands: [Str], line: Str) -> Command? {
     (:scan, [name, from]) => :scan(name, KeyRange { from })
     (:scan, [name, from, to]) => :scan(name, KeyRange { from, to })
     (:close, [name]) => :close(name)
+    (:vacuum, []) => :vacuum
     (:wait, [time]) => :wait(try clock.parse(time))
+    (:delay, ["forever"]) => :delay(:unlimited)
+    (:delay, [time]) => :delay(:limited(try clock.parse(time)))
     (:disconnect, []) => :disconnect
     (:connect, []) => :connect
     else => none

@@ -1,8 +1,20 @@
 // The read-only store. It replays the primary's log, and gives its readers snapshots that it
 // rebuilds from the logged starts and ends of transactions.
+import ./clock { Millis }
 import ./log { Position, Record }
 import ./rows { KeyRange, Rows }
 import ./snapshots { Snapshot }
+
+// How long a record that has been received may wait for the readers in its way.
+pub type Allowance = limited(Millis) | unlimited
+
+// Returns none if the allowance never runs out.
+fn Allowance.deadline(self, received_at: Millis) -> Millis? {
+  :limited(delay) = self else return none
+  Millis.of(try received_at.checked_add(delay))
+}
+
+type Received { record: Record, at: Millis }
 
 pub type Standby {
   pub readonly rows: Rows,
@@ -13,7 +25,7 @@ pub type Standby {
   // took it for ended would see its commit arrive in the middle of a query.
   pub readonly transactions: Snapshot? = none,
   readers: Map<Text, Snapshot> = Map(),
-  inbox: Deque<Record> = Deque(),
+  inbox: Deque<Received> = Deque(),
   unsaved_changes: List<Record> = [],
 }
 
@@ -22,7 +34,9 @@ pub fn Standby.new(take rows: Rows, replayed: Position) -> Standby { Standby { r
 
 pub fn Standby.received(self) -> Position { @replayed + @inbox.size }
 
-pub fn Standby.receive(edit self, take record: Record) { @inbox.push_back(record) }
+pub fn Standby.receive(edit self, take record: Record, now: Millis) {
+  @inbox.push_back(Received { record, at: now })
+}
 
 // Returns the records that have changed the rows since the last call.
 pub fn Standby.take_unsaved_changes(edit self) -> List<Record> {
@@ -50,16 +64,34 @@ pub fn Standby.scan(self, name: Text, range: KeyRange) -> List<(Text, Text)> {
   @rows.scan(range, @readers[name])
 }
 
-pub type Progress = caught_up | replayed
+// When the next record stops waiting. The allowance runs from its arrival, and not from the start
+// of its pause, so one pause after another can't add up to more lag than it allows.
+pub fn Standby.deadline(self, allowance: Allowance) -> Millis? {
+  allowance.deadline((try @inbox.first()).at)
+}
 
-// Replays the oldest record that has been received.
-pub fn Standby.replay_next(edit self) -> Progress {
-  record = @inbox.pop_front() else return :caught_up
+// Returns the names of the readers whose snapshots conflict with the record, in order.
+fn Standby.readers_in_the_way(self, record: Record) -> List<Text> {
+  :cleanup(cleanup) = record else return []
+  @readers.keys().filter(name => cleanup.conflicts_with(@readers[name])).sorted()
+}
+
+pub type Progress = caught_up | waiting(readers: List<Text>) | replayed(canceled: List<Text>)
+
+// Replays the oldest record that has been received, unless it can still wait for readers.
+pub fn Standby.replay_next(edit self, now: Millis, allowance: Allowance) -> Progress {
+  next = @inbox.first() else return :caught_up
+  in_the_way = @readers_in_the_way(next.record)
+  is_overdue = @deadline(allowance) is some(deadline) and now >= deadline
+  if not in_the_way.is_empty() and not is_overdue { return :waiting(in_the_way) }
+
+  for name in in_the_way { @close_reader(name) }
+  Received { record, .. } = @inbox.remove(0)
   follow_transactions(edit @transactions, record)
   record.apply_to(edit @rows)
   @replayed += 1
   if record.changes_rows() { @unsaved_changes.push(record) }
-  :replayed
+  :replayed(in_the_way)
 }
 
 fn follow_transactions(edit transactions: Snapshot?, record: Record) {

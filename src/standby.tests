@@ -1,9 +1,10 @@
-import ./rows { Write }
+import ./rows { Cleanup, Write }
+import ./snapshots { Lifespan }
 
 fn Standby.replay(edit self, records: [Record]) {
   for record in records {
-    @receive(record)
-    expect @replay_next() is :replayed
+    @receive(record, 0)
+    expect @replay_next(0, :unlimited) == :replayed([])
   }
 }
 
@@ -34,7 +35,7 @@ test "a standby that missed some starts refuses readers until the log lists them
   expect standby.open_reader("r")
   standby.replay([put(0, "a", "0"), :abort(2)])
   expect standby.scan("r", KeyRange {}) == [("b", "1")]
-  expect standby.replayed == 8 and standby.replay_next() is :caught_up
+  expect standby.replayed == 8 and standby.replay_next(0, :unlimited) is :caught_up
 }
 
 test "only changes to the rows are saved" {
@@ -42,4 +43,38 @@ test "only changes to the rows are saved" {
   standby.replay([:begin(0), :begin(1), :abort(0), put(1, "a", "1")])
   expect standby.take_unsaved_changes() == [put(1, "a", "1")]
   expect standby.take_unsaved_changes().is_empty()
+}
+
+// One reader is too old to see the first version of a row, one sees it, and one is too new. The
+// cleanup that removes it arrives at 1000.
+fn standby_with_a_conflict() -> Standby {
+  var standby = ready_standby()
+  expect standby.open_reader("older")
+  standby.replay([:begin(0), put(0, "a", "1")])
+  expect standby.open_reader("report")
+  standby.replay([:begin(1), put(1, "a", "2")])
+  expect standby.open_reader("newer")
+  lifespans = Set.of([Lifespan { created_by: 0, deleted_by: 1 }])
+  standby.receive(:cleanup(Cleanup { keys: ["a"], lifespans }), 1000)
+  standby
+}
+
+test "a cleanup waits until its deadline, and then cancels only the reader in its way" {
+  var standby = standby_with_a_conflict()
+  expect standby.replay_next(1499, :limited(500)) == :waiting(["report"])
+  expect standby.get("report", "a") == "1"
+  expect standby.replay_next(1500, :limited(500)) == :replayed(["report"])
+  expect standby.get("older", "a") is none and standby.get("newer", "a") == "2"
+}
+
+test "a cleanup goes ahead once its reader has closed" {
+  var standby = standby_with_a_conflict()
+  standby.close_reader("report")
+  expect standby.replay_next(1000, :limited(500)) == :replayed([])
+}
+
+test "an allowance that outlasts the clock never runs out" {
+  var standby = standby_with_a_conflict()
+  allowance: Allowance = each(:unlimited, :limited(Int.max_value()))
+  expect standby.replay_next(Int.max_value(), allowance) == :waiting(["report"])
 }
