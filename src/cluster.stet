@@ -34,6 +34,7 @@ pub type Cluster {
   pub readonly transcript: Text = "",
   now: Millis = 0,
   is_connected: Bool = true,
+  sends_feedback: Bool = false,
   allowance: Allowance = default_allowance,
   paused_since: Millis? = none,
   sessions: Map<Text, Session> = Map(),
@@ -69,7 +70,8 @@ pub fn Cluster.run(edit self, take command: Command) {
     :vacuum => @vacuum()
     :wait(time) => @wait(time)
     :delay(allowance) => @set_allowance(allowance)
-    :disconnect => @is_connected = false
+    :feedback(is_on) => @sends_feedback = is_on
+    :disconnect => @disconnect()
     :connect => @is_connected = true
   }
 
@@ -232,15 +234,32 @@ fn Cluster.scan(edit self, name: Text, range: KeyRange) {
   @say(name, found.size.with_noun("row", "rows"))
 }
 
+// Feedback is always current while the link is up. Only a vacuum reads it, so it's enough to send
+// it before one, and before the link goes down.
+fn Cluster.send_feedback(edit self) {
+  if not @is_connected { return }
+  @primary.hear_feedback(if @sends_feedback { @standby.feedback() } else { none })
+}
+
+fn Cluster.disconnect(edit self) {
+  @send_feedback()
+  @is_connected = false
+}
+
 fn space_text(space: Space) -> Text {
   "{space.versions.with_noun("version", "versions")} ({space.bytes.with_noun("byte", "bytes")})"
 }
 
 fn Cluster.vacuum(edit self) {
+  @send_feedback()
   report = @primary.vacuum(@now)
   var message = "vacuum removed {space_text(report.removed)}"
   if report.kept_for_primary.versions > 0 {
     message.add(", kept {space_text(report.kept_for_primary)} for its own sessions")
+  }
+
+  if report.kept_for_standby.versions > 0 {
+    message.add(", kept {space_text(report.kept_for_standby)} for the standby")
   }
 
   @say("primary", message)

@@ -229,3 +229,37 @@ test "a new allowance applies to a pause that has begun" with scenarios {
     [3600s] standby: replay resumed after 3600s
     """))
 }
+
+test "with feedback, the primary keeps a report's versions until it closes" with scenarios {
+  with_tool(() => play("""
+    feedback on
+    delay 0s
+    {update("0s", "a", "first")}
+    open report standby
+    {update("0s", "a", "2")}
+    {update("0s", "a", "3")}
+    vacuum
+    [0s] primary: vacuum removed 1 version (2 bytes), kept 1 version (6 bytes) for the standby
+    get report a
+    [0s] report: a = first
+    close report
+    vacuum
+    [0s] primary: vacuum removed 1 version (6 bytes)
+    """))
+}
+
+test "feedback also covers a reader that opens while the link is down" with scenarios {
+  with_tool(() => play("""
+    feedback on
+    delay 0s
+    {update("0s", "a", "1")}
+    disconnect
+    {update("0s", "a", "2")}
+    vacuum
+    [0s] primary: vacuum removed 0 versions (0 bytes), kept 1 version (2 bytes) for the standby
+    open report standby
+    connect
+    get report a
+    [0s] report: a = 1
+    """))
+}

@@ -2,7 +2,7 @@
 import ./clock { Millis }
 import ./log { Entry, Log, Record }
 import ./rows { KeyRange, Rows, Space, Write }
-import ./snapshots { Lifespan, Snapshot, TransactionId }
+import ./snapshots { Feedback, Lifespan, Snapshot, TransactionId }
 
 // An open transaction. Its writes stay here until it commits, so an abort has nothing to undo.
 type Writer { id: TransactionId, writes: Map<Text, Text?> = Map() }
@@ -15,6 +15,7 @@ pub type Primary {
   snapshots: Map<Text, Snapshot> = Map(),  // Every writer and reader has one.
   writers: Map<Text, Writer> = Map(),
   locked_keys: Set<Text> = Set(),  // The keys that open transactions have written.
+  feedback: Feedback? = none,      // The last that was heard, which stands while the link is down.
 }
 
 pub fn Primary.new() -> Primary { Primary {} }
@@ -79,20 +80,28 @@ fn Primary.end_writer(edit self, name: Text) -> Writer {
   writer
 }
 
-// What became of the old versions in one vacuum.
-pub data VacuumReport { removed: Space = Space {}, kept_for_primary: Space = Space {} }
+pub fn Primary.hear_feedback(edit self, take feedback: Feedback?) { @feedback = feedback }
 
-// Removes every old version that no snapshot sees, even from between two that have to stay.
+// What became of the old versions in one vacuum. `kept_for_standby` is the extra space: those that
+// would have been removed if the standby hadn't asked.
+pub data VacuumReport {
+  removed: Space = Space {},
+  kept_for_primary: Space = Space {},
+  kept_for_standby: Space = Space {},
+}
+
+// Removes every old version that nobody needs, even from between two that have to stay.
 pub fn Primary.vacuum(edit self, now: Millis) -> VacuumReport {
   var report = VacuumReport {}
   cleanup = @rows.plan_cleanup((key, version) => {
-    if @is_in_use(version.lifespan) {
-      report.kept_for_primary.add(key, version)
-      return false
+    fate = @fate(version.lifespan)
+    match fate {
+      :removed => report.removed.add(key, version)
+      :kept_for_primary => report.kept_for_primary.add(key, version)
+      :kept_for_standby => report.kept_for_standby.add(key, version)
     }
 
-    report.removed.add(key, version)
-    true
+    fate is :removed
   })
 
   if not cleanup.keys.is_empty() {
@@ -103,8 +112,12 @@ pub fn Primary.vacuum(edit self, now: Millis) -> VacuumReport {
   report
 }
 
-fn Primary.is_in_use(self, lifespan: Lifespan) -> Bool {
-  @snapshots.any((_, snapshot) => snapshot.sees(lifespan))
+type Fate = removed | kept_for_primary | kept_for_standby
+
+fn Primary.fate(self, lifespan: Lifespan) -> Fate {
+  if @snapshots.any((_, snapshot) => snapshot.sees(lifespan)) { return :kept_for_primary }
+  if @feedback is some(feedback) and feedback.needs(lifespan) { return :kept_for_standby }
+  :removed
 }
 
 // Logs which transactions are open, for a standby that has missed their starts.

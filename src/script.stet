@@ -18,6 +18,7 @@ pub type Command =
   | vacuum
   | wait(Millis)
   | delay(Allowance)
+  | feedback(is_on: Bool)
   | disconnect
   | connect
 
@@ -37,6 +38,7 @@ table Verb   | usage: Str {
   vacuum     | "vacuum"
   wait       | "wait TIME, such as 500ms, 30s, 5m or 2h"
   delay      | "delay TIME|forever"
+  feedback   | "feedback on|off"
   disconnect | "disconnect"
   connect    | "connect"
 }
@@ -71,6 +73,8 @@ fn parse_operands(verb: Verb, operands: [Str], line: Str) -> Command? {
     (:wait, [time]) => :wait(try clock.parse(time))
     (:delay, ["forever"]) => :delay(:unlimited)
     (:delay, [time]) => :delay(:limited(try clock.parse(time)))
+    (:feedback, ["on"]) => :feedback(true)
+    (:feedback, ["off"]) => :feedback(false)
     (:disconnect, []) => :disconnect
     (:connect, []) => :connect
     else => none

@@ -38,6 +38,14 @@ pub fn Snapshot.has_seen_deletion(self, lifespan: Lifespan) -> Bool {
   lifespan.deleted_by is some(id) and @has_ended(id)
 }
 
+// The standby's request that the primary keep old versions. It covers the readers that are open,
+// and any that opens later, whose snapshot will be `replayed` or a newer one.
+pub data Feedback { readers: List<Snapshot>, replayed: Snapshot }
+
+pub fn Feedback.needs(self, lifespan: Lifespan) -> Bool {
+  not @replayed.has_seen_deletion(lifespan) or @readers.any(reader => reader.sees(lifespan))
+}
+
 test "a snapshot sees what had ended, in whatever order it began" {
   var now = Snapshot {}
   slow = now.start_transaction()

@@ -3,7 +3,7 @@
 import ./clock { Millis }
 import ./log { Position, Record }
 import ./rows { KeyRange, Rows }
-import ./snapshots { Snapshot }
+import ./snapshots { Feedback, Snapshot }
 
 // How long a record that has been received may wait for the readers in its way.
 pub type Allowance = limited(Millis) | unlimited
@@ -62,6 +62,12 @@ pub fn Standby.get(self, name: Text, key: Text) -> Text? { @rows.get(key, @reade
 
 pub fn Standby.scan(self, name: Text, range: KeyRange) -> List<(Text, Text)> {
   @rows.scan(range, @readers[name])
+}
+
+// A standby that refuses readers needs nothing. With none in its way, it replays all that has been
+// logged before it can take one.
+pub fn Standby.feedback(self) -> Feedback? {
+  Feedback { readers: @readers.values(), replayed: try @transactions }
 }
 
 // When the next record stops waiting. The allowance runs from its arrival, and not from the start
