@@ -8,11 +8,15 @@ import ./standby { Allowance, Standby }
 
 const default_allowance: Allowance = :limited(30_000)
 
+// How often the primary lists its open transactions without being asked.
+const announce_interval = 15_000
+
 // Why a session stopped before the script ended it.
 table Ending     | message: Str {
   write_conflict | "aborted by a write conflict"
   refused        | "refused: the standby doesn't know yet which transactions are open"
   canceled       | "canceled: replay had to remove rows of its snapshot"
+  killed         | "lost when its store was killed"
 }
 
 type Role = writer | reader(Store)
@@ -45,6 +49,7 @@ pub fn Cluster.new(take primary: Primary, take standby: Standby) -> Cluster {
   var cluster = Cluster { primary, standby }
   cluster.primary.announce(cluster.now)
   cluster.replicate()
+  cluster.transcript.clear()
   cluster
 }
 
@@ -73,6 +78,7 @@ pub fn Cluster.run(edit self, take command: Command) {
     :feedback(is_on) => @sends_feedback = is_on
     :disconnect => @disconnect()
     :connect => @is_connected = true
+    :announce => @primary.announce(@now)
   }
 
   @replicate()
@@ -93,6 +99,7 @@ fn Cluster.replicate(edit self) {
 // Replays until the standby has caught up, or has to wait for readers.
 fn Cluster.replay(edit self) {
   loop {
+    was_refusing = @standby.transactions is none
     match @standby.replay_next(@now, @allowance) {
       :caught_up => return
       :waiting(readers) => {
@@ -103,6 +110,10 @@ fn Cluster.replay(edit self) {
         for name in canceled { @stop_session(name, :canceled) }
         if @paused_since.take() is some(start) {
           @say("standby", "replay resumed after {clock.text(@now - start)}")
+        }
+
+        if was_refusing and @standby.transactions is not none {
+          @say("standby", "knows which transactions are open, and accepts queries")
         }
       }
     }
@@ -267,10 +278,46 @@ fn Cluster.vacuum(edit self) {
 
 fn Cluster.wait(edit self, time: Millis) {
   until = @now.checked_add(time) else fail Mistake { message: "the clock can't go that far" }
+
+  // Nothing begins or ends during a wait, so one list is enough, however long it is.
+  to_next_list = announce_interval - @now % announce_interval
+  if to_next_list <= time {
+    @advance_clock(@now + to_next_list)
+    @primary.announce(@now)
+    @replicate()
+  }
+
+  @advance_clock(until)
+}
+
+// Stops at each deadline on the way.
+fn Cluster.advance_clock(edit self, until: Millis) {
   while @standby.deadline(@allowance) is some(deadline) and deadline <= until {
     @now = deadline
     @replay()
   }
 
   @now = until
+}
+
+// Its first record tells the standby that the transactions which were open are gone.
+pub fn Cluster.restart_primary(edit self, take restarted: Primary) {
+  @say("primary", "killed, and restarted from its files")
+  @lose_sessions(:primary)
+  @primary = restarted
+  @primary.announce(@now)
+  @replicate()
+}
+
+pub fn Cluster.restart_standby(edit self, take restarted: Standby) {
+  @say("standby", "killed, and restarted from its files")
+  @lose_sessions(:standby)
+  @standby = restarted
+  @paused_since = none
+  @replicate()
+}
+
+fn Cluster.lose_sessions(edit self, store: Store) {
+  lost = @sessions.filter((_, session) => session.role.store() == store and session.ending is none)
+  for name in lost.keys().sorted() { @stop_session(name, :killed) }
 }

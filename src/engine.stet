@@ -2,7 +2,7 @@
 import error
 import ./cluster { Cluster }
 import ./primary_file { PrimaryFile }
-import ./script { Command }
+import ./script { Line }
 import ./standby_file { StandbyFile }
 
 pub type Engine {
@@ -21,7 +21,19 @@ pub fn Engine.open(folder: Path) -> Engine {
   Engine { cluster: Cluster.new(primary, standby), primary_file: log_file, standby_file: rows_file }
 }
 
-pub fn Engine.run(edit self, take command: Command) { @cluster.run(command) }
+pub fn Engine.run(edit self, take line: Line) {
+  match take line {
+    :command(command) => @cluster.run(command)
+    :kill(store) => {
+      // Saving in batches mustn't show, so a kill finds every earlier line already saved.
+      @save()
+      match store {
+        :primary => @cluster.restart_primary(@primary_file.reload())
+        :standby => @cluster.restart_standby(@standby_file.reload())
+      }
+    }
+  }
+}
 
 // The transcript reports commits, so it's only handed out once they're durable.
 pub fn Engine.save_and_take_transcript(edit self) -> Text {

@@ -35,7 +35,7 @@ fn run(options: Options) {
 }
 
 fn run_line(edit engine: Engine, line: [u8]) {
-  if script.parse(line) is some(command) { engine.run(command) }
+  if script.parse(line) is some(parsed) { engine.run(parsed) }
 }
 
 fn save_and_print(edit engine: Engine) { io.write_stdout(engine.save_and_take_transcript()) }

@@ -263,3 +263,55 @@ test "feedback also covers a reader that opens while the link is down" with scen
     [0s] report: a = 1
     """))
 }
+
+test "a killed standby refuses queries until the log lists what's open" with scenarios {
+  with_tool(() => play("""
+    begin slow
+    put slow a 1
+    {update("0s", "b", "2")}
+    open report standby
+    kill standby
+    [0s] standby: killed, and restarted from its files
+    [0s] report: lost when its store was killed
+    wait 14s
+    open report standby
+    [14s] report: refused: the standby doesn't know yet which transactions are open
+    scan report
+    [14s] report: refused: the standby doesn't know yet which transactions are open
+    wait 1s
+    [15s] standby: knows which transactions are open, and accepts queries
+    open report standby
+    commit slow
+    [15s] slow: committed
+    scan report
+    [15s] report: b = 2
+    [15s] report: 1 row
+    """))
+}
+
+test "a killed primary loses its open transactions, and the standby's readers go on"
+    with scenarios {
+  with_tool(() => play("""
+    {update("0s", "a", "1")}
+    begin open
+    put open a 2
+    open report standby
+    kill primary
+    [0s] primary: killed, and restarted from its files
+    [0s] open: lost when its store was killed
+    commit open
+    [0s] open: lost when its store was killed
+    {update("0s", "a", "3")}
+    get report a
+    [0s] report: a = 1
+    """))
+}
+
+test "a script can have the list logged at once" with scenarios {
+  with_tool(() => play("""
+    kill standby
+    [0s] standby: killed, and restarted from its files
+    announce
+    [0s] standby: knows which transactions are open, and accepts queries
+    """))
+}

@@ -4,12 +4,14 @@ import server/wal
 import ./log { Entry, Position }
 import ./primary { Primary }
 
+const file_name = "log"
+
 // One record of the file, which survives a crash whole or not at all.
 type Saved = entries(List<Entry>)
 
 Saved is Bytes { is_saved = true }
 
-pub type PrimaryFile { file: wal.BlockingLog, saved_to: Position }
+pub type PrimaryFile { folder: Path, file: wal.BlockingLog, saved_to: Position }
 
 fn restore(edit primary: Primary, record: [u8]) -> Bool {
   saved = bytes.try_decode<Saved>(record) else return false
@@ -23,8 +25,15 @@ fn restore(edit primary: Primary, record: [u8]) -> Bool {
 // Returns the file, which stays locked until the program ends, and the primary that it holds.
 pub fn open(folder: Path) -> (PrimaryFile, Primary) {
   var primary = Primary.new()
-  file = wal.open_blocking(folder, "log", record => restore(edit primary, record))
-  (PrimaryFile { file, saved_to: primary.log.end() }, primary)
+  file = wal.open_blocking(folder, file_name, record => restore(edit primary, record))
+  (PrimaryFile { folder, file, saved_to: primary.log.end() }, primary)
+}
+
+// Returns the primary that a restart would find.
+pub fn PrimaryFile.reload(self) -> Primary {
+  var primary = Primary.new()
+  wal.read(@folder, file_name, record => restore(edit primary, record))
+  primary
 }
 
 // Makes the primary's new entries durable.

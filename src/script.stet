@@ -21,6 +21,10 @@ pub type Command =
   | feedback(is_on: Bool)
   | disconnect
   | connect
+  | announce
+
+// A kill is the one line that needs the files, since the store restarts from them.
+pub type Line = command(Command) | kill(Store)
 
 // A line that can't be run, whether for its spelling or for where it stands in the script.
 pub data Mistake { message: Text }
@@ -41,19 +45,25 @@ table Verb   | usage: Str {
   feedback   | "feedback on|off"
   disconnect | "disconnect"
   connect    | "connect"
+  announce   | "announce"
+  kill       | "kill primary|standby"
 }
 
 // Returns none for a blank line or a comment.
-pub fn parse(line: [u8]) -> Command? {
+pub fn parse(line: [u8]) -> Line? {
   text = line.utf8() else fail Mistake { message: "the line isn't UTF-8" }
   words = text.words().list()
   first = try words.first()
   if first.starts_with("#") { return none }
 
   verb = Verb.from_name(first) else fail Mistake { message: "there's no command called {first}" }
-  command = parse_operands(verb, words[1..], text)
-    else fail Mistake { message: "expected {verb.usage}" }
-  command
+  parsed = match (verb, words[1..]) {
+    (:kill, [name]) => Store.from_name(name).map(store => Line.kill(store))
+    (_, operands) => parse_operands(verb, operands, text).map(command => Line.command(command))
+  }
+
+  if parsed is none { fail Mistake { message: "expected {verb.usage}" } }
+  parsed
 }
 
 fn parse_operands(verb: Verb, operands: [Str], line: Str) -> Command? {
@@ -77,6 +87,7 @@ fn parse_operands(verb: Verb, operands: [Str], line: Str) -> Command? {
     (:feedback, ["off"]) => :feedback(false)
     (:disconnect, []) => :disconnect
     (:connect, []) => :connect
+    (:announce, []) => :announce
     else => none
   }
 }

@@ -1,27 +1,28 @@
 test "a value is the rest of its line" {
   expect parse(" put\tw  title  A  tale # of two ")
-    == :write("w", Write { key: "title", value: "A  tale # of two" })
-  expect parse("delete w title") == :write("w", Write { key: "title", value: none })
+    == :command(:write("w", Write { key: "title", value: "A  tale # of two" }))
+  expect parse("delete w title") == :command(:write("w", Write { key: "title", value: none }))
 }
 
 test "a scan has up to two bounds" {
-  expect parse("scan r") == :scan("r", KeyRange {})
-  expect parse("scan r a") == :scan("r", KeyRange { from: "a" })
-  expect parse("scan r a b") == :scan("r", KeyRange { from: "a", to: "b" })
+  expect parse("scan r") == :command(:scan("r", KeyRange {}))
+  expect parse("scan r a") == :command(:scan("r", KeyRange { from: "a" }))
+  expect parse("scan r a b") == :command(:scan("r", KeyRange { from: "a", to: "b" }))
 }
 
+expect parse("kill standby") == :kill(:standby)
 expect parse(each("", " \t", "# begin w", "  #note")) is none
 
 test "a mistake says what was expected" {
   expect parse("put w a") fails Mistake { message: "expected put WRITER KEY VALUE" }
   expect parse("select r") fails Mistake { message: "there's no command called select" }
   expect parse([0xff]) fails Mistake { message: "the line isn't UTF-8" }
-  expect parse(each("begin", "begin a b", "open r moon", "wait 5", "scan r a b c")) fails Mistake {
-    ..,
-  }
+  expect parse(
+    each("begin", "begin a b", "open r moon", "wait 5", "kill", "scan r a b c")
+  ) fails Mistake { .. }
 }
 
 test "any value reads back, whatever spaces are in it" (value: Text) {
   if value.is_blank() { return }
-  expect parse("put w k {value}") == :write("w", Write { key: "k", value: value.trim() })
+  expect parse("put w k {value}") == :command(:write("w", Write { key: "k", value: value.trim() }))
 }

@@ -6,12 +6,14 @@ import ./log { Position, Record }
 import ./rows { Rows }
 import ./standby { Standby }
 
+const file_name = "rows"
+
 // One record of the file, which survives a crash whole or not at all.
 type Saved = changes(List<Record>, up_to: Position)
 
 Saved is Bytes { is_saved = true }
 
-pub type StandbyFile { file: wal.BlockingLog, saved_to: Position }
+pub type StandbyFile { folder: Path, file: wal.BlockingLog, saved_to: Position }
 
 type Contents { rows: Rows = Rows.new(), replayed: Position = 0 }
 
@@ -27,11 +29,20 @@ fn Contents.restore(edit self, record: [u8]) -> Bool {
   true
 }
 
+fn Contents.into_standby(take self) -> Standby { Standby.new(@rows, @replayed) }
+
 // Returns the file, which stays locked until the program ends, and the standby that it holds.
 pub fn open(folder: Path) -> (StandbyFile, Standby) {
   var contents = Contents {}
-  file = wal.open_blocking(folder, "rows", record => contents.restore(record))
-  (StandbyFile { file, saved_to: contents.replayed }, Standby.new(contents.rows, contents.replayed))
+  file = wal.open_blocking(folder, file_name, record => contents.restore(record))
+  (StandbyFile { folder, file, saved_to: contents.replayed }, contents.into_standby())
+}
+
+// Returns the standby that a restart would find.
+pub fn StandbyFile.reload(self) -> Standby {
+  var contents = Contents {}
+  wal.read(@folder, file_name, record => contents.restore(record))
+  contents.into_standby()
 }
 
 // Makes what the standby has replayed durable. `changes` are its changes since the last save.
