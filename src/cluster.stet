@@ -1,8 +1,9 @@
 // Runs a script's commands against the stores, and writes the transcript. It uses no files.
 import ./clock { Millis }
+import ./figures { Figures, Lag, space_text }
 import ./log { Record }
 import ./primary { Primary }
-import ./rows { KeyRange, Space, Write }
+import ./rows { KeyRange, Write }
 import ./script { Command, Mistake, Store }
 import ./standby { Allowance, Standby }
 
@@ -41,6 +42,7 @@ pub type Cluster {
   sends_feedback: Bool = false,
   allowance: Allowance = default_allowance,
   paused_since: Millis? = none,
+  figures: Figures = Figures.new(),
   sessions: Map<Text, Session> = Map(),
 }
 
@@ -78,6 +80,7 @@ pub fn Cluster.run(edit self, take command: Command) {
     :feedback(is_on) => @sends_feedback = is_on
     :disconnect => @disconnect()
     :connect => @is_connected = true
+    :status => @say("status", @figures.status(@lag()))
     :announce => @primary.announce(@now)
   }
 
@@ -107,6 +110,7 @@ fn Cluster.replay(edit self) {
         return
       }
       :replayed(canceled) => {
+        @figures.note_cancellations(canceled.size)
         for name in canceled { @stop_session(name, :canceled) }
         if @paused_since.take() is some(start) {
           @say("standby", "replay resumed after {clock.text(@now - start)}")
@@ -257,13 +261,10 @@ fn Cluster.disconnect(edit self) {
   @is_connected = false
 }
 
-fn space_text(space: Space) -> Text {
-  "{space.versions.with_noun("version", "versions")} ({space.bytes.with_noun("byte", "bytes")})"
-}
-
 fn Cluster.vacuum(edit self) {
   @send_feedback()
   report = @primary.vacuum(@now)
+  @figures.note_extra_space(report.kept_for_standby)
   var message = "vacuum removed {space_text(report.removed)}"
   if report.kept_for_primary.versions > 0 {
     message.add(", kept {space_text(report.kept_for_primary)} for its own sessions")
@@ -293,12 +294,26 @@ fn Cluster.wait(edit self, time: Millis) {
 // Stops at each deadline on the way.
 fn Cluster.advance_clock(edit self, until: Millis) {
   while @standby.deadline(@allowance) is some(deadline) and deadline <= until {
-    @now = deadline
+    @set_clock(deadline)
     @replay()
   }
 
-  @now = until
+  @set_clock(until)
 }
+
+// Lag grows only as the clock moves, so this sees each of its peaks.
+fn Cluster.set_clock(edit self, time: Millis) {
+  @now = time
+  @figures.note_lag(@lag())
+}
+
+fn Cluster.lag(self) -> Lag {
+  records = @primary.log.end() - @standby.replayed
+  if records == 0 { return Lag {} }
+  Lag { records, age: @now - @primary.log.logged_at(@standby.replayed) }
+}
+
+pub fn Cluster.summarize(edit self) { @say("summary", @figures.summary()) }
 
 // Its first record tells the standby that the transactions which were open are gone.
 pub fn Cluster.restart_primary(edit self, take restarted: Primary) {

@@ -35,6 +35,8 @@ pub fn Engine.run(edit self, take line: Line) {
   }
 }
 
+pub fn Engine.summarize(edit self) { @cluster.summarize() }
+
 // The transcript reports commits, so it's only handed out once they're durable.
 pub fn Engine.save_and_take_transcript(edit self) -> Text {
   @save()

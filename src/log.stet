@@ -39,6 +39,12 @@ pub fn Log.end(self) -> Position { @start + @entries.size }
 
 pub fn Log.append(edit self, take entry: Entry) { @entries.push_back(entry) }
 
+pub fn Log.logged_at(self, position: Position) -> Millis {
+  require @start <= position < @end()
+
+  @entries[position - @start].logged_at
+}
+
 pub fn Log.entries_from(self, position: Position) -> List<Entry> {
   require @start <= position <= @end()
 

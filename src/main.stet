@@ -32,6 +32,9 @@ fn run(options: Options) {
       save_and_print(edit engine)
     }
   }
+
+  engine.summarize()
+  save_and_print(edit engine)
 }
 
 fn run_line(edit engine: Engine, line: [u8]) {

@@ -10,11 +10,19 @@ fn with_tool(scene: fn()) {
 }
 
 // Runs the lines of a dialogue that don't begin with a time, and expects it to print those that do.
+// A dialogue may leave out the summary that ends every run.
 fn play(dialogue: Str) {
   lines = dialogue.lines()
   commands = lines.filter(line => not line.starts_with("[")).join("\n")
-  printed = lines.filter(line => line.starts_with("[")).map(line => "{line}\n").join("")
-  expect run_command("db", input: commands) == CommandResult { stdout: printed }
+  result = run_command("db", input: commands)
+  expect result.exit_code == 0 and result.stderr == ""
+
+  var printed = result.stdout.lines()
+  if not dialogue.contains("] summary: ") {
+    expect printed.pop() is some(last) and last.contains("] summary: ")
+  }
+
+  expect printed == lines.filter(line => line.starts_with("["))
 }
 
 test "a reader on the primary keeps its snapshot" with scenarios {
@@ -313,5 +321,34 @@ test "a script can have the list logged at once" with scenarios {
     [0s] standby: killed, and restarted from its files
     announce
     [0s] standby: knows which transactions are open, and accepts queries
+    """))
+}
+
+test "status gives the figures as they stand, and the summary gives their peaks" with scenarios {
+  with_tool(() => play("""
+    delay 10s
+    {update("0s", "a", "1")}
+    open first standby
+    {update("0s", "a", "2")}
+    open second standby
+    vacuum
+    [0s] primary: vacuum removed 1 version (2 bytes)
+    [0s] standby: replay paused for first, until 10s at most
+    feedback on
+    {update("0s", "a", "3")}
+    wait 4s
+    vacuum
+    [4s] primary: vacuum removed 0 versions (0 bytes), kept 1 version (2 bytes) for the standby
+    status
+    [4s] status: lag 4s (3 records), 0 cancellations, extra space 1 version (2 bytes)
+    wait 8s
+    [10s] first: canceled: replay had to remove rows of its snapshot
+    [10s] standby: replay resumed after 10s
+    close second
+    vacuum
+    [12s] primary: vacuum removed 1 version (2 bytes)
+    status
+    [12s] status: lag 0s (0 records), 1 cancellation, extra space 0 versions (0 bytes)
+    [12s] summary: peak lag 10s, 1 cancellation, peak extra space 1 version (2 bytes)
     """))
 }

@@ -22,6 +22,7 @@ pub type Command =
   | disconnect
   | connect
   | announce
+  | status
 
 // A kill is the one line that needs the files, since the store restarts from them.
 pub type Line = command(Command) | kill(Store)
@@ -46,6 +47,7 @@ table Verb   | usage: Str {
   disconnect | "disconnect"
   connect    | "connect"
   announce   | "announce"
+  status     | "status"
   kill       | "kill primary|standby"
 }
 
@@ -88,6 +90,7 @@ fn parse_operands(verb: Verb, operands: [Str], line: Str) -> Command? {
     (:disconnect, []) => :disconnect
     (:connect, []) => :connect
     (:announce, []) => :announce
+    (:status, []) => :status
     else => none
   }
 }
