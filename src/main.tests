@@ -1,5 +1,7 @@
 // These tests run the real main on a simulated machine.
+import random
 import server/scenarios { CommandResult, becomes_true, run_command, start_command }
+import ./model { Model }
 
 // The scene starts with empty stores in db. Making them logs a note, which no later run repeats.
 fn with_tool(scene: fn()) {
@@ -351,4 +353,32 @@ test "status gives the figures as they stand, and the summary gives their peaks"
     [12s] status: lag 0s (0 records), 1 cancellation, extra space 0 versions (0 bytes)
     [12s] summary: peak lag 10s, 1 cancellation, peak extra space 1 version (2 bytes)
     """))
+}
+
+// Runs three random scripts on the same stores, and returns all that they printed.
+fn check_against_model(seed: u32) -> Text {
+  var rng = random.new(seed), model = Model.new(), printed = ""
+  with_tool(
+    () => for _ in 0..3 {
+      model.play(edit rng, 300)
+      expect run_command("db", input: model.script) == CommandResult { stdout: model.printed }
+      printed.add(model.printed)
+      model = model.next_run()
+    }
+  )
+  printed
+}
+
+test "random scripts print just what the model does" (seed: u32) with scenarios {
+  set_time_limit(120s)
+  _ = check_against_model(seed)
+}
+
+test "the random scripts reach every kind of event" with scenarios {
+  printed = check_against_model(1)
+  for event in "paused resumed canceled refused accepts lost conflict own".words() {
+    expect printed.contains(event)
+  }
+
+  expect printed.contains("for the standby")
 }

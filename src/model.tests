@@ -1,0 +1,331 @@
+// A slow, plain model of both stores, which shares no code with them. It has no transaction ids and
+// no version chains: a snapshot is a copy of the whole table. It makes up a script a line at a
+// time, and works out what that should print. Its times are whole seconds.
+import random
+
+// `serial` tells one version from every other.
+data Cell { value: Text, serial: Int }
+data OldCell { key: Text, cell: Cell, replaced_at: Int }
+
+data Session {
+  is_on_standby: Bool = false,
+  view: Map<Text, Cell>,
+  writes: Map<Text, Text?> = Map(),
+  ending: Text? = none,
+}
+
+fn Session.sees(self, serial: Int) -> Bool {
+  @ending is none and @view.any((_, cell) => cell.serial == serial)
+}
+
+data LogItem {
+  logged_at: Int,
+  received_at: Int? = none,
+  table_after: Map<Text, Cell>,
+  removed: List<Int> = [],
+  is_list: Bool = false,
+}
+
+data Request { readers: List<Session>, replayed: Int }
+
+pub type Model {
+  pub readonly script: Text = "",
+  pub readonly printed: Text = "",
+  now: Int = 0,
+  latest: Map<Text, Cell> = Map(),
+  old_cells: List<OldCell> = [],
+  serial: Int = 0,
+  sessions: Map<Text, Session> = Map(),
+  log: List<LogItem> = [],
+  replayed: Int = 0,
+  is_ready: Bool = true,
+  is_connected: Bool = true,
+  delay: Int? = 30,
+  sends_feedback: Bool = false,
+  request: Request? = none,
+  paused_since: Int? = none,
+  peak_lag: Int = 0,
+  cancellations: Int = 0,
+  extra: List<OldCell> = [],
+  peak_extra: List<OldCell> = [],
+}
+
+pub fn Model.new() -> Model { Model {}.next_run() }
+
+// Only the data outlasts a run.
+pub fn Model.next_run(self) -> Model {
+  var next = Model { latest: @latest, old_cells: @old_cells, serial: @serial, log: @log }
+  next.append(is_list: true)
+  next.replayed = next.log.size
+  next
+}
+
+pub fn Model.play(edit self, edit rng: random.Rng, steps: Size) {
+  for _ in 0..steps {
+    @step(edit rng)
+    @settle()
+  }
+
+  @say("summary", "peak lag {@peak_lag}s, {@canceled()}, peak extra space {space(@peak_extra)}")
+}
+
+fn pick(edit rng: random.Rng, words: Str) -> Text {
+  rng.choice(words.words().list()) else panic("there's nothing to pick")
+}
+
+fn Model.step(edit self, edit rng: random.Rng) {
+  match rng.below(100) {
+    0..=39 => @writer_step(edit rng, pick(edit rng, "w1 w1 w1 w2 w3"))
+    40..=69 => @reader_step(edit rng, pick(edit rng, "r1 r2 r3 r4"))
+    70..=79 => @vacuum()
+    80..=86 => @wait(rng.choice([0, 1, 2, 5, 14, 40]) else 0)
+    87..=88 => {
+      @delay = rng.choice([some(0), some(2), some(5), some(30), none]) else none
+      @run(if @delay is some(seconds) { "delay {seconds}s" } else { "delay forever" })
+    }
+    89..=90 => {
+      @sends_feedback = rng.below(2) == 0
+      @run(if @sends_feedback { "feedback on" } else { "feedback off" })
+    }
+    91..=93 => {
+      @is_connected = rng.below(3) > 0
+      @run(if @is_connected { "connect" } else { "disconnect" })
+    }
+    94 => {
+      @run("announce")
+      @append(is_list: true)
+    }
+    95..=96 => @kill(pick(edit rng, "primary standby"))
+    else => {
+      @run("status")
+      lag = "{@lag()}s ({(@log.size - @replayed).with_noun("record", "records")})"
+      @say("status", "lag {lag}, {@canceled()}, extra space {space(@extra)}")
+    }
+  }
+}
+
+fn Model.run(edit self, line: Str) { @script.add("{line}\n") }
+
+fn Model.say(edit self, who: Str, what: Str) { @printed.add("[{@now}s] {who}: {what}\n") }
+
+fn Model.stop(edit self, name: Text, why: Text) {
+  @sessions[name].ending = why
+  @say(name, why)
+}
+
+fn Model.append(edit self, removed: [Int] = [], is_list: Bool = false) {
+  @log.push(LogItem { logged_at: @now, table_after: @latest, removed, is_list })
+}
+
+fn Model.writer_step(edit self, edit rng: random.Rng, name: Text) {
+  session = @sessions.get(name) else {
+    @run("begin {name}")
+    @sessions[name] = Session { view: @latest }
+    @append()
+    return
+  }
+
+  key = pick(edit rng, "a b c d e")
+  match rng.below(12) {
+    0..=4 => @write(name, key, "v{rng.below(200)}")
+    5 => @write(name, key, none)
+    6 => @query(edit rng, name)
+    7 => {
+      @run("abort {name}")
+      if session.ending is none { @append() }
+      _ = @sessions.swap_remove(name)
+    }
+    else => @commit(name)
+  }
+}
+
+fn Model.write(edit self, name: Text, key: Text, value: Text?) {
+  @run(if value is some(text) { "put {name} {key} {text}" } else { "delete {name} {key}" })
+  if @sessions[name].ending is some(why) { return @say(name, why) }
+
+  is_taken =
+    @sessions.any((other, it) => other != name and it.ending is none and it.writes.has(key))
+  if is_taken or @sessions[name].view.get(key) != @latest.get(key) {
+    @stop(name, "aborted by a write conflict")
+    @append()
+  } else {
+    @sessions[name].writes[key] = value
+  }
+}
+
+fn Model.commit(edit self, name: Text) {
+  @run("commit {name}")
+  session = @sessions.swap_remove(name) else panic("it's open")
+  if session.ending is some(why) { return @say(name, why) }
+
+  for key, written in session.writes {
+    if @latest.swap_remove(key) is some(cell) {
+      @old_cells.push(OldCell { key, cell, replaced_at: @log.size })
+    }
+
+    @serial += 1
+    if written is some(value) { @latest[key] = Cell { value, serial: @serial } }
+  }
+
+  @append()
+  @say(name, "committed")
+}
+
+fn Model.reader_step(edit self, edit rng: random.Rng, name: Text) {
+  session = @sessions.get(name) else return @open(name, rng.below(5) > 0)
+  if session.ending is not none and rng.below(2) == 0 { return @open(name, true) }
+  if rng.below(4) > 0 { return @query(edit rng, name) }
+  @run("close {name}")
+  _ = @sessions.swap_remove(name)
+}
+
+fn Model.open(edit self, name: Text, is_on_standby: Bool) {
+  @run("open {name} {if is_on_standby { "standby" } else { "primary" }}")
+  view = if is_on_standby { @log[@replayed - 1].table_after } else { @latest }
+  @sessions[name] = Session { is_on_standby, view }
+  if is_on_standby and not @is_ready {
+    @stop(name, "refused: the standby doesn't know yet which transactions are open")
+  }
+}
+
+fn Model.query(edit self, edit rng: random.Rng, name: Text) {
+  session = copy @sessions[name]
+  var rows = Map.of(session.view.entry_list(), entry => (entry.key, some(entry.value.value)))
+  for key, written in session.writes { rows[key] = written }
+
+  (from, to) = (pick(edit rng, "a b c d e"), pick(edit rng, "a c e f"))
+  (line, keys) = match rng.below(4) {
+    0 => ("get {name} {from}", rows.keys().filter(key => key == from))
+    1 => ("scan {name} {from} {to}", rows.keys().filter(key => key >= from and key < to))
+    else => ("scan {name}", rows.keys())
+  }
+
+  @run(line)
+  if session.ending is some(why) { return @say(name, why) }
+  found = keys.sorted().filter_map(key => rows[key].map(value => "{key} = {value}"))
+  for row in found { @say(name, row) }
+  if line.starts_with("scan") {
+    @say(name, found.size.with_noun("row", "rows"))
+  } else if found.is_empty() {
+    @say(name, "no row for {from}")
+  }
+}
+
+fn bytes_in(cells: [OldCell]) -> Int { cells.sum(it => it.key.size + it.cell.value.size) }
+
+fn space(cells: [OldCell]) -> Text {
+  "{cells.size.with_noun("version", "versions")} ({bytes_in(cells).with_noun("byte", "bytes")})"
+}
+
+fn Model.canceled(self) -> Text { @cancellations.with_noun("cancellation", "cancellations") }
+
+fn Model.lag(self) -> Int {
+  if @log.get(@replayed) is some(next) { @now - next.logged_at } else { 0 }
+}
+
+fn Model.vacuum(edit self) {
+  @run("vacuum")
+  var own = List<OldCell>(), asked = List<OldCell>(), removed = List<OldCell>()
+  for it in @old_cells {
+    if @sessions.any((_, session) => not session.is_on_standby and session.sees(it.cell.serial)) {
+      own.push(it)
+    } else if @request is some(request)
+        and (it.replaced_at >= request.replayed
+          or request.readers.any(r => r.sees(it.cell.serial))) {
+      asked.push(it)
+    } else {
+      removed.push(it)
+    }
+  }
+
+  var message = "vacuum removed {space(removed)}"
+  if not own.is_empty() { message.add(", kept {space(own)} for its own sessions") }
+  if not asked.is_empty() { message.add(", kept {space(asked)} for the standby") }
+  @say("primary", message)
+  if not removed.is_empty() { @append(removed.map(it => it.cell.serial)) }
+  if bytes_in(asked) > bytes_in(@peak_extra) { @peak_extra = asked }
+  @old_cells = own + asked
+  @extra = asked
+}
+
+fn Model.wait(edit self, seconds: Int) {
+  @run("wait {seconds}s")
+  var has_listed = false
+  for _ in 0..seconds {
+    @now += 1
+    @peak_lag = max(@peak_lag, @lag())
+    @settle()
+    if @now % 15 == 0 and not has_listed {
+      has_listed = true
+      @append(is_list: true)
+      @settle()
+    }
+  }
+}
+
+fn Model.kill(edit self, store: Str) {
+  @run("kill {store}")
+  @say(store, "killed, and restarted from its files")
+  for name in @sessions.keys().sorted() {
+    if @sessions[name].is_on_standby == (store == "standby") and @sessions[name].ending is none {
+      @stop(name, "lost when its store was killed")
+    }
+  }
+
+  if store == "standby" {
+    (@is_ready, @paused_since) = (false, none)
+    for edit item in @log { item.received_at = none }
+  } else {
+    @request = none
+    @append(is_list: true)
+  }
+}
+
+// Everything that the link and the standby do of their own accord.
+fn Model.settle(edit self) {
+  if @is_connected {
+    for edit item in @log[@replayed..] { item.received_at = item.received_at else @now }
+  }
+
+  while @replay_one() {}
+  if @is_connected {
+    readers = @sessions.values().filter(session => session.is_on_standby)
+    @request = if @sends_feedback and @is_ready {
+      Request { readers, replayed: @replayed }
+    } else {
+      none
+    }
+  }
+}
+
+fn Model.replay_one(edit self) -> Bool {
+  item = @log.get(@replayed) else return false
+  received_at = item.received_at else return false
+  readers = @sessions.keys().sorted().filter(name => {
+    @sessions[name].is_on_standby and item.removed.any(serial => @sessions[name].sees(serial))
+  })
+
+  if not readers.is_empty() and not (@delay is some(delay) and @now - received_at >= delay) {
+    if @paused_since is none {
+      @paused_since = @now
+      limit = @delay.map(delay => "until {received_at + delay}s at most") else "with no limit"
+      @say("standby", "replay paused for {readers.join(", ")}, {limit}")
+    }
+
+    return false
+  }
+
+  for name in readers {
+    @stop(name, "canceled: replay had to remove rows of its snapshot")
+  }
+
+  @cancellations += readers.size
+  @replayed += 1
+  if @paused_since.take() is some(start) { @say("standby", "replay resumed after {@now - start}s") }
+  if item.is_list and not @is_ready {
+    @is_ready = true
+    @say("standby", "knows which transactions are open, and accepts queries")
+  }
+
+  true
+}
