@@ -57,6 +57,9 @@ pub fn Cluster.new(take primary: Primary, take standby: Standby) -> Cluster {
 
 pub fn Cluster.take_standby_changes(edit self) -> List<Record> { @standby.take_unsaved_changes() }
 
+// Call this once the standby's files hold all that it has replayed.
+pub fn Cluster.forget_replayed_log(edit self) { @primary.forget_log_before(@standby.replayed) }
+
 pub fn Cluster.take_transcript(edit self) -> Text { replace(edit @transcript, "") }
 
 fn Cluster.say(edit self, speaker: Str, message: Str) {

@@ -11,9 +11,9 @@ pub type Engine {
   standby_file: StandbyFile,
 }
 
-pub fn Engine.open(folder: Path) -> Engine {
-  (log_file, primary) = primary_file.open("{folder}/primary")
-  (rows_file, standby) = standby_file.open("{folder}/standby")
+pub fn Engine.open(folder: Path, checkpoint_bytes: Size) -> Engine {
+  (log_file, primary) = primary_file.open("{folder}/primary", checkpoint_bytes)
+  (rows_file, standby) = standby_file.open("{folder}/standby", checkpoint_bytes)
   if standby.replayed > primary.log.end() {
     fail error.other("the standby is ahead of the primary, whose files must have been replaced")
   }
@@ -48,4 +48,8 @@ fn Engine.save(edit self) {
   @primary_file.save(@cluster.primary)
   changes = @cluster.take_standby_changes()
   @standby_file.save(changes, @cluster.standby.replayed)
+
+  @cluster.forget_replayed_log()
+  @primary_file.checkpoint_if_due(@cluster.primary)
+  @standby_file.checkpoint_if_due(@cluster.standby)
 }

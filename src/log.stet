@@ -30,7 +30,7 @@ pub fn Record.apply_to(self, edit rows: Rows) {
 
 pub data Entry { logged_at: Millis, record: Record }
 
-// The entries from `start` on.
+// The entries from `start` on. The standby has saved the earlier ones.
 pub type Log { pub readonly start: Position, entries: Deque<Entry> = Deque() }
 
 pub fn Log.new(start: Position) -> Log { Log { start } }
@@ -38,6 +38,13 @@ pub fn Log.new(start: Position) -> Log { Log { start } }
 pub fn Log.end(self) -> Position { @start + @entries.size }
 
 pub fn Log.append(edit self, take entry: Entry) { @entries.push_back(entry) }
+
+pub fn Log.forget_before(edit self, position: Position) {
+  require @start <= position <= @end()
+
+  for _ in @start..position { @entries.pop_front() }
+  @start = position
+}
 
 pub fn Log.logged_at(self, position: Position) -> Millis {
   require @start <= position < @end()

@@ -8,7 +8,11 @@ import ./script { Mistake }
 
 // Runs a script of writers and readers against the stores in FOLDER, which is made if it's missing.
 // With no SCRIPT, it reads standard input.
-data Options { folder: cli.File, script: cli.File? }
+data Options {
+  folder: cli.File,
+  script: cli.File?,
+  checkpoint_bytes: Size = 4_194_304,  // rewrite a store's file once it has grown by this much
+}
 
 Options is cli.Cli { folder as "FOLDER", script as "SCRIPT" }
 
@@ -20,7 +24,7 @@ const transcript_batch_bytes = 1 << 20
 // The lines that have already arrived share one save. A script that's typed gets one for each line.
 fn run(options: Options) {
   var input = io.reader_or_stdin(options.script?.path())
-  var engine = Engine.open(options.folder.path()), line_number = 0
+  var engine = Engine.open(options.folder.path(), options.checkpoint_bytes), line_number = 0
   while input.read_line() is some(line) {
     line_number += 1
     run_line(edit engine, line) catch Mistake(mistake) {

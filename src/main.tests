@@ -356,12 +356,12 @@ test "status gives the figures as they stand, and the summary gives their peaks"
 }
 
 // Runs three random scripts on the same stores, and returns all that they printed.
-fn check_against_model(seed: u32) -> Text {
+fn check_against_model(seed: u32, command: Str) -> Text {
   var rng = random.new(seed), model = Model.new(), printed = ""
   with_tool(
     () => for _ in 0..3 {
       model.play(edit rng, 300)
-      expect run_command("db", input: model.script) == CommandResult { stdout: model.printed }
+      expect run_command(command, input: model.script) == CommandResult { stdout: model.printed }
       printed.add(model.printed)
       model = model.next_run()
     }
@@ -371,14 +371,29 @@ fn check_against_model(seed: u32) -> Text {
 
 test "random scripts print just what the model does" (seed: u32) with scenarios {
   set_time_limit(120s)
-  _ = check_against_model(seed)
+  _ = check_against_model(seed, each("db", "db --checkpoint-bytes 1"))
 }
 
 test "the random scripts reach every kind of event" with scenarios {
-  printed = check_against_model(1)
+  printed = check_against_model(1, "db")
   for event in "paused resumed canceled refused accepts lost conflict own".words() {
     expect printed.contains(event)
   }
 
   expect printed.contains("for the standby")
+}
+
+test "checkpoints keep the files as small as the data" with scenarios {
+  with_tool(() => {
+    script = "begin w\nput w a {"x".repeat(1000)}\ncommit w\nvacuum\n"
+    for _ in 0..50 {
+      expect run_command("db --checkpoint-bytes 1", input: script).exit_code == 0
+    }
+
+    for file in ["primary/log.0", "primary/log.1", "standby/rows.0", "standby/rows.1"] {
+      // A log file ends in zeros, which are room for its next records.
+      expect scenarios.read_file_bytes("db/{file}") is some(saved)
+        and saved.count(b => b != 0) < 10_000
+    }
+  })
 }

@@ -1,7 +1,7 @@
 // The store that takes writes. It runs transactions under snapshot isolation, and logs them.
 import ./clock { Millis }
-import ./log { Entry, Log, Record }
-import ./rows { KeyRange, Rows, Space, Write }
+import ./log { Entry, Log, Position, Record }
+import ./rows { KeyRange, Row, Rows, Space, Write }
 import ./snapshots { Feedback, Lifespan, Snapshot, TransactionId }
 
 // An open transaction. Its writes stay here until it commits, so an abort has nothing to undo.
@@ -19,6 +19,18 @@ pub type Primary {
 }
 
 pub fn Primary.new() -> Primary { Primary {} }
+
+// Begins a restart from a checkpoint, whose rows and log entries follow.
+pub fn Primary.at_checkpoint(next_id: TransactionId, log_start: Position) -> Primary {
+  Primary { log: Log.new(log_start), transactions: Snapshot { next_id } }
+}
+
+pub fn Primary.restore_rows(edit self, take part: List<Row>) { @rows.restore_part(part) }
+
+// Restores an entry that the checkpoint's rows already include, but the standby's files may not.
+pub fn Primary.restore_entry(edit self, take entry: Entry) { @log.append(entry) }
+
+pub fn Primary.forget_log_before(edit self, position: Position) { @log.forget_before(position) }
 
 // Repeats an entry of the primary's own log as it starts. A transaction that never committed has
 // left no rows, and so simply isn't open any more.

@@ -1,13 +1,19 @@
-// The primary's files, which are a write-ahead log of its entries.
+// The primary's files, which hold a checkpoint and then the log entries that have followed it.
 import bytes { Bytes }
 import server/wal
 import ./log { Entry, Position }
 import ./primary { Primary }
+import ./rows { Row }
+import ./snapshots { TransactionId }
 
 const file_name = "log"
 
 // One record of the file, which survives a crash whole or not at all.
-type Saved = entries(List<Entry>)
+type Saved =
+  | entries(List<Entry>)
+  | checkpoint(next_id: TransactionId, log_start: Position)  // The next two cases belong to it.
+  | rows(List<Row>)
+  | kept_for_standby(Entry)
 
 Saved is Bytes { is_saved = true }
 
@@ -17,15 +23,19 @@ fn restore(edit primary: Primary, record: [u8]) -> Bool {
   saved = bytes.try_decode<Saved>(record) else return false
   match take saved {
     :entries(entries) => for entry in take entries { primary.redo(entry) }
+    :checkpoint(next_id, log_start) => primary = Primary.at_checkpoint(next_id, log_start)
+    :rows(part) => primary.restore_rows(part)
+    :kept_for_standby(entry) => primary.restore_entry(entry)
   }
 
   true
 }
 
 // Returns the file, which stays locked until the program ends, and the primary that it holds.
-pub fn open(folder: Path) -> (PrimaryFile, Primary) {
+pub fn open(folder: Path, checkpoint_bytes: Size) -> (PrimaryFile, Primary) {
   var primary = Primary.new()
-  file = wal.open_blocking(folder, file_name, record => restore(edit primary, record))
+  var file = wal.open_blocking(folder, file_name, record => restore(edit primary, record))
+  file.set_checkpoint_size(checkpoint_bytes)
   (PrimaryFile { folder, file, saved_to: primary.log.end() }, primary)
 }
 
@@ -41,4 +51,16 @@ pub fn PrimaryFile.save(edit self, primary: Primary) {
   if @saved_to == primary.log.end() { return }
   @file.append(bytes.encode(Saved.entries(primary.log.entries_from(@saved_to))))
   @saved_to = primary.log.end()
+}
+
+pub fn PrimaryFile.checkpoint_if_due(edit self, primary: Primary) {
+  require @saved_to == primary.log.end()
+
+  @file.checkpoint_if_due(put => {
+    put(bytes.encode(Saved.checkpoint(primary.transactions.next_id, primary.log.start)))
+    primary.rows.each_part(part => put(bytes.encode(Saved.rows(part))))
+    for entry in primary.log.entries_from(primary.log.start) {
+      put(bytes.encode(Saved.kept_for_standby(entry)))
+    }
+  })
 }

@@ -114,3 +114,28 @@ pub fn Rows.clean(edit self, cleanup: Cleanup) {
     if versions.is_empty() { _ = @versions.remove(key) }
   }
 }
+
+// A key and its versions, as the files hold them.
+pub data Row { key: Text, versions: List<Version> }
+
+// Passes on all the rows about a megabyte at a time, so that saving them needs no second copy.
+pub fn Rows.each_part<E>(self, handle: fn(List<Row>) fails E) {
+  var part = List<Row>(), space = Space {}
+  for (key, versions) in @versions.pairs() {
+    part.push(Row { key, versions })
+    for version in versions { space.add(key, version) }
+    if space.bytes >= 1 << 20 {
+      handle(replace(edit part, []))
+      space = Space {}
+    }
+  }
+
+  if not part.is_empty() { handle(part) }
+}
+
+pub fn Rows.restore_part(edit self, take part: List<Row>) {
+  for row in take part {
+    if row.versions.any(version => version.is_old()) { @keys_with_old_versions.add(row.key) }
+    _ = @versions.put(row.key, row.versions)
+  }
+}

@@ -50,3 +50,15 @@ test "a deleted row leaves nothing behind once it's cleaned" {
   rows.clean(rows.plan_cleanup((_, _) => true))
   expect rows.versions.keys() == ["b"]
 }
+
+test "rows that are saved in parts come back with their old versions" {
+  var rows = sample(), restored = Rows.new(), parts = 0
+  rows.commit(3, [Write { key: "a", value: "x".repeat(1 << 20) }])
+  rows.each_part(part => {
+    parts += 1
+    restored.restore_part(part)
+  })
+
+  expect parts == 2 and restored.versions.values() == rows.versions.values()
+  expect restored.keys_with_old_versions == Set.of(["a", "b"])
+}

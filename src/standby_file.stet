@@ -3,13 +3,17 @@
 import bytes { Bytes }
 import server/wal
 import ./log { Position, Record }
-import ./rows { Rows }
+import ./rows { Row, Rows }
 import ./standby { Standby }
 
 const file_name = "rows"
 
 // One record of the file, which survives a crash whole or not at all.
-type Saved = changes(List<Record>, up_to: Position)
+type Saved =
+  | changes(List<Record>, up_to: Position)
+  | copy_started  // The `rows` that follow replace all others.
+  | rows(List<Row>)
+  | copy_ended(Position)
 
 Saved is Bytes { is_saved = true }
 
@@ -24,6 +28,9 @@ fn Contents.restore(edit self, record: [u8]) -> Bool {
       for change in changes { change.apply_to(edit @rows) }
       @replayed = up_to
     }
+    :copy_started => self = Contents {}
+    :rows(part) => @rows.restore_part(part)
+    :copy_ended(position) => @replayed = position
   }
 
   true
@@ -32,9 +39,10 @@ fn Contents.restore(edit self, record: [u8]) -> Bool {
 fn Contents.into_standby(take self) -> Standby { Standby.new(@rows, @replayed) }
 
 // Returns the file, which stays locked until the program ends, and the standby that it holds.
-pub fn open(folder: Path) -> (StandbyFile, Standby) {
+pub fn open(folder: Path, checkpoint_bytes: Size) -> (StandbyFile, Standby) {
   var contents = Contents {}
-  file = wal.open_blocking(folder, file_name, record => contents.restore(record))
+  var file = wal.open_blocking(folder, file_name, record => contents.restore(record))
+  file.set_checkpoint_size(checkpoint_bytes)
   (StandbyFile { folder, file, saved_to: contents.replayed }, contents.into_standby())
 }
 
@@ -50,4 +58,16 @@ pub fn StandbyFile.save(edit self, take changes: List<Record>, replayed: Positio
   if @saved_to == replayed { return }
   @file.append(bytes.encode(Saved.changes(changes, replayed)))
   @saved_to = replayed
+}
+
+pub fn StandbyFile.checkpoint_if_due(edit self, standby: Standby) {
+  require @saved_to == standby.replayed
+
+  @file.checkpoint_if_due(put => write_copy(standby, put))
+}
+
+fn write_copy<E>(standby: Standby, put: fn([u8]) fails E) {
+  put(bytes.encode(Saved.copy_started))
+  standby.rows.each_part(part => put(bytes.encode(Saved.rows(part))))
+  put(bytes.encode(Saved.copy_ended(standby.replayed)))
 }
