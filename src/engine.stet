@@ -3,6 +3,7 @@ import error
 import ./cluster { Cluster }
 import ./primary_file { PrimaryFile }
 import ./script { Line }
+import ./standby { Standby }
 import ./standby_file { StandbyFile }
 
 pub type Engine {
@@ -13,9 +14,17 @@ pub type Engine {
 
 pub fn Engine.open(folder: Path, checkpoint_bytes: Size) -> Engine {
   (log_file, primary) = primary_file.open("{folder}/primary", checkpoint_bytes)
-  (rows_file, standby) = standby_file.open("{folder}/standby", checkpoint_bytes)
+  var (rows_file, standby) = standby_file.open("{folder}/standby", checkpoint_bytes)
   if standby.replayed > primary.log.end() {
     fail error.other("the standby is ahead of the primary, whose files must have been replaced")
+  }
+
+  if standby.replayed < primary.log.start {
+    Log.line(
+      "standby: the log that it needs is gone, so its rows are being copied from the primary"
+    )
+    standby = Standby.new(primary.rows, primary.log.end())
+    rows_file.replace_contents(standby)
   }
 
   Engine { cluster: Cluster.new(primary, standby), primary_file: log_file, standby_file: rows_file }

@@ -397,3 +397,24 @@ test "checkpoints keep the files as small as the data" with scenarios {
     }
   })
 }
+
+// Leaves a row and its old version in the primary's checkpoint, and the standby with no files.
+fn lose_standby() {
+  script = "{update("0s", "a", "1")}\n{update("0s", "a", "2")}".replace("[0s]", "#")
+  expect run_command("db --checkpoint-bytes 1", input: script).exit_code == 0
+  for name in ["rows.0", "rows.1"] { scenarios.remove_file("db/standby/{name}") }
+}
+
+test "a standby that has lost its files is copied from the primary" with scenarios {
+  with_tool(() => {
+    lose_standby()
+    expect run_command("db").stderr.contains("its rows are being copied from the primary")
+    play("""
+      vacuum
+      [0s] primary: vacuum removed 1 version (2 bytes)
+      open r standby
+      get r a
+      [0s] r: a = 2
+      """)
+  })
+}

@@ -1,5 +1,6 @@
 // The primary's files, which hold a checkpoint and then the log entries that have followed it.
 import bytes { Bytes }
+import error
 import server/wal
 import ./log { Entry, Position }
 import ./primary { Primary }
@@ -35,6 +36,12 @@ fn restore(edit primary: Primary, record: [u8]) -> Bool {
 pub fn open(folder: Path, checkpoint_bytes: Size) -> (PrimaryFile, Primary) {
   var primary = Primary.new()
   var file = wal.open_blocking(folder, file_name, record => restore(edit primary, record))
+
+  // Until then, a power cut could take back entries that the standby had been given.
+  if not file.repair() {
+    fail error.other("the disk has no room to recover the primary's log")
+  }
+
   file.set_checkpoint_size(checkpoint_bytes)
   (PrimaryFile { folder, file, saved_to: primary.log.end() }, primary)
 }

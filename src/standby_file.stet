@@ -66,6 +66,12 @@ pub fn StandbyFile.checkpoint_if_due(edit self, standby: Standby) {
   @file.checkpoint_if_due(put => write_copy(standby, put))
 }
 
+// A crash on the way leaves the standby at position 0, so that the next run starts the copy again.
+pub fn StandbyFile.replace_contents(edit self, standby: Standby) {
+  write_copy(standby, record => @file.append(record))
+  @saved_to = standby.replayed
+}
+
 fn write_copy<E>(standby: Standby, put: fn([u8]) fails E) {
   put(bytes.encode(Saved.copy_started))
   standby.rows.each_part(part => put(bytes.encode(Saved.rows(part))))
