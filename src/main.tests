@@ -418,3 +418,88 @@ test "a standby that has lost its files is copied from the primary" with scenari
       """)
   })
 }
+
+// Each transaction sets both rows to its number. The script also pauses replay, cancels a reader,
+// leaves the standby behind, and saves at each kill, so a fault can meet any of those.
+const numbered_commits = """
+  begin w
+  put w a 1
+  put w b 1
+  commit w
+  open report standby
+  begin w
+  put w a 2
+  put w b 2
+  commit w
+  vacuum
+  kill primary
+  wait 1m
+  disconnect
+  begin w
+  put w a 3
+  put w b 3
+  commit w
+  kill standby
+  begin w
+  put w a 4
+  """
+
+// Returns the number of the transaction whose rows both stores hold, or 0 if they have none.
+fn agreed_number() -> Int {
+  result = run_command("db", input: "open r primary\nscan r\nclose r\nopen r standby\nscan r")
+  expect result.exit_code == 0
+  for number in 0..=3 {
+    rows = "[0s] r: a = {number}\n[0s] r: b = {number}\n[0s] r: 2 rows\n"
+    expected = if number == 0 { "[0s] r: 0 rows\n" } else { rows }
+    if result.stdout.starts_with("{expected}{expected}[0s] summary") { return number }
+  }
+
+  panic("the stores differ, or hold part of a transaction: {result.stdout}")
+}
+
+test "whatever fails, both stores keep each reported commit, and no part of one" with scenarios {
+  set_time_limit(120s)
+  command = each("db", "db --checkpoint-bytes 1")
+  scenarios.run(main, autostart: false, () => {
+    result = simulate(() => run_command(command, input: numbered_commits))
+    if result.exit_code == 0 { expect result.stdout.count("committed") == 3 }
+
+    number = agreed_number()
+    expect number >= result.stdout.count("committed")
+    scenarios.power_loss()
+    expect agreed_number() == number
+  })
+}
+
+test "whatever fails, a copy to the standby is finished by the next run" with scenarios {
+  set_time_limit(120s)
+  with_tool(() => {
+    lose_standby()
+    _ = simulate(() => run_command("db"))
+    expect run_command("db", input: "open r standby\nscan r").stdout
+      .starts_with("[0s] r: a = 2\n[0s] r: 1 row\n")
+  })
+}
+
+test "two runs at once act as if one came after the other" with scenarios {
+  set_time_limit(120s)
+  with_tool(() => {
+    scenarios.write_file("first", "begin w\nget w a\nput w a 1\ncommit w")
+    scenarios.write_file("second", "begin w\nget w a\nput w a 2\ncommit w")
+    scenarios.write_file("show", "open r standby\nscan r")
+    scenarios.check_concurrent("db first", "db second", reads: ["db show"], busy: ["busy"])
+  })
+}
+
+test "a damaged file is reported, and not read as other rows" with scenarios {
+  file = each("db/primary/log.0", "db/standby/rows.0")
+  with_tool(() => {
+    play(update("0s", "a", "original"))
+    play(update("0s", "b", "2"))
+    var saved = scenarios.read_file_bytes(file) else panic("the file is there")
+    saved[saved.find_bytes("original") else panic("the value is in it")] = 'O'
+    scenarios.write_file(file, saved)
+    result = run_command("db", input: "open r standby\nscan r")
+    expect result.exit_code == 3 and result.stdout == "" and result.stderr.contains("damaged")
+  })
+}
