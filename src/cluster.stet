@@ -33,6 +33,10 @@ fn Role.store(self) -> Store {
 // answered with the ending.
 type Session { role: Role, ending: Ending? = none }
 
+// Replay is waiting for these readers. One that opens meanwhile can't join them, since its snapshot
+// already sees the deletions that the waiting cleanup follows.
+type Pause { since: Millis, readers: Set<Text> }
+
 pub type Cluster {
   pub readonly primary: Primary,
   pub readonly standby: Standby,
@@ -41,7 +45,7 @@ pub type Cluster {
   is_connected: Bool = true,
   sends_feedback: Bool = false,
   allowance: Allowance = default_allowance,
-  paused_since: Millis? = none,
+  pause: Pause? = none,
   figures: Figures = Figures.new(),
   sessions: Map<Text, Session> = Map(),
 }
@@ -98,8 +102,9 @@ fn Cluster.replicate(edit self) {
     }
   }
 
-  // A pause can end only when a reader closes or the deadline comes, and those call `replay`.
-  if @paused_since is none { @replay() }
+  // A pause can end only when its last reader closes or the deadline comes, and those call
+  // `replay`.
+  if @pause is none { @replay() }
 }
 
 // Replays until the standby has caught up, or has to wait for readers.
@@ -109,14 +114,14 @@ fn Cluster.replay(edit self) {
     match @standby.replay_next(@now, @allowance) {
       :caught_up => return
       :waiting(readers) => {
-        if @paused_since is none { @start_pause(readers) }
+        if @pause is none { @start_pause(readers) }
         return
       }
       :replayed(canceled) => {
         @figures.note_cancellations(canceled.size)
         for name in canceled { @stop_session(name, :canceled) }
-        if @paused_since.take() is some(start) {
-          @say("standby", "replay resumed after {clock.text(@now - start)}")
+        if @pause.take() is some(pause) {
+          @say("standby", "replay resumed after {clock.text(@now - pause.since)}")
         }
 
         if was_refusing and @standby.transactions is not none {
@@ -128,7 +133,7 @@ fn Cluster.replay(edit self) {
 }
 
 fn Cluster.start_pause(edit self, readers: [Text]) {
-  @paused_since = @now
+  @pause = Pause { since: @now, readers: Set.of(readers) }
   limit = match @standby.deadline(@allowance) {
     some(deadline) => "until {clock.text(deadline)} at most"
     none => "with no limit"
@@ -224,7 +229,9 @@ fn Cluster.close(edit self, name: Text) {
     :primary => @primary.close_reader(name)
     :standby => {
       @standby.close_reader(name)
-      @replay()
+      edit pause = @pause else return
+      _ = pause.readers.swap_remove(name)
+      if pause.readers.is_empty() { @replay() }
     }
   }
 }
@@ -331,7 +338,7 @@ pub fn Cluster.restart_standby(edit self, take restarted: Standby) {
   @say("standby", "killed, and restarted from its files")
   @lose_sessions(:standby)
   @standby = restarted
-  @paused_since = none
+  @pause = none
   @replicate()
 }
 

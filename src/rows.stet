@@ -37,9 +37,12 @@ fn Version.is_old(self) -> Bool { @lifespan.deleted_by is not none }
 
 pub fn Rows.new() -> Rows { Rows {} }
 
+// A key's versions are in the order of their commits, so the snapshot can only see the last one
+// that had been written by its time. A busy key may have a great many.
 fn visible_value(versions: [Version], snapshot: Snapshot) -> Text? {
-  version = try versions.last_where(version => snapshot.sees(version.lifespan))
-  version.value
+  written = versions.partition_point(version => snapshot.has_ended(version.lifespan.created_by))
+  version = try versions[..written].last()
+  if snapshot.sees(version.lifespan) { version.value } else { none }
 }
 
 pub fn Rows.get(self, key: Text, snapshot: Snapshot) -> Text? {
@@ -60,7 +63,11 @@ pub fn Rows.scan(self, range: KeyRange, snapshot: Snapshot) -> List<(Text, Text)
 // Returns whether the row that the snapshot sees, or its absence, is no longer the latest.
 pub fn Rows.has_changed_since(self, key: Text, snapshot: Snapshot) -> Bool {
   versions = @versions.get(key) else return false
-  versions.any(version => snapshot.sees(version.lifespan) == version.is_old())
+  if versions.last() is some(latest) and not latest.is_old() {
+    return not snapshot.sees(latest.lifespan)
+  }
+
+  visible_value(versions, snapshot) is not none
 }
 
 pub fn Rows.commit(edit self, id: TransactionId, writes: [Write]) {
