@@ -48,12 +48,16 @@ pub fn Engine.summarize(edit self) { @cluster.summarize() }
 
 // The transcript reports commits, so it's only handed out once they're durable.
 pub fn Engine.save_and_take_transcript(edit self) -> Text {
+  claim before Cluster.take_transcript(_) { PrimaryFile.save returned _ }
+
   @save()
   @cluster.take_transcript()
 }
 
 // The primary goes first, so that no crash leaves the standby with rows that the primary has lost.
 fn Engine.save(edit self) {
+  claim before StandbyFile.save(_, _, _) { PrimaryFile.save returned _ }
+
   @primary_file.save(@cluster.primary)
   changes = @cluster.take_standby_changes()
   @standby_file.save(changes, @cluster.standby.replayed)

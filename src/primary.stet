@@ -1,7 +1,7 @@
 // The store that takes writes. It runs transactions under snapshot isolation, and logs them.
 import ./clock { Millis }
 import ./log { Entry, Log, Position, Record }
-import ./rows { KeyRange, Row, Rows, Space, Write }
+import ./rows { Cleanup, KeyRange, Row, Rows, Space, Write }
 import ./snapshots { Feedback, Lifespan, Snapshot, TransactionId }
 
 // An open transaction. Its writes stay here until it commits, so an abort has nothing to undo.
@@ -104,8 +104,31 @@ pub data VacuumReport {
 
 // Removes every old version that nobody needs, even from between two that have to stay.
 pub fn Primary.vacuum(edit self, now: Millis) -> VacuumReport {
+  claim every _, snapshot in @snapshots { @rows.looks_like(old @rows, snapshot) }
+
   var report = VacuumReport {}
-  cleanup = @rows.plan_cleanup((key, version) => {
+  cleanup = @plan_vacuum(edit report)
+  if not cleanup.keys.is_empty() {
+    @rows.clean(cleanup)
+    @append(:cleanup(cleanup), now)
+  }
+
+  report
+}
+
+fn Primary.plan_vacuum(self, edit report: VacuumReport) -> Cleanup {
+  claim every _, snapshot in @snapshots { not result.conflicts_with(snapshot) }
+
+  // It gets in the way of no reader that the standby has reported, or that opens there later.
+  claim if @feedback is some(feedback) {
+    every snapshot: Snapshot {
+      if feedback.readers.has(snapshot) or snapshot.follows(feedback.replayed) {
+        not result.conflicts_with(snapshot)
+      }
+    }
+  }
+
+  @rows.plan_cleanup((key, version) => {
     fate = @fate(version.lifespan)
     match fate {
       :removed => report.removed.add(key, version)
@@ -115,13 +138,6 @@ pub fn Primary.vacuum(edit self, now: Millis) -> VacuumReport {
 
     fate is :removed
   })
-
-  if not cleanup.keys.is_empty() {
-    @rows.clean(cleanup)
-    @append(:cleanup(cleanup), now)
-  }
-
-  report
 }
 
 type Fate = removed | kept_for_primary | kept_for_standby

@@ -32,25 +32,56 @@ pub type Rows {
   versions: SortedMap<Text, List<Version>> = SortedMap.new(),  // Each key's, oldest first.
   keys_with_old_versions: Set<Text> = Set(),  // These are all that a vacuum has to visit.
 }
+  claim @versions.is_valid()
 
 fn Version.is_old(self) -> Bool { @lifespan.deleted_by is not none }
 
 pub fn Rows.new() -> Rows { Rows {} }
 
+spec fn has_visible(versions: [Version], snapshot: Snapshot, value: Text) -> Bool {
+  any version in versions { snapshot.sees(version.lifespan) and version.value == value }
+}
+
+spec fn have_same_visible(these: [Version], those: [Version], snapshot: Snapshot) -> Bool {
+  every value: Text {
+    has_visible(these, snapshot, value) == has_visible(those, snapshot, value)
+  }
+}
+
+// Whether this is one of the snapshot's rows.
+pub spec fn Rows.shows(self, snapshot: Snapshot, key: Text, value: Text) -> Bool {
+  @versions.get(key) is some(versions) and has_visible(versions, snapshot, value)
+}
+
+// Whether the snapshot has just the same rows in both.
+pub spec fn Rows.looks_like(self, other: Rows, snapshot: Snapshot) -> Bool {
+  every key: Text {
+    every value: Text {
+      @shows(snapshot, key, value) == other.shows(snapshot, key, value)
+    }
+  }
+}
+
 // A key's versions are in the order of their commits, so the snapshot can only see the last one
 // that had been written by its time. A busy key may have a great many.
 fn visible_value(versions: [Version], snapshot: Snapshot) -> Text? {
+  claim if result is some(value) { has_visible(versions, snapshot, value) }
+
   written = versions.partition_point(version => snapshot.has_ended(version.lifespan.created_by))
   version = try versions[..written].last()
   if snapshot.sees(version.lifespan) { version.value } else { none }
 }
 
 pub fn Rows.get(self, key: Text, snapshot: Snapshot) -> Text? {
+  claim if result is some(value) { @shows(snapshot, key, value) }
+
   visible_value(try @versions.get(key), snapshot)
 }
 
 // Returns the keys and values that the snapshot sees, in the order of their keys.
 pub fn Rows.scan(self, range: KeyRange, snapshot: Snapshot) -> List<(Text, Text)> {
+  claim every row in result { range.has(row.0) and @shows(snapshot, row.0, row.1) }
+
   var found = List<(Text, Text)>()
   for (key, versions) in @versions.iter().at_least(range.from).pairs() {
     if not range.has(key) { break }
@@ -71,10 +102,18 @@ pub fn Rows.has_changed_since(self, key: Text, snapshot: Snapshot) -> Bool {
 }
 
 pub fn Rows.commit(edit self, id: TransactionId, writes: [Write]) {
+  claim every snapshot: Snapshot {
+    if not snapshot.has_ended(id) { @looks_like(old self, snapshot) }
+  }
+
   for write in writes { @write(id, write) }
 }
 
 fn Rows.write(edit self, id: TransactionId, write: Write) {
+  claim every snapshot: Snapshot {
+    if not snapshot.has_ended(id) { @looks_like(old self, snapshot) }
+  }
+
   if write.value is none and not @versions.has(write.key) { return }
   edit versions = @versions.get_or_insert(write.key, [])
   if not versions.is_empty() { @keys_with_old_versions.add(write.key) }
@@ -82,6 +121,10 @@ fn Rows.write(edit self, id: TransactionId, write: Write) {
 }
 
 fn add_version(edit versions: List<Version>, id: TransactionId, value: Text?) {
+  claim every snapshot: Snapshot {
+    if not snapshot.has_ended(id) { have_same_visible(versions, old versions, snapshot) }
+  }
+
   if edit versions.last() is some(latest) and not latest.is_old() {
     latest.lifespan.deleted_by = id
   }
@@ -111,15 +154,30 @@ pub fn Rows.plan_cleanup(self, should_remove: fn(Str, Version) -> Bool) -> Clean
 }
 
 pub fn Rows.clean(edit self, cleanup: Cleanup) {
-  for key in cleanup.keys {
-    edit versions = @versions.get(key) else panic("a cleanup names only keys that have versions")
-    versions.retain(version => not cleanup.lifespans.has(version.lifespan))
-    if not versions.any(version => version.is_old()) {
-      _ = @keys_with_old_versions.swap_remove(key)
-    }
-
-    if versions.is_empty() { _ = @versions.remove(key) }
+  claim every snapshot: Snapshot {
+    if not cleanup.conflicts_with(snapshot) { @looks_like(old self, snapshot) }
   }
+
+  for key in cleanup.keys { @clean_key(key, cleanup) }
+}
+
+fn Rows.clean_key(edit self, key: Text, cleanup: Cleanup) {
+  claim every snapshot: Snapshot {
+    if not cleanup.conflicts_with(snapshot) { @looks_like(old self, snapshot) }
+  }
+
+  edit versions = @versions.get(key) else panic("a cleanup names only keys that have versions")
+  remove_versions(edit versions, cleanup)
+  if not versions.any(version => version.is_old()) { _ = @keys_with_old_versions.swap_remove(key) }
+  if versions.is_empty() { _ = @versions.remove(key) }
+}
+
+fn remove_versions(edit versions: List<Version>, cleanup: Cleanup) {
+  claim every snapshot: Snapshot {
+    if not cleanup.conflicts_with(snapshot) { have_same_visible(versions, old versions, snapshot) }
+  }
+
+  versions.retain(version => not cleanup.lifespans.has(version.lifespan))
 }
 
 // A key and its versions, as the files hold them.

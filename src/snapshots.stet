@@ -10,6 +10,11 @@ pub data Snapshot { next_id: TransactionId = 0, open: Set<TransactionId> = Set()
 
 pub fn Snapshot.has_ended(self, id: TransactionId) -> Bool { id < @next_id and not @open.has(id) }
 
+// Whether all that had ended in the earlier snapshot has ended in this one.
+pub fn Snapshot.follows(self, earlier: Snapshot) -> Bool {
+  @next_id >= earlier.next_id and @open.all(id => not earlier.has_ended(id))
+}
+
 pub fn Snapshot.start_transaction(edit self) -> TransactionId {
   claim @open.has(result) and result == old @next_id
   claim every id: TransactionId { @has_ended(id) == (old self).has_ended(id) }

@@ -24,13 +24,19 @@ pub type Standby {
   // open ones: a transaction that began earlier has left no trace in the rows, and a snapshot that
   // took it for ended would see its commit arrive in the middle of a query.
   pub readonly transactions: Snapshot? = none,
-  readers: Map<Text, Snapshot> = Map(),
+  pub readonly readers: Map<Text, Snapshot> = Map(),
   inbox: Deque<Received> = Deque(),
   unsaved_changes: List<Record> = [],
 }
+  // There are readers only while the open transactions are known, and none is ahead of them.
+  claim every _, snapshot in @readers { @transactions is some(known) and known.follows(snapshot) }
 
 // Starts from what the standby's files hold.
-pub fn Standby.new(take rows: Rows, replayed: Position) -> Standby { Standby { rows, replayed } }
+pub fn Standby.new(take rows: Rows, replayed: Position) -> Standby {
+  claim result.transactions is none
+
+  Standby { rows, replayed }
+}
 
 pub fn Standby.received(self) -> Position { @replayed + @inbox.size }
 
@@ -46,6 +52,8 @@ pub fn Standby.take_unsaved_changes(edit self) -> List<Record> {
 // Returns false if the standby can't give out a snapshot yet.
 pub fn Standby.open_reader(edit self, name: Text) -> Bool {
   require not @readers.has(name)
+  claim result == (@transactions is not none)
+  claim identical(@readers.get(name), @transactions)
 
   snapshot = @transactions else return false
   @readers[name] = snapshot
@@ -78,30 +86,97 @@ pub fn Standby.deadline(self, allowance: Allowance) -> Millis? {
 
 // Returns the names of the readers whose snapshots conflict with the record, in order.
 fn Standby.readers_in_the_way(self, record: Record) -> List<Text> {
+  claim every name: Text {
+    result.has(name)
+      == (record is :cleanup(cleanup)
+        and @readers.get(name) is some(snapshot)
+        and cleanup.conflicts_with(snapshot))
+  }
+
   :cleanup(cleanup) = record else return []
   @readers.keys().filter(name => cleanup.conflicts_with(@readers[name])).sorted()
 }
 
 pub type Progress = caught_up | waiting(readers: List<Text>) | replayed(canceled: List<Text>)
 
+spec fn Standby.is_in_the_way(self, name: Text) -> Bool {
+  @inbox.first() is some(next)
+    and next.record is :cleanup(cleanup)
+    and @readers.get(name) is some(snapshot)
+    and any lifespan in cleanup.lifespans { snapshot.sees(lifespan) }
+}
+
+spec fn Standby.is_overdue(self, now: Millis, allowance: Allowance) -> Bool {
+  @inbox.first() is some(next) and allowance is :limited(delay) and now - next.at >= delay
+}
+
 // Replays the oldest record that has been received, unless it can still wait for readers.
 pub fn Standby.replay_next(edit self, now: Millis, allowance: Allowance) -> Progress {
+  // A reader either has just the rows that it had, or is gone and reported as canceled.
+  claim every name, snapshot in old @readers {
+    if result is :replayed(canceled) and canceled.has(name) {
+      not @readers.has(name)
+    } else {
+      identical(@readers.get(name), some(snapshot)) and @rows.looks_like(old @rows, snapshot)
+    }
+  }
+
+  // Only readers that conflict with the waiting cleanup are canceled, and only once its time is up.
+  claim if result is :replayed(canceled) {
+    every name in canceled {
+      (old self).is_in_the_way(name) and (old self).is_overdue(now, allowance)
+    }
+  }
+
+  // Replay waits only for such a reader, and only until then. Otherwise it moves on.
+  claim if result is :waiting(readers) {
+    readers.size > 0
+      and readers.all(name => (old self).is_in_the_way(name))
+      and not (old self).is_overdue(now, allowance)
+  }
+
+  claim (result is :caught_up) == (old @inbox).is_empty()
+  claim @replayed == old @replayed + if result is :replayed(_) { 1 } else { 0 }
+
+  // Nothing but a list of open transactions ends the refusals that follow a restart.
+  claim if old @transactions is none and @transactions is not none {
+    (old @inbox).first() is some(first) and first.record is :open_transactions(_)
+  }
+
   next = @inbox.first() else return :caught_up
   in_the_way = @readers_in_the_way(next.record)
   is_overdue = @deadline(allowance) is some(deadline) and now >= deadline
   if not in_the_way.is_empty() and not is_overdue { return :waiting(in_the_way) }
 
-  for name in in_the_way { @close_reader(name) }
+  if next.record is :cleanup(cleanup) {
+    @readers.retain((_, snapshot) => not cleanup.conflicts_with(snapshot))
+  }
+
   Received { record, .. } = @inbox.remove(0)
+  @apply(record)
+  :replayed(in_the_way)
+}
+
+fn Standby.apply(edit self, take record: Record) {
+  proved require if record is :cleanup(cleanup) {
+    every _, snapshot in @readers { not cleanup.conflicts_with(snapshot) }
+  }
+
+  claim identical(@readers, old @readers)
+  claim every _, snapshot in @readers { @rows.looks_like(old @rows, snapshot) }
+
   follow_transactions(edit @transactions, record)
   record.apply_to(edit @rows)
   @replayed += 1
   if record.changes_rows() { @unsaved_changes.push(record) }
-  :replayed(in_the_way)
 }
 
 fn follow_transactions(edit transactions: Snapshot?, record: Record) {
   if record is :open_transactions(listed) {
+    if transactions is some(known) and not listed.follows(known) {
+      panic("the log reopens a transaction")
+    }
+
     transactions = listed
     return
   }
