@@ -31,6 +31,11 @@ pub type Standby {
   // There are readers only while the open transactions are known, and none is ahead of them.
   claim every _, snapshot in @readers { @transactions is some(known) and known.follows(snapshot) }
 
+  // Only replay changes the rows, or what's known of the transactions.
+  claim every pub method except [replay_next] {
+    identical(@rows, old @rows) and identical(@transactions, old @transactions)
+  }
+
 // Starts from what the standby's files hold.
 pub fn Standby.new(take rows: Rows, replayed: Position) -> Standby {
   claim result.transactions is none
@@ -66,9 +71,17 @@ pub fn Standby.close_reader(edit self, name: Text) {
   _ = @readers.swap_remove(name)
 }
 
-pub fn Standby.get(self, name: Text, key: Text) -> Text? { @rows.get(key, @readers[name]) }
+pub fn Standby.get(self, name: Text, key: Text) -> Text? {
+  require @readers.has(name)
+  claim if result is some(value) { @rows.shows(@readers[name], key, value) }
+
+  @rows.get(key, @readers[name])
+}
 
 pub fn Standby.scan(self, name: Text, range: KeyRange) -> List<(Text, Text)> {
+  require @readers.has(name)
+  claim every row in result { @rows.shows(@readers[name], row.0, row.1) }
+
   @rows.scan(range, @readers[name])
 }
 
@@ -138,7 +151,12 @@ pub fn Standby.replay_next(edit self, now: Millis, allowance: Allowance) -> Prog
   claim (result is :caught_up) == (old @inbox).is_empty()
   claim @replayed == old @replayed + if result is :replayed(_) { 1 } else { 0 }
 
-  // Nothing but a list of open transactions ends the refusals that follow a restart.
+  // Nothing but a list of open transactions ends the refusals that follow a restart, and for good.
+  claim if old @transactions is not none { @transactions is not none }
+  claim if (old @inbox).first() is some(first) and first.record is :open_transactions(_) {
+    @transactions is not none
+  }
+
   claim if old @transactions is none and @transactions is not none {
     (old @inbox).first() is some(first) and first.record is :open_transactions(_)
   }
