@@ -20,3 +20,27 @@
    pauses replay or cancels me.
 6. A commit that was reported to me survives a kill or a power cut, and reaches the standby. No
    transaction is ever seen in part.
+
+## Other rules
+- Transactions have snapshot isolation. A write aborts its transaction at once if another open one
+  has written that key, or if the row that it sees is no longer the latest.
+- A session that was canceled, refused, aborted or lost in a kill answers each later query, write
+  or commit with that reason. Its name can be opened again without closing it.
+- A reader lost in a kill isn't counted as a cancellation.
+- A cleanup stops waiting at its deadline exactly. A new allowance also applies to one that's
+  already waiting.
+- Lag is the age of the oldest record that the standby hasn't replayed. It grows past the allowance
+  while the link is down, when the standby still answers from what it has.
+- Extra space is the bytes of the keys and values that the latest vacuum kept only for the standby.
+- Feedback can't save a reader from a cleanup that's already in the log. While the link is down, the
+  primary keeps to the last request that it heard, unless it's killed, which makes it forget.
+- One `wait` logs the open transactions at most once, at the first multiple of 15s that it reaches.
+  The primary also logs them whenever it starts.
+- Only rows outlast a run. Each run starts at 0s, with the default settings, no open sessions and a
+  standby that has caught up. Transactions that a script leaves open are lost.
+- A mistake stops the script with no summary. The lines before it stay done.
+- Lines that arrive together are saved together, and their output comes after that. So a crash or a
+  failed save may leave commits that were never reported.
+- A standby whose files are missing, or older than the log that the primary has kept, is copied
+  afresh from the primary. One that's ahead of the primary stops the run, until its folder is removed.
+- Keys sort by their bytes. A line that begins with # is a comment.
