@@ -355,6 +355,47 @@ test "status gives the figures as they stand, and the summary gives their peaks"
     """))
 }
 
+test "keys sort by their bytes, on both stores and in a writer's own scan" with scenarios {
+  // A dictionary would put é before z and a before Z, and UTF-16 would put 😀 before ～.
+  keys = ["Z", "a", "e\u{301}", "z", "é", "éa", "～", "😀"]
+  puts = keys.reversed().map(key => "put w {key} 1").join("\n")
+  with_tool(() => {
+    play("begin w\n{puts}\n{scan_of("w", keys)}\ncommit w\n[0s] w: committed")
+    play("""
+      open p primary
+      {scan_of("p", keys)}
+      open s standby
+      {scan_of("s", keys)}
+      scan s éa 😀
+      [0s] s: éa = 1
+      [0s] s: ～ = 1
+      [0s] s: 2 rows
+      """)
+  })
+}
+
+// The lines of a dialogue in which a scan finds these keys, each with the value 1.
+fn scan_of(name: Str, keys: [Str]) -> Text {
+  rows = keys.map(key => "[0s] {name}: {key} = 1").join("\n")
+  "scan {name}\n{rows}\n[0s] {name}: {keys.size} rows"
+}
+
+test "space is counted in bytes, and not in characters" with scenarios {
+  with_tool(() => play("""
+    feedback on
+    {update("0s", "é", "€")}
+    {update("0s", "é", "😀😀")}
+    open report standby
+    {update("0s", "é", "ñ")}
+    {update("0s", "é", "x")}
+    vacuum
+    [0s] primary: vacuum removed 2 versions (9 bytes), kept 1 version (10 bytes) for the standby
+    get report é
+    [0s] report: é = 😀😀
+    [0s] summary: peak lag 0s, 0 cancellations, peak extra space 1 version (10 bytes)
+    """))
+}
+
 // Runs three random scripts on the same stores, and returns all that they printed.
 fn check_against_model(seed: u32, command: Str) -> Text {
   var rng = random.new(seed), model = Model.new(), printed = ""

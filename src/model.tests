@@ -3,6 +3,9 @@
 // time, and works out what that should print. Its times are whole seconds.
 import random
 
+// In the order of their bytes, which is neither a dictionary's nor UTF-16's. They take 1 to 4 each.
+const key_choices = "Z a é ～ 😀"
+
 // `serial` tells one version from every other.
 data Cell { value: Text, serial: Int }
 data OldCell { key: Text, cell: Cell, replaced_at: Int }
@@ -125,9 +128,9 @@ fn Model.writer_step(edit self, edit rng: random.Rng, name: Text) {
     return
   }
 
-  key = pick(edit rng, "a b c d e")
+  key = pick(edit rng, key_choices)
   match rng.below(12) {
-    0..=4 => @write(name, key, "v{rng.below(200)}")
+    0..=4 => @write(name, key, "{pick(edit rng, "v ü €")}{rng.below(200)}")
     5 => @write(name, key, none)
     6 => @query(edit rng, name)
     7 => {
@@ -193,16 +196,18 @@ fn Model.query(edit self, edit rng: random.Rng, name: Text) {
   var rows = Map.of(session.view.entry_list(), entry => (entry.key, some(entry.value.value)))
   for key, written in session.writes { rows[key] = written }
 
-  (from, to) = (pick(edit rng, "a b c d e"), pick(edit rng, "a c e f"))
+  (from, to) = (pick(edit rng, key_choices), pick(edit rng, "Z é 😀 😁"))
   (line, keys) = match rng.below(4) {
     0 => ("get {name} {from}", rows.keys().filter(key => key == from))
-    1 => ("scan {name} {from} {to}", rows.keys().filter(key => key >= from and key < to))
+    1 => ("scan {name} {from} {to}", rows.keys().filter(key => from.bytes <= key.bytes < to.bytes))
     else => ("scan {name}", rows.keys())
   }
 
   @run(line)
   if session.ending is some(why) { return @say(name, why) }
-  found = keys.sorted().filter_map(key => rows[key].map(value => "{key} = {value}"))
+  found = keys
+    .sorted_by(key => copy key.bytes)
+    .filter_map(key => rows[key].map(value => "{key} = {value}"))
   for row in found { @say(name, row) }
   if line.starts_with("scan") {
     @say(name, found.size.with_noun("row", "rows"))
@@ -211,7 +216,9 @@ fn Model.query(edit self, edit rng: random.Rng, name: Text) {
   }
 }
 
-fn bytes_in(cells: [OldCell]) -> Int { cells.sum(it => it.key.size + it.cell.value.size) }
+fn bytes_in(cells: [OldCell]) -> Int {
+  cells.sum(it => it.key.bytes.size + it.cell.value.bytes.size)
+}
 
 fn space(cells: [OldCell]) -> Text {
   "{cells.size.with_noun("version", "versions")} ({bytes_in(cells).with_noun("byte", "bytes")})"

@@ -4,6 +4,11 @@ test "a value is the rest of its line" {
   expect parse("delete w title") == :command(:write("w", Write { key: "title", value: none }))
 }
 
+test "only ASCII spaces end a word or are trimmed" {
+  expect parse("put w a\u{a0}b \u{2003}à\u{a0}")
+    == :command(:write("w", Write { key: "a\u{a0}b", value: "\u{2003}à\u{a0}" }))
+}
+
 test "a scan has up to two bounds" {
   expect parse("scan r") == :command(:scan("r", KeyRange {}))
   expect parse("scan r a") == :command(:scan("r", KeyRange { from: "a" }))
