@@ -62,10 +62,35 @@ pub spec fn Rows.looks_like(self, other: Rows, snapshot: Snapshot) -> Bool {
   }
 }
 
-// A key's versions are in the order of their commits, so the snapshot can only see the last one
-// that had been written by its time. A busy key may have a great many.
+// A key's versions are in the order of their commits. So if the snapshot came after one was
+// written, it came after each earlier one was both written and replaced. Ids don't give that order.
+spec fn are_in_order(versions: [Version], snapshot: Snapshot) -> Bool {
+  every later in 0..versions.size {
+    every earlier in 0..later {
+      if snapshot.has_ended(versions[later].lifespan.created_by) {
+        snapshot.has_ended(versions[earlier].lifespan.created_by)
+          and snapshot.has_seen_deletion(versions[earlier].lifespan)
+      }
+    }
+  }
+}
+
+// Whether the snapshot is of one instant in these rows' history, which a search relies on.
+pub spec fn Rows.is_in_order_for(self, snapshot: Snapshot) -> Bool {
+  every key: Text {
+    if @versions.get(key) is some(versions) { are_in_order(versions, snapshot) }
+  }
+}
+
+// The snapshot can only see the last version that had been written by its time. A busy key may have
+// a great many.
 fn visible_value(versions: [Version], snapshot: Snapshot) -> Text? {
   claim if result is some(value) { has_visible(versions, snapshot, value) }
+  claim if are_in_order(versions, snapshot) {
+    every value: Text {
+      if has_visible(versions, snapshot, value) { result == value }
+    }
+  }
 
   written = versions.partition_point(version => snapshot.has_ended(version.lifespan.created_by))
   version = try versions[..written].last()
@@ -74,18 +99,59 @@ fn visible_value(versions: [Version], snapshot: Snapshot) -> Text? {
 
 pub fn Rows.get(self, key: Text, snapshot: Snapshot) -> Text? {
   claim if result is some(value) { @shows(snapshot, key, value) }
+  claim if @is_in_order_for(snapshot) {
+    every value: Text {
+      if @shows(snapshot, key, value) { result == value }
+    }
+  }
 
   visible_value(try @versions.get(key), snapshot)
+}
+
+// Whether no key comes twice, or before a smaller one.
+pub spec fn is_sorted_by_key(found: [(Text, Text)]) -> Bool {
+  every later in 0..found.size {
+    every earlier in 0..later { found[earlier].0 < found[later].0 }
+  }
 }
 
 // Returns the keys and values that the snapshot sees, in the order of their keys.
 pub fn Rows.scan(self, range: KeyRange, snapshot: Snapshot) -> List<(Text, Text)> {
   claim every row in result { range.has(row.0) and @shows(snapshot, row.0, row.1) }
+  claim is_sorted_by_key(result)
+  claim if @is_in_order_for(snapshot) {
+    every key: Text {
+      every value: Text {
+        if range.has(key) and @shows(snapshot, key, value) { result.has((key, value)) }
+      }
+    }
+  }
 
   var found = List<(Text, Text)>()
-  for (key, versions) in @versions.iter().at_least(range.from).pairs() {
-    if not range.has(key) { break }
-    if visible_value(versions, snapshot) is some(value) { found.push((key, value)) }
+  for entry in @versions.iter().at_least(range.from) {
+    invariant _rest.is_valid() and not _rest.is_reversed() and sorted.is_ascending(_rest.entries())
+    invariant every left in _rest.entries() {
+      left.key >= range.from and identical(@versions.get(left.key), some(left.value))
+    }
+
+    invariant every row in found { range.has(row.0) and @shows(snapshot, row.0, row.1) }
+    invariant is_sorted_by_key(found)
+    invariant every row in found {
+      every left in _rest.entries() { row.0 < left.key }
+    }
+
+    invariant if @is_in_order_for(snapshot) {
+      every key: Text {
+        every value: Text {
+          if range.has(key) and @shows(snapshot, key, value) {
+            found.has((key, value)) or any left in _rest.entries() { left.key == key }
+          }
+        }
+      }
+    }
+
+    if not range.has(entry.key) { break }
+    if visible_value(entry.value, snapshot) is some(value) { found.push((entry.key, value)) }
   }
 
   found
