@@ -82,6 +82,39 @@ pub spec fn Rows.is_in_order_for(self, snapshot: Snapshot) -> Bool {
   }
 }
 
+// Whether only the last version can still stand, and the snapshot knows all that befell each one.
+fn are_settled(versions: [Version], snapshot: Snapshot) -> Bool {
+  every at, version in versions {
+    snapshot.has_ended(version.lifespan.created_by)
+      and if version.is_old() {
+        snapshot.has_seen_deletion(version.lifespan)
+      } else {
+        at == versions.size - 1
+      }
+  }
+}
+
+// Whether the snapshot comes after every commit in these rows, as a store's newest one has to.
+pub spec fn Rows.is_settled_at(self, snapshot: Snapshot) -> Bool {
+  every key: Text {
+    if @versions.get(key) is some(versions) { are_settled(versions, snapshot) }
+  }
+}
+
+// Panics unless the rows are settled. No proof can say that of rows that were read from files.
+pub fn Rows.check_settled_at(self, snapshot: Snapshot) {
+  claim @is_settled_at(snapshot)
+
+  if not @versions.iter().all((_, versions) => are_settled(versions, snapshot)) {
+    panic("the stored rows don't fit the log's transactions")
+  }
+}
+
+pub proof fn Rows.stays_settled(self, earlier: Snapshot, later: Snapshot) {
+  require @is_settled_at(earlier) and later.follows(earlier)
+  claim @is_settled_at(later) and @is_in_order_for(later)
+}
+
 // The snapshot can only see the last version that had been written by its time. A busy key may have
 // a great many.
 fn visible_value(versions: [Version], snapshot: Snapshot) -> Text? {
@@ -99,11 +132,7 @@ fn visible_value(versions: [Version], snapshot: Snapshot) -> Text? {
 
 pub fn Rows.get(self, key: Text, snapshot: Snapshot) -> Text? {
   claim if result is some(value) { @shows(snapshot, key, value) }
-  claim if @is_in_order_for(snapshot) {
-    every value: Text {
-      if @shows(snapshot, key, value) { result == value }
-    }
-  }
+  claim if @is_in_order_for(snapshot) { @is_exact_get(snapshot, key, result) }
 
   visible_value(try @versions.get(key), snapshot)
 }
@@ -115,17 +144,29 @@ pub spec fn is_sorted_by_key(found: [(Text, Text)]) -> Bool {
   }
 }
 
+// Whether a query of this key has the one right answer, which is none only if it has no row.
+pub spec fn Rows.is_exact_get(self, snapshot: Snapshot, key: Text, found: Text?) -> Bool {
+  every value: Text { (found == value) == @shows(snapshot, key, value) }
+}
+
+// Whether these are the snapshot's rows in the range: all of them, no others, and each once.
+pub spec fn Rows.is_exact_scan(
+  self,
+  snapshot: Snapshot,
+  range: KeyRange,
+  found: [(Text, Text)],
+) -> Bool {
+  is_sorted_by_key(found) and every key: Text {
+    every value: Text {
+      found.has((key, value)) == (range.has(key) and @shows(snapshot, key, value))
+    }
+  }
+}
+
 // Returns the keys and values that the snapshot sees, in the order of their keys.
 pub fn Rows.scan(self, range: KeyRange, snapshot: Snapshot) -> List<(Text, Text)> {
   claim every row in result { range.has(row.0) and @shows(snapshot, row.0, row.1) }
-  claim is_sorted_by_key(result)
-  claim if @is_in_order_for(snapshot) {
-    every key: Text {
-      every value: Text {
-        if range.has(key) and @shows(snapshot, key, value) { result.has((key, value)) }
-      }
-    }
-  }
+  claim if @is_in_order_for(snapshot) { @is_exact_scan(snapshot, range, result) }
 
   var found = List<(Text, Text)>()
   for entry in @versions.iter().at_least(range.from) {
@@ -167,10 +208,21 @@ pub fn Rows.has_changed_since(self, key: Text, snapshot: Snapshot) -> Bool {
   visible_value(versions, snapshot) is not none
 }
 
+// A commit keeps the versions in order for the snapshots before it, and settled for those after.
+pub spec fn Rows.keeps_order_of(self, before: Rows, id: TransactionId, snapshot: Snapshot) -> Bool {
+  if snapshot.has_ended(id) {
+    if before.is_settled_at(snapshot) { @is_settled_at(snapshot) }
+  } else {
+    if before.is_in_order_for(snapshot) { @is_in_order_for(snapshot) }
+  }
+}
+
 pub fn Rows.commit(edit self, id: TransactionId, writes: [Write]) {
   claim every snapshot: Snapshot {
     if not snapshot.has_ended(id) { @looks_like(old self, snapshot) }
   }
+
+  claim every snapshot: Snapshot { @keeps_order_of(old self, id, snapshot) }
 
   for write in writes { @write(id, write) }
 }
@@ -179,6 +231,8 @@ fn Rows.write(edit self, id: TransactionId, write: Write) {
   claim every snapshot: Snapshot {
     if not snapshot.has_ended(id) { @looks_like(old self, snapshot) }
   }
+
+  claim every snapshot: Snapshot { @keeps_order_of(old self, id, snapshot) }
 
   if write.value is none and not @versions.has(write.key) { return }
   edit versions = @versions.get_or_insert(write.key, [])
@@ -189,6 +243,14 @@ fn Rows.write(edit self, id: TransactionId, write: Write) {
 fn add_version(edit versions: List<Version>, id: TransactionId, value: Text?) {
   claim every snapshot: Snapshot {
     if not snapshot.has_ended(id) { have_same_visible(versions, old versions, snapshot) }
+  }
+
+  claim every snapshot: Snapshot {
+    if snapshot.has_ended(id) {
+      if are_settled(old versions, snapshot) { are_settled(versions, snapshot) }
+    } else {
+      if are_in_order(old versions, snapshot) { are_in_order(versions, snapshot) }
+    }
   }
 
   if edit versions.last() is some(latest) and not latest.is_old() {
@@ -219,10 +281,17 @@ pub fn Rows.plan_cleanup(self, should_remove: fn(Str, Version) -> Bool) -> Clean
   cleanup
 }
 
+spec fn Rows.is_as_orderly_as(self, before: Rows, snapshot: Snapshot) -> Bool {
+  (not before.is_settled_at(snapshot) or @is_settled_at(snapshot))
+    and (not before.is_in_order_for(snapshot) or @is_in_order_for(snapshot))
+}
+
 pub fn Rows.clean(edit self, cleanup: Cleanup) {
   claim every snapshot: Snapshot {
     if not cleanup.conflicts_with(snapshot) { @looks_like(old self, snapshot) }
   }
+
+  claim every snapshot: Snapshot { @is_as_orderly_as(old self, snapshot) }
 
   for key in cleanup.keys { @clean_key(key, cleanup) }
 }
@@ -231,6 +300,8 @@ fn Rows.clean_key(edit self, key: Text, cleanup: Cleanup) {
   claim every snapshot: Snapshot {
     if not cleanup.conflicts_with(snapshot) { @looks_like(old self, snapshot) }
   }
+
+  claim every snapshot: Snapshot { @is_as_orderly_as(old self, snapshot) }
 
   edit versions = @versions.get(key) else panic("a cleanup names only keys that have versions")
   remove_versions(edit versions, cleanup)
@@ -241,6 +312,14 @@ fn Rows.clean_key(edit self, key: Text, cleanup: Cleanup) {
 fn remove_versions(edit versions: List<Version>, cleanup: Cleanup) {
   claim every snapshot: Snapshot {
     if not cleanup.conflicts_with(snapshot) { have_same_visible(versions, old versions, snapshot) }
+  }
+
+  claim every snapshot: Snapshot {
+    if are_settled(old versions, snapshot) { are_settled(versions, snapshot) }
+  }
+
+  claim every snapshot: Snapshot {
+    if are_in_order(old versions, snapshot) { are_in_order(versions, snapshot) }
   }
 
   versions.retain(version => not cleanup.lifespans.has(version.lifespan))

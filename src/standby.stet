@@ -31,6 +31,11 @@ pub type Standby {
   // There are readers only while the open transactions are known, and none is ahead of them.
   claim every _, snapshot in @readers { @transactions is some(known) and known.follows(snapshot) }
 
+  // The rows hold no commit that's ahead of those, and can be searched through any reader's
+  // snapshot.
+  claim if @transactions is some(known) { @rows.is_settled_at(known) }
+  claim every _, snapshot in @readers { @rows.is_in_order_for(snapshot) }
+
   // Only replay changes the rows, or what's known of the transactions.
   claim every pub method except [replay_next] {
     identical(@rows, old @rows) and identical(@transactions, old @transactions)
@@ -73,14 +78,14 @@ pub fn Standby.close_reader(edit self, name: Text) {
 
 pub fn Standby.get(self, name: Text, key: Text) -> Text? {
   require @readers.has(name)
-  claim if result is some(value) { @rows.shows(@readers[name], key, value) }
+  claim @rows.is_exact_get(@readers[name], key, result)
 
   @rows.get(key, @readers[name])
 }
 
 pub fn Standby.scan(self, name: Text, range: KeyRange) -> List<(Text, Text)> {
   require @readers.has(name)
-  claim every row in result { @rows.shows(@readers[name], row.0, row.1) }
+  claim @rows.is_exact_scan(@readers[name], range, result)
 
   @rows.scan(range, @readers[name])
 }
@@ -182,6 +187,10 @@ fn Standby.apply(edit self, take record: Record) {
 
   claim identical(@readers, old @readers)
   claim every _, snapshot in @readers { @rows.looks_like(old @rows, snapshot) }
+
+  if @transactions is none and record is :open_transactions(listed) {
+    @rows.check_settled_at(listed)
+  }
 
   follow_transactions(edit @transactions, record)
   record.apply_to(edit @rows)

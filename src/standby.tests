@@ -78,3 +78,15 @@ test "an allowance that outlasts the clock never runs out" {
   allowance: Allowance = each(:unlimited, :limited(Int.max_value()))
   expect standby.replay_next(Int.max_value(), allowance) == :waiting(["report"])
 }
+
+test "a reader finds a row whose versions were committed out of the order of their ids" {
+  var standby = ready_standby()
+  standby.replay([:begin(0), :begin(1), :begin(2), put(1, "a", "1")])
+  expect standby.open_reader("first")
+  standby.replay([put(2, "a", none)])
+  expect standby.open_reader("second")
+  standby.replay([put(0, "a", "0")])
+  expect standby.open_reader("third")
+  expect standby.get("first", "a") == "1" and standby.get("second", "a") is none
+  expect standby.get("third", "a") == "0"
+}
