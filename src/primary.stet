@@ -1,7 +1,7 @@
 // The store that takes writes. It runs transactions under snapshot isolation, and logs them.
 import ./clock { Millis }
 import ./log { Entry, Log, Position, Record }
-import ./rows { Cleanup, KeyRange, Row, Rows, Space, Write }
+import ./rows { Cleanup, KeyRange, Rows, Space, Write }
 import ./snapshots { Feedback, Lifespan, Snapshot, TransactionId }
 
 // An open transaction. Its writes stay here until it commits, so an abort has nothing to undo.
@@ -9,36 +9,38 @@ type Writer { id: TransactionId, writes: Map<Text, Text?> = Map() }
 
 // Writers and readers go by their names in the script.
 pub type Primary {
-  pub readonly rows: Rows = Rows.new(),
-  pub readonly log: Log = Log.new(0),
-  pub readonly transactions: Snapshot = Snapshot {},
+  pub readonly rows: Rows,
+  pub readonly log: Log,
+  pub readonly transactions: Snapshot,
   snapshots: Map<Text, Snapshot> = Map(),  // Every writer and reader has one.
   writers: Map<Text, Writer> = Map(),
   locked_keys: Set<Text> = Set(),  // The keys that open transactions have written.
   feedback: Feedback? = none,      // The last that was heard, which stands while the link is down.
 }
+  // The rows hold no commit that's still to come, and can be searched through any open snapshot.
+  claim @rows.is_settled_at(@transactions)
+  claim every _, snapshot in @snapshots {
+    @transactions.follows(snapshot) and @rows.is_in_order_for(snapshot)
+  }
 
-pub fn Primary.new() -> Primary { Primary {} }
+// What the primary's files hold. A transaction that never committed has left no rows, and so simply
+// isn't open any more.
+pub data Recovered { rows: Rows = Rows.new(), log: Log = Log.new(0), next_id: TransactionId = 0 }
 
-// Begins a restart from a checkpoint, whose rows and log entries follow.
-pub fn Primary.at_checkpoint(next_id: TransactionId, log_start: Position) -> Primary {
-  Primary { log: Log.new(log_start), transactions: Snapshot { next_id } }
-}
-
-pub fn Primary.restore_rows(edit self, take part: List<Row>) { @rows.restore_part(part) }
-
-// Restores an entry that the checkpoint's rows already include, but the standby's files may not.
-pub fn Primary.restore_entry(edit self, take entry: Entry) { @log.append(entry) }
-
-pub fn Primary.forget_log_before(edit self, position: Position) { @log.forget_before(position) }
-
-// Repeats an entry of the primary's own log as it starts. A transaction that never committed has
-// left no rows, and so simply isn't open any more.
-pub fn Primary.redo(edit self, take entry: Entry) {
-  if entry.record is :begin(id) { @transactions.next_id = id + 1 }
+// Repeats an entry that was logged after the checkpoint.
+pub fn Recovered.redo(edit self, take entry: Entry) {
+  if entry.record is :begin(id) { @next_id = id + 1 }
   entry.record.apply_to(edit @rows)
   @log.append(entry)
 }
+
+pub fn Primary.new(take recovered: Recovered = Recovered {}) -> Primary {
+  transactions = Snapshot { next_id: recovered.next_id }
+  recovered.rows.check_settled_at(transactions)
+  Primary { rows: recovered.rows, log: recovered.log, transactions }
+}
+
+pub fn Primary.forget_log_before(edit self, position: Position) { @log.forget_before(position) }
 
 pub fn Primary.open_reader(edit self, name: Text) {
   require not @snapshots.has(name)
@@ -155,17 +157,40 @@ fn Primary.append(edit self, take record: Record, now: Millis) {
   @log.append(Entry { logged_at: now, record })
 }
 
-// A writer sees its own writes on top of its snapshot, here and in `scan`.
+// Whether this is one of a session's rows. A writer sees its own writes on top of its snapshot.
+spec fn Primary.shows(self, name: Text, key: Text, value: Text) -> Bool {
+  if @writers.get(name) is some(writer) and writer.writes.get(key) is some(written) {
+    written == value
+  } else {
+    @snapshots.get(name) is some(snapshot) and @rows.shows(snapshot, key, value)
+  }
+}
+
 pub fn Primary.get(self, name: Text, key: Text) -> Text? {
+  claim every value: Text { (result == value) == @shows(name, key, value) }
+
   if @writers.get(name) is some(writer) and writer.writes.has(key) { return writer.writes[key] }
   @rows.get(key, @snapshots[name])
 }
 
 pub fn Primary.scan(self, name: Text, range: KeyRange) -> List<(Text, Text)> {
+  claim every key: Text {
+    every value: Text {
+      result.has((key, value)) == (range.has(key) and @shows(name, key, value))
+    }
+  }
+
   var found = @rows.scan(range, @snapshots[name])
   writer = @writers.get(name) else return found
   found.retain(((key, _)) => not writer.writes.has(key))
   for key, written in writer.writes {
+    invariant every other: Text {
+      every value: Text {
+        found.has((other, value))
+          == (range.has(other) and @shows(name, other, value) and not _rest.has(other))
+      }
+    }
+
     if range.has(key) and written is some(value) { found.push((key, value)) }
   }
 

@@ -2,8 +2,8 @@
 import bytes { Bytes }
 import error
 import server/wal
-import ./log { Entry, Position }
-import ./primary { Primary }
+import ./log { Entry, Log, Position }
+import ./primary { Primary, Recovered }
 import ./rows { Row }
 import ./snapshots { TransactionId }
 
@@ -20,13 +20,13 @@ Saved is Bytes { is_saved = true }
 
 pub type PrimaryFile { folder: Path, file: wal.BlockingLog, saved_to: Position }
 
-fn restore(edit primary: Primary, record: [u8]) -> Bool {
+fn restore(edit recovered: Recovered, record: [u8]) -> Bool {
   saved = bytes.try_decode<Saved>(record) else return false
   match take saved {
-    :entries(entries) => for entry in take entries { primary.redo(entry) }
-    :checkpoint(next_id, log_start) => primary = Primary.at_checkpoint(next_id, log_start)
-    :rows(part) => primary.restore_rows(part)
-    :kept_for_standby(entry) => primary.restore_entry(entry)
+    :entries(entries) => for entry in take entries { recovered.redo(entry) }
+    :checkpoint(next_id, log_start) => recovered = Recovered { log: Log.new(log_start), next_id }
+    :rows(part) => recovered.rows.restore_part(part)
+    :kept_for_standby(entry) => recovered.log.append(entry)  // The rows already include it.
   }
 
   true
@@ -34,8 +34,8 @@ fn restore(edit primary: Primary, record: [u8]) -> Bool {
 
 // Returns the file, which stays locked until the program ends, and the primary that it holds.
 pub fn open(folder: Path, checkpoint_bytes: Size) -> (PrimaryFile, Primary) {
-  var primary = Primary.new()
-  var file = wal.open_blocking(folder, file_name, record => restore(edit primary, record))
+  var recovered = Recovered {}
+  var file = wal.open_blocking(folder, file_name, record => restore(edit recovered, record))
 
   // Until then, a power cut could take back entries that the standby had been given.
   if not file.repair() {
@@ -43,14 +43,14 @@ pub fn open(folder: Path, checkpoint_bytes: Size) -> (PrimaryFile, Primary) {
   }
 
   file.set_checkpoint_size(checkpoint_bytes)
-  (PrimaryFile { folder, file, saved_to: primary.log.end() }, primary)
+  (PrimaryFile { folder, file, saved_to: recovered.log.end() }, Primary.new(recovered))
 }
 
 // Returns the primary that a restart would find.
 pub fn PrimaryFile.reload(self) -> Primary {
-  var primary = Primary.new()
-  wal.read(@folder, file_name, record => restore(edit primary, record))
-  primary
+  var recovered = Recovered {}
+  wal.read(@folder, file_name, record => restore(edit recovered, record))
+  Primary.new(recovered)
 }
 
 // Makes the primary's new entries durable.
