@@ -2,7 +2,7 @@
 import ./clock { Millis }
 import ./figures { Figures, Lag, space_text }
 import ./log { Record }
-import ./primary { Primary }
+import ./primary { Primary, Recovered }
 import ./rows { KeyRange, Write }
 import ./script { Command, Mistake, Store }
 import ./standby { Allowance, Standby }
@@ -325,12 +325,10 @@ fn Cluster.lag(self) -> Lag {
 
 pub fn Cluster.summarize(edit self) { @say("summary", @figures.summary()) }
 
-// Its first record tells the standby that the transactions which were open are gone.
-pub fn Cluster.restart_primary(edit self, take restarted: Primary) {
+pub fn Cluster.restart_primary(edit self, take recovered: Recovered) {
   @say("primary", "killed, and restarted from its files")
   @lose_sessions(:primary)
-  @primary = restarted
-  @primary.announce(@now)
+  @primary.restart(recovered, @now)
   @replicate()
 }
 

@@ -30,14 +30,98 @@ pub fn Record.apply_to(self, edit rows: Rows) {
 
 pub data Entry { logged_at: Millis, record: Record }
 
-// The entries from `start` on. The standby has saved the earlier ones.
-pub type Log { pub readonly start: Position, entries: Deque<Entry> = Deque() }
+// Whether the record tells truly, and in full, how the primary's transactions changed at it.
+pub spec fn Record.leads(self, before: Snapshot, after: Snapshot) -> Bool {
+  match self {
+    :begin(id) => id == before.next_id
+      and after.next_id == id + 1
+      and every other: TransactionId { after.has_ended(other) == before.has_ended(other) }
+    :commit(id, _) | :abort(id) => after.next_id == before.next_id and every other: TransactionId {
+      after.has_ended(other) == (other == id or before.has_ended(other))
+    }
+    :cleanup(cleanup) => after.is_same_as(before) and cleanup.comes_after(before)
+    :open_transactions(listed) => after.is_same_as(listed) and after.follows(before)
+  }
+}
 
-pub fn Log.new(start: Position) -> Log { Log { start } }
+// Equal records may still hold their sets in different orders.
+proof fn equal_records_lead_alike(one: Record, other: Record) {
+  require one == other
+  claim every before: Snapshot {
+    every after: Snapshot { one.leads(before, after) == other.leads(before, after) }
+  }
+}
+
+// The entries from `start` on. The standby has saved the earlier ones.
+pub type Log {
+  pub readonly start: Position,
+  entries: Deque<Entry>,
+
+  // The transactions that the primary had at each position since this run began.
+  pub readonly history: ProofOnly<SpecMap<Position, Snapshot>>,
+}
+  claim @start + @entries.size <= Int.max_value() and @history.has(@end())
+
+  // Each record leads from the transactions at its position to those at the next.
+  claim every position in @start..@end() {
+    if @history.get(position) is some(before) {
+      @history.get(position + 1) is some(after)
+        and @entries[position - @start].record.leads(before, after)
+    }
+  }
+
+// Takes the entries of earlier runs, and the transactions that this one begins with.
+pub fn Log.new(
+  start: Position,
+  take entries: Deque<Entry>,
+  transactions: ProofOnly<Snapshot>,
+) -> Log {
+  end: Position = start + entries.size
+  Log {
+    start,
+    entries,
+    history: proof_only(SpecMap<Position, Snapshot>().with_entry(end, transactions)),
+  }
+}
 
 pub fn Log.end(self) -> Position { @start + @entries.size }
 
-pub fn Log.append(edit self, take entry: Entry) { @entries.push_back(entry) }
+pub spec fn Log.record_at(self, position: Int) -> Record {
+  require @start <= position < @start + @entries.size
+
+  @entries[position - @start].record
+}
+
+// `after` is the primary's transactions now that the record's change has been made.
+pub fn Log.append(edit self, now: Millis, take record: Record, after: ProofOnly<Snapshot>) {
+  require @end() < Int.max_value()
+  proved require @history.get(@end()) is some(before) and record.leads(before, after)
+
+  @history = proof_only(@history.with_entry(@end() + 1, after))
+  @entries.push_back(Entry { logged_at: now, record })
+}
+
+// Takes the entries that a restart found in the files, which have to include all of these.
+pub fn Log.reload(edit self, start: Position, take entries: Deque<Entry>) {
+  require start <= @start
+
+  for _ in start..@start { entries.pop_front() }
+  if entries != @entries {
+    panic("the primary's files don't hold the log that it saved")
+  }
+
+  prove every at in 0..entries.size {
+    every before: Snapshot {
+      every after: Snapshot {
+        entries[at].record.leads(before, after) == @entries[at].record.leads(before, after)
+      }
+    }
+  } by {
+    equal_records_lead_alike(entries[at].record, @entries[at].record)
+  }
+
+  @entries = entries
+}
 
 pub fn Log.forget_before(edit self, position: Position) {
   require @start <= position <= @end()

@@ -1,6 +1,6 @@
 // The store that takes writes. It runs transactions under snapshot isolation, and logs them.
 import ./clock { Millis }
-import ./log { Entry, Log, Position, Record }
+import ./log { Entry, Log, Position }
 import ./rows { Cleanup, KeyRange, Rows, Space, Write }
 import ./snapshots { Feedback, Lifespan, Snapshot, TransactionId }
 
@@ -17,6 +17,9 @@ pub type Primary {
   locked_keys: Set<Text> = Set(),  // The keys that open transactions have written.
   feedback: Feedback? = none,      // The last that was heard, which stands while the link is down.
 }
+  // The log has a record of every change to the transactions.
+  claim identical(@log.history.get(@log.end()), some(@transactions))
+
   // The rows hold no commit that's still to come, and can be searched through any open snapshot.
   claim @rows.is_settled_at(@transactions)
   claim every _, snapshot in @snapshots {
@@ -25,19 +28,37 @@ pub type Primary {
 
 // What the primary's files hold. A transaction that never committed has left no rows, and so simply
 // isn't open any more.
-pub data Recovered { rows: Rows = Rows.new(), log: Log = Log.new(0), next_id: TransactionId = 0 }
+pub data Recovered {
+  rows: Rows = Rows.new(),
+  next_id: TransactionId = 0,
+  log_start: Position = 0,
+  entries: Deque<Entry> = Deque(),
+}
 
 // Repeats an entry that was logged after the checkpoint.
 pub fn Recovered.redo(edit self, take entry: Entry) {
   if entry.record is :begin(id) { @next_id = id + 1 }
   entry.record.apply_to(edit @rows)
-  @log.append(entry)
+  @entries.push_back(entry)
 }
 
 pub fn Primary.new(take recovered: Recovered = Recovered {}) -> Primary {
   transactions = Snapshot { next_id: recovered.next_id }
   recovered.rows.check_settled_at(transactions)
-  Primary { rows: recovered.rows, log: recovered.log, transactions }
+  log = Log.new(recovered.log_start, recovered.entries, proof_only(transactions))
+  Primary { rows: recovered.rows, log, transactions }
+}
+
+// Starts again from the files. Its first record says that the transactions which were open are
+// gone.
+pub fn Primary.restart(edit self, take recovered: Recovered, now: Millis) {
+  require recovered.next_id == @transactions.next_id
+
+  transactions = Snapshot { next_id: recovered.next_id }
+  recovered.rows.check_settled_at(transactions)
+  @log.reload(recovered.log_start, recovered.entries)
+  @log.append(now, :open_transactions(transactions), proof_only(transactions))
+  self = Primary { rows: recovered.rows, log: @log, transactions }
 }
 
 pub fn Primary.forget_log_before(edit self, position: Position) { @log.forget_before(position) }
@@ -58,7 +79,7 @@ pub fn Primary.begin(edit self, name: Text, now: Millis) {
   @open_reader(name)
   id = @transactions.start_transaction()
   @writers[name] = Writer { id }
-  @append(:begin(id), now)
+  @log.append(now, :begin(id), proof_only(@transactions))
 }
 
 // The first transaction to write a key wins. A later one gets false, and has to abort.
@@ -77,19 +98,20 @@ pub fn Primary.write(edit self, name: Text, take write: Write) -> Bool {
 pub fn Primary.commit(edit self, name: Text, now: Millis) {
   writer = @end_writer(name)
   writes = writer.writes.map((key, value) => Write { key, value })
+  @transactions.end_transaction(writer.id)
   @rows.commit(writer.id, writes)
-  @append(:commit(writer.id, writes), now)
+  @log.append(now, :commit(writer.id, writes), proof_only(@transactions))
 }
 
 pub fn Primary.abort(edit self, name: Text, now: Millis) {
   writer = @end_writer(name)
-  @append(:abort(writer.id), now)
+  @transactions.end_transaction(writer.id)
+  @log.append(now, :abort(writer.id), proof_only(@transactions))
 }
 
 fn Primary.end_writer(edit self, name: Text) -> Writer {
   writer = @writers.swap_remove(name) else panic("only an open transaction ends")
   for key, _ in writer.writes { _ = @locked_keys.swap_remove(key) }
-  @transactions.end_transaction(writer.id)
   @close_reader(name)
   writer
 }
@@ -112,7 +134,7 @@ pub fn Primary.vacuum(edit self, now: Millis) -> VacuumReport {
   cleanup = @plan_vacuum(edit report)
   if not cleanup.keys.is_empty() {
     @rows.clean(cleanup)
-    @append(:cleanup(cleanup), now)
+    @log.append(now, :cleanup(cleanup), proof_only(@transactions))
   }
 
   report
@@ -120,6 +142,8 @@ pub fn Primary.vacuum(edit self, now: Millis) -> VacuumReport {
 
 fn Primary.plan_vacuum(self, edit report: VacuumReport) -> Cleanup {
   claim every _, snapshot in @snapshots { not result.conflicts_with(snapshot) }
+
+  claim result.comes_after(@transactions)
 
   // It gets in the way of no reader that the standby has reported, or that opens there later.
   claim if @feedback is some(feedback) {
@@ -151,10 +175,8 @@ fn Primary.fate(self, lifespan: Lifespan) -> Fate {
 }
 
 // Logs which transactions are open, for a standby that has missed their starts.
-pub fn Primary.announce(edit self, now: Millis) { @append(:open_transactions(@transactions), now) }
-
-fn Primary.append(edit self, take record: Record, now: Millis) {
-  @log.append(Entry { logged_at: now, record })
+pub fn Primary.announce(edit self, now: Millis) {
+  @log.append(now, :open_transactions(@transactions), proof_only(@transactions))
 }
 
 // Whether this is one of a session's rows. A writer sees its own writes on top of its snapshot.

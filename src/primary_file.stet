@@ -2,7 +2,7 @@
 import bytes { Bytes }
 import error
 import server/wal
-import ./log { Entry, Log, Position }
+import ./log { Entry, Position }
 import ./primary { Primary, Recovered }
 import ./rows { Row }
 import ./snapshots { TransactionId }
@@ -24,9 +24,9 @@ fn restore(edit recovered: Recovered, record: [u8]) -> Bool {
   saved = bytes.try_decode<Saved>(record) else return false
   match take saved {
     :entries(entries) => for entry in take entries { recovered.redo(entry) }
-    :checkpoint(next_id, log_start) => recovered = Recovered { log: Log.new(log_start), next_id }
+    :checkpoint(next_id, log_start) => recovered = Recovered { next_id, log_start }
     :rows(part) => recovered.rows.restore_part(part)
-    :kept_for_standby(entry) => recovered.log.append(entry)  // The rows already include it.
+    :kept_for_standby(entry) => recovered.entries.push_back(entry)  // The rows already include it.
   }
 
   true
@@ -43,14 +43,15 @@ pub fn open(folder: Path, checkpoint_bytes: Size) -> (PrimaryFile, Primary) {
   }
 
   file.set_checkpoint_size(checkpoint_bytes)
-  (PrimaryFile { folder, file, saved_to: recovered.log.end() }, Primary.new(recovered))
+  primary = Primary.new(recovered)
+  (PrimaryFile { folder, file, saved_to: primary.log.end() }, primary)
 }
 
-// Returns the primary that a restart would find.
-pub fn PrimaryFile.reload(self) -> Primary {
+// Returns what a restart would find.
+pub fn PrimaryFile.reload(self) -> Recovered {
   var recovered = Recovered {}
   wal.read(@folder, file_name, record => restore(edit recovered, record))
-  Primary.new(recovered)
+  recovered
 }
 
 // Makes the primary's new entries durable.

@@ -20,6 +20,12 @@ pub fn Cleanup.conflicts_with(self, snapshot: Snapshot) -> Bool {
   @lifespans.any(lifespan => snapshot.sees(lifespan))
 }
 
+// Whether all that it removes had been replaced or deleted by the snapshot's time. It then
+// conflicts with neither that snapshot nor any later one.
+pub spec fn Cleanup.comes_after(self, snapshot: Snapshot) -> Bool {
+  every lifespan in @lifespans { snapshot.has_seen_deletion(lifespan) }
+}
+
 // A number of versions, and the size of their keys and values.
 pub data Space { versions: Size = 0, bytes: Size = 0 }
 

@@ -15,6 +15,11 @@ pub fn Snapshot.follows(self, earlier: Snapshot) -> Bool {
   @next_id >= earlier.next_id and @open.all(id => not earlier.has_ended(id))
 }
 
+// Whether the two are of the same instant, and so see the same versions of any rows.
+pub spec fn Snapshot.is_same_as(self, other: Snapshot) -> Bool {
+  @next_id == other.next_id and every id: TransactionId { @has_ended(id) == other.has_ended(id) }
+}
+
 pub fn Snapshot.start_transaction(edit self) -> TransactionId {
   claim @open.has(result) and result == old @next_id
   claim every id: TransactionId { @has_ended(id) == (old self).has_ended(id) }
