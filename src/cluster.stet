@@ -1,7 +1,7 @@
 // Runs a script's commands against the stores, and writes the transcript. It uses no files.
 import ./clock { Millis }
 import ./figures { Figures, Lag, space_text }
-import ./log { Record }
+import ./log { Log, Record }
 import ./primary { Primary, Recovered }
 import ./rows { KeyRange, Write }
 import ./script { Command, Mistake, Store }
@@ -49,14 +49,47 @@ pub type Cluster {
   figures: Figures = Figures.new(),
   sessions: Map<Text, Session> = Map(),
 }
+  // Each record that waits on the standby tells what the primary did at that position.
+  claim @primary.log.start <= @standby.replayed <= @primary.log.end() - @standby.inbox.size
+  claim @primary.log.history_start <= @standby.replayed
+  claim every at, received in @standby.inbox {
+    received.record.fits(@primary.log.history, @standby.replayed + at)
+  }
+
+  // The snapshot that it gives a new reader is the one that the primary had at that position.
+  claim @primary.log.history.get(@standby.replayed) is some(had) and @standby.agrees_with(had)
 
 // The primary starts by logging that nothing is open, so the standby catches up and is ready.
 pub fn Cluster.new(take primary: Primary, take standby: Standby) -> Cluster {
-  var cluster = Cluster { primary, standby }
-  cluster.primary.announce(cluster.now)
-  cluster.replicate()
-  cluster.transcript.clear()
-  cluster
+  require primary.log.start <= standby.replayed <= primary.log.end()
+  proved require standby.is_just_started()
+
+  primary.announce(0)
+  catch_up(edit standby, primary.log)
+  Cluster { primary, standby }
+}
+
+// Replays the rest of the log as a run starts, when there are no readers to wait for.
+fn catch_up(edit standby: Standby, log: Log) {
+  proved require standby.is_just_started()
+  claim standby.replayed == log.end() and standby.inbox.is_empty() and standby.readers.is_empty()
+  claim if old standby.replayed < log.end()
+      and log.last_record() is some(:open_transactions(listed)) {
+    standby.transactions is some(known) and known.is_same_as(listed)
+  }
+
+  entries = log.entries_from(standby.replayed)
+  for at, entry in entries {
+    invariant standby.replayed == old standby.replayed + at
+      and standby.inbox.is_empty()
+      and standby.readers.is_empty()
+    invariant if entries[..at].last()?.record is some(:open_transactions(listed)) {
+      standby.transactions is some(known) and known.is_same_as(listed)
+    }
+
+    standby.receive(entry.record, 0)
+    _ = standby.replay_next(0, default_allowance)
+  }
 }
 
 pub fn Cluster.take_standby_changes(edit self) -> List<Record> { @standby.take_unsaved_changes() }
@@ -96,11 +129,7 @@ pub fn Cluster.run(edit self, take command: Command) {
 
 // Sends the standby the log's new records, and has it replay them. That takes no time.
 fn Cluster.replicate(edit self) {
-  if @is_connected {
-    for entry in @primary.log.entries_from(@standby.received()) {
-      @standby.receive(entry.record, @now)
-    }
-  }
+  if @is_connected { @standby.receive_from(@primary.log, @now) }
 
   // A pause can end only when its last reader closes or the deadline comes, and those call
   // `replay`.
@@ -333,6 +362,9 @@ pub fn Cluster.restart_primary(edit self, take recovered: Recovered) {
 }
 
 pub fn Cluster.restart_standby(edit self, take restarted: Standby) {
+  require restarted.replayed == @standby.replayed
+  proved require restarted.is_just_started()
+
   @say("standby", "killed, and restarted from its files")
   @lose_sessions(:standby)
   @standby = restarted

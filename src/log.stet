@@ -52,23 +52,46 @@ proof fn equal_records_lead_alike(one: Record, other: Record) {
   }
 }
 
+// The transactions that the primary had at each position. Only proofs have this.
+pub type History = SpecMap<Position, Snapshot>
+
+// Whether the record leads from the transactions at this position to those at the next.
+pub spec fn Record.fits(self, history: History, position: Int) -> Bool {
+  0 <= position < Int.max_value()
+    and history.get(position) is some(before)
+    and history.get(position + 1) is some(after)
+    and @leads(before, after)
+}
+
 // The entries from `start` on. The standby has saved the earlier ones.
 pub type Log {
   pub readonly start: Position,
   entries: Deque<Entry>,
-
-  // The transactions that the primary had at each position since this run began.
-  pub readonly history: ProofOnly<SpecMap<Position, Snapshot>>,
+  pub readonly history: ProofOnly<History>,
+  pub readonly history_start: ProofOnly<Position>,  // Where this run began.
 }
-  claim @start + @entries.size <= Int.max_value() and @history.has(@end())
+  claim @start + @entries.size <= Int.max_value()
+    and @history.has(@end())
+    and @history_start <= @end()
 
-  // Each record leads from the transactions at its position to those at the next.
-  claim every position in @start..@end() {
-    if @history.get(position) is some(before) {
-      @history.get(position + 1) is some(after)
-        and @entries[position - @start].record.leads(before, after)
-    }
+  // Each record of this run tells what the primary did there.
+  claim every at, entry in @entries {
+    if @start + at >= @history_start { entry.record.fits(@history, @start + at) }
   }
+
+  claim every pub method except [forget_before] { @continues(old self) }
+
+// Whether it's the earlier log, perhaps with more at its end.
+pub spec fn Log.continues(self, earlier: Log) -> Bool {
+  @start == earlier.start
+    and @end() >= earlier.end()
+    and @history_start == earlier.history_start
+    and every position: Position {
+      if position <= earlier.end() {
+        identical(@history.get(position), earlier.history.get(position))
+      }
+    }
+}
 
 // Takes the entries of earlier runs, and the transactions that this one begins with.
 pub fn Log.new(
@@ -80,17 +103,12 @@ pub fn Log.new(
   Log {
     start,
     entries,
-    history: proof_only(SpecMap<Position, Snapshot>().with_entry(end, transactions)),
+    history: proof_only(History().with_entry(end, transactions)),
+    history_start: proof_only(end),
   }
 }
 
 pub fn Log.end(self) -> Position { @start + @entries.size }
-
-pub spec fn Log.record_at(self, position: Int) -> Record {
-  require @start <= position < @start + @entries.size
-
-  @entries[position - @start].record
-}
 
 // `after` is the primary's transactions now that the record's change has been made.
 pub fn Log.append(edit self, now: Millis, take record: Record, after: ProofOnly<Snapshot>) {
@@ -139,5 +157,13 @@ pub fn Log.logged_at(self, position: Position) -> Millis {
 pub fn Log.entries_from(self, position: Position) -> List<Entry> {
   require @start <= position <= @end()
 
+  claim result.size == @end() - position
+  claim if result.last() is some(last) { identical(some(last.record), @last_record()) }
+  claim if position >= @history_start {
+    every at, entry in result { entry.record.fits(@history, position + at) }
+  }
+
   List.filled_by(@end() - position, index => @entries[position - @start + index])
 }
+
+pub spec fn Log.last_record(self) -> Record? { @entries.last()?.record }

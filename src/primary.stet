@@ -20,6 +20,8 @@ pub type Primary {
   // The log has a record of every change to the transactions.
   claim identical(@log.history.get(@log.end()), some(@transactions))
 
+  claim every pub method except [forget_log_before] { @log.continues(old @log) }
+
   // The rows hold no commit that's still to come, and can be searched through any open snapshot.
   claim @rows.is_settled_at(@transactions)
   claim every _, snapshot in @snapshots {

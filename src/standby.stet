@@ -1,7 +1,7 @@
 // The read-only store. It replays the primary's log, and gives its readers snapshots that it
 // rebuilds from the logged starts and ends of transactions.
 import ./clock { Millis }
-import ./log { Position, Record }
+import ./log { Log, Position, Record }
 import ./rows { KeyRange, Rows }
 import ./snapshots { Feedback, Snapshot }
 
@@ -14,7 +14,7 @@ fn Allowance.deadline(self, received_at: Millis) -> Millis? {
   Millis.of(try received_at.checked_add(delay))
 }
 
-type Received { record: Record, at: Millis }
+pub data Received { record: Record, at: Millis }
 
 pub type Standby {
   pub readonly rows: Rows,
@@ -25,7 +25,7 @@ pub type Standby {
   // took it for ended would see its commit arrive in the middle of a query.
   pub readonly transactions: Snapshot? = none,
   pub readonly readers: Map<Text, Snapshot> = Map(),
-  inbox: Deque<Received> = Deque(),
+  pub readonly inbox: Deque<Received> = Deque(),
   unsaved_changes: List<Record> = [],
 }
   // There are readers only while the open transactions are known, and none is ahead of them.
@@ -41,9 +41,17 @@ pub type Standby {
     identical(@rows, old @rows) and identical(@transactions, old @transactions)
   }
 
+// Whether it's as a restart leaves it, with nothing but rows.
+pub spec fn Standby.is_just_started(self) -> Bool { @transactions is none and @inbox.is_empty() }
+
+// Whether what it knows of the transactions, if anything, is just this.
+pub spec fn Standby.agrees_with(self, primary: Snapshot) -> Bool {
+  if @transactions is some(known) { known.is_same_as(primary) }
+}
+
 // Starts from what the standby's files hold.
 pub fn Standby.new(take rows: Rows, replayed: Position) -> Standby {
-  claim result.transactions is none
+  claim result.is_just_started()
 
   Standby { rows, replayed }
 }
@@ -52,6 +60,25 @@ pub fn Standby.received(self) -> Position { @replayed + @inbox.size }
 
 pub fn Standby.receive(edit self, take record: Record, now: Millis) {
   @inbox.push_back(Received { record, at: now })
+}
+
+// Receives all that the log has gained.
+pub fn Standby.receive_from(edit self, log: Log, now: Millis) {
+  claim @replayed == old @replayed
+    and @received() == log.end()
+    and identical(@readers, old @readers)
+  claim every at, received in @inbox {
+    if at < (old @inbox).size {
+      identical(received, (old @inbox)[at])
+    } else {
+      received.at == now
+        and if @replayed >= log.history_start { received.record.fits(log.history, @replayed + at) }
+    }
+  }
+
+  claim @inbox.size >= (old @inbox).size
+
+  for entry in log.entries_from(@received()) { @receive(entry.record, now) }
 }
 
 // Returns the records that have changed the rows since the last call.
@@ -164,6 +191,17 @@ pub fn Standby.replay_next(edit self, now: Millis, allowance: Allowance) -> Prog
 
   claim if old @transactions is none and @transactions is not none {
     (old @inbox).first() is some(first) and first.record is :open_transactions(_)
+  }
+
+  // If it had the primary's transactions before the record, it has the primary's after it.
+  claim if result is :replayed(_) and (old @inbox).first() is some(first) {
+    every before: Snapshot {
+      every after: Snapshot {
+        if (old self).agrees_with(before) and first.record.leads(before, after) {
+          @agrees_with(after)
+        }
+      }
+    }
   }
 
   next = @inbox.first() else return :caught_up
