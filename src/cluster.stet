@@ -33,8 +33,7 @@ fn Role.store(self) -> Store {
 // answered with the ending.
 type Session { role: Role, ending: Ending? = none }
 
-// Replay is waiting for these readers. One that opens meanwhile can't join them, since its snapshot
-// already sees the deletions that the waiting cleanup follows.
+// Replay is waiting for these readers.
 type Pause { since: Millis, readers: Set<Text> }
 
 pub type Cluster {
@@ -59,10 +58,69 @@ pub type Cluster {
   // The snapshot that it gives a new reader is the one that the primary had at that position.
   claim @primary.log.history.get(@standby.replayed) is some(had) and @standby.agrees_with(had)
 
+  // No allowance starts in the future, and only a wait moves the clock.
+  claim every received in @standby.inbox { received.at <= @now }
+  claim every method except [run, wait, advance_clock, set_clock] { @now == old @now }
+
+  // These two are broken while replay is under way, so they can't be claimed of every Cluster.
+  claim every pub method {
+    if (old self).is_on_time() { @is_on_time() }
+  }
+  claim every method except [set_clock, start_pause] {
+    if (old self).is_pause_justified() { @is_pause_justified() }
+  }
+
+// Whether any pause names just the readers that are in the way. One that opens meanwhile can't join
+// them, since its snapshot already sees the deletions that the waiting cleanup follows.
+spec fn Cluster.is_pause_accurate(self) -> Bool {
+  if @pause is some(pause) {
+    @standby.inbox.first() is some(next)
+      and next.at <= pause.since
+      and every name: Text { pause.readers.has(name) == @standby.is_in_the_way(name) }
+  }
+}
+
+// Whether any pause also has a reader to wait for, and time left.
+spec fn Cluster.is_pause_justified(self) -> Bool {
+  @is_pause_accurate()
+    and if @pause is some(pause) {
+      not pause.readers.is_empty() and not @standby.is_overdue(@now, @allowance)
+    }
+}
+
+// Whether replay has gone as far as it may with what the standby has received.
+spec fn Cluster.has_replayed_all_it_may(self) -> Bool {
+  @is_pause_justified() and (@pause is not none or @standby.inbox.is_empty())
+}
+
+// Whether it has also received all that the link can bring. This holds between a script's lines.
+pub spec fn Cluster.is_on_time(self) -> Bool {
+  @has_replayed_all_it_may()
+    and if @is_connected {
+      @standby.replayed + @standby.inbox.size == @primary.log.end()
+    }
+}
+
+// What that means to a user, whatever `pause` holds.
+pub proof fn Cluster.lags_only_as_allowed(self) {
+  require @is_on_time()
+
+  // While the link is up, the standby is behind only for a reader that's in a cleanup's way.
+  claim if @is_connected and @standby.replayed < @primary.log.end() {
+    any name, _ in @standby.readers { @standby.is_in_the_way(name) }
+  }
+
+  // Neither that cleanup nor the pause has been waiting for as long as the allowance.
+  claim if @allowance is :limited(delay) and @standby.inbox.first() is some(next) {
+    @now - next.at < delay and @pause is some(pause) and @now - pause.since < delay
+  }
+}
+
 // The primary starts by logging that nothing is open, so the standby catches up and is ready.
 pub fn Cluster.new(take primary: Primary, take standby: Standby) -> Cluster {
   require primary.log.start <= standby.replayed <= primary.log.end()
   proved require standby.is_just_started()
+  claim result.is_on_time()
 
   primary.announce(0)
   catch_up(edit standby, primary.log)
@@ -105,6 +163,8 @@ fn Cluster.say(edit self, speaker: Str, message: Str) {
 
 // A command that fails with a Mistake has changed nothing.
 pub fn Cluster.run(edit self, take command: Command) {
+  proved require @is_on_time()
+
   match command {
     :begin(name) => @begin(name)
     :write(name, write) => @write(name, write)
@@ -129,6 +189,8 @@ pub fn Cluster.run(edit self, take command: Command) {
 
 // Sends the standby the log's new records, and has it replay them. That takes no time.
 fn Cluster.replicate(edit self) {
+  claim if (old self).is_pause_justified() { @is_on_time() }
+
   if @is_connected { @standby.receive_from(@primary.log, @now) }
 
   // A pause can end only when its last reader closes or the deadline comes, and those call
@@ -138,7 +200,14 @@ fn Cluster.replicate(edit self) {
 
 // Replays until the standby has caught up, or has to wait for readers.
 fn Cluster.replay(edit self) {
+  claim if (old self).is_pause_accurate() { @has_replayed_all_it_may() }
+  claim @standby.replayed + @standby.inbox.size == old @standby.replayed + (old @standby.inbox).size
+
   loop {
+    invariant if (old self).is_pause_accurate() { @is_pause_accurate() }
+    invariant @standby.replayed + @standby.inbox.size
+      == old @standby.replayed + (old @standby.inbox).size
+
     was_refusing = @standby.transactions is none
     match @standby.replay_next(@now, @allowance) {
       :caught_up => return
@@ -317,6 +386,9 @@ fn Cluster.vacuum(edit self) {
 }
 
 fn Cluster.wait(edit self, time: Millis) {
+  proved require @is_on_time()
+  claim @is_on_time()
+
   until = @now.checked_add(time) else fail Mistake { message: "the clock can't go that far" }
 
   // Nothing begins or ends during a wait, so one list is enough, however long it is.
@@ -332,7 +404,12 @@ fn Cluster.wait(edit self, time: Millis) {
 
 // Stops at each deadline on the way.
 fn Cluster.advance_clock(edit self, until: Millis) {
+  proved require @is_on_time() and until >= @now
+  claim @is_on_time() and @now == until
+
   while @standby.deadline(@allowance) is some(deadline) and deadline <= until {
+    invariant @is_on_time() and until >= @now
+
     @set_clock(deadline)
     @replay()
   }
@@ -342,6 +419,9 @@ fn Cluster.advance_clock(edit self, until: Millis) {
 
 // Lag grows only as the clock moves, so this sees each of its peaks.
 fn Cluster.set_clock(edit self, time: Millis) {
+  // The clock neither goes back, nor passes the deadline of a record that's still waiting.
+  proved require time >= @now and not @standby.is_overdue(time - 1, @allowance)
+
   @now = time
   @figures.note_lag(@lag())
 }

@@ -11,6 +11,7 @@ pub type Engine {
   primary_file: PrimaryFile,
   standby_file: StandbyFile,
 }
+  claim @cluster.is_on_time()
 
 pub fn Engine.open(folder: Path, checkpoint_bytes: Size) -> Engine {
   (log_file, primary) = primary_file.open("{folder}/primary", checkpoint_bytes)

@@ -144,14 +144,14 @@ fn Standby.readers_in_the_way(self, record: Record) -> List<Text> {
 
 pub type Progress = caught_up | waiting(readers: List<Text>) | replayed(canceled: List<Text>)
 
-spec fn Standby.is_in_the_way(self, name: Text) -> Bool {
+pub spec fn Standby.is_in_the_way(self, name: Text) -> Bool {
   @inbox.first() is some(next)
     and next.record is :cleanup(cleanup)
     and @readers.get(name) is some(snapshot)
     and any lifespan in cleanup.lifespans { snapshot.sees(lifespan) }
 }
 
-spec fn Standby.is_overdue(self, now: Millis, allowance: Allowance) -> Bool {
+pub spec fn Standby.is_overdue(self, now: Int, allowance: Allowance) -> Bool {
   @inbox.first() is some(next) and allowance is :limited(delay) and now - next.at >= delay
 }
 
@@ -176,9 +176,11 @@ pub fn Standby.replay_next(edit self, now: Millis, allowance: Allowance) -> Prog
   // Replay waits only for such a reader, and only until then. Otherwise it moves on.
   claim if result is :waiting(readers) {
     readers.size > 0
-      and readers.all(name => (old self).is_in_the_way(name))
       and not (old self).is_overdue(now, allowance)
+      and every name: Text { readers.has(name) == (old self).is_in_the_way(name) }
   }
+
+  claim if result is not :replayed(_) { identical(self, old self) }
 
   claim (result is :caught_up) == (old @inbox).is_empty()
   claim @replayed == old @replayed + if result is :replayed(_) { 1 } else { 0 }
