@@ -1,10 +1,11 @@
 // Runs a script's commands against the stores, and writes the transcript. It uses no files.
 import ./clock { Millis }
 import ./figures { Figures, Lag, space_text }
-import ./log { Log, Record }
+import ./log { History, Log, Position, Record }
 import ./primary { Primary, Recovered }
 import ./rows { KeyRange, Write }
 import ./script { Command, Mistake, Store }
+import ./snapshots { Feedback }
 import ./standby { Allowance, Standby }
 
 const default_allowance: Allowance = :limited(30_000)
@@ -58,6 +59,16 @@ pub type Cluster {
   // The snapshot that it gives a new reader is the one that the primary had at that position.
   claim @primary.log.history.get(@standby.replayed) is some(had) and @standby.agrees_with(had)
 
+  // The request that the primary holds covers every reader, however long the link has been down.
+  // So does each one that it held as it logged a record that the standby has yet to replay.
+  claim covers_all_readers(@primary.feedback, @standby, @primary.log.history)
+  claim every position: Position {
+    if @standby.replayed < position <= @primary.log.end()
+        and @primary.log.history.get(position) is some(stage) {
+      covers_all_readers(stage.request, @standby, @primary.log.history)
+    }
+  }
+
   // No allowance starts in the future, and only a wait moves the clock.
   claim every received in @standby.inbox { received.at <= @now }
   claim every method except [run, wait, advance_clock, set_clock] { @now == old @now }
@@ -69,6 +80,25 @@ pub type Cluster {
   claim every method except [set_clock, start_pause] {
     if (old self).is_pause_justified() { @is_pause_justified() }
   }
+
+// Whether the request, if any, covers the readers that are open and all that will be.
+spec fn covers_all_readers(request: Feedback?, standby: Standby, history: History) -> Bool {
+  if request is some(feedback) {
+    history.get(standby.replayed) is some(had)
+      and had.transactions.follows(feedback.replayed)
+      and every _, snapshot in standby.readers { feedback.covers(snapshot) }
+  }
+}
+
+// No reader is in the way of a cleanup that the primary logged while it held a request. So that
+// cleanup neither pauses replay nor cancels anyone.
+pub proof fn Cluster.request_spares_readers(self, name: Text) {
+  require @standby.replayed < @primary.log.end()
+  claim if @primary.log.history.get(@standby.replayed + 1) is some(stage)
+      and stage.request is not none {
+    not @standby.is_in_the_way(name)
+  }
+}
 
 // Whether any pause names just the readers that are in the way. One that opens meanwhile can't join
 // them, since its snapshot already sees the deletions that the waiting cleanup follows.
@@ -119,7 +149,7 @@ pub proof fn Cluster.lags_only_as_allowed(self) {
 // The primary starts by logging that nothing is open, so the standby catches up and is ready.
 pub fn Cluster.new(take primary: Primary, take standby: Standby) -> Cluster {
   require primary.log.start <= standby.replayed <= primary.log.end()
-  proved require standby.is_just_started()
+  proved require standby.is_just_started() and primary.feedback is none
   claim result.is_on_time()
 
   primary.announce(0)
@@ -164,6 +194,11 @@ fn Cluster.say(edit self, speaker: Str, message: Str) {
 // A command that fails with a Mistake has changed nothing.
 pub fn Cluster.run(edit self, take command: Command) {
   proved require @is_on_time()
+
+  // A vacuum, or the link going down, leaves the primary with a request if the standby makes one.
+  claim if old command is :vacuum | :disconnect and old @is_connected {
+    (@primary.feedback is not none) == (@sends_feedback and old @standby.transactions is not none)
+  }
 
   match command {
     :begin(name) => @begin(name)
@@ -370,6 +405,12 @@ fn Cluster.disconnect(edit self) {
 }
 
 fn Cluster.vacuum(edit self) {
+  claim before Primary.vacuum(primary, _) {
+    if old @is_connected and old @sends_feedback and old @standby.transactions is not none {
+      primary.feedback is not none
+    }
+  }
+
   @send_feedback()
   report = @primary.vacuum(@now)
   @figures.note_extra_space(report.kept_for_standby)

@@ -1,7 +1,7 @@
 // The primary's log, which is all that the standby hears from it.
 import ./clock { Millis }
 import ./rows { Cleanup, Rows, Write }
-import ./snapshots { Snapshot, TransactionId }
+import ./snapshots { Feedback, Snapshot, TransactionId }
 
 // A place in the log, as the number of entries that come before it.
 pub type Position = Int where it >= 0
@@ -30,32 +30,39 @@ pub fn Record.apply_to(self, edit rows: Rows) {
 
 pub data Entry { logged_at: Millis, record: Record }
 
-// Whether the record tells truly, and in full, how the primary's transactions changed at it.
-pub spec fn Record.leads(self, before: Snapshot, after: Snapshot) -> Bool {
+// What the primary had at one position in the log. Only proofs keep these.
+pub data Stage {
+  transactions: Snapshot,
+  request: Feedback? = none,  // The one that it held as it logged the record before this position.
+}
+
+// Whether the record tells truly, and in full, what the primary did between these stages.
+pub spec fn Record.leads(self, before: Stage, after: Stage) -> Bool {
+  (was, now) = (before.transactions, after.transactions)
   match self {
-    :begin(id) => id == before.next_id
-      and after.next_id == id + 1
-      and every other: TransactionId { after.has_ended(other) == before.has_ended(other) }
-    :commit(id, _) | :abort(id) => after.next_id == before.next_id and every other: TransactionId {
-      after.has_ended(other) == (other == id or before.has_ended(other))
+    :begin(id) => id == was.next_id
+      and now.next_id == id + 1
+      and every other: TransactionId { now.has_ended(other) == was.has_ended(other) }
+    :commit(id, _) | :abort(id) => now.next_id == was.next_id and every other: TransactionId {
+      now.has_ended(other) == (other == id or was.has_ended(other))
     }
-    :cleanup(cleanup) => after.is_same_as(before) and cleanup.comes_after(before)
-    :open_transactions(listed) => after.is_same_as(listed) and after.follows(before)
+    :cleanup(cleanup) =>
+      now.is_same_as(was) and cleanup.comes_after(was) and cleanup.honors(after.request)
+    :open_transactions(listed) => now.is_same_as(listed) and now.follows(was)
   }
 }
 
 // Equal records may still hold their sets in different orders.
 proof fn equal_records_lead_alike(one: Record, other: Record) {
   require one == other
-  claim every before: Snapshot {
-    every after: Snapshot { one.leads(before, after) == other.leads(before, after) }
+  claim every before: Stage {
+    every after: Stage { one.leads(before, after) == other.leads(before, after) }
   }
 }
 
-// The transactions that the primary had at each position. Only proofs have this.
-pub type History = SpecMap<Position, Snapshot>
+pub type History = SpecMap<Position, Stage>
 
-// Whether the record leads from the transactions at this position to those at the next.
+// Whether the record leads from the stage at this position to the next.
 pub spec fn Record.fits(self, history: History, position: Int) -> Bool {
   0 <= position < Int.max_value()
     and history.get(position) is some(before)
@@ -93,25 +100,21 @@ pub spec fn Log.continues(self, earlier: Log) -> Bool {
     }
 }
 
-// Takes the entries of earlier runs, and the transactions that this one begins with.
-pub fn Log.new(
-  start: Position,
-  take entries: Deque<Entry>,
-  transactions: ProofOnly<Snapshot>,
-) -> Log {
+// Takes the entries of earlier runs, and the stage that this one begins at.
+pub fn Log.new(start: Position, take entries: Deque<Entry>, stage: ProofOnly<Stage>) -> Log {
   end: Position = start + entries.size
   Log {
     start,
     entries,
-    history: proof_only(History().with_entry(end, transactions)),
+    history: proof_only(History().with_entry(end, stage)),
     history_start: proof_only(end),
   }
 }
 
 pub fn Log.end(self) -> Position { @start + @entries.size }
 
-// `after` is the primary's transactions now that the record's change has been made.
-pub fn Log.append(edit self, now: Millis, take record: Record, after: ProofOnly<Snapshot>) {
+// `after` is what the primary has now that the record's change has been made.
+pub fn Log.append(edit self, now: Millis, take record: Record, after: ProofOnly<Stage>) {
   require @end() < Int.max_value()
   proved require @history.get(@end()) is some(before) and record.leads(before, after)
 
@@ -129,8 +132,8 @@ pub fn Log.reload(edit self, start: Position, take entries: Deque<Entry>) {
   }
 
   prove every at in 0..entries.size {
-    every before: Snapshot {
-      every after: Snapshot {
+    every before: Stage {
+      every after: Stage {
         entries[at].record.leads(before, after) == @entries[at].record.leads(before, after)
       }
     }

@@ -1,6 +1,6 @@
 // The store that takes writes. It runs transactions under snapshot isolation, and logs them.
 import ./clock { Millis }
-import ./log { Entry, Log, Position }
+import ./log { Entry, Log, Position, Record, Stage }
 import ./rows { Cleanup, KeyRange, Rows, Space, Write }
 import ./snapshots { Feedback, Lifespan, Snapshot, TransactionId }
 
@@ -15,12 +15,25 @@ pub type Primary {
   snapshots: Map<Text, Snapshot> = Map(),  // Every writer and reader has one.
   writers: Map<Text, Writer> = Map(),
   locked_keys: Set<Text> = Set(),  // The keys that open transactions have written.
-  feedback: Feedback? = none,      // The last that was heard, which stands while the link is down.
+
+  // The last that was heard, which stands while the link is down.
+  pub readonly feedback: Feedback? = none,
 }
   // The log has a record of every change to the transactions.
-  claim identical(@log.history.get(@log.end()), some(@transactions))
+  claim @log.history.get(@log.end()) is some(stage) and identical(stage.transactions, @transactions)
 
   claim every pub method except [forget_log_before] { @log.continues(old @log) }
+
+  // Whatever it logs is logged under the request that it holds, so a cleanup has to honor that.
+  claim every pub method {
+    every position: Position {
+      if (old @log).end() < position <= @log.end() {
+        @log.history.get(position) is some(stage) and identical(stage.request, @feedback)
+      }
+    }
+  }
+
+  claim every pub method except [hear_feedback, restart] { identical(@feedback, old @feedback) }
 
   // The rows hold no commit that's still to come, and can be searched through any open snapshot.
   claim @rows.is_settled_at(@transactions)
@@ -47,7 +60,7 @@ pub fn Recovered.redo(edit self, take entry: Entry) {
 pub fn Primary.new(take recovered: Recovered = Recovered {}) -> Primary {
   transactions = Snapshot { next_id: recovered.next_id }
   recovered.rows.check_settled_at(transactions)
-  log = Log.new(recovered.log_start, recovered.entries, proof_only(transactions))
+  log = Log.new(recovered.log_start, recovered.entries, proof_only(Stage { transactions }))
   Primary { rows: recovered.rows, log, transactions }
 }
 
@@ -59,7 +72,7 @@ pub fn Primary.restart(edit self, take recovered: Recovered, now: Millis) {
   transactions = Snapshot { next_id: recovered.next_id }
   recovered.rows.check_settled_at(transactions)
   @log.reload(recovered.log_start, recovered.entries)
-  @log.append(now, :open_transactions(transactions), proof_only(transactions))
+  @log.append(now, :open_transactions(transactions), proof_only(Stage { transactions }))
   self = Primary { rows: recovered.rows, log: @log, transactions }
 }
 
@@ -79,9 +92,9 @@ pub fn Primary.close_reader(edit self, name: Text) {
 
 pub fn Primary.begin(edit self, name: Text, now: Millis) {
   @open_reader(name)
-  id = @transactions.start_transaction()
+  id = @transactions.next_id
   @writers[name] = Writer { id }
-  @log.append(now, :begin(id), proof_only(@transactions))
+  @apply(:begin(id), now)
 }
 
 // The first transaction to write a key wins. A later one gets false, and has to abort.
@@ -100,15 +113,12 @@ pub fn Primary.write(edit self, name: Text, take write: Write) -> Bool {
 pub fn Primary.commit(edit self, name: Text, now: Millis) {
   writer = @end_writer(name)
   writes = writer.writes.map((key, value) => Write { key, value })
-  @transactions.end_transaction(writer.id)
-  @rows.commit(writer.id, writes)
-  @log.append(now, :commit(writer.id, writes), proof_only(@transactions))
+  @apply(:commit(writer.id, writes), now)
 }
 
 pub fn Primary.abort(edit self, name: Text, now: Millis) {
   writer = @end_writer(name)
-  @transactions.end_transaction(writer.id)
-  @log.append(now, :abort(writer.id), proof_only(@transactions))
+  @apply(:abort(writer.id), now)
 }
 
 fn Primary.end_writer(edit self, name: Text) -> Writer {
@@ -134,10 +144,7 @@ pub fn Primary.vacuum(edit self, now: Millis) -> VacuumReport {
 
   var report = VacuumReport {}
   cleanup = @plan_vacuum(edit report)
-  if not cleanup.keys.is_empty() {
-    @rows.clean(cleanup)
-    @log.append(now, :cleanup(cleanup), proof_only(@transactions))
-  }
+  if not cleanup.keys.is_empty() { @apply(:cleanup(cleanup), now) }
 
   report
 }
@@ -146,15 +153,7 @@ fn Primary.plan_vacuum(self, edit report: VacuumReport) -> Cleanup {
   claim every _, snapshot in @snapshots { not result.conflicts_with(snapshot) }
 
   claim result.comes_after(@transactions)
-
-  // It gets in the way of no reader that the standby has reported, or that opens there later.
-  claim if @feedback is some(feedback) {
-    every snapshot: Snapshot {
-      if feedback.readers.has(snapshot) or snapshot.follows(feedback.replayed) {
-        not result.conflicts_with(snapshot)
-      }
-    }
-  }
+  claim result.honors(@feedback)
 
   @rows.plan_cleanup((key, version) => {
     fate = @fate(version.lifespan)
@@ -177,8 +176,25 @@ fn Primary.fate(self, lifespan: Lifespan) -> Fate {
 }
 
 // Logs which transactions are open, for a standby that has missed their starts.
-pub fn Primary.announce(edit self, now: Millis) {
-  @log.append(now, :open_transactions(@transactions), proof_only(@transactions))
+pub fn Primary.announce(edit self, now: Millis) { @apply(:open_transactions(@transactions), now) }
+
+// Makes the record's change, and logs it.
+fn Primary.apply(edit self, take record: Record, now: Millis) {
+  proved require match record {
+    :begin(id) => id == @transactions.next_id
+    :commit(_, _) | :abort(_) => true
+    :cleanup(cleanup) => cleanup.comes_after(@transactions) and cleanup.honors(@feedback)
+    :open_transactions(listed) => identical(listed, @transactions)
+  }
+
+  match record {
+    :begin(_) => _ = @transactions.start_transaction()
+    :commit(id, _) | :abort(id) => @transactions.end_transaction(id)
+    :cleanup(_) | :open_transactions(_) => {}
+  }
+
+  record.apply_to(edit @rows)
+  @log.append(now, record, proof_only(Stage { transactions: @transactions, request: @feedback }))
 }
 
 // Whether this is one of a session's rows. A writer sees its own writes on top of its snapshot.

@@ -1,6 +1,6 @@
 // The row versions that a store holds, and reads of them through a snapshot.
 import sorted { SortedMap }
-import ./snapshots { Lifespan, Snapshot, TransactionId }
+import ./snapshots { Feedback, Lifespan, Snapshot, TransactionId }
 
 pub data Version { value: Text, lifespan: Lifespan }
 
@@ -24,6 +24,15 @@ pub fn Cleanup.conflicts_with(self, snapshot: Snapshot) -> Bool {
 // conflicts with neither that snapshot nor any later one.
 pub spec fn Cleanup.comes_after(self, snapshot: Snapshot) -> Bool {
   every lifespan in @lifespans { snapshot.has_seen_deletion(lifespan) }
+}
+
+// Whether it gets in the way of no reader that the standby has reported, or that opens there later.
+pub spec fn Cleanup.honors(self, request: Feedback?) -> Bool {
+  if request is some(feedback) {
+    every snapshot: Snapshot {
+      if feedback.covers(snapshot) { not @conflicts_with(snapshot) }
+    }
+  }
 }
 
 // A number of versions, and the size of their keys and values.

@@ -52,6 +52,10 @@ pub fn Snapshot.has_seen_deletion(self, lifespan: Lifespan) -> Bool {
 // and any that opens later, whose snapshot will be `replayed` or a newer one.
 pub data Feedback { readers: List<Snapshot>, replayed: Snapshot }
 
+pub spec fn Feedback.covers(self, snapshot: Snapshot) -> Bool {
+  @readers.has(snapshot) or snapshot.follows(@replayed)
+}
+
 pub fn Feedback.needs(self, lifespan: Lifespan) -> Bool {
   not @replayed.has_seen_deletion(lifespan) or @readers.any(reader => reader.sees(lifespan))
 }

@@ -1,7 +1,7 @@
 // The read-only store. It replays the primary's log, and gives its readers snapshots that it
 // rebuilds from the logged starts and ends of transactions.
 import ./clock { Millis }
-import ./log { Log, Position, Record }
+import ./log { Log, Position, Record, Stage }
 import ./rows { KeyRange, Rows }
 import ./snapshots { Feedback, Snapshot }
 
@@ -45,8 +45,8 @@ pub type Standby {
 pub spec fn Standby.is_just_started(self) -> Bool { @transactions is none and @inbox.is_empty() }
 
 // Whether what it knows of the transactions, if anything, is just this.
-pub spec fn Standby.agrees_with(self, primary: Snapshot) -> Bool {
-  if @transactions is some(known) { known.is_same_as(primary) }
+pub spec fn Standby.agrees_with(self, primary: Stage) -> Bool {
+  if @transactions is some(known) { known.is_same_as(primary.transactions) }
 }
 
 // Starts from what the standby's files hold.
@@ -120,6 +120,14 @@ pub fn Standby.scan(self, name: Text, range: KeyRange) -> List<(Text, Text)> {
 // A standby that refuses readers needs nothing. With none in its way, it replays all that has been
 // logged before it can take one.
 pub fn Standby.feedback(self) -> Feedback? {
+  claim (result is none) == (@transactions is none)
+
+  // It leaves out no reader that's open, or that opens from now on.
+  claim if result is some(feedback) {
+    identical(some(feedback.replayed), @transactions)
+      and every _, snapshot in @readers { feedback.covers(snapshot) }
+  }
+
   Feedback { readers: @readers.values(), replayed: try @transactions }
 }
 
@@ -197,8 +205,8 @@ pub fn Standby.replay_next(edit self, now: Millis, allowance: Allowance) -> Prog
 
   // If it had the primary's transactions before the record, it has the primary's after it.
   claim if result is :replayed(_) and (old @inbox).first() is some(first) {
-    every before: Snapshot {
-      every after: Snapshot {
+    every before: Stage {
+      every after: Stage {
         if (old self).agrees_with(before) and first.record.leads(before, after) {
           @agrees_with(after)
         }
