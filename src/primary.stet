@@ -35,6 +35,16 @@ pub type Primary {
 
   claim every pub method except [hear_feedback, restart] { identical(@feedback, old @feedback) }
 
+  // Only a commit changes the latest rows, and nothing changes those of a snapshot that stays open.
+  claim every pub method except [commit, restart] { @rows.results_from(old @rows, []) }
+  claim every pub method {
+    every name, snapshot in old @snapshots {
+      if @snapshots.get(name) is some(kept) {
+        identical(kept, snapshot) and @rows.looks_like(old @rows, snapshot)
+      }
+    }
+  }
+
   // The rows hold no commit that's still to come, and can be searched through any open snapshot.
   claim @rows.is_settled_at(@transactions)
   claim every _, snapshot in @snapshots {
@@ -80,7 +90,13 @@ pub fn Primary.forget_log_before(edit self, position: Position) { @log.forget_be
 
 pub fn Primary.open_reader(edit self, name: Text) {
   require not @snapshots.has(name)
+  claim @snapshots.get(name) is some(snapshot) and every key: Text {
+    every value: Text {
+      @rows.shows(snapshot, key, value) == (@rows.latest(key) == value)
+    }
+  }
 
+  proof @rows.shows_latest(@transactions)
   @snapshots[name] = @transactions
 }
 
@@ -99,6 +115,18 @@ pub fn Primary.begin(edit self, name: Text, now: Millis) {
 
 // The first transaction to write a key wins. A later one gets false, and has to abort.
 pub fn Primary.write(edit self, name: Text, take write: Write) -> Bool {
+  // A write that's accepted is held for the commit, along with the writer's others.
+  claim (old @writers).get(name) is some(before)
+    and @writers.get(name) is some(after)
+    and every key: Text {
+      after.writes.get(key)
+        == if result and key == old write.key {
+          some(old write.value)
+        } else {
+          before.writes.get(key)
+        }
+    }
+
   edit writer = @writers.get(name) else panic("only an open transaction writes")
   if not writer.writes.has(write.key) {
     if @locked_keys.has(write.key) { return false }
@@ -111,6 +139,14 @@ pub fn Primary.write(edit self, name: Text, take write: Write) -> Bool {
 }
 
 pub fn Primary.commit(edit self, name: Text, now: Millis) {
+  // Every one of the writer's writes is made, and nothing else is.
+  claim (old @writers).get(name) is some(ended) and every key: Text {
+    @rows.latest(key) == match ended.writes.get(key) {
+      some(written) => written
+      none => (old @rows).latest(key)
+    }
+  }
+
   writer = @end_writer(name)
   writes = writer.writes.map((key, value) => Write { key, value })
   @apply(:commit(writer.id, writes), now)

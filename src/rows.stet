@@ -223,6 +223,31 @@ pub fn Rows.has_changed_since(self, key: Text, snapshot: Snapshot) -> Bool {
   visible_value(versions, snapshot) is not none
 }
 
+spec fn latest_value(versions: [Version]) -> Text? {
+  if versions.last() is some(last) and not last.is_old() { last.value } else { none }
+}
+
+// The key's value after all the commits so far. No snapshot comes into it.
+pub spec fn Rows.latest(self, key: Text) -> Text? { latest_value(try @versions.get(key)) }
+
+// Whether the latest rows are the earlier ones with all of these writes made, and no other change.
+pub spec fn Rows.results_from(self, before: Rows, writes: [Write]) -> Bool {
+  every key: Text {
+    @latest(key) == match writes.last_where(write => write.key == key) {
+      some(write) => write.value
+      none => before.latest(key)
+    }
+  }
+}
+
+// A new snapshot has the latest rows and no others.
+pub proof fn Rows.shows_latest(self, snapshot: Snapshot) {
+  require @is_settled_at(snapshot)
+  claim every key: Text {
+    every value: Text { @shows(snapshot, key, value) == (@latest(key) == value) }
+  }
+}
+
 // A commit keeps the versions in order for the snapshots before it, and settled for those after.
 pub spec fn Rows.keeps_order_of(self, before: Rows, id: TransactionId, snapshot: Snapshot) -> Bool {
   if snapshot.has_ended(id) {
@@ -233,16 +258,25 @@ pub spec fn Rows.keeps_order_of(self, before: Rows, id: TransactionId, snapshot:
 }
 
 pub fn Rows.commit(edit self, id: TransactionId, writes: [Write]) {
+  claim @results_from(old self, writes)
   claim every snapshot: Snapshot {
     if not snapshot.has_ended(id) { @looks_like(old self, snapshot) }
   }
 
   claim every snapshot: Snapshot { @keeps_order_of(old self, id, snapshot) }
 
-  for write in writes { @write(id, write) }
+  for at, write in writes {
+    invariant @results_from(old self, writes[..at])
+
+    @write(id, write)
+  }
 }
 
 fn Rows.write(edit self, id: TransactionId, write: Write) {
+  claim every key: Text {
+    @latest(key) == if key == write.key { write.value } else { (old self).latest(key) }
+  }
+
   claim every snapshot: Snapshot {
     if not snapshot.has_ended(id) { @looks_like(old self, snapshot) }
   }
@@ -308,7 +342,30 @@ pub fn Rows.clean(edit self, cleanup: Cleanup) {
 
   claim every snapshot: Snapshot { @is_as_orderly_as(old self, snapshot) }
 
+  claim every snapshot: Snapshot {
+    if (old self).is_settled_at(snapshot) and cleanup.comes_after(snapshot) {
+      @results_from(old self, [])
+    }
+  }
+
   for key in cleanup.keys { @clean_key(key, cleanup) }
+
+  prove every snapshot: Snapshot {
+    if (old self).is_settled_at(snapshot) and cleanup.comes_after(snapshot) {
+      @results_from(old self, [])
+    }
+  } by {
+    (old self).shows_latest(snapshot)
+    @shows_latest(snapshot)
+    prove @looks_like(old self, snapshot)
+    prove every key: Text {
+      if @latest(key) is some(value) { (old self).shows(snapshot, key, value) }
+    }
+
+    prove every key: Text {
+      if (old self).latest(key) is some(value) { @shows(snapshot, key, value) }
+    }
+  }
 }
 
 fn Rows.clean_key(edit self, key: Text, cleanup: Cleanup) {

@@ -41,6 +41,13 @@ pub type Standby {
     identical(@rows, old @rows) and identical(@transactions, old @transactions)
   }
 
+  // A reader keeps its snapshot for as long as it's open.
+  claim every pub method {
+    every name, snapshot in old @readers {
+      if @readers.get(name) is some(kept) { identical(kept, snapshot) }
+    }
+  }
+
 // Whether it's as a restart leaves it, with nothing but rows.
 pub spec fn Standby.is_just_started(self) -> Bool { @transactions is none and @inbox.is_empty() }
 
@@ -99,6 +106,9 @@ pub fn Standby.open_reader(edit self, name: Text) -> Bool {
 
 pub fn Standby.close_reader(edit self, name: Text) {
   require @readers.has(name)
+  claim every other: Text {
+    @readers.has(other) == (other != name and (old @readers).has(other))
+  }
 
   _ = @readers.swap_remove(name)
 }
