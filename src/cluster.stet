@@ -1,12 +1,12 @@
 // Runs a script's commands against the stores, and writes the transcript. It uses no files.
 import ./clock { Millis }
 import ./figures { Figures, Lag, space_text }
-import ./log { History, Log, Position, Record }
+import ./log { History, Position, Record }
 import ./primary { Primary, Recovered }
 import ./rows { KeyRange, Write }
 import ./script { Command, Mistake, Store }
 import ./snapshots { Feedback }
-import ./standby { Allowance, Standby }
+import ./standby { Allowance, Progress, Standby }
 
 const default_allowance: Allowance = :limited(30_000)
 
@@ -56,7 +56,7 @@ pub type Cluster {
     received.record.fits(@primary.log.history, @standby.replayed + at)
   }
 
-  // The snapshot that it gives a new reader is the one that the primary had at that position.
+  // It has the rows and the transactions that the primary had at the position that it has reached.
   claim @primary.log.history.get(@standby.replayed) is some(had) and @standby.agrees_with(had)
 
   // The request that the primary holds covers every reader, however long the link has been down.
@@ -77,16 +77,46 @@ pub type Cluster {
   claim every pub method {
     if (old self).is_on_time() { @is_on_time() }
   }
-  claim every method except [set_clock, start_pause] {
+  claim every method except [set_clock, start_pause, replay_next] {
     if (old self).is_pause_justified() { @is_pause_justified() }
   }
 
+// A reader that opens on the standby gets just the rows that were the latest on the primary when
+// its log was at the position that the standby has reached.
+pub proof fn Cluster.new_snapshot_is_the_primarys(self) {
+  claim if @standby.transactions is some(snapshot) {
+    @primary.log.history.get(@standby.replayed) is some(had)
+      and snapshot.is_same_as(had.transactions)
+      and every key: Text {
+        every value: Text {
+          @standby.rows.shows(snapshot, key, value) == (had.rows.latest(key) == value)
+        }
+      }
+  }
+
+  if @standby.transactions is some(snapshot) { @standby.rows.shows_latest(snapshot) }
+}
+
 // Whether the request, if any, covers the readers that are open and all that will be.
 spec fn covers_all_readers(request: Feedback?, standby: Standby, history: History) -> Bool {
+  opaque
   if request is some(feedback) {
     history.get(standby.replayed) is some(had)
       and had.transactions.follows(feedback.replayed)
       and every _, snapshot in standby.readers { feedback.covers(snapshot) }
+  }
+}
+
+proof fn stays_covered(request: Feedback?, before: Standby, after: Standby, history: History) {
+  require history.get(before.replayed) is some(was)
+    and history.get(after.replayed) is some(now)
+    and now.transactions.follows(was.transactions)
+  require every name, snapshot in after.readers {
+    identical(before.readers.get(name), some(snapshot))
+  }
+
+  claim if covers_all_readers(request, before, history) {
+    covers_all_readers(request, after, history)
   }
 }
 
@@ -146,38 +176,20 @@ pub proof fn Cluster.lags_only_as_allowed(self) {
   }
 }
 
-// The primary starts by logging that nothing is open, so the standby catches up and is ready.
-pub fn Cluster.new(take primary: Primary, take standby: Standby) -> Cluster {
-  require primary.log.start <= standby.replayed <= primary.log.end()
+// The standby catches up, and the primary then logs that nothing is open, so it's ready for
+// readers. Returns none if the standby turns out to have other rows than the primary.
+pub fn Cluster.new(take primary: Primary, take standby: Standby) -> Cluster? {
   proved require standby.is_just_started() and primary.feedback is none
-  claim result.is_on_time()
+  claim if result is some(cluster) { cluster.is_on_time() }
 
-  primary.announce(0)
-  catch_up(edit standby, primary.log)
-  Cluster { primary, standby }
-}
+  caught_up = standby.caught_up_with(primary.log)
+  if not caught_up.rows.matches(primary.rows) { return none }
 
-// Replays the rest of the log as a run starts, when there are no readers to wait for.
-fn catch_up(edit standby: Standby, log: Log) {
-  proved require standby.is_just_started()
-  claim standby.replayed == log.end() and standby.inbox.is_empty() and standby.readers.is_empty()
-  claim if old standby.replayed < log.end()
-      and log.last_record() is some(:open_transactions(listed)) {
-    standby.transactions is some(known) and known.is_same_as(listed)
-  }
-
-  entries = log.entries_from(standby.replayed)
-  for at, entry in entries {
-    invariant standby.replayed == old standby.replayed + at
-      and standby.inbox.is_empty()
-      and standby.readers.is_empty()
-    invariant if entries[..at].last()?.record is some(:open_transactions(listed)) {
-      standby.transactions is some(known) and known.is_same_as(listed)
-    }
-
-    standby.receive(entry.record, 0)
-    _ = standby.replay_next(0, default_allowance)
-  }
+  var cluster = Cluster { primary, standby: caught_up }
+  cluster.primary.announce(cluster.now)
+  cluster.replicate()
+  cluster.transcript.clear()
+  cluster
 }
 
 pub fn Cluster.take_standby_changes(edit self) -> List<Record> { @standby.take_unsaved_changes() }
@@ -244,7 +256,7 @@ fn Cluster.replay(edit self) {
       == old @standby.replayed + (old @standby.inbox).size
 
     was_refusing = @standby.transactions is none
-    match @standby.replay_next(@now, @allowance) {
+    match @replay_next() {
       :caught_up => return
       :waiting(readers) => {
         if @pause is none { @start_pause(readers) }
@@ -263,6 +275,29 @@ fn Cluster.replay(edit self) {
       }
     }
   }
+}
+
+fn Cluster.replay_next(edit self) -> Progress {
+  spec before = @standby
+  spec history = @primary.log.history
+  progress = @standby.replay_next(@now, @allowance)
+  prove if progress is :replayed(_) { before.inbox[0].record.fits(history, before.replayed) }
+  prove history.get(before.replayed) is some(was)
+    and history.get(@standby.replayed) is some(now)
+    and now.transactions.follows(was.transactions)
+  prove every name, snapshot in @standby.readers {
+    identical(before.readers.get(name), some(snapshot))
+  }
+
+  prove every request: Feedback? {
+    if covers_all_readers(request, before, history) {
+      covers_all_readers(request, @standby, history)
+    }
+  } by {
+    stays_covered(request, before, @standby, history)
+  }
+
+  progress
 }
 
 fn Cluster.start_pause(edit self, readers: [Text]) {
@@ -483,8 +518,11 @@ pub fn Cluster.restart_primary(edit self, take recovered: Recovered) {
 }
 
 pub fn Cluster.restart_standby(edit self, take restarted: Standby) {
-  require restarted.replayed == @standby.replayed
   proved require restarted.is_just_started()
+
+  if restarted.replayed != @standby.replayed or not restarted.rows.matches(@standby.rows) {
+    panic("the standby's files don't hold the rows that it saved")
+  }
 
   @say("standby", "killed, and restarted from its files")
   @lose_sessions(:standby)

@@ -28,7 +28,10 @@ pub fn Engine.open(folder: Path, checkpoint_bytes: Size) -> Engine {
     rows_file.replace_contents(standby)
   }
 
-  Engine { cluster: Cluster.new(primary, standby), primary_file: log_file, standby_file: rows_file }
+  cluster = Cluster.new(primary, standby) else fail error.other(
+    "the standby's rows aren't the primary's, so their files don't belong together"
+  )
+  Engine { cluster, primary_file: log_file, standby_file: rows_file }
 }
 
 pub fn Engine.run(edit self, take line: Line) {

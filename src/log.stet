@@ -33,11 +33,24 @@ pub data Entry { logged_at: Millis, record: Record }
 // What the primary had at one position in the log. Only proofs keep these.
 pub data Stage {
   transactions: Snapshot,
+  rows: Rows,
   request: Feedback? = none,  // The one that it held as it logged the record before this position.
 }
 
 // Whether the record tells truly, and in full, what the primary did between these stages.
 pub spec fn Record.leads(self, before: Stage, after: Stage) -> Bool {
+  opaque
+
+  claim if result { after.transactions.follows(before.transactions) }
+
+  @leads_transactions(before, after) and after.rows.results_from(before.rows, @writes())
+}
+
+spec fn Record.writes(self) -> [Write] {
+  if self is :commit(_, writes) { writes } else { [] }
+}
+
+spec fn Record.leads_transactions(self, before: Stage, after: Stage) -> Bool {
   (was, now) = (before.transactions, after.transactions)
   match self {
     :begin(id) => id == was.next_id
@@ -161,12 +174,9 @@ pub fn Log.entries_from(self, position: Position) -> List<Entry> {
   require @start <= position <= @end()
 
   claim result.size == @end() - position
-  claim if result.last() is some(last) { identical(some(last.record), @last_record()) }
   claim if position >= @history_start {
     every at, entry in result { entry.record.fits(@history, position + at) }
   }
 
   List.filled_by(@end() - position, index => @entries[position - @start + index])
 }
-
-pub spec fn Log.last_record(self) -> Record? { @entries.last()?.record }

@@ -171,6 +171,28 @@ test "a standby that has outlived its primary's files is refused" with scenarios
   })
 }
 
+test "a standby with another primary's rows is refused, until its files are removed"
+    with scenarios {
+  with_tool(() => {
+    play(update("0s", "a", "ours"))
+    expect run_command("other").exit_code == 0
+    expect run_command("other", input: "begin w\nput w a theirs\ncommit w").exit_code == 0
+    for name in ["rows.0", "rows.1"] {
+      theirs = scenarios.read_file_bytes("other/standby/{name}") else panic("the file is there")
+      scenarios.write_file("db/standby/{name}", theirs)
+    }
+
+    expect run_command("db", input: "open r standby\nget r a") == CommandResult {
+      exit_code: 3,
+      stderr: "standby: the standby's rows aren't the primary's, so their files don't belong together\n",
+    }
+
+    for name in ["rows.0", "rows.1"] { scenarios.remove_file("db/standby/{name}") }
+    expect run_command("db", input: "open r standby\nget r a").stdout
+      .starts_with("[0s] r: a = ours\n")
+  })
+}
+
 // The lines of a dialogue that commit one write at the given time.
 fn update(time: Str, key: Str, value: Str) -> Text {
   "begin w\nput w {key} {value}\ncommit w\n[{time}] w: committed"

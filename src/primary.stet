@@ -19,8 +19,10 @@ pub type Primary {
   // The last that was heard, which stands while the link is down.
   pub readonly feedback: Feedback? = none,
 }
-  // The log has a record of every change to the transactions.
-  claim @log.history.get(@log.end()) is some(stage) and identical(stage.transactions, @transactions)
+  // The log has a record of every change to the transactions or the rows.
+  claim @log.history.get(@log.end()) is some(stage)
+    and identical(stage.transactions, @transactions)
+    and identical(stage.rows, @rows)
 
   claim every pub method except [forget_log_before] { @log.continues(old @log) }
 
@@ -36,7 +38,7 @@ pub type Primary {
   claim every pub method except [hear_feedback, restart] { identical(@feedback, old @feedback) }
 
   // Only a commit changes the latest rows, and nothing changes those of a snapshot that stays open.
-  claim every pub method except [commit, restart] { @rows.results_from(old @rows, []) }
+  claim every pub method except [commit] { @rows.results_from(old @rows, []) }
   claim every pub method {
     every name, snapshot in old @snapshots {
       if @snapshots.get(name) is some(kept) {
@@ -68,22 +70,24 @@ pub fn Recovered.redo(edit self, take entry: Entry) {
 }
 
 pub fn Primary.new(take recovered: Recovered = Recovered {}) -> Primary {
-  transactions = Snapshot { next_id: recovered.next_id }
-  recovered.rows.check_settled_at(transactions)
-  log = Log.new(recovered.log_start, recovered.entries, proof_only(Stage { transactions }))
-  Primary { rows: recovered.rows, log, transactions }
+  Recovered { rows, next_id, log_start, entries } = take recovered
+  transactions = Snapshot { next_id }
+  rows.check_settled_at(transactions)
+  log = Log.new(log_start, entries, proof_only(Stage { transactions, rows }))
+  Primary { rows, log, transactions }
 }
 
-// Starts again from the files. Its first record says that the transactions which were open are
-// gone.
+// Starts again from the files, and logs that the transactions which were open are gone.
 pub fn Primary.restart(edit self, take recovered: Recovered, now: Millis) {
-  require recovered.next_id == @transactions.next_id
+  Recovered { rows, next_id, log_start, entries } = take recovered
+  if next_id != @transactions.next_id or not rows.matches(@rows) {
+    panic("the primary's files don't hold the rows that it saved")
+  }
 
-  transactions = Snapshot { next_id: recovered.next_id }
-  recovered.rows.check_settled_at(transactions)
-  @log.reload(recovered.log_start, recovered.entries)
-  @log.append(now, :open_transactions(transactions), proof_only(Stage { transactions }))
-  self = Primary { rows: recovered.rows, log: @log, transactions }
+  transactions = Snapshot { next_id }
+  @log.reload(log_start, entries)
+  @log.append(now, :open_transactions(transactions), proof_only(Stage { transactions, rows }))
+  self = Primary { rows, log: @log, transactions }
 }
 
 pub fn Primary.forget_log_before(edit self, position: Position) { @log.forget_before(position) }
@@ -230,7 +234,11 @@ fn Primary.apply(edit self, take record: Record, now: Millis) {
   }
 
   record.apply_to(edit @rows)
-  @log.append(now, record, proof_only(Stage { transactions: @transactions, request: @feedback }))
+  @log.append(
+    now,
+    record,
+    proof_only(Stage { transactions: @transactions, rows: @rows, request: @feedback }),
+  )
 }
 
 // Whether this is one of a session's rows. A writer sees its own writes on top of its snapshot.

@@ -397,6 +397,31 @@ fn remove_versions(edit versions: List<Version>, cleanup: Cleanup) {
   versions.retain(version => not cleanup.lifespans.has(version.lifespan))
 }
 
+// Whether both hold just the same versions of every key.
+pub fn Rows.matches(self, other: Rows) -> Bool {
+  claim if result { @has_versions_of(other) }
+
+  var others = other.versions.iter()
+  for entry in @versions.iter() {
+    invariant _rest.is_valid()
+      and others.is_valid()
+      and not _rest.is_reversed()
+      and not others.is_reversed()
+    invariant if _rest.entries() == others.entries() {
+      @versions.entries() == other.versions.entries()
+    }
+
+    twin = others.next() else return false
+    if twin.key != entry.key or twin.value != entry.value { return false }
+  }
+
+  others.next() is none
+}
+
+pub spec fn Rows.has_versions_of(self, other: Rows) -> Bool {
+  every key: Text { identical(@versions.get(key), other.versions.get(key)) }
+}
+
 // A key and its versions, as the files hold them.
 pub data Row { key: Text, versions: List<Version> }
 

@@ -62,3 +62,16 @@ test "rows that are saved in parts come back with their old versions" {
   expect parts == 2 and restored.versions.values() == rows.versions.values()
   expect restored.keys_with_old_versions == Set.of(["a", "b"])
 }
+
+test "rows match only if they have the same versions of the same keys" {
+  var other = sample()
+  expect other.matches(sample())
+  match each(0..4) {
+    0 => other.commit(3, [Write { key: "z", value: "1" }])
+    1 => other.commit(3, [Write { key: "a", value: "2" }])
+    2 => other.commit(3, [Write { key: "b", value: none }])
+    else => other.clean(other.plan_cleanup((_, _) => true))
+  }
+
+  expect not other.matches(sample()) and not sample().matches(other)
+}

@@ -51,9 +51,11 @@ pub type Standby {
 // Whether it's as a restart leaves it, with nothing but rows.
 pub spec fn Standby.is_just_started(self) -> Bool { @transactions is none and @inbox.is_empty() }
 
-// Whether what it knows of the transactions, if anything, is just this.
+// Whether it has the primary's latest rows at that stage, and its transactions or none at all.
 pub spec fn Standby.agrees_with(self, primary: Stage) -> Bool {
-  if @transactions is some(known) { known.is_same_as(primary.transactions) }
+  @rows.is_settled_at(primary.transactions)
+    and @rows.results_from(primary.rows, [])
+    and if @transactions is some(known) { known.is_same_as(primary.transactions) }
 }
 
 // Starts from what the standby's files hold.
@@ -61,6 +63,22 @@ pub fn Standby.new(take rows: Rows, replayed: Position) -> Standby {
   claim result.is_just_started()
 
   Standby { rows, replayed }
+}
+
+// Brings the rows up to the end of the log as a run starts. The transactions of earlier runs are
+// all gone, so it has no need to follow them.
+pub fn Standby.caught_up_with(take self, log: Log) -> Standby {
+  proved require @is_just_started()
+  claim result.is_just_started() and result.replayed == log.end()
+
+  var rows = take @rows
+  var changes = take @unsaved_changes
+  for entry in take log.entries_from(@replayed) {
+    entry.record.apply_to(edit rows)
+    if entry.record.changes_rows() { changes.push(entry.record) }
+  }
+
+  Standby { rows, replayed: log.end(), unsaved_changes: changes }
 }
 
 pub fn Standby.received(self) -> Position { @replayed + @inbox.size }
@@ -199,6 +217,10 @@ pub fn Standby.replay_next(edit self, now: Millis, allowance: Allowance) -> Prog
   }
 
   claim if result is not :replayed(_) { identical(self, old self) }
+  claim if result is :replayed(_) {
+    @inbox.size == (old @inbox).size - 1
+      and every at, received in @inbox { identical(received, (old @inbox)[at + 1]) }
+  }
 
   claim (result is :caught_up) == (old @inbox).is_empty()
   claim @replayed == old @replayed + if result is :replayed(_) { 1 } else { 0 }
@@ -213,7 +235,7 @@ pub fn Standby.replay_next(edit self, now: Millis, allowance: Allowance) -> Prog
     (old @inbox).first() is some(first) and first.record is :open_transactions(_)
   }
 
-  // If it had the primary's transactions before the record, it has the primary's after it.
+  // If it agreed with the primary before the record, it does after it.
   claim if result is :replayed(_) and (old @inbox).first() is some(first) {
     every before: Stage {
       every after: Stage {
