@@ -77,7 +77,7 @@ pub type Cluster {
   claim every pub method {
     if (old self).is_on_time() { @is_on_time() }
   }
-  claim every method except [set_clock, start_pause, replay_next] {
+  claim every method except [set_clock, replay_next] {
     if (old self).is_pause_justified() { @is_pause_justified() }
   }
 
@@ -245,12 +245,26 @@ fn Cluster.replicate(edit self) {
   if @pause is none { @replay() }
 }
 
+// Whether each reader that the standby has dropped is marked as canceled, and no other session is.
+spec fn Cluster.tells_of_cancellations(self, before: Cluster) -> Bool {
+  every name: Text {
+    if before.standby.readers.has(name) and not @standby.readers.has(name) {
+      @sessions.get(name) is some(session) and session.ending == :canceled
+    } else {
+      @standby.readers.has(name) == before.standby.readers.has(name)
+        and @sessions.get(name) == before.sessions.get(name)
+    }
+  }
+}
+
 // Replays until the standby has caught up, or has to wait for readers.
 fn Cluster.replay(edit self) {
+  claim @tells_of_cancellations(old self)
   claim if (old self).is_pause_accurate() { @has_replayed_all_it_may() }
   claim @standby.replayed + @standby.inbox.size == old @standby.replayed + (old @standby.inbox).size
 
   loop {
+    invariant @tells_of_cancellations(old self)
     invariant if (old self).is_pause_accurate() { @is_pause_accurate() }
     invariant @standby.replayed + @standby.inbox.size
       == old @standby.replayed + (old @standby.inbox).size
@@ -259,12 +273,16 @@ fn Cluster.replay(edit self) {
     match @replay_next() {
       :caught_up => return
       :waiting(readers) => {
+        prove @standby.is_in_the_way(readers[0])
+        prove if (old self).is_pause_accurate() and @pause is some(pause) {
+          pause.readers.has(readers[0])
+        }
+
         if @pause is none { @start_pause(readers) }
         return
       }
       :replayed(canceled) => {
-        @figures.note_cancellations(canceled.size)
-        for name in canceled { @stop_session(name, :canceled) }
+        @cancel(canceled)
         if @pause.take() is some(pause) {
           @say("standby", "replay resumed after {clock.text(@now - pause.since)}")
         }
@@ -278,6 +296,12 @@ fn Cluster.replay(edit self) {
 }
 
 fn Cluster.replay_next(edit self) -> Progress {
+  // A reader is only canceled by the script's own clock and allowance.
+  claim every name, _ in old @standby.readers {
+    @standby.readers.has(name)
+      or ((old @standby).is_in_the_way(name) and (old @standby).is_overdue(@now, @allowance))
+  }
+
   spec before = @standby
   spec history = @primary.log.history
   progress = @standby.replay_next(@now, @allowance)
@@ -300,7 +324,25 @@ fn Cluster.replay_next(edit self) -> Progress {
   progress
 }
 
+fn Cluster.cancel(edit self, readers: [Text]) {
+  claim every name: Text {
+    if readers.has(name) {
+      @sessions.get(name) is some(session) and session.ending == :canceled
+    } else {
+      @sessions.get(name) == (old @sessions).get(name)
+    }
+  }
+
+  @figures.note_cancellations(readers.size)
+  for name in readers { @stop_session(name, :canceled) }
+}
+
 fn Cluster.start_pause(edit self, readers: [Text]) {
+  proved require not readers.is_empty() and not @standby.is_overdue(@now, @allowance)
+  proved require every name: Text { readers.has(name) == @standby.is_in_the_way(name) }
+  claim @pause is not none and @is_pause_justified()
+
+  prove @standby.is_in_the_way(readers[0])
   @pause = Pause { since: @now, readers: Set.of(readers) }
   limit = match @standby.deadline(@allowance) {
     some(deadline) => "until {clock.text(deadline)} at most"
