@@ -62,6 +62,11 @@ pub fn Engine.save_and_take_transcript(edit self) -> Text {
 fn Engine.save(edit self) {
   claim before StandbyFile.save(_, _, _) { PrimaryFile.save returned _ }
 
+  // The primary lets go of a record only once the standby's files hold it.
+  claim before Cluster.forget_replayed_log(cluster) {
+    any StandbyFile.save(_, _, saved_to) returned _ { saved_to == cluster.standby.replayed }
+  }
+
   @primary_file.save(@cluster.primary)
   changes = @cluster.take_standby_changes()
   @standby_file.save(changes, @cluster.standby.replayed)

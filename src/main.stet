@@ -18,6 +18,13 @@ Options is cli.Cli { folder as "FOLDER", script as "SCRIPT" }
 
 data BadLine { number: Int, message: Text }
 
+// Nothing is printed but a transcript whose commits have just been saved.
+claim before io.write_stdout(printed) {
+  last Engine.save_and_take_transcript returned transcript and printed == transcript.bytes
+}
+
+claim never uses Stdout except [io.write_stdout, cli.read, cli.report]  // cli prints --help.
+
 // How much output may wait for the next save.
 const transcript_batch_bytes = 1 << 20
 

@@ -56,6 +56,11 @@ pub fn PrimaryFile.reload(self) -> Recovered {
 
 // Makes the primary's new entries durable.
 pub fn PrimaryFile.save(edit self, primary: Primary) {
+  claim if succeeds {
+    @saved_to == primary.log.end()
+      and (@saved_to == old @saved_to or wal.BlockingLog.append returned _)
+  }
+
   if @saved_to == primary.log.end() { return }
   @file.append(bytes.encode(Saved.entries(primary.log.entries_from(@saved_to))))
   @saved_to = primary.log.end()

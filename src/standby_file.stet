@@ -55,6 +55,10 @@ pub fn StandbyFile.reload(self) -> Standby {
 
 // Makes what the standby has replayed durable. `changes` are its changes since the last save.
 pub fn StandbyFile.save(edit self, take changes: List<Record>, replayed: Position) {
+  claim if succeeds {
+    @saved_to == replayed and (@saved_to == old @saved_to or wal.BlockingLog.append returned _)
+  }
+
   if @saved_to == replayed { return }
   @file.append(bytes.encode(Saved.changes(changes, replayed)))
   @saved_to = replayed
