@@ -88,6 +88,13 @@ test "a script that can't be read is reported" with scenarios {
   })
 }
 
+test "a wrong command line is reported" with scenarios {
+  with_tool(() => {
+    result = run_command(each("", "db a b", "db --checkpoint-bytes -1"))
+    expect result.exit_code == 2 and result.stdout == "" and result.stderr != ""
+  })
+}
+
 test "the next run has the commits, and none of what was left open" with scenarios {
   with_tool(() => {
     play("""
@@ -243,6 +250,26 @@ test "pauses in a row share the allowance, and each cancels only its own readers
     [63s] first: canceled: replay had to remove rows of its snapshot
     scan empty
     [63s] empty: 0 rows
+    """))
+}
+
+test "a reader that opens during a pause doesn't prolong it, and isn't canceled" with scenarios {
+  with_tool(() => play("""
+    delay 10s
+    {update("0s", "a", "1")}
+    open report standby
+    {update("0s", "a", "2")}
+    vacuum
+    [0s] primary: vacuum removed 1 version (2 bytes)
+    [0s] standby: replay paused for report, until 10s at most
+    open brief standby
+    open lasting standby
+    close brief
+    wait 10s
+    [10s] report: canceled: replay had to remove rows of its snapshot
+    [10s] standby: replay resumed after 10s
+    get lasting a
+    [10s] lasting: a = 2
     """))
 }
 

@@ -1,3 +1,5 @@
+import ./panics { panic_of }
+
 fn Primary.put(edit self, name: Text, key: Text, value: Text?) -> Bool {
   @write(name, Write { key, value })
 }
@@ -60,4 +62,36 @@ test "a vacuum keeps just the old versions that a snapshot sees" {
   expect primary.vacuum(0) == VacuumReport { removed: first }
   logged = primary.log.end()
   expect primary.vacuum(0) == VacuumReport {} and primary.log.end() == logged
+}
+
+// What a restart finds once a primary has set "a" to this value, at this time.
+fn files_after(value: Text, now: Millis) -> Recovered {
+  var recovered = Recovered {}
+  for record in [Record.begin(0), :commit(0, [Write { key: "a", value }])] {
+    recovered.redo(Entry { logged_at: now, record })
+  }
+
+  recovered
+}
+
+test "a killed primary stops if its files don't hold what it saved" {
+  (found, message): (Recovered, Text?) = each(
+    (files_after("1", 0), none),
+    (files_after("2", 0), "the primary's files don't hold the rows that it saved"),
+    (
+      Recovered { ..files_after("1", 0), next_id: 0 },
+      "the primary's files don't hold the rows that it saved",
+    ),
+    (files_after("1", 5), "the primary's files don't hold the log that it saved"),
+  )
+  expect panic_of(() => {
+    var primary = Primary.new()
+    primary.set("a", "1")
+    primary.restart(found, 0)
+  }) == message
+}
+
+test "a primary won't start from rows that a later transaction wrote" {
+  expect panic_of(() => _ = Primary.new(Recovered { ..files_after("1", 0), next_id: 0 }))
+    == "the stored rows don't fit the log's transactions"
 }

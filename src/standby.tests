@@ -1,3 +1,4 @@
+import ./panics { panic_of }
 import ./rows { Cleanup, Write }
 import ./snapshots { Lifespan }
 
@@ -89,4 +90,25 @@ test "a reader finds a row whose versions were committed out of the order of the
   expect standby.open_reader("third")
   expect standby.get("first", "a") == "1" and standby.get("second", "a") is none
   expect standby.get("third", "a") == "0"
+}
+
+test "a log that contradicts itself or the rows stops the standby" {
+  (records, message): (List<Record>, Str) = each(
+    ([:open_transactions(Snapshot {}), :begin(1)], "the log skips a transaction"),
+    (
+      [
+        :open_transactions(Snapshot { next_id: 1 }),
+        :open_transactions(Snapshot { next_id: 1, open: Set.of([0]) }),
+      ],
+      "the log reopens a transaction",
+    ),
+    (
+      [put(0, "a", "1"), :open_transactions(Snapshot { next_id: 1, open: Set.of([0]) })],
+      "the stored rows don't fit the log's transactions",
+    ),
+  )
+  expect panic_of(() => {
+    var standby = Standby.new(Rows.new(), 0)
+    standby.replay(records)
+  }) == message
 }
