@@ -93,8 +93,6 @@ pub proof fn Cluster.new_snapshot_is_the_primarys(self) {
         }
       }
   }
-
-  if @standby.transactions is some(snapshot) { @standby.rows.shows_latest(snapshot) }
 }
 
 // Whether the request, if any, covers the readers that are open and all that will be.
@@ -342,7 +340,6 @@ fn Cluster.start_pause(edit self, readers: [Text]) {
   proved require every name: Text { readers.has(name) == @standby.is_in_the_way(name) }
   claim @pause is not none and @is_pause_justified()
 
-  prove @standby.is_in_the_way(readers[0])
   @pause = Pause { since: @now, readers: Set.of(readers) }
   limit = match @standby.deadline(@allowance) {
     some(deadline) => "until {clock.text(deadline)} at most"

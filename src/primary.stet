@@ -100,7 +100,6 @@ pub fn Primary.open_reader(edit self, name: Text) {
     }
   }
 
-  proof @rows.shows_latest(@transactions)
   @snapshots[name] = @transactions
 }
 

@@ -355,9 +355,6 @@ pub fn Rows.clean(edit self, cleanup: Cleanup) {
       @results_from(old self, [])
     }
   } by {
-    (old self).shows_latest(snapshot)
-    @shows_latest(snapshot)
-    prove @looks_like(old self, snapshot)
     prove every key: Text {
       if @latest(key) is some(value) { (old self).shows(snapshot, key, value) }
     }
