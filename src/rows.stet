@@ -125,6 +125,7 @@ pub fn Rows.check_settled_at(self, snapshot: Snapshot) {
   }
 }
 
+// So any later snapshot can be searched, and needs no check of its own.
 pub proof fn Rows.stays_settled(self, earlier: Snapshot, later: Snapshot) {
   require @is_settled_at(earlier) and later.follows(earlier)
   claim @is_settled_at(later) and @is_in_order_for(later)
@@ -311,13 +312,31 @@ fn add_version(edit versions: List<Version>, id: TransactionId, value: Text?) {
   }
 }
 
+spec fn Rows.has_version(self, key: Text, lifespan: Lifespan) -> Bool {
+  @versions.get(key) is some(versions) and any version in versions { version.lifespan == lifespan }
+}
+
 // Offers each version that has been replaced or deleted to `should_remove`.
 pub fn Rows.plan_cleanup(self, should_remove: fn(Str, Version) -> Bool) -> Cleanup {
+  // It names no version that isn't there, which could get a reader canceled for nothing.
+  claim every lifespan in result.lifespans {
+    any key in result.keys { @has_version(key, lifespan) }
+  }
+
   var cleanup = Cleanup {}
   for key in @keys_with_old_versions {
+    invariant every lifespan in cleanup.lifespans {
+      any chosen in cleanup.keys { @has_version(chosen, lifespan) }
+    }
+
     versions = @versions.get(key) else panic("a key with old versions has versions")
     var is_chosen = false
     for version in versions {
+      invariant every lifespan in cleanup.lifespans {
+        (is_chosen and @has_version(key, lifespan))
+          or any chosen in cleanup.keys { @has_version(chosen, lifespan) }
+      }
+
       if version.is_old() and should_remove(key, version) {
         cleanup.lifespans.add(version.lifespan)
         is_chosen = true

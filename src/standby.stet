@@ -90,7 +90,8 @@ pub fn Standby.receive(edit self, take record: Record, now: Millis) {
 // Receives all that the log has gained.
 pub fn Standby.receive_from(edit self, log: Log, now: Millis) {
   claim @replayed == old @replayed
-    and @received() == log.end()
+    and @replayed + @inbox.size == log.end()
+    and @inbox.size >= (old @inbox).size
     and identical(@readers, old @readers)
   claim every at, received in @inbox {
     if at < (old @inbox).size {
@@ -100,8 +101,6 @@ pub fn Standby.receive_from(edit self, log: Log, now: Millis) {
         and if @replayed >= log.history_start { received.record.fits(log.history, @replayed + at) }
     }
   }
-
-  claim @inbox.size >= (old @inbox).size
 
   for entry in log.entries_from(@received()) { @receive(entry.record, now) }
 }
@@ -267,6 +266,13 @@ fn Standby.apply(edit self, take record: Record) {
 
   claim identical(@readers, old @readers)
   claim every _, snapshot in @readers { @rows.looks_like(old @rows, snapshot) }
+  claim every before: Stage {
+    every after: Stage {
+      if (old self).agrees_with(before) and (old record).leads(before, after) {
+        @agrees_with(after)
+      }
+    }
+  }
 
   if @transactions is none and record is :open_transactions(listed) {
     @rows.check_settled_at(listed)
