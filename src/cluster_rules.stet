@@ -1,0 +1,107 @@
+// The terms that Cluster's claims use, and what those claims add up to for a reader.
+part of cluster
+
+// A reader that opens on the standby gets just the rows that were the latest on the primary when
+// its log was at the position that the standby has reached.
+pub proof fn Cluster.new_snapshot_is_the_primarys(self) {
+  claim if @standby.transactions is some(snapshot) {
+    @primary.log.history.get(@standby.replayed) is some(had)
+      and snapshot.is_same_as(had.transactions)
+      and every key: Text {
+        every value: Text {
+          @standby.rows.shows(snapshot, key, value) == (had.rows.latest(key) == value)
+        }
+      }
+  }
+}
+
+// Whether each reader that the standby has dropped is marked as canceled, and no other session is.
+spec fn Cluster.tells_of_cancellations(self, before: Cluster) -> Bool {
+  every name: Text {
+    if before.standby.readers.has(name) and not @standby.readers.has(name) {
+      @sessions.get(name) is some(session) and session.ending == :canceled
+    } else {
+      @standby.readers.has(name) == before.standby.readers.has(name)
+        and @sessions.get(name) == before.sessions.get(name)
+    }
+  }
+}
+
+// Whether the request, if any, covers the readers that are open and all that will be.
+spec fn covers_all_readers(request: Feedback?, standby: Standby, history: History) -> Bool {
+  opaque
+  if request is some(feedback) {
+    history.get(standby.replayed) is some(had)
+      and had.transactions.follows(feedback.replayed)
+      and every _, snapshot in standby.readers { feedback.covers(snapshot) }
+  }
+}
+
+proof fn stays_covered(request: Feedback?, before: Standby, after: Standby, history: History) {
+  require history.get(before.replayed) is some(was)
+    and history.get(after.replayed) is some(now)
+    and now.transactions.follows(was.transactions)
+  require every name, snapshot in after.readers {
+    identical(before.readers.get(name), some(snapshot))
+  }
+
+  claim if covers_all_readers(request, before, history) {
+    covers_all_readers(request, after, history)
+  }
+}
+
+// No reader is in the way of a cleanup that the primary logged while it held a request. So that
+// cleanup neither pauses replay nor cancels anyone.
+pub proof fn Cluster.request_spares_readers(self, name: Text) {
+  require @standby.replayed < @primary.log.end()
+  claim if @primary.log.history.get(@standby.replayed + 1) is some(stage)
+      and stage.request is not none {
+    not @standby.is_in_the_way(name)
+  }
+}
+
+// Whether any pause names just the readers that are in the way. One that opens meanwhile can't join
+// them, since its snapshot already sees the deletions that the waiting cleanup follows.
+spec fn Cluster.is_pause_accurate(self) -> Bool {
+  if @pause is some(pause) {
+    @standby.inbox.first() is some(next)
+      and next.at <= pause.since
+      and every name: Text { pause.readers.has(name) == @standby.is_in_the_way(name) }
+  }
+}
+
+// Whether any pause also has a reader to wait for, and time left.
+spec fn Cluster.is_pause_justified(self) -> Bool {
+  @is_pause_accurate()
+    and if @pause is some(pause) {
+      not pause.readers.is_empty() and not @standby.is_overdue(@now, @allowance)
+    }
+}
+
+// Whether replay has gone as far as it may with what the standby has received.
+spec fn Cluster.has_replayed_all_it_may(self) -> Bool {
+  @is_pause_justified() and (@pause is not none or @standby.inbox.is_empty())
+}
+
+// Whether it has also received all that the link can bring. This holds between a script's lines.
+pub spec fn Cluster.is_on_time(self) -> Bool {
+  @has_replayed_all_it_may()
+    and if @is_connected {
+      @standby.replayed + @standby.inbox.size == @primary.log.end()
+    }
+}
+
+// What that means to a user, whatever `pause` holds.
+pub proof fn Cluster.lags_only_as_allowed(self) {
+  require @is_on_time()
+
+  // While the link is up, the standby is behind only for a reader that's in a cleanup's way.
+  claim if @is_connected and @standby.replayed < @primary.log.end() {
+    any name, _ in @standby.readers { @standby.is_in_the_way(name) }
+  }
+
+  // Neither that cleanup nor the pause has been waiting for as long as the allowance.
+  claim if @allowance is :limited(delay) and @standby.inbox.first() is some(next) {
+    @now - next.at < delay and @pause is some(pause) and @now - pause.since < delay
+  }
+}
