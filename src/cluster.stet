@@ -144,6 +144,7 @@ pub fn Cluster.run(edit self, take command: Command) {
 // Sends the standby the log's new records, and has it replay them. That takes no time.
 fn Cluster.replicate(edit self) {
   claim if (old self).is_pause_justified() { @is_on_time() }
+  claim before Standby.receive_from(_, _, received_at) { received_at == old @now }
 
   if @is_connected { @standby.receive_from(@primary.log, @now) }
 
@@ -399,7 +400,7 @@ fn Cluster.vacuum(edit self) {
 
 fn Cluster.wait(edit self, time: Millis) {
   proved require @is_on_time()
-  claim @is_on_time()
+  claim @is_on_time() and if succeeds { @now == old @now + time }
 
   until = @now.checked_add(time) else fail Mistake { message: "the clock can't go that far" }
 

@@ -47,6 +47,18 @@ pub type Primary {
     }
   }
 
+  // An open writer's writes change only when it makes one.
+  claim every name, _ in @writers { @snapshots.has(name) }
+  claim every pub method except [write] {
+    every name, writer in @writers {
+      if (old @writers).get(name) is some(before) {
+        identical(writer, before)
+      } else {
+        writer.writes.is_empty()
+      }
+    }
+  }
+
   // The rows hold no commit that's still to come, and can be searched through any open snapshot.
   claim @rows.is_settled_at(@transactions)
   claim every _, snapshot in @snapshots {
@@ -130,6 +142,10 @@ pub fn Primary.write(edit self, name: Text, take write: Write) -> Bool {
         }
     }
 
+  claim every other: Text {
+    other == name or identical(@writers.get(other), (old @writers).get(other))
+  }
+
   edit writer = @writers.get(name) else panic("only an open transaction writes")
   if not writer.writes.has(write.key) {
     if @locked_keys.has(write.key) { return false }
@@ -191,7 +207,7 @@ pub fn Primary.vacuum(edit self, now: Millis) -> VacuumReport {
 fn Primary.plan_vacuum(self, edit report: VacuumReport) -> Cleanup {
   claim every _, snapshot in @snapshots { not result.conflicts_with(snapshot) }
 
-  claim result.comes_after(@transactions)
+  claim @rows.has_all_named_by(result) and result.comes_after(@transactions)
   claim result.honors(@feedback)
 
   @rows.plan_cleanup((key, version) => {
@@ -222,7 +238,9 @@ fn Primary.apply(edit self, take record: Record, now: Millis) {
   proved require match record {
     :begin(id) => id == @transactions.next_id
     :commit(_, _) | :abort(_) => true
-    :cleanup(cleanup) => cleanup.comes_after(@transactions) and cleanup.honors(@feedback)
+    :cleanup(cleanup) => @rows.has_all_named_by(cleanup)
+      and cleanup.comes_after(@transactions)
+      and cleanup.honors(@feedback)
     :open_transactions(listed) => identical(listed, @transactions)
   }
 

@@ -316,18 +316,20 @@ spec fn Rows.has_version(self, key: Text, lifespan: Lifespan) -> Bool {
   @versions.get(key) is some(versions) and any version in versions { version.lifespan == lifespan }
 }
 
+// A cleanup that named a version which isn't there could get a reader canceled for nothing.
+pub spec fn Rows.has_all_named_by(self, cleanup: Cleanup) -> Bool {
+  every lifespan in cleanup.lifespans {
+    any key in cleanup.keys { @has_version(key, lifespan) }
+  }
+}
+
 // Offers each version that has been replaced or deleted to `should_remove`.
 pub fn Rows.plan_cleanup(self, should_remove: fn(Str, Version) -> Bool) -> Cleanup {
-  // It names no version that isn't there, which could get a reader canceled for nothing.
-  claim every lifespan in result.lifespans {
-    any key in result.keys { @has_version(key, lifespan) }
-  }
+  claim @has_all_named_by(result)
 
   var cleanup = Cleanup {}
   for key in @keys_with_old_versions {
-    invariant every lifespan in cleanup.lifespans {
-      any chosen in cleanup.keys { @has_version(chosen, lifespan) }
-    }
+    invariant @has_all_named_by(cleanup)
 
     versions = @versions.get(key) else panic("a key with old versions has versions")
     var is_chosen = false
