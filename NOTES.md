@@ -42,5 +42,6 @@
 - Lines that arrive together are saved together, and their output comes after that. So a crash or a
   failed save may leave commits that were never reported.
 - A standby whose files are missing, or older than the log that the primary has kept, is copied
-  afresh from the primary. One that's ahead of the primary stops the run, until its folder is removed.
+  afresh from the primary. One that's ahead of the primary, or has other rows once it has caught up,
+  stops the run until its folder is removed.
 - Keys sort by their bytes. A line that begins with # is a comment.
