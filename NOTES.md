@@ -44,4 +44,5 @@
 - A standby whose files are missing, or older than the log that the primary has kept, is copied
   afresh from the primary. One that's ahead of the primary, or has other rows once it has caught up,
   stops the run until its folder is removed.
+- A kill stops the run if the store's files no longer hold all that it saved in this run.
 - Keys sort by their bytes. A line that begins with # is a comment.

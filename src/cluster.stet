@@ -1,6 +1,7 @@
 // Runs a script's commands against the stores, and writes the transcript. It uses no files.
 part cluster_rules
 
+import error
 import ./clock { Millis }
 import ./figures { Figures, Lag, space_text }
 import ./log { History, Position, Record }
@@ -458,7 +459,7 @@ pub fn Cluster.restart_standby(edit self, take restarted: Standby) {
   proved require restarted.is_just_started()
 
   if restarted.replayed != @standby.replayed or not restarted.rows.matches(@standby.rows) {
-    panic("the standby's files don't hold the rows that it saved")
+    fail error.other("the standby's files are damaged: they don't hold the rows that it saved")
   }
 
   @say("standby", "killed, and restarted from its files")

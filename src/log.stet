@@ -1,4 +1,5 @@
 // The primary's log, which is all that the standby hears from it.
+import error
 import ./clock { Millis }
 import ./rows { Cleanup, Rows, Write }
 import ./snapshots { Feedback, Snapshot, TransactionId }
@@ -137,11 +138,11 @@ pub fn Log.append(edit self, now: Millis, take record: Record, after: ProofOnly<
 
 // Takes the entries that a restart found in the files, which have to include all of these.
 pub fn Log.reload(edit self, start: Position, take entries: Deque<Entry>) {
-  require start <= @start
+  claim if fails { identical(self, old self) }
 
   for _ in start..@start { entries.pop_front() }
-  if entries != @entries {
-    panic("the primary's files don't hold the log that it saved")
+  if start > @start or entries != @entries {
+    fail error.other("the primary's files are damaged: they don't hold the log that it saved")
   }
 
   prove every at in 0..entries.size {

@@ -593,3 +593,22 @@ test "a damaged file is reported, and not read as other rows" with scenarios {
     expect result.exit_code == 3 and result.stdout == "" and result.stderr.contains("damaged")
   })
 }
+
+// Such a file still reads as a valid one, so only the store can tell that it's wrong.
+test "a kill reports a file that has lost its last record during the run" with scenarios {
+  (store, file) = each(("primary", "db/primary/log.0"), ("standby", "db/standby/rows.0"))
+  with_tool(() => {
+    process = start_command("db")
+    process.type_text("begin w\nput w a 1\nget w a\n")
+    expect becomes_true(1s, () => process.stdout() == "[0s] w: a = 1\n")
+    earlier = scenarios.read_file_bytes(file) else panic("the file is there")
+    process.type_text("commit w\n")
+    printed = "[0s] w: a = 1\n[0s] w: committed\n"
+    expect becomes_true(1s, () => process.stdout() == printed)
+    scenarios.write_file(file, earlier)
+
+    process.type_text("kill {store}\nannounce\nopen r {store}\nget r a\n")
+    expect process.wait_for_exit(1s) == 3 and process.stdout() == printed
+    expect process.stderr().contains("the {store}'s files are damaged")
+  })
+}

@@ -1,4 +1,5 @@
 // The store that takes writes. It runs transactions under snapshot isolation, and logs them.
+import error
 import ./clock { Millis }
 import ./log { Entry, Log, Position, Record, Stage }
 import ./rows { Cleanup, KeyRange, Rows, Space, Write }
@@ -93,7 +94,7 @@ pub fn Primary.new(take recovered: Recovered = Recovered {}) -> Primary {
 pub fn Primary.restart(edit self, take recovered: Recovered, now: Millis) {
   Recovered { rows, next_id, log_start, entries } = take recovered
   if next_id != @transactions.next_id or not rows.matches(@rows) {
-    panic("the primary's files don't hold the rows that it saved")
+    fail error.other("the primary's files are damaged: they don't hold the rows that it saved")
   }
 
   transactions = Snapshot { next_id }

@@ -74,21 +74,22 @@ fn files_after(value: Text, now: Millis) -> Recovered {
   recovered
 }
 
+// Returns why a primary that has set "a" to "1" won't restart from these files, if it won't.
+fn refusal_of(take found: Recovered) -> Text? {
+  var primary = Primary.new()
+  primary.set("a", "1")
+  primary.restart(found, 0) catch e { return e.operator_message() }
+  none
+}
+
 test "a killed primary stops if its files don't hold what it saved" {
-  (found, message): (Recovered, Text?) = each(
-    (files_after("1", 0), none),
-    (files_after("2", 0), "the primary's files don't hold the rows that it saved"),
-    (
-      Recovered { ..files_after("1", 0), next_id: 0 },
-      "the primary's files don't hold the rows that it saved",
-    ),
-    (files_after("1", 5), "the primary's files don't hold the log that it saved"),
-  )
-  expect panic_of(() => {
-    var primary = Primary.new()
-    primary.set("a", "1")
-    primary.restart(found, 0)
-  }) == message
+  damaged = "the primary's files are damaged: they don't hold the"
+  saved = files_after("1", 0)
+  expect refusal_of(saved) is none
+  expect refusal_of(files_after("2", 0)) == "{damaged} rows that it saved"
+  expect refusal_of(Recovered { ..saved, next_id: 0 }) == "{damaged} rows that it saved"
+  expect refusal_of(files_after("1", 5)) == "{damaged} log that it saved"
+  expect refusal_of(Recovered { ..saved, log_start: 1 }) == "{damaged} log that it saved"
 }
 
 test "a primary won't start from rows that a later transaction wrote" {
