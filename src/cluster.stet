@@ -90,7 +90,7 @@ pub fn Cluster.new(take primary: Primary, take standby: Standby) -> Cluster? {
   proved require standby.is_just_started() and primary.feedback is none
   claim if result is some(cluster) { cluster.is_on_time() }
 
-  caught_up = standby.caught_up_with(primary.log)
+  caught_up = try standby.caught_up_with(primary.log)
   if not caught_up.rows.matches(primary.rows) { return none }
 
   var cluster = Cluster { primary, standby: caught_up }

@@ -180,10 +180,30 @@ test "a standby that has outlived its primary's files is refused" with scenarios
 
 test "a standby with another primary's rows is refused, until its files are removed"
     with scenarios {
+  (our_script, their_key) = each(
+    (update("0s", "a", "ours"), "a"),
+
+    // Our log still holds a cleanup for it to catch up on, of a key that it has never had.
+    (
+      """
+        {update("0s", "b", "1")}
+        disconnect
+        begin w
+        put w a ours
+        delete w b
+        commit w
+        [0s] w: committed
+        vacuum
+        [0s] primary: vacuum removed 1 version (2 bytes)
+        """,
+      "c",
+    ),
+  )
   with_tool(() => {
-    play(update("0s", "a", "ours"))
+    play(our_script)
     expect run_command("other").exit_code == 0
-    expect run_command("other", input: "begin w\nput w a theirs\ncommit w").exit_code == 0
+    their_script = "begin w\nput w {their_key} theirs\ncommit w"
+    expect run_command("other", input: their_script).exit_code == 0
     for name in ["rows.0", "rows.1"] {
       theirs = scenarios.read_file_bytes("other/standby/{name}") else panic("the file is there")
       scenarios.write_file("db/standby/{name}", theirs)

@@ -356,6 +356,11 @@ spec fn Rows.is_as_orderly_as(self, before: Rows, snapshot: Snapshot) -> Bool {
     and (not before.is_in_order_for(snapshot) or @is_in_order_for(snapshot))
 }
 
+// Whether `clean` can take this cleanup. It always can if these rows are the ones it was made for.
+pub fn Rows.has_keys_of(self, cleanup: Cleanup) -> Bool {
+  cleanup.keys.all(key => @versions.has(key))
+}
+
 pub fn Rows.clean(edit self, cleanup: Cleanup) {
   claim every snapshot: Snapshot {
     if not cleanup.conflicts_with(snapshot) { @looks_like(old self, snapshot) }

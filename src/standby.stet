@@ -66,14 +66,15 @@ pub fn Standby.new(take rows: Rows, replayed: Position) -> Standby {
 }
 
 // Brings the rows up to the end of the log as a run starts. The transactions of earlier runs are
-// all gone, so it has no need to follow them.
-pub fn Standby.caught_up_with(take self, log: Log) -> Standby {
+// all gone, so it has no need to follow them. Returns none if the log was written for other rows.
+pub fn Standby.caught_up_with(take self, log: Log) -> Standby? {
   proved require @is_just_started()
-  claim result.is_just_started() and result.replayed == log.end()
+  claim if result is some(standby) { standby.is_just_started() and standby.replayed == log.end() }
 
   var rows = take @rows
   var changes = take @unsaved_changes
   for entry in take log.entries_from(@replayed) {
+    if entry.record is :cleanup(cleanup) and not rows.has_keys_of(cleanup) { return none }
     entry.record.apply_to(edit rows)
     if entry.record.changes_rows() { changes.push(entry.record) }
   }

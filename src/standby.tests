@@ -106,6 +106,7 @@ test "a log that contradicts itself or the rows stops the standby" {
       [put(0, "a", "1"), :open_transactions(Snapshot { next_id: 1, open: Set.of([0]) })],
       "the stored rows don't fit the log's transactions",
     ),
+    ([:cleanup(Cleanup { keys: ["a"] })], "a cleanup names only keys that have versions"),
   )
   expect panic_of(() => {
     var standby = Standby.new(Rows.new(), 0)
