@@ -72,6 +72,11 @@ pub type Cluster {
     }
   }
 
+  // While the link is down, only a kill takes that request from the primary.
+  claim every pub method except [restart_primary] {
+    if not old @is_connected { identical(@primary.feedback, old @primary.feedback) }
+  }
+
   // No allowance starts in the future, and only a wait moves the clock.
   claim every received in @standby.inbox { received.at <= @now }
   claim every method except [run, wait, advance_clock, set_clock] { @now == old @now }

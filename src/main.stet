@@ -4,7 +4,9 @@ import error
 import io
 import system
 import ./engine { Engine }
+import ./primary { Primary }
 import ./script { Mistake }
+import ./standby_file { StandbyFile }
 
 // Runs a script of writers and readers against the stores in FOLDER, which is made if it's missing.
 // With no SCRIPT, it reads standard input.
@@ -24,6 +26,11 @@ claim before io.write_stdout(printed) {
 }
 
 claim never uses Stdout except [io.write_stdout, cli.read, cli.report]  // cli prints --help.
+
+// Whoever asks, the primary lets go of no record that the standby's files don't hold yet.
+claim before Primary.forget_log_before(_, position) {
+  any StandbyFile.save(_, _, saved_to) returned _ { saved_to == position }
+}
 
 // How much output may wait for the next save.
 const transcript_batch_bytes = 1 << 20

@@ -48,6 +48,8 @@ pub fn open(folder: Path, checkpoint_bytes: Size) -> (StandbyFile, Standby) {
 
 // Returns the standby that a restart would find.
 pub fn StandbyFile.reload(self) -> Standby {
+  claim if succeeds { result.is_just_started() }
+
   var contents = Contents {}
   wal.read(@folder, file_name, record => contents.restore(record))
   contents.into_standby()
