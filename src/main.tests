@@ -632,3 +632,22 @@ test "a kill reports a file that has lost its last record during the run" with s
     expect process.stderr().contains("the {store}'s files are damaged")
   })
 }
+
+test "a log that's cut short is reported, even if the standby never had what's missing"
+    with scenarios {
+  with_tool(() => {
+    process = start_command("db")
+    process.type_text("disconnect\nbegin w\nput w a 1\ncommit w\n")
+    expect becomes_true(1s, () => process.stdout().count("committed") == 1)
+    process.type_text("begin w\nput w a second\ncommit w\n")
+    expect becomes_true(1s, () => process.stdout().count("committed") == 2)
+    process.signal(:kill)
+
+    saved = scenarios.read_file_bytes("db/primary/log.0") else panic("the file is there")
+    cut = saved.find_bytes("second") else panic("the value is in it")
+    scenarios.write_file("db/primary/log.0", saved[..cut])
+    result = run_command("db", input: "open r primary\nget r a")
+    expect result.stdout == "" and result.exit_code == 3
+    expect result.stderr.contains("the primary's files are damaged")
+  })
+}
