@@ -651,3 +651,47 @@ test "a log that's cut short is reported, even if the standby never had what's m
     expect result.stderr.contains("the primary's files are damaged")
   })
 }
+
+type Damage = cut | zero_the_end | flip_a_bit | remove
+
+fn Damage.do_to(self, file: Str, place: u16) {
+  var saved = scenarios.read_file_bytes(file) else panic("the file is there")
+  written = saved.find_last_where(byte => byte != 0) else panic("the file has a header")
+  at = Int(place) % (written + 1)
+  match self {
+    :cut => saved.truncate(at)
+    :zero_the_end => for edit byte in saved[at..] { byte = 0 }
+    :flip_a_bit => saved[at] ^= 1
+    :remove => return scenarios.remove_file(file)
+  }
+
+  scenarios.write_file(file, saved)
+}
+
+test "after any damage, a run has every reported commit or refuses to start" (
+  damage: Damage,
+  places: [u16; 2],
+  has_checkpoints: Bool,
+) with scenarios {
+  set_time_limit(120s)
+  hold_up = each("", "disconnect", "open r standby\nbegin w\ndelete w a\ncommit w\nvacuum")
+  files = each("primary/log.0", "primary/log.1", "standby/rows.0", "primary/log.0 standby/rows.0")
+  with_tool(() => {
+    play(update("0s", "a", "0"))
+    process = start_command(if has_checkpoints { "db --checkpoint-bytes 1" } else { "db" })
+    process.type_text("{hold_up}\n")
+    for number in 1..=4 {
+      process.type_text("begin w{number}\nput w{number} a {number}\ncommit w{number}\n")
+      expect becomes_true(1s, () => process.stdout().contains("w{number}: committed"))
+    }
+
+    process.signal(:kill)
+    for index, file in files.words() { damage.do_to("db/{file}", places[index]) }
+    result = run_command("db", input: "open p primary\nget p a\nopen s standby\nget s a")
+    if result.exit_code == 0 {
+      expect result.stdout.starts_with("[0s] p: a = 4\n[0s] s: a = 4\n")
+    } else {
+      expect result.exit_code == 3 and result.stdout == ""
+    }
+  })
+}
