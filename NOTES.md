@@ -44,5 +44,7 @@
 - A standby whose files are missing, or older than the log that the primary has kept, is copied
   afresh from the primary. One that's ahead of the primary, or has other rows once it has caught up,
   stops the run until its folder is removed.
+- A primary whose log has lost records that it saved stops the run, until primary/saved_to is
+  removed. Any standby that has those records is then ahead of it.
 - A kill stops the run if the store's files no longer hold all that it saved in this run.
 - Keys sort by their bytes. A line that begins with # is a comment.

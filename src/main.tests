@@ -171,7 +171,7 @@ test "a run begins by sending the standby what it missed in the last one" with s
 test "a standby that has outlived its primary's files is refused" with scenarios {
   with_tool(() => {
     play("begin w\nput w a 1\ncommit w\n[0s] w: committed")
-    for name in ["log.0", "log.1"] { scenarios.remove_file("db/primary/{name}") }
+    for name in ["log.0", "log.1", "saved_to"] { scenarios.remove_file("db/primary/{name}") }
     result = run_command("db", input: "open r standby\nscan r")
     expect result.exit_code == 3 and result.stdout == ""
     expect result.stderr.contains("the standby is ahead of the primary")
@@ -648,7 +648,12 @@ test "a log that's cut short is reported, even if the standby never had what's m
     scenarios.write_file("db/primary/log.0", saved[..cut])
     result = run_command("db", input: "open r primary\nget r a")
     expect result.stdout == "" and result.exit_code == 3
-    expect result.stderr.contains("the primary's files are damaged")
+    expect result.stderr.contains("the primary's files are damaged: its log has lost records")
+
+    // It stays refused until its owner accepts the loss.
+    expect run_command("db").exit_code == 3
+    scenarios.remove_file("db/primary/saved_to")
+    play("open r primary\nget r a\n[0s] r: a = 1")
   })
 }
 
@@ -656,7 +661,7 @@ type Damage = cut | zero_the_end | flip_a_bit | remove
 
 fn Damage.do_to(self, file: Str, place: u16) {
   var saved = scenarios.read_file_bytes(file) else panic("the file is there")
-  written = saved.find_last_where(byte => byte != 0) else panic("the file has a header")
+  written = saved.find_last_where(byte => byte != 0) else panic("the file isn't empty")
   at = Int(place) % (written + 1)
   match self {
     :cut => saved.truncate(at)
@@ -675,7 +680,13 @@ test "after any damage, a run has every reported commit or refuses to start" (
 ) with scenarios {
   set_time_limit(120s)
   hold_up = each("", "disconnect", "open r standby\nbegin w\ndelete w a\ncommit w\nvacuum")
-  files = each("primary/log.0", "primary/log.1", "standby/rows.0", "primary/log.0 standby/rows.0")
+  files = each(
+    "primary/log.0",
+    "primary/log.1",
+    "primary/saved_to",
+    "standby/rows.0",
+    "primary/log.0 standby/rows.0",
+  )
   with_tool(() => {
     play(update("0s", "a", "0"))
     process = start_command(if has_checkpoints { "db --checkpoint-bytes 1" } else { "db" })

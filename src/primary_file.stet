@@ -1,6 +1,7 @@
 // The primary's files, which hold a checkpoint and then the log entries that have followed it.
 import bytes { Bytes }
 import error
+import io
 import server/wal
 import ./log { Entry, Position }
 import ./primary { Primary, Recovered }
@@ -8,6 +9,10 @@ import ./rows { Row }
 import ./snapshots { TransactionId }
 
 const file_name = "log"
+
+// A log that has lost its end looks like one that a crash interrupted. So each save also notes, in
+// a file of its own, the position that the log has reached.
+const note_name = "saved_to"
 
 // One record of the file, which survives a crash whole or not at all.
 type Saved =
@@ -44,7 +49,32 @@ pub fn open(folder: Path, checkpoint_bytes: Size) -> (PrimaryFile, Primary) {
 
   file.set_checkpoint_size(checkpoint_bytes)
   primary = Primary.new(recovered)
+  if primary.log.end() < read_note(folder) {
+    fail damaged("its log has lost records that it saved")
+  }
+
   (PrimaryFile { folder, file, saved_to: primary.log.end() }, primary)
+}
+
+// With no note, as in a new folder, there's nothing to hold the log to.
+fn read_note(folder: Path) -> Position {
+  note = io.read("{folder}/{note_name}") catch e {
+    if e.reason is :missing { return 0 }
+    fail error.other("{e}")
+  }
+
+  parse_note(note) else fail damaged("its note of the log's length can't be read")
+}
+
+fn parse_note(note: [u8]) -> Position? { Position.of(try note.trim().to_int()) }
+
+fn write_note(folder: Path, saved_to: Position) {
+  io.save("{folder}/{note_name}", "{saved_to}\n") catch e { fail error.other("{e}") }
+}
+
+fn damaged(how: LogLine) -> error.Error {
+  remedy: LogLine = "Restore a backup, or remove primary/saved_to to go on with what's left"
+  error.other("the primary's files are damaged: {how}. {remedy}")
 }
 
 // Returns what a restart would find.
@@ -61,9 +91,17 @@ pub fn PrimaryFile.save(edit self, primary: Primary) {
       and (@saved_to == old @saved_to or wal.BlockingLog.append returned _)
   }
 
+  // The note keeps up with the log, and no crash can leave it ahead.
+  claim if succeeds {
+    @saved_to == old @saved_to or write_note(_, primary.log.end()) returned _
+  }
+
+  claim before write_note(_, _) { wal.BlockingLog.append returned _ }
+
   if @saved_to == primary.log.end() { return }
   @file.append(bytes.encode(Saved.entries(primary.log.entries_from(@saved_to))))
   @saved_to = primary.log.end()
+  write_note(@folder, @saved_to)
 }
 
 pub fn PrimaryFile.checkpoint_if_due(edit self, primary: Primary) {
