@@ -11,9 +11,27 @@ expect_quick() {
   grep -qF -- "$2" out || { echo "$1: expected '$2', but got: $(tail -n 3 out)"; exit 1; }
 }
 
-awk 'BEGIN {
-  print "feedback on\nbegin w"
-  for (i = 0; i < 50000; i++) print "put w key" i, 1
-  print "commit w\nopen report standby"
-  for (i = 0; i < 50000; i++) print "begin w\nput w key" i, 2 "\ncommit w\nvacuum"
-}' | expect_quick 'vacuums under a report' 'peak extra space 50000 versions'
+# Updates and vacuums take turns, while the given lines make the primary keep old versions. Brief
+# readers come and go on both stores meanwhile. The updates are spread over the given number of keys.
+vacuums() {
+  awk -v keeper="$1" -v keys="$2" -v updates="$3" 'BEGIN {
+    print "feedback on\nbegin w"
+    for (i = 0; i < keys; i++) print "put w key" i, 1
+    print "commit w\n" keeper
+    for (i = 0; i < updates; i++) {
+      if (i % 10 == 0) print "open p primary\nopen s standby"
+      print "begin w\nput w key" (i % keys), 2 "\ncommit w\nvacuum"
+      if (i % 10 == 0) print "close p\nclose s"
+    }
+    print "vacuum"
+  }' | expect_quick "vacuums of $2 keys after $1" "kept $3 versions"
+}
+
+pause='feedback off\ndelay forever\nbegin w\nput w x 1\ncommit w\nopen report standby'
+pause="$pause"'\nbegin w\ndelete w x\ncommit w\nvacuum\nfeedback on'
+for keeper in 'open report standby' 'open report primary' 'begin slow' disconnect "$pause"; do
+  vacuums "$keeper" 50000 50000
+done
+
+# A standby that's behind needs every version of a busy key.
+for keeper in disconnect "$pause"; do vacuums "$keeper" 1 200000; done
