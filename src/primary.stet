@@ -2,6 +2,7 @@
 import error
 import ./clock { Millis }
 import ./log { Entry, Log, Position, Record, Stage }
+import ./old_versions { Keeper, OldVersions }
 import ./rows { Cleanup, KeyRange, Rows, Space, Write }
 import ./snapshots { Feedback, Lifespan, Snapshot, TransactionId }
 
@@ -13,6 +14,7 @@ pub type Primary {
   pub readonly rows: Rows,
   pub readonly log: Log,
   pub readonly transactions: Snapshot,
+  old_versions: OldVersions,
   snapshots: Map<Text, Snapshot> = Map(),  // Every writer and reader has one.
   writers: Map<Text, Writer> = Map(),
   locked_keys: Set<Text> = Set(),  // The keys that open transactions have written.
@@ -87,7 +89,7 @@ pub fn Primary.new(take recovered: Recovered = Recovered {}) -> Primary {
   transactions = Snapshot { next_id }
   rows.check_settled_at(transactions)
   log = Log.new(log_start, entries, proof_only(Stage { transactions, rows }))
-  Primary { rows, log, transactions }
+  Primary { old_versions: OldVersions.new(rows.old_versions()), rows, log, transactions }
 }
 
 // Starts again from the files, and logs that the transactions which were open are gone.
@@ -100,7 +102,8 @@ pub fn Primary.restart(edit self, take recovered: Recovered, now: Millis) {
   transactions = Snapshot { next_id }
   @log.reload(log_start, entries)
   @log.append(now, :open_transactions(transactions), proof_only(Stage { transactions, rows }))
-  self = Primary { rows, log: @log, transactions }
+  old_versions = OldVersions.new(rows.old_versions())
+  self = Primary { rows, log: @log, transactions, old_versions }
 }
 
 pub fn Primary.forget_log_before(edit self, position: Position) { @log.forget_before(position) }
@@ -169,6 +172,10 @@ pub fn Primary.commit(edit self, name: Text, now: Millis) {
 
   writer = @end_writer(name)
   writes = writer.writes.map((key, value) => Write { key, value })
+  for write in writes {
+    if @rows.replaced_by(writer.id, write.key) is some(version) { @old_versions.add(version) }
+  }
+
   @apply(:commit(writer.id, writes), now)
 }
 
@@ -198,37 +205,64 @@ pub data VacuumReport {
 pub fn Primary.vacuum(edit self, now: Millis) -> VacuumReport {
   claim every _, snapshot in @snapshots { @rows.looks_like(old @rows, snapshot) }
 
-  var report = VacuumReport {}
-  cleanup = @plan_vacuum(edit report)
+  var removed = Space {}, keys = Set<Text>()
+  for version in take @old_versions.take_unkept(@keepers()) {
+    if @keeper_of(version.lifespan) is some(keeper) {
+      @old_versions.keep(version, keeper)
+    } else {
+      removed.add(version.space())
+      keys.add(version.key)
+    }
+  }
+
+  cleanup = @plan_vacuum(keys)
   if not cleanup.keys.is_empty() { @apply(:cleanup(cleanup), now) }
 
-  report
+  VacuumReport {
+    removed,
+    kept_for_primary: @old_versions.space_kept_by(keeper => keeper is :session(_)),
+    kept_for_standby: @old_versions.space_kept_by(keeper => keeper is not :session(_)),
+  }
 }
 
-fn Primary.plan_vacuum(self, edit report: VacuumReport) -> Cleanup {
+// `old_versions` only says which keys to look at, so no mistake there can cost a reader its rows.
+fn Primary.plan_vacuum(self, keys: Set<Text>) -> Cleanup {
   claim every _, snapshot in @snapshots { not result.conflicts_with(snapshot) }
 
   claim @rows.has_all_named_by(result) and result.comes_after(@transactions)
   claim result.honors(@feedback)
 
-  @rows.plan_cleanup((key, version) => {
-    fate = @fate(version.lifespan)
-    match fate {
-      :removed => report.removed.add(key, version)
-      :kept_for_primary => report.kept_for_primary.add(key, version)
-      :kept_for_standby => report.kept_for_standby.add(key, version)
-    }
-
-    fate is :removed
-  })
+  @rows.plan_cleanup(keys, lifespan => @keeper_of(lifespan) is none)
 }
 
-type Fate = removed | kept_for_primary | kept_for_standby
+// The primary's own sessions come first, since what they keep isn't extra space.
+fn Primary.keeper_of(self, lifespan: Lifespan) -> Keeper? {
+  claim (result is none)
+    == (not @snapshots.any((_, snapshot) => snapshot.sees(lifespan))
+      and not (@feedback is some(request) and request.needs(lifespan)))
 
-fn Primary.fate(self, lifespan: Lifespan) -> Fate {
-  if @snapshots.any((_, snapshot) => snapshot.sees(lifespan)) { return :kept_for_primary }
-  if @feedback is some(feedback) and feedback.needs(lifespan) { return :kept_for_standby }
-  :removed
+  for _, snapshot in @snapshots {
+    if snapshot.sees(lifespan) { return :session(snapshot.ended_count()) }
+  }
+
+  feedback = try @feedback
+  for reader in feedback.readers {
+    if reader.sees(lifespan) { return :standby_reader(reader.ended_count()) }
+  }
+
+  if feedback.replayed.has_seen_deletion(lifespan) { return none }
+  :standby_replay(feedback.replayed.ended_count())
+}
+
+fn Primary.keepers(self) -> Set<Keeper> {
+  var keepers = Set<Keeper>()
+  for _, snapshot in @snapshots { keepers.add(:session(snapshot.ended_count())) }
+  if @feedback is some(feedback) {
+    for reader in feedback.readers { keepers.add(:standby_reader(reader.ended_count())) }
+    keepers.add(:standby_replay(feedback.replayed.ended_count()))
+  }
+
+  keepers
 }
 
 // Logs which transactions are open, for a standby that has missed their starts.

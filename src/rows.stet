@@ -38,14 +38,18 @@ pub spec fn Cleanup.honors(self, request: Feedback?) -> Bool {
 // A number of versions, and the size of their keys and values.
 pub data Space { versions: Size = 0, bytes: Size = 0 }
 
-pub fn Space.add(edit self, key: Str, version: Version) {
-  @versions += 1
-  @bytes += key.size + version.value.size
+pub fn Space.add(edit self, more: Space) {
+  @versions += more.versions
+  @bytes += more.bytes
 }
+
+// What a vacuum has to know of a version that has been replaced or deleted.
+pub data OldVersion { key: Text, lifespan: Lifespan, value_size: Size }
+
+pub fn OldVersion.space(self) -> Space { Space { versions: 1, bytes: @key.size + @value_size } }
 
 pub type Rows {
   versions: SortedMap<Text, List<Version>> = SortedMap.new(),  // Each key's, oldest first.
-  keys_with_old_versions: Set<Text> = Set(),  // These are all that a vacuum has to visit.
 }
   claim @versions.is_valid()
 
@@ -286,7 +290,6 @@ fn Rows.write(edit self, id: TransactionId, write: Write) {
 
   if write.value is none and not @versions.has(write.key) { return }
   edit versions = @versions.get_or_insert(write.key, [])
-  if not versions.is_empty() { @keys_with_old_versions.add(write.key) }
   add_version(edit versions, id, write.value)
 }
 
@@ -323,12 +326,33 @@ pub spec fn Rows.has_all_named_by(self, cleanup: Cleanup) -> Bool {
   }
 }
 
-// Offers each version that has been replaced or deleted to `should_remove`.
-pub fn Rows.plan_cleanup(self, should_remove: fn(Str, Version) -> Bool) -> Cleanup {
+pub fn Rows.old_versions(self) -> List<OldVersion> {
+  var found = List<OldVersion>()
+  for (key, versions) in @versions.pairs() {
+    for version in versions {
+      if version.is_old() {
+        found.push(OldVersion { key, lifespan: version.lifespan, value_size: version.value.size })
+      }
+    }
+  }
+
+  found
+}
+
+// The version that becomes old if this transaction commits a write of the key.
+pub fn Rows.replaced_by(self, id: TransactionId, key: Text) -> OldVersion? {
+  latest = try (try @versions.get(key)).last()
+  if latest.is_old() { return none }
+  lifespan = Lifespan { ..latest.lifespan, deleted_by: id }
+  OldVersion { key, lifespan, value_size: latest.value.size }
+}
+
+// Offers `should_remove` each version of these keys that has been replaced or deleted.
+pub fn Rows.plan_cleanup(self, keys: Set<Text>, should_remove: fn(Lifespan) -> Bool) -> Cleanup {
   claim @has_all_named_by(result)
 
   var cleanup = Cleanup {}
-  for key in @keys_with_old_versions {
+  for key in keys {
     invariant @has_all_named_by(cleanup)
 
     versions = @versions.get(key) else panic("a key with old versions has versions")
@@ -339,7 +363,7 @@ pub fn Rows.plan_cleanup(self, should_remove: fn(Str, Version) -> Bool) -> Clean
           or any chosen in cleanup.keys { @has_version(chosen, lifespan) }
       }
 
-      if version.is_old() and should_remove(key, version) {
+      if version.is_old() and should_remove(version.lifespan) {
         cleanup.lifespans.add(version.lifespan)
         is_chosen = true
       }
@@ -400,7 +424,6 @@ fn Rows.clean_key(edit self, key: Text, cleanup: Cleanup) {
 
   edit versions = @versions.get(key) else panic("a cleanup names only keys that have versions")
   remove_versions(edit versions, cleanup)
-  if not versions.any(version => version.is_old()) { _ = @keys_with_old_versions.swap_remove(key) }
   if versions.is_empty() { _ = @versions.remove(key) }
 }
 
@@ -450,13 +473,13 @@ pub data Row { key: Text, versions: List<Version> }
 
 // Passes on all the rows about a megabyte at a time, so that saving them needs no second copy.
 pub fn Rows.each_part<E>(self, handle: fn(List<Row>) fails E) {
-  var part = List<Row>(), space = Space {}
+  var part = List<Row>(), part_bytes = 0
   for (key, versions) in @versions.pairs() {
     part.push(Row { key, versions })
-    for version in versions { space.add(key, version) }
-    if space.bytes >= 1 << 20 {
+    for version in versions { part_bytes += key.size + version.value.size }
+    if part_bytes >= 1 << 20 {
       handle(replace(edit part, []))
-      space = Space {}
+      part_bytes = 0
     }
   }
 
@@ -464,8 +487,5 @@ pub fn Rows.each_part<E>(self, handle: fn(List<Row>) fails E) {
 }
 
 pub fn Rows.restore_part(edit self, take part: List<Row>) {
-  for row in take part {
-    if row.versions.any(version => version.is_old()) { @keys_with_old_versions.add(row.key) }
-    _ = @versions.put(row.key, row.versions)
-  }
+  for row in take part { _ = @versions.put(row.key, row.versions) }
 }

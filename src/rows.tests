@@ -9,6 +9,8 @@ fn sample() -> Rows {
   rows
 }
 
+fn Rows.full_cleanup(self) -> Cleanup { @plan_cleanup(Set.of(@versions.keys()), _ => true) }
+
 test "each snapshot reads the versions of its own time" {
   rows = sample()
   expect rows.scan(KeyRange {}, after(0)).is_empty()
@@ -35,19 +37,19 @@ test "a row has changed if it was added, replaced or deleted after the snapshot"
 
 test "a cleanup conflicts only with the snapshots that see what it removes" {
   var rows = sample()
-  cleanup = rows.plan_cleanup((_, _) => true)
+  cleanup = rows.full_cleanup()
   expect [0, 1, 2, 3].filter(count => cleanup.conflicts_with(after(count))) == [1]
 
   rows.clean(cleanup)
   expect rows.scan(KeyRange {}, after(1)).is_empty()
   expect rows.scan(KeyRange {}, after(3)) == [("a", "2"), ("b", "3")]
-  expect rows.keys_with_old_versions.is_empty()
+  expect rows.old_versions().is_empty()
 }
 
 test "a deleted row leaves nothing behind once it's cleaned" {
   var rows = sample()
   rows.commit(3, [Write { key: "a", value: none }])
-  rows.clean(rows.plan_cleanup((_, _) => true))
+  rows.clean(rows.full_cleanup())
   expect rows.versions.keys() == ["b"]
 }
 
@@ -60,7 +62,7 @@ test "rows that are saved in parts come back with their old versions" {
   })
 
   expect parts == 2 and restored.versions.values() == rows.versions.values()
-  expect restored.keys_with_old_versions == Set.of(["a", "b"])
+  expect restored.old_versions().map(version => version.key) == ["a", "a", "b"]
 }
 
 test "rows match only if they have the same versions of the same keys" {
@@ -70,7 +72,7 @@ test "rows match only if they have the same versions of the same keys" {
     0 => other.commit(3, [Write { key: "z", value: "1" }])
     1 => other.commit(3, [Write { key: "a", value: "2" }])
     2 => other.commit(3, [Write { key: "b", value: none }])
-    else => other.clean(other.plan_cleanup((_, _) => true))
+    else => other.clean(other.full_cleanup())
   }
 
   expect not other.matches(sample()) and not sample().matches(other)

@@ -10,6 +10,9 @@ pub data Snapshot { next_id: TransactionId = 0, open: Set<TransactionId> = Set()
 
 pub fn Snapshot.has_ended(self, id: TransactionId) -> Bool { id < @next_id and not @open.has(id) }
 
+// Transactions end one after another, so a store's snapshots that agree on this see the same rows.
+pub fn Snapshot.ended_count(self) -> Int { @next_id - @open.size }
+
 // Whether all that had ended in the earlier snapshot has ended in this one.
 pub fn Snapshot.follows(self, earlier: Snapshot) -> Bool {
   @next_id >= earlier.next_id and @open.all(id => not earlier.has_ended(id))
@@ -56,7 +59,7 @@ pub spec fn Feedback.covers(self, snapshot: Snapshot) -> Bool {
   @readers.has(snapshot) or snapshot.follows(@replayed)
 }
 
-pub fn Feedback.needs(self, lifespan: Lifespan) -> Bool {
+pub spec fn Feedback.needs(self, lifespan: Lifespan) -> Bool {
   not @replayed.has_seen_deletion(lifespan) or @readers.any(reader => reader.sees(lifespan))
 }
 

@@ -24,7 +24,7 @@ vacuums() {
       if (i % 10 == 0) print "close p\nclose s"
     }
     print "vacuum"
-  }' | expect_quick "vacuums of $2 keys after $1" "kept $3 versions"
+  }' | expect_quick "vacuums of $2 keys after $1" "kept $(($3 / 1000)),000 versions"
 }
 
 pause='feedback off\ndelay forever\nbegin w\nput w x 1\ncommit w\nopen report standby'

@@ -1,0 +1,44 @@
+// The primary's list of the versions that have been replaced or deleted. Each is filed under what
+// keeps it, so a vacuum only has to look at it again once that has gone.
+import ./rows { OldVersion, Space }
+
+// A snapshot that needs old versions, which goes by its `ended_count`.
+pub type Keeper =
+  | session(Int)  // A reader or a writer on the primary.
+  | standby_reader(Int)
+  | standby_replay(Int)  // How far the standby has got, which is where its next reader would open.
+
+type Kept { versions: List<OldVersion> = [], space: Space = Space {} }
+
+pub type OldVersions { unfiled: List<OldVersion>, kept: Map<Keeper, Kept> = Map() }
+
+pub fn OldVersions.new(take unfiled: List<OldVersion>) -> OldVersions { OldVersions { unfiled } }
+
+pub fn OldVersions.add(edit self, take version: OldVersion) { @unfiled.push(version) }
+
+// Removes and returns those that are new, or whose keeper isn't one of these any more.
+pub fn OldVersions.take_unkept(edit self, keepers: Set<Keeper>) -> List<OldVersion> {
+  var unkept = replace(edit @unfiled, [])
+  for keeper in @kept.keys() {
+    if not keepers.has(keeper) and @kept.swap_remove(keeper) is some(freed) {
+      unkept.append(freed.versions)
+    }
+  }
+
+  unkept
+}
+
+pub fn OldVersions.keep(edit self, take version: OldVersion, keeper: Keeper) {
+  edit kept = @kept.get_or_insert(keeper, Kept {})
+  kept.space.add(version.space())
+  kept.versions.push(version)
+}
+
+pub fn OldVersions.space_kept_by(self, is_counted: fn(Keeper) -> Bool) -> Space {
+  var total = Space {}
+  for keeper, kept in @kept {
+    if is_counted(keeper) { total.add(kept.space) }
+  }
+
+  total
+}
