@@ -35,3 +35,21 @@ done
 
 # A standby that's behind needs every version of a busy key.
 for keeper in disconnect "$pause"; do vacuums "$keeper" 1 200000; done
+
+# A snapshot lists the open transactions, so it has to be small again once a crowd of them has ended.
+# Memory is read while the program waits for more input.
+rm -rf db; mkfifo input
+"$PROGRAM" db < input > out 2> err &
+process=$!
+exec 3> input
+awk 'BEGIN {
+  for (i = 0; i < 1100; i++) print "begin w" i
+  for (i = 0; i < 1100; i++) print "commit w" i
+  for (i = 0; i < 15000; i++) print "open p" i, "primary\nopen s" i, "standby"
+  print "status"
+}' >&3
+while kill -0 "$process" && ! grep -q status: out; do sleep 0.05; done
+kilobytes=$(ps -o rss= -p "$process")
+exec 3>&-
+wait "$process"
+[ "$kilobytes" -lt 200000 ] || { echo "readers after a crowd of writers: $kilobytes KB"; exit 1; }
