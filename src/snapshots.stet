@@ -38,6 +38,7 @@ pub fn Snapshot.end_transaction(edit self, ended: TransactionId) {
   claim every id: TransactionId { @has_ended(id) == (id == ended or (old self).has_ended(id)) }
 
   _ = @open.swap_remove(ended)
+  @open.shrink_to_fit()  // Each snapshot that's taken copies this, spare room and all.
 }
 
 // The transaction that wrote a row version, and the one that replaced or deleted it.
