@@ -53,3 +53,8 @@ kilobytes=$(ps -o rss= -p "$process")
 exec 3>&-
 wait "$process"
 [ "$kilobytes" -lt 200000 ] || { echo "readers after a crowd of writers: $kilobytes KB"; exit 1; }
+
+awk 'BEGIN {
+  print "begin w"
+  for (i = 0; i < 200000; i++) print "put w key" i, i "\nscan w key" i, "key" i "!"
+}' | expect_quick "a writer's scans" 'w: key199999 = 199999'
