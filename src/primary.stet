@@ -1,5 +1,6 @@
 // The store that takes writes. It runs transactions under snapshot isolation, and logs them.
 import error
+import sorted { SortedMap }
 import ./clock { Millis }
 import ./log { Entry, Log, Position, Record, Stage }
 import ./old_versions { Keeper, OldVersions }
@@ -7,7 +8,34 @@ import ./rows { Cleanup, KeyRange, Rows, Space, Write }
 import ./snapshots { Feedback, Lifespan, Snapshot, TransactionId }
 
 // An open transaction. Its writes stay here until it commits, so an abort has nothing to undo.
-type Writer { id: TransactionId, writes: Map<Text, Text?> = Map() }
+type Writer { id: TransactionId, writes: SortedMap<Text, Text?> = SortedMap.new() }
+  claim @writes.is_valid()
+
+fn Writer.list_writes(self) -> List<Write> {
+  claim every write in result { @writes.get(write.key) == some(write.value) }
+  claim every key: Text {
+    if @writes.get(key) is not none {
+      any write in result { write.key == key }
+    }
+  }
+
+  var listed = List<Write>()
+  for entry in @writes.iter() {
+    invariant _rest.is_valid() and not _rest.is_reversed()
+    invariant every left in _rest.entries() { identical(@writes.get(left.key), some(left.value)) }
+    invariant every write in listed { @writes.get(write.key) == some(write.value) }
+    invariant every key: Text {
+      if @writes.get(key) is not none {
+        (any write in listed { write.key == key })
+          or any left in _rest.entries() { left.key == key }
+      }
+    }
+
+    listed.push(Write { key: entry.key, value: entry.value })
+  }
+
+  listed
+}
 
 // Writers and readers go by their names in the script.
 pub type Primary {
@@ -157,7 +185,7 @@ pub fn Primary.write(edit self, name: Text, take write: Write) -> Bool {
     @locked_keys.add(write.key)
   }
 
-  writer.writes[write.key] = write.value
+  _ = writer.writes.put(write.key, write.value)
   true
 }
 
@@ -171,7 +199,7 @@ pub fn Primary.commit(edit self, name: Text, now: Millis) {
   }
 
   writer = @end_writer(name)
-  writes = writer.writes.map((key, value) => Write { key, value })
+  writes = writer.list_writes()
   for write in writes {
     if @rows.replaced_by(writer.id, write.key) is some(version) { @old_versions.add(version) }
   }
@@ -186,7 +214,7 @@ pub fn Primary.abort(edit self, name: Text, now: Millis) {
 
 fn Primary.end_writer(edit self, name: Text) -> Writer {
   writer = @writers.swap_remove(name) else panic("only an open transaction ends")
-  for key, _ in writer.writes { _ = @locked_keys.swap_remove(key) }
+  for entry in writer.writes.iter() { _ = @locked_keys.swap_remove(entry.key) }
   @close_reader(name)
   writer
 }
@@ -305,7 +333,10 @@ spec fn Primary.shows(self, name: Text, key: Text, value: Text) -> Bool {
 pub fn Primary.get(self, name: Text, key: Text) -> Text? {
   claim every value: Text { (result == value) == @shows(name, key, value) }
 
-  if @writers.get(name) is some(writer) and writer.writes.has(key) { return writer.writes[key] }
+  if @writers.get(name) is some(writer) and writer.writes.get(key) is some(written) {
+    return written
+  }
+
   @rows.get(key, @snapshots[name])
 }
 
@@ -319,15 +350,23 @@ pub fn Primary.scan(self, name: Text, range: KeyRange) -> List<(Text, Text)> {
   var found = @rows.scan(range, @snapshots[name])
   writer = @writers.get(name) else return found
   found.retain(((key, _)) => not writer.writes.has(key))
-  for key, written in writer.writes {
-    invariant every other: Text {
+  for entry in writer.writes.iter().at_least(range.from) {
+    invariant _rest.is_valid() and not _rest.is_reversed() and sorted.is_ascending(_rest.entries())
+    invariant every left in _rest.entries() {
+      left.key >= range.from and identical(writer.writes.get(left.key), some(left.value))
+    }
+
+    invariant every row in found { range.has(row.0) and @shows(name, row.0, row.1) }
+    invariant every key: Text {
       every value: Text {
-        found.has((other, value))
-          == (range.has(other) and @shows(name, other, value) and not _rest.has(other))
+        if range.has(key) and @shows(name, key, value) {
+          found.has((key, value)) or any left in _rest.entries() { left.key == key }
+        }
       }
     }
 
-    if range.has(key) and written is some(value) { found.push((key, value)) }
+    if not range.has(entry.key) { break }
+    if entry.value is some(value) { found.push((entry.key, value)) }
   }
 
   found.sort()
