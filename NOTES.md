@@ -5,10 +5,18 @@
   removes. A reader's age doesn't matter, and nor does which keys it has read so far, since it may
   read any key next.
 - **What is the delay allowance measured from?** Here, from when the standby received the cleanup.
-  So several pauses in a row can't add up to more lag than one allowance.
+  So several pauses in a row can't add up to more lag than one allowance. But a reader that opens
+  during a pause may be canceled a moment later, by a cleanup that was queued behind it.
 - **How does a killed standby learn which transactions were open?** Here, its files hold only rows,
   so it waits for the next list of open transactions in the primary's log.
 - **Is time real?** Here, it's the script's own clock, so that a script always prints the same.
+- **Should the standby's request outlast a kill of the primary?** Here, it doesn't. So if the link is
+  down at the time, a reader can be canceled with feedback on. The primary could save the request.
+- **Should a standby know which primary is its own?** Here, the files don't say. So if another
+  primary's files are put in, and their log is further on, the standby's rows are replaced with a
+  note. An id in both stores' files would let it refuse.
+- **How many sessions may be open at once?** Here, there's no limit, but memory grows with the square
+  of the open writers (see README.md). Snapshots could be commit numbers in place of lists.
 
 ## Rules that must always hold
 1. My query returns exactly the rows of my snapshot, or I'm told that it was canceled.
