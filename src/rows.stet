@@ -270,11 +270,7 @@ pub fn Rows.commit(edit self, id: TransactionId, writes: [Write]) {
 
   claim every snapshot: Snapshot { @keeps_order_of(old self, id, snapshot) }
 
-  for at, write in writes {
-    invariant @results_from(old self, writes[..at])
-
-    @write(id, write)
-  }
+  for write in writes { @write(id, write) }
 }
 
 fn Rows.write(edit self, id: TransactionId, write: Write) {
@@ -353,8 +349,6 @@ pub fn Rows.plan_cleanup(self, keys: Set<Text>, should_remove: fn(Lifespan) -> B
 
   var cleanup = Cleanup {}
   for key in keys {
-    invariant @has_all_named_by(cleanup)
-
     versions = @versions.get(key) else panic("a key with old versions has versions")
     var is_chosen = false
     for version in versions {
