@@ -1,39 +1,51 @@
 # Notes
 
 ## Open questions about the spec
-- **When does a snapshot conflict with a cleanup?** Here, when it can see a version that the cleanup
-  removes. A reader's age doesn't matter, and nor does which keys it has read so far, since it may
-  read any key next.
-- **What is the delay allowance measured from?** Here, from when the standby received the cleanup.
-  So several pauses in a row can't add up to more lag than one allowance. But a reader that opens
-  during a pause may be canceled a moment later, by a cleanup that was queued behind it.
-- **How does a killed standby learn which transactions were open?** Here, its files hold only rows,
-  so it waits for the next list of open transactions in the primary's log.
-- **Is time real?** Here, it's the script's own clock, so that a script always prints the same.
-- **Should the standby's request outlast a kill of the primary?** Here, it doesn't. So if the link is
-  down at the time, a reader can be canceled with feedback on. The primary could save the request.
-- **Should a standby know which primary is its own?** Here, the files don't say. So if another
-  primary's files are put in, and their log is further on, the standby's rows are replaced with a
-  note. An id in both stores' files would let it refuse.
-- **How many sessions may be open at once?** Here, there's no limit, but memory grows with the square
-  of the open writers (see README.md). Snapshots could be commit numbers in place of lists.
+None.
 
 ## Rules that must always hold
-1. My query returns exactly the rows of my snapshot, or I'm told that it was canceled.
-2. I'm canceled only if the waiting cleanup removes a version that my snapshot sees, and only once
-   the delay allowance has run out.
+1. For the keys that I have, my query returns exactly the rows of my snapshot, or I'm told why I
+   stopped, whatever was cleaned up elsewhere. A read that reaches outside them gives no rows.
+2. I'm canceled only if the waiting cleanup removes a version that my snapshot sees, of a key that I
+   have now, and only once the delay allowance has run out.
 3. Replay pauses only for such a reader, and never for longer than the allowance.
 4. After a kill, the standby refuses my query until it knows which transactions were open.
 5. While the primary holds the standby's request to keep old versions, no cleanup that it logs
    pauses replay or cancels me.
 6. A commit that was reported to me survives a kill or a power cut, and reaches the standby. No
    transaction is ever seen in part.
+7. I never pause replay, get canceled or keep a version over a key that I lack, once the store
+   concerned has heard so.
 
 ## Other rules
+- A reader's keys are those in any range of its `only`, with or without rows, less those that it has
+  released. Without `only` it starts with every key, and a writer always has them all. A name that's
+  opened again starts afresh.
+- A `get` of a key that the reader lacks, or a `scan` with a FROM whose range holds one, is answered
+  `can't read outside its keys`. The reader stays open, and that isn't a cancellation. A scan whose
+  FROM isn't before its TO finds 0 rows, and a bare scan covers just the reader's keys.
+- A `release` prints nothing, and keeps the snapshot. It may name keys that the reader lacks, and
+  does nothing to a reader that has stopped. If it leaves nobody in the way, replay resumes at once.
+- It's a mistake for `only` to have no range, for a FROM in `only` or `release` not to be before its
+  TO, and for a `release` not to have just one range, or to name a writer or a name that isn't open.
+- A conflict goes by the keys that a reader has. Its age doesn't matter, and nor does which of those
+  keys it has read so far.
+- A reader keeps old versions only of its own keys, on the primary and through feedback, and the next
+  vacuum frees what only a released range kept. The standby's request still covers every key for
+  readers that have yet to open.
+- The allowance runs from when the standby received the cleanup, so pauses in a row add up to no more
+  lag than one allowance. A reader that opens during a pause may be canceled a moment later, by a
+  cleanup that was queued behind it.
+- A killed standby's files hold only rows, so it waits for the next list of open transactions in the
+  primary's log.
+- Time is the script's own clock, so a script always prints the same.
+- There's no limit on how many sessions are open at once.
+- The primary's files are the authority, and don't say which standby is theirs. If another primary's
+  files are put in, and their log is further on, the standby's rows can be replaced with only a note.
 - Transactions have snapshot isolation. A write aborts its transaction at once if another open one
   has written that key, or if the row that it sees is no longer the latest.
 - A session that was canceled, refused, aborted or lost in a kill answers each later query, write
-  or commit with that reason. Its name can be opened again without closing it.
+  or commit with that reason, whatever the key. Its name can be opened again without closing it.
 - A reader lost in a kill isn't counted as a cancellation.
 - A cleanup stops waiting at its deadline exactly. A new allowance also applies to one that's
   already waiting.
@@ -41,7 +53,8 @@
   while the link is down, when the standby still answers from what it has.
 - Extra space is the bytes of the keys and values that the latest vacuum kept only for the standby.
 - Feedback can't save a reader from a cleanup that's already in the log. While the link is down, the
-  primary keeps to the last request that it heard, unless it's killed, which makes it forget.
+  primary keeps to the last request that it heard, with the keys that its readers had then. A kill
+  makes it forget that, so a reader can then be canceled with feedback on.
 - One `wait` logs the open transactions at most once, at the first multiple of 15s that it reaches.
   The primary also logs them whenever it starts.
 - Only rows outlast a run. Each run starts at 0s, with the default settings, no open sessions and a
