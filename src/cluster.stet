@@ -4,9 +4,10 @@ part cluster_rules
 import error
 import ./clock { Millis }
 import ./figures { Figures, Lag, space_text }
+import ./key_sets { KeyRange }
 import ./log { History, Position, Record }
 import ./primary { Primary, Recovered }
-import ./rows { KeyRange, Write }
+import ./rows { Write }
 import ./script { Command, Mistake, Store }
 import ./snapshots { Feedback }
 import ./standby { Allowance, Progress, Standby }

@@ -2,9 +2,10 @@
 import error
 import sorted { SortedMap }
 import ./clock { Millis }
+import ./key_sets { KeyRange }
 import ./log { Entry, Log, Position, Record, Stage }
 import ./old_versions { Keeper, OldVersions }
-import ./rows { Cleanup, KeyRange, Rows, Space, Write }
+import ./rows { Cleanup, Rows, Space, Write }
 import ./snapshots { Feedback, Lifespan, Snapshot, TransactionId }
 
 // An open transaction. Its writes stay here until it commits, so an abort has nothing to undo.

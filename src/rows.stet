@@ -1,16 +1,12 @@
 // The row versions that a store holds, and reads of them through a snapshot.
 import sorted { SortedMap }
+import ./key_sets { KeyRange }
 import ./snapshots { Feedback, Lifespan, Snapshot, TransactionId }
 
 pub data Version { value: Text, lifespan: Lifespan }
 
 // A value of none deletes the row.
 pub data Write { key: Text, value: Text? }
-
-// The keys from `from` up to, but not including, `to`.
-pub data KeyRange { from: Text = "", to: Text? = none }
-
-pub fn KeyRange.has(self, key: Str) -> Bool { key >= @from and not (@to is some(to) and key >= to) }
 
 // Removes the versions of these keys that have one of these lifespans. Whether a snapshot sees a
 // version depends only on its lifespan, so the versions that share one all go together.

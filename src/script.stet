@@ -1,6 +1,7 @@
 // The language of scripts: one command on each line.
 import ./clock { Millis }
-import ./rows { KeyRange, Write }
+import ./key_sets { KeyRange }
+import ./rows { Write }
 import ./standby { Allowance }
 
 pub type Store = primary | standby

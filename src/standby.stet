@@ -1,8 +1,9 @@
 // The read-only store. It replays the primary's log, and gives its readers snapshots that it
 // rebuilds from the logged starts and ends of transactions.
 import ./clock { Millis }
+import ./key_sets { KeyRange }
 import ./log { Log, Position, Record, Stage }
-import ./rows { KeyRange, Rows }
+import ./rows { Rows }
 import ./snapshots { Feedback, Snapshot }
 
 // How long a record that has been received may wait for the readers in its way.
