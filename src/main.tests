@@ -1,4 +1,5 @@
 // These tests run the real main on a simulated machine.
+import codec
 import random
 import server/scenarios { CommandResult, becomes_true, run_command, start_command }
 import ./model { Model }
@@ -526,6 +527,41 @@ test "a standby that has lost its files is copied from the primary" with scenari
       get r a
       [0s] r: a = 2
       """)
+  })
+}
+
+// Files from before a cleanup could go by key. Their script set a, b and c to 1, set a to
+// 2 and vacuumed. With the link down, it then set a to 3, deleted b, vacuumed, and set c to 2.
+const older_log = """
+  0a323138343231333439362031200a0a3231373737373337303520313520c1abedab02fc01fedac155518297170b3c60
+  0000c14ae20000c2b7e300a302949179a041314161413141624131416300c14ae20100c2b7e301a102949179a0413241
+  6100c1ee288290bb87f16182b507d5f7000161416100c14ae20200c2b7e302a202949179a041334161e0416200c1ee28
+  8290bb87f16282b507d5f7010282b507d5f70002624161416200c14ae20300c2b7e303a102949179a041324163000a0a
+  353137313132323538203d3139310a
+  """
+const older_rows = """
+  0a323138343231333439362031200a0a3230353331323838333320313520c263ec63c2b7e300a302949179a041314161
+  4131416241314163c2b7e301a102949179a041324161c1ee288290bb87f16182b507d5f70001614161060a0a34323635
+  333839373535203d39310a
+  """
+
+test "a folder with cleanups in the older form still opens, and they remove what they did"
+    with scenarios {
+  with_tool(() => {
+    for (file, hex) in [("db/primary/log.0", older_log), ("db/standby/rows.0", older_rows)] {
+      scenarios.write_file(file, codec.from_hex(hex.replace("\n", "")) else panic("it's hex"))
+    }
+
+    play("""
+      open r standby
+      scan r
+      [0s] r: a = 3
+      [0s] r: c = 2
+      [0s] r: 2 rows
+      vacuum
+      [0s] primary: vacuum removed 1 version (2 bytes)
+      """)
+    play("vacuum\n[0s] primary: vacuum removed 0 versions (0 bytes)")
   })
 }
 

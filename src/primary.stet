@@ -261,7 +261,7 @@ fn Primary.plan_vacuum(self, keys: Set<Text>) -> Cleanup {
   claim @rows.has_all_named_by(result) and result.comes_after(@transactions)
   claim result.honors(@feedback)
 
-  @rows.plan_cleanup(keys, lifespan => @keeper_of(lifespan) is none)
+  @rows.plan_cleanup(keys, goes_by_key: false, (_, lifespan) => @keeper_of(lifespan) is none)
 }
 
 // The primary's own sessions come first, since what they keep isn't extra space.

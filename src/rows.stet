@@ -9,8 +9,18 @@ pub data Version { value: Text, lifespan: Lifespan }
 pub data Write { key: Text, value: Text? }
 
 // Removes the versions of these keys that have one of these lifespans. Whether a snapshot sees a
-// version depends only on its lifespan, so the versions that share one all go together.
-pub data Cleanup { keys: List<Text> = [], lifespans: Set<Lifespan> = Set() }
+// version depends only on its lifespan, so the versions that share one usually all go together.
+// Where a reader may need some of them and not others, `only` lists those that go.
+pub data Cleanup {
+  keys: List<Text> = [],
+  lifespans: Set<Lifespan> = Set(),
+  only: Set<(Text, Lifespan)>? = none,
+}
+
+// Whether it removes this version of one of its keys.
+fn Cleanup.removes(self, key: Text, lifespan: Lifespan) -> Bool {
+  @lifespans.has(lifespan) and not (@only is some(listed) and not listed.has((key, lifespan)))
+}
 
 pub fn Cleanup.conflicts_with(self, snapshot: Snapshot) -> Bool {
   @lifespans.any(lifespan => snapshot.sees(lifespan))
@@ -314,7 +324,9 @@ spec fn Rows.has_version(self, key: Text, lifespan: Lifespan) -> Bool {
 // A cleanup that named a version which isn't there could get a reader canceled for nothing.
 pub spec fn Rows.has_all_named_by(self, cleanup: Cleanup) -> Bool {
   every lifespan in cleanup.lifespans {
-    any key in cleanup.keys { @has_version(key, lifespan) }
+    any key in cleanup.keys {
+      @has_version(key, lifespan) and cleanup.removes(key, lifespan)
+    }
   }
 }
 
@@ -339,22 +351,31 @@ pub fn Rows.replaced_by(self, id: TransactionId, key: Text) -> OldVersion? {
   OldVersion { key, lifespan, value_size: latest.value.size }
 }
 
-// Offers `should_remove` each version of these keys that has been replaced or deleted.
-pub fn Rows.plan_cleanup(self, keys: Set<Text>, should_remove: fn(Lifespan) -> Bool) -> Cleanup {
+// Offers `should_remove` each version of these keys that has been replaced or deleted. Unless
+// `goes_by_key`, its answer has to depend on the lifespan alone.
+pub fn Rows.plan_cleanup(
+  self,
+  keys: Set<Text>,
+  goes_by_key: Bool,
+  should_remove: fn(Text, Lifespan) -> Bool,
+) -> Cleanup {
   claim @has_all_named_by(result)
 
-  var cleanup = Cleanup {}
+  var cleanup = Cleanup { only: if goes_by_key { Set() } else { none } }
   for key in keys {
     versions = @versions.get(key) else panic("a key with old versions has versions")
     var is_chosen = false
     for version in versions {
       invariant every lifespan in cleanup.lifespans {
-        (is_chosen and @has_version(key, lifespan))
-          or any chosen in cleanup.keys { @has_version(chosen, lifespan) }
+        (is_chosen and @has_version(key, lifespan) and cleanup.removes(key, lifespan))
+          or any chosen in cleanup.keys {
+            @has_version(chosen, lifespan) and cleanup.removes(chosen, lifespan)
+          }
       }
 
-      if version.is_old() and should_remove(version.lifespan) {
+      if version.is_old() and should_remove(key, version.lifespan) {
         cleanup.lifespans.add(version.lifespan)
+        if edit cleanup.only is some(listed) { listed.add((key, version.lifespan)) }
         is_chosen = true
       }
     }
@@ -413,11 +434,11 @@ fn Rows.clean_key(edit self, key: Text, cleanup: Cleanup) {
   claim every snapshot: Snapshot { @is_as_orderly_as(old self, snapshot) }
 
   edit versions = @versions.get(key) else panic("a cleanup names only keys that have versions")
-  remove_versions(edit versions, cleanup)
+  remove_versions(edit versions, key, cleanup)
   if versions.is_empty() { _ = @versions.remove(key) }
 }
 
-fn remove_versions(edit versions: List<Version>, cleanup: Cleanup) {
+fn remove_versions(edit versions: List<Version>, key: Text, cleanup: Cleanup) {
   claim every snapshot: Snapshot {
     if not cleanup.conflicts_with(snapshot) { have_same_visible(versions, old versions, snapshot) }
   }
@@ -430,7 +451,7 @@ fn remove_versions(edit versions: List<Version>, cleanup: Cleanup) {
     if are_in_order(old versions, snapshot) { are_in_order(versions, snapshot) }
   }
 
-  versions.retain(version => not cleanup.lifespans.has(version.lifespan))
+  versions.retain(version => not cleanup.removes(key, version.lifespan))
 }
 
 // Whether both hold just the same versions of every key.

@@ -9,7 +9,9 @@ fn sample() -> Rows {
   rows
 }
 
-fn Rows.full_cleanup(self) -> Cleanup { @plan_cleanup(Set.of(@versions.keys()), _ => true) }
+fn Rows.full_cleanup(self) -> Cleanup {
+  @plan_cleanup(Set.of(@versions.keys()), goes_by_key: false, (_, _) => true)
+}
 
 test "each snapshot reads the versions of its own time" {
   rows = sample()
@@ -44,6 +46,24 @@ test "a cleanup conflicts only with the snapshots that see what it removes" {
   expect rows.scan(KeyRange {}, after(1)).is_empty()
   expect rows.scan(KeyRange {}, after(3)) == [("a", "2"), ("b", "3")]
   expect rows.old_versions().is_empty()
+}
+
+test "a cleanup can spare a version that shares its key with one that goes, and its lifespan too" {
+  var rows = Rows.new()
+  for id in 0..3 {
+    rows.commit(id, ["a", "b"].map(key => Write { key, value: "{id}" }))
+  }
+
+  keys = Set.of(rows.versions.keys())
+  rows.clean(
+    rows.plan_cleanup(
+      keys,
+      goes_by_key: true,
+      (key, lifespan) => key == "a" or lifespan.created_by == 1,
+    )
+  )
+  expect rows.scan(KeyRange {}, after(1)) == [("b", "0")]
+  expect rows.scan(KeyRange {}, after(2)).is_empty()
 }
 
 test "a deleted row leaves nothing behind once it's cleaned" {
