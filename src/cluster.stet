@@ -4,18 +4,20 @@ part cluster_rules
 import error
 import ./clock { Millis }
 import ./figures { Figures, Lag, space_text }
-import ./key_sets { KeyRange }
+import ./key_sets { KeyRange, KeySet }
 import ./log { History, Position, Record }
 import ./primary { Primary, Recovered }
 import ./rows { Write }
 import ./script { Command, Mistake, Store }
-import ./snapshots { Feedback }
+import ./snapshots { Feedback, View }
 import ./standby { Allowance, Progress, Standby }
 
 const default_allowance: Allowance = :limited(30_000)
 
 // How often the primary lists its open transactions without being asked.
 const announce_interval = 15_000
+
+const outside_its_keys = "can't read outside its keys"
 
 // Why a session stopped before the script ended it.
 table Ending     | message: Str {
@@ -131,9 +133,10 @@ pub fn Cluster.run(edit self, take command: Command) {
     :write(name, write) => @write(name, write)
     :commit(name) => @commit(name)
     :abort(name) => @abort(name)
-    :open(name, store) => @open(name, store)
+    :open(name, store, only) => @open(name, store, only)
     :get(name, key) => @get(name, key)
     :scan(name, range) => @scan(name, range)
+    :scan_all(name) => @scan_all(name)
     :close(name) => @close(name)
     :vacuum => @vacuum()
     :wait(time) => @wait(time)
@@ -212,9 +215,7 @@ fn Cluster.replay_next(edit self) -> Progress {
   prove history.get(before.replayed) is some(was)
     and history.get(@standby.replayed) is some(now)
     and now.transactions.follows(was.transactions)
-  prove every name, snapshot in @standby.readers {
-    identical(before.readers.get(name), some(snapshot))
-  }
+  prove every name, view in @standby.readers { identical(before.readers.get(name), some(view)) }
 
   prove every request: Feedback? {
     if covers_all_readers(request, before, history) {
@@ -325,11 +326,12 @@ fn Cluster.abort(edit self, name: Text) {
   if @remove_session(name) { @primary.abort(name, @now) }
 }
 
-fn Cluster.open(edit self, name: Text, store: Store) {
+fn Cluster.open(edit self, name: Text, store: Store, only: List<KeyRange>?) {
   @add_session(name, :reader(store))
+  keys = only.map(ranges => Frozen.of(KeySet.of(ranges)))
   match store {
-    :primary => @primary.open_reader(name)
-    :standby => if not @standby.open_reader(name) { @stop_session(name, :refused) }
+    :primary => @primary.open_reader(name, keys)
+    :standby => if not @standby.open_reader(name, keys) { @stop_session(name, :refused) }
   }
 }
 
@@ -348,9 +350,17 @@ fn Cluster.close(edit self, name: Text) {
   }
 }
 
+fn Cluster.view(self, name: Text, store: Store) -> read View {
+  match store {
+    :primary => @primary.views[name]
+    :standby => @standby.readers[name]
+  }
+}
+
 fn Cluster.get(edit self, name: Text, key: Text) {
   store = @role(name).store()
   if @report_if_stopped(name) { return }
+  if not @view(name, store).has(key) { return @say(name, outside_its_keys) }
   found = match store {
     :primary => @primary.get(name, key)
     :standby => @standby.get(name, key)
@@ -362,11 +372,27 @@ fn Cluster.get(edit self, name: Text, key: Text) {
 fn Cluster.scan(edit self, name: Text, range: KeyRange) {
   store = @role(name).store()
   if @report_if_stopped(name) { return }
+  if not @view(name, store).has_all(range) { return @say(name, outside_its_keys) }
   found = match store {
     :primary => @primary.scan(name, range)
     :standby => @standby.scan(name, range)
   }
 
+  @list_rows(name, found)
+}
+
+fn Cluster.scan_all(edit self, name: Text) {
+  store = @role(name).store()
+  if @report_if_stopped(name) { return }
+  found = match store {
+    :primary => @primary.scan_all(name)
+    :standby => @standby.scan_all(name)
+  }
+
+  @list_rows(name, found)
+}
+
+fn Cluster.list_rows(edit self, name: Text, found: [(Text, Text)]) {
   for (key, value) in found { @say(name, "{key} = {value}") }
   @say(name, found.size.with_noun("row", "rows"))
 }

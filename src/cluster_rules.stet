@@ -33,7 +33,7 @@ spec fn covers_all_readers(request: Feedback?, standby: Standby, history: Histor
   if request is some(feedback) {
     history.get(standby.replayed) is some(had)
       and had.transactions.follows(feedback.replayed)
-      and every _, snapshot in standby.readers { feedback.covers(snapshot) }
+      and every _, view in standby.readers { feedback.covers(view.snapshot) }
   }
 }
 
@@ -41,9 +41,7 @@ proof fn stays_covered(request: Feedback?, before: Standby, after: Standby, hist
   require history.get(before.replayed) is some(was)
     and history.get(after.replayed) is some(now)
     and now.transactions.follows(was.transactions)
-  require every name, snapshot in after.readers {
-    identical(before.readers.get(name), some(snapshot))
-  }
+  require every name, view in after.readers { identical(before.readers.get(name), some(view)) }
 
   claim if covers_all_readers(request, before, history) {
     covers_all_readers(request, after, history)

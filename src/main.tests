@@ -466,6 +466,65 @@ test "space is counted in bytes, and not in characters" with scenarios {
     """))
 }
 
+test "a reader reads only its own keys, however its ranges were given" with scenarios {
+  store = each("primary", "standby")
+  with_tool(() => play("""
+    begin w
+    put w a 1
+    put w b 2
+    put w c 3
+    put w d 4
+    put w e 5
+    put w x 6
+    commit w
+    [0s] w: committed
+    open r {store} only x y c e b c c d y
+    get r b
+    [0s] r: b = 2
+    get r bb
+    [0s] r: no row for bb
+    get r e
+    [0s] r: can't read outside its keys
+    get r aa
+    [0s] r: can't read outside its keys
+    scan r b e
+    [0s] r: b = 2
+    [0s] r: c = 3
+    [0s] r: d = 4
+    [0s] r: 3 rows
+    scan r b ee
+    [0s] r: can't read outside its keys
+    scan r d
+    [0s] r: can't read outside its keys
+    scan r x
+    [0s] r: x = 6
+    [0s] r: 1 row
+    scan r f a
+    [0s] r: 0 rows
+    scan r
+    [0s] r: b = 2
+    [0s] r: c = 3
+    [0s] r: d = 4
+    [0s] r: x = 6
+    [0s] r: 4 rows
+    [0s] summary: peak lag 0s, 0 cancellations, peak extra space 0 versions (0 bytes)
+    """))
+}
+
+test "a mistake in a reader's keys stops the script" with scenarios {
+  (lines, message) = each(
+    ("\nopen r standby only a b d d\nget r a", "d isn't before d, so that range has no keys"),
+    ("\nopen r standby only", "expected open READER primary|standby [only FROM TO ... FROM [TO]]"),
+  )
+  with_tool(() => {
+    expect run_command("db", input: "begin w\nput w a 1\ncommit w\n{lines}") == CommandResult {
+      exit_code: 1,
+      stdout: "[0s] w: committed\n",
+      stderr: "standby: line 5: {message}\n",
+    }
+  })
+}
+
 // Runs three random scripts on the same stores, and returns all that they printed.
 fn check_against_model(seed: u32, command: Str) -> Text {
   var rng = random.new(seed), model = Model.new(), printed = ""
@@ -487,7 +546,7 @@ test "random scripts print just what the model does" (seed: u32) with scenarios 
 
 test "the random scripts reach every kind of event" with scenarios {
   printed = check_against_model(1, "db")
-  for event in "paused resumed canceled refused accepts lost conflict own".words() {
+  for event in "paused resumed canceled refused accepts lost conflict own outside".words() {
     expect printed.contains(event)
   }
 

@@ -6,6 +6,19 @@ import random
 // In the order of their bytes, which is neither a dictionary's nor UTF-16's. They take 1 to 4 each.
 const key_choices = "Z a é ～ 😀"
 
+// Where a range may start or end. If a reader lacks any key of a range, it lacks one of these.
+const bound_choices = "Z a b é ～ 😀 😁"
+
+data Range { from: Text, to: Text? }
+
+fn Range.has(self, key: Text) -> Bool {
+  @from.bytes <= key.bytes and (@to.map(to => key.bytes < to.bytes) else true)
+}
+
+fn Range.text(self) -> Text {
+  if @to is some(to) { "{@from} {to}" } else { @from }
+}
+
 // `serial` tells one version from every other.
 data Cell { value: Text, serial: Int }
 data OldCell { key: Text, cell: Cell, replaced_at: Int }
@@ -15,7 +28,10 @@ data Session {
   view: Map<Text, Cell>,
   writes: Map<Text, Text?> = Map(),
   ending: Text? = none,
+  only: List<Range> = [],
 }
+
+fn Session.has(self, key: Text) -> Bool { @only.is_empty() or @only.any(range => range.has(key)) }
 
 fn Session.sees(self, serial: Int) -> Bool {
   @ending is none and @view.any((_, cell) => cell.serial == serial)
@@ -76,9 +92,20 @@ fn pick(edit rng: random.Rng, words: Str) -> Text {
   rng.choice(words.words().list()) else panic("there's nothing to pick")
 }
 
+fn pick_range(edit rng: random.Rng, may_be_endless: Bool) -> Range {
+  bounds = bound_choices.words().list()
+  from = rng.below(bounds.size - 1)
+  to = from + 1 + rng.below(min(3, bounds.size - 1 - from))
+  Range {
+    from: bounds[from],
+    to: if may_be_endless and rng.below(3) == 0 { none } else { bounds[to] },
+  }
+}
+
 fn Model.step(edit self, edit rng: random.Rng) {
   match rng.below(100) {
-    0..=39 => @writer_step(edit rng, pick(edit rng, "w1 w1 w1 w2 w3"))
+    0..=11 => @quick_transaction(edit rng)
+    12..=39 => @writer_step(edit rng, pick(edit rng, "w1 w1 w1 w2 w3"))
     40..=69 => @reader_step(edit rng, pick(edit rng, "r1 r2 r3 r4"))
     70..=79 => @vacuum()
     80..=86 => @wait(rng.choice([0, 1, 2, 5, 14, 40]) else 0)
@@ -120,14 +147,24 @@ fn Model.append(edit self, removed: [Int] = [], is_list: Bool = false) {
   @log.push(LogItem { logged_at: @now, table_after: @latest, removed, is_list })
 }
 
-fn Model.writer_step(edit self, edit rng: random.Rng, name: Text) {
-  session = @sessions.get(name) else {
-    @run("begin {name}")
-    @sessions[name] = Session { view: @latest }
-    @append()
-    return
+// Old versions have to be common, and to share lifespans, for a reader's keys to matter.
+fn Model.quick_transaction(edit self, edit rng: random.Rng) {
+  @begin("quick")
+  for _ in 0..=rng.below(3) {
+    @write("quick", pick(edit rng, key_choices), "q{rng.below(200)}")
   }
 
+  @commit("quick")
+}
+
+fn Model.begin(edit self, name: Text) {
+  @run("begin {name}")
+  @sessions[name] = Session { view: @latest }
+  @append()
+}
+
+fn Model.writer_step(edit self, edit rng: random.Rng, name: Text) {
+  session = @sessions.get(name) else return @begin(name)
   key = pick(edit rng, key_choices)
   match rng.below(12) {
     0..=4 => @write(name, key, "{pick(edit rng, "v ü €")}{rng.below(200)}")
@@ -175,17 +212,20 @@ fn Model.commit(edit self, name: Text) {
 }
 
 fn Model.reader_step(edit self, edit rng: random.Rng, name: Text) {
-  session = @sessions.get(name) else return @open(name, rng.below(5) > 0)
-  if session.ending is not none and rng.below(2) == 0 { return @open(name, true) }
+  session = @sessions.get(name) else return @open(edit rng, name, rng.below(5) > 0)
+  if session.ending is not none and rng.below(2) == 0 { return @open(edit rng, name, true) }
   if rng.below(4) > 0 { return @query(edit rng, name) }
   @run("close {name}")
   _ = @sessions.swap_remove(name)
 }
 
-fn Model.open(edit self, name: Text, is_on_standby: Bool) {
-  @run("open {name} {if is_on_standby { "standby" } else { "primary" }}")
+fn Model.open(edit self, edit rng: random.Rng, name: Text, is_on_standby: Bool) {
+  count = if rng.below(2) == 0 { 0 } else { 1 + rng.below(3) }
+  only = List.filled_by(count, at => pick_range(edit rng, may_be_endless: at == count - 1))
+  keys = if only.is_empty() { "" } else { " only {only.map(range => range.text()).join(" ")}" }
+  @run("open {name} {if is_on_standby { "standby" } else { "primary" }}{keys}")
   view = if is_on_standby { @log[@replayed - 1].table_after } else { @latest }
-  @sessions[name] = Session { is_on_standby, view }
+  @sessions[name] = Session { is_on_standby, view, only }
   if is_on_standby and not @is_ready {
     @stop(name, "refused: the standby doesn't know yet which transactions are open")
   }
@@ -197,14 +237,21 @@ fn Model.query(edit self, edit rng: random.Rng, name: Text) {
   for key, written in session.writes { rows[key] = written }
 
   (from, to) = (pick(edit rng, key_choices), pick(edit rng, "Z é 😀 😁"))
-  (line, keys) = match rng.below(4) {
-    0 => ("get {name} {from}", rows.keys().filter(key => key == from))
-    1 => ("scan {name} {from} {to}", rows.keys().filter(key => from.bytes <= key.bytes < to.bytes))
-    else => ("scan {name}", rows.keys())
+  (line, asked): (Text, Range?) = match rng.below(5) {
+    0 => ("get {name} {from}", Range { from, to: "{from}!" })
+    1 => ("scan {name} {from} {to}", Range { from, to })
+    2 => ("scan {name} {from}", Range { from, to: none })
+    else => ("scan {name}", none)
   }
 
   @run(line)
   if session.ending is some(why) { return @say(name, why) }
+  if asked is some(range)
+      and bound_choices.words().any(key => range.has(key) and not session.has(key)) {
+    return @say(name, "can't read outside its keys")
+  }
+
+  keys = rows.keys().filter(key => asked.map(range => range.has(key)) else session.has(key))
   found = keys
     .sorted_by(key => copy key.bytes)
     .filter_map(key => rows[key].map(value => "{key} = {value}"))

@@ -2,11 +2,11 @@
 import error
 import sorted { SortedMap }
 import ./clock { Millis }
-import ./key_sets { KeyRange }
+import ./key_sets { KeyRange, KeySet }
 import ./log { Entry, Log, Position, Record, Stage }
 import ./old_versions { Keeper, OldVersions }
 import ./rows { Cleanup, Rows, Space, Write }
-import ./snapshots { Feedback, Lifespan, Snapshot, TransactionId }
+import ./snapshots { Feedback, Lifespan, Snapshot, TransactionId, View }
 
 // An open transaction. Its writes stay here until it commits, so an abort has nothing to undo.
 type Writer { id: TransactionId, writes: SortedMap<Text, Text?> = SortedMap.new() }
@@ -44,7 +44,7 @@ pub type Primary {
   pub readonly log: Log,
   pub readonly transactions: Snapshot,
   old_versions: OldVersions,
-  snapshots: Map<Text, Snapshot> = Map(),  // Every writer and reader has one.
+  pub readonly views: Map<Text, View> = Map(),  // Every writer and reader has one.
   writers: Map<Text, Writer> = Map(),
   locked_keys: Set<Text> = Set(),  // The keys that open transactions have written.
 
@@ -72,15 +72,15 @@ pub type Primary {
   // Only a commit changes the latest rows, and nothing changes those of a snapshot that stays open.
   claim every pub method except [commit] { @rows.results_from(old @rows, []) }
   claim every pub method {
-    every name, snapshot in old @snapshots {
-      if @snapshots.get(name) is some(kept) {
-        identical(kept, snapshot) and @rows.looks_like(old @rows, snapshot)
+    every name, view in old @views {
+      if @views.get(name) is some(kept) {
+        identical(kept, view) and @rows.looks_like(old @rows, view.snapshot)
       }
     }
   }
 
-  // An open writer's writes change only when it makes one.
-  claim every name, _ in @writers { @snapshots.has(name) }
+  // An open writer has every key, and its writes change only when it makes one.
+  claim every name, _ in @writers { @views.get(name) is some(view) and view.keys is none }
   claim every pub method except [write] {
     every name, writer in @writers {
       if (old @writers).get(name) is some(before) {
@@ -93,8 +93,8 @@ pub type Primary {
 
   // The rows hold no commit that's still to come, and can be searched through any open snapshot.
   claim @rows.is_settled_at(@transactions)
-  claim every _, snapshot in @snapshots {
-    @transactions.follows(snapshot) and @rows.is_in_order_for(snapshot)
+  claim every _, view in @views {
+    @transactions.follows(view.snapshot) and @rows.is_in_order_for(view.snapshot)
   }
 
 // What the primary's files hold. A transaction that never committed has left no rows, and so simply
@@ -137,21 +137,21 @@ pub fn Primary.restart(edit self, take recovered: Recovered, now: Millis) {
 
 pub fn Primary.forget_log_before(edit self, position: Position) { @log.forget_before(position) }
 
-pub fn Primary.open_reader(edit self, name: Text) {
-  require not @snapshots.has(name)
-  claim @snapshots.get(name) is some(snapshot) and every key: Text {
+pub fn Primary.open_reader(edit self, name: Text, keys: Frozen<KeySet>? = none) {
+  require not @views.has(name)
+  claim @views.get(name) is some(view) and identical(view.keys, keys) and every key: Text {
     every value: Text {
-      @rows.shows(snapshot, key, value) == (@rows.latest(key) == value)
+      @rows.shows(view.snapshot, key, value) == (@rows.latest(key) == value)
     }
   }
 
-  @snapshots[name] = @transactions
+  @views[name] = View { snapshot: @transactions, keys }
 }
 
 pub fn Primary.close_reader(edit self, name: Text) {
-  require @snapshots.has(name) and not @writers.has(name)
+  require @views.has(name) and not @writers.has(name)
 
-  _ = @snapshots.swap_remove(name)
+  _ = @views.swap_remove(name)
 }
 
 pub fn Primary.begin(edit self, name: Text, now: Millis) {
@@ -182,7 +182,7 @@ pub fn Primary.write(edit self, name: Text, take write: Write) -> Bool {
   edit writer = @writers.get(name) else panic("only an open transaction writes")
   if not writer.writes.has(write.key) {
     if @locked_keys.has(write.key) { return false }
-    if @rows.has_changed_since(write.key, @snapshots[name]) { return false }
+    if @rows.has_changed_since(write.key, @views[name].snapshot) { return false }
     @locked_keys.add(write.key)
   }
 
@@ -232,7 +232,7 @@ pub data VacuumReport {
 
 // Removes every old version that nobody needs, even from between two that have to stay.
 pub fn Primary.vacuum(edit self, now: Millis) -> VacuumReport {
-  claim every _, snapshot in @snapshots { @rows.looks_like(old @rows, snapshot) }
+  claim every _, view in @views { @rows.looks_like(old @rows, view.snapshot) }
 
   var removed = Space {}, keys = Set<Text>()
   for version in take @old_versions.take_unkept(@keepers()) {
@@ -256,7 +256,7 @@ pub fn Primary.vacuum(edit self, now: Millis) -> VacuumReport {
 
 // `old_versions` only says which keys to look at, so no mistake there can cost a reader its rows.
 fn Primary.plan_vacuum(self, keys: Set<Text>) -> Cleanup {
-  claim every _, snapshot in @snapshots { not result.conflicts_with(snapshot) }
+  claim every _, view in @views { not result.conflicts_with(view.snapshot) }
 
   claim @rows.has_all_named_by(result) and result.comes_after(@transactions)
   claim result.honors(@feedback)
@@ -267,11 +267,11 @@ fn Primary.plan_vacuum(self, keys: Set<Text>) -> Cleanup {
 // The primary's own sessions come first, since what they keep isn't extra space.
 fn Primary.keeper_of(self, lifespan: Lifespan) -> Keeper? {
   claim (result is none)
-    == (not @snapshots.any((_, snapshot) => snapshot.sees(lifespan))
+    == (not @views.any((_, view) => view.snapshot.sees(lifespan))
       and not (@feedback is some(request) and request.needs(lifespan)))
 
-  for _, snapshot in @snapshots {
-    if snapshot.sees(lifespan) { return :session(snapshot.ended_count()) }
+  for _, view in @views {
+    if view.snapshot.sees(lifespan) { return :session(view.snapshot.ended_count()) }
   }
 
   feedback = try @feedback
@@ -285,7 +285,7 @@ fn Primary.keeper_of(self, lifespan: Lifespan) -> Keeper? {
 
 fn Primary.keepers(self) -> Set<Keeper> {
   var keepers = Set<Keeper>()
-  for _, snapshot in @snapshots { keepers.add(:session(snapshot.ended_count())) }
+  for _, view in @views { keepers.add(:session(view.snapshot.ended_count())) }
   if @feedback is some(feedback) {
     for reader in feedback.readers { keepers.add(:standby_reader(reader.ended_count())) }
     keepers.add(:standby_replay(feedback.replayed.ended_count()))
@@ -327,28 +327,30 @@ spec fn Primary.shows(self, name: Text, key: Text, value: Text) -> Bool {
   if @writers.get(name) is some(writer) and writer.writes.get(key) is some(written) {
     written == value
   } else {
-    @snapshots.get(name) is some(snapshot) and @rows.shows(snapshot, key, value)
+    @views.get(name) is some(view) and @rows.shows(view.snapshot, key, value)
   }
 }
 
 pub fn Primary.get(self, name: Text, key: Text) -> Text? {
+  proved require if @views.get(name) is some(view) { view.has(key) }
   claim every value: Text { (result == value) == @shows(name, key, value) }
 
   if @writers.get(name) is some(writer) and writer.writes.get(key) is some(written) {
     return written
   }
 
-  @rows.get(key, @snapshots[name])
+  @rows.get(key, @views[name].snapshot)
 }
 
 pub fn Primary.scan(self, name: Text, range: KeyRange) -> List<(Text, Text)> {
+  proved require if @views.get(name) is some(view) { view.has_all(range) }
   claim every key: Text {
     every value: Text {
       result.has((key, value)) == (range.has(key) and @shows(name, key, value))
     }
   }
 
-  var found = @rows.scan(range, @snapshots[name])
+  var found = @rows.scan(range, @views[name].snapshot)
   writer = @writers.get(name) else return found
   found.retain(((key, _)) => not writer.writes.has(key))
   for entry in writer.writes.iter().at_least(range.from) {
@@ -372,4 +374,15 @@ pub fn Primary.scan(self, name: Text, range: KeyRange) -> List<(Text, Text)> {
 
   found.sort()
   found
+}
+
+pub fn Primary.scan_all(self, name: Text) -> List<(Text, Text)> {
+  require @views.has(name)
+  claim every key: Text {
+    every value: Text {
+      result.has((key, value)) == (@views[name].has(key) and @shows(name, key, value))
+    }
+  }
+
+  if @writers.has(name) { @scan(name, KeyRange {}) } else { @rows.scan_all(@views[name]) }
 }

@@ -1,7 +1,7 @@
 // The row versions that a store holds, and reads of them through a snapshot.
 import sorted { SortedMap }
 import ./key_sets { KeyRange }
-import ./snapshots { Feedback, Lifespan, Snapshot, TransactionId }
+import ./snapshots { Feedback, Lifespan, Snapshot, TransactionId, View }
 
 pub data Version { value: Text, lifespan: Lifespan }
 
@@ -221,6 +221,25 @@ pub fn Rows.scan(self, range: KeyRange, snapshot: Snapshot) -> List<(Text, Text)
     if visible_value(entry.value, snapshot) is some(value) { found.push((entry.key, value)) }
   }
 
+  found
+}
+
+// Whether these are the snapshot's rows for the view's keys: all of them, no others, and each once.
+pub spec fn Rows.is_exact_listing(self, view: View, found: [(Text, Text)]) -> Bool {
+  is_sorted_by_key(found) and every key: Text {
+    every value: Text {
+      found.has((key, value)) == (view.has(key) and @shows(view.snapshot, key, value))
+    }
+  }
+}
+
+pub fn Rows.scan_all(self, view: View) -> List<(Text, Text)> {
+  proved require @is_in_order_for(view.snapshot)
+  claim @is_exact_listing(view, result)
+
+  keys = view.keys else return @scan(KeyRange {}, view.snapshot)
+  var found = List<(Text, Text)>()
+  for range in keys.ranges() { found.append(@scan(range, view.snapshot)) }
   found
 }
 

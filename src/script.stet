@@ -12,9 +12,10 @@ pub type Command =
   | write(Text, Write)
   | commit(Text)
   | abort(Text)
-  | open(Text, Store)
+  | open(Text, Store, only: List<KeyRange>?)
   | get(Text, key: Text)
   | scan(Text, KeyRange)
+  | scan_all(Text)
   | close(Text)
   | vacuum
   | wait(Millis)
@@ -37,7 +38,7 @@ table Verb   | usage: Str {
   delete     | "delete WRITER KEY"
   commit     | "commit WRITER"
   abort      | "abort WRITER"
-  open       | "open READER primary|standby"
+  open       | "open READER primary|standby [only FROM TO ... FROM [TO]]"
   get        | "get NAME KEY"
   scan       | "scan NAME [FROM [TO]]"
   close      | "close READER"
@@ -76,9 +77,11 @@ fn parse_operands(verb: Verb, operands: [Str], line: Str) -> Command? {
     (:delete, [name, key]) => :write(name, Write { key, value: none })
     (:commit, [name]) => :commit(name)
     (:abort, [name]) => :abort(name)
-    (:open, [name, store]) => :open(name, try Store.from_name(store))
+    (:open, [name, store]) => :open(name, try Store.from_name(store), none)
+    (:open, [name, store, "only", _, ..]) =>
+      :open(name, try Store.from_name(store), parse_ranges(operands[3..]))
     (:get, [name, key]) => :get(name, key)
-    (:scan, [name]) => :scan(name, KeyRange {})
+    (:scan, [name]) => :scan_all(name)
     (:scan, [name, from]) => :scan(name, KeyRange { from })
     (:scan, [name, from, to]) => :scan(name, KeyRange { from, to })
     (:close, [name]) => :close(name)
@@ -94,6 +97,18 @@ fn parse_operands(verb: Verb, operands: [Str], line: Str) -> Command? {
     (:status, []) => :status
     else => none
   }
+}
+
+// Each two words are a range. A last word by itself starts one that has no end.
+fn parse_ranges(bounds: [Str]) -> List<KeyRange> { bounds.chunks(2).map(pair => parse_range(pair)) }
+
+fn parse_range(bounds: [Str]) -> KeyRange {
+  [from, to] = bounds else return KeyRange { from: bounds[0] }
+  if from >= to {
+    fail Mistake { message: "{from} isn't before {to}, so that range has no keys" }
+  }
+
+  KeyRange { from, to }
 }
 
 // Returns the rest of the line, with the spaces inside it as they were.

@@ -10,9 +10,22 @@ test "only ASCII spaces end a word or are trimmed" {
 }
 
 test "a scan has up to two bounds" {
-  expect parse("scan r") == :command(:scan("r", KeyRange {}))
+  expect parse("scan r") == :command(:scan_all("r"))
   expect parse("scan r a") == :command(:scan("r", KeyRange { from: "a" }))
   expect parse("scan r a b") == :command(:scan("r", KeyRange { from: "a", to: "b" }))
+}
+
+test "a reader may name its keys, and the last range needs no end" {
+  expect parse("open r standby") == :command(:open("r", :standby, none))
+  expect parse("open r primary only x y only")
+    == :command(:open("r", :primary, [KeyRange { from: "x", to: "y" }, KeyRange { from: "only" }]))
+  expect parse("open r standby only a b é z") fails Mistake {
+    message: "é isn't before z, so that range has no keys",
+  }
+
+  expect parse(
+    each("open r standby only", "open r standby a b", "open r primary only a a", "begin w only a")
+  ) fails Mistake { .. }
 }
 
 expect parse("kill standby") == :kill(:standby)

@@ -1,5 +1,6 @@
 // Which transactions a reader may see. Both stores build snapshots from transaction starts and
 // ends: the primary as they happen, and the standby as it finds them in the log.
+import ./key_sets { KeyRange, KeySet }
 
 pub type TransactionId = Int where it >= 0
 
@@ -50,6 +51,22 @@ pub fn Snapshot.sees(self, lifespan: Lifespan) -> Bool {
 
 pub fn Snapshot.has_seen_deletion(self, lifespan: Lifespan) -> Bool {
   lifespan.deleted_by is some(id) and @has_ended(id)
+}
+
+// What a session can read: its snapshot's rows, for the keys that it has.
+pub data View {
+  snapshot: Snapshot,
+  keys: Frozen<KeySet>? = none,  // With none, it has every key.
+}
+
+pub fn View.has(self, key: Text) -> Bool { not (@keys is some(keys) and not keys.has(key)) }
+
+pub fn View.has_all(self, range: KeyRange) -> Bool {
+  claim result == every key: Text {
+    if range.has(key) { @has(key) }
+  }
+
+  not (@keys is some(keys) and not keys.has_all(range))
 }
 
 // The standby's request that the primary keep old versions. It covers the readers that are open,

@@ -1,10 +1,10 @@
 // The read-only store. It replays the primary's log, and gives its readers snapshots that it
 // rebuilds from the logged starts and ends of transactions.
 import ./clock { Millis }
-import ./key_sets { KeyRange }
+import ./key_sets { KeyRange, KeySet }
 import ./log { Log, Position, Record, Stage }
 import ./rows { Rows }
-import ./snapshots { Feedback, Snapshot }
+import ./snapshots { Feedback, Snapshot, View }
 
 // How long a record that has been received may wait for the readers in its way.
 pub type Allowance = limited(Millis) | unlimited
@@ -25,17 +25,19 @@ pub type Standby {
   // open ones: a transaction that began earlier has left no trace in the rows, and a snapshot that
   // took it for ended would see its commit arrive in the middle of a query.
   pub readonly transactions: Snapshot? = none,
-  pub readonly readers: Map<Text, Snapshot> = Map(),
+  pub readonly readers: Map<Text, View> = Map(),
   pub readonly inbox: Deque<Received> = Deque(),
   unsaved_changes: List<Record> = [],
 }
   // There are readers only while the open transactions are known, and none is ahead of them.
-  claim every _, snapshot in @readers { @transactions is some(known) and known.follows(snapshot) }
+  claim every _, view in @readers {
+    @transactions is some(known) and known.follows(view.snapshot)
+  }
 
   // The rows hold no commit that's ahead of those, and can be searched through any reader's
   // snapshot.
   claim if @transactions is some(known) { @rows.is_settled_at(known) }
-  claim every _, snapshot in @readers { @rows.is_in_order_for(snapshot) }
+  claim every _, view in @readers { @rows.is_in_order_for(view.snapshot) }
 
   // Only replay changes the rows, or what's known of the transactions.
   claim every pub method except [replay_next] {
@@ -44,8 +46,8 @@ pub type Standby {
 
   // A reader keeps its snapshot for as long as it's open.
   claim every pub method {
-    every name, snapshot in old @readers {
-      if @readers.get(name) is some(kept) { identical(kept, snapshot) }
+    every name, view in old @readers {
+      if @readers.get(name) is some(kept) { identical(kept, view) }
     }
   }
 
@@ -113,13 +115,13 @@ pub fn Standby.take_unsaved_changes(edit self) -> List<Record> {
 }
 
 // Returns false if the standby can't give out a snapshot yet.
-pub fn Standby.open_reader(edit self, name: Text) -> Bool {
+pub fn Standby.open_reader(edit self, name: Text, keys: Frozen<KeySet>? = none) -> Bool {
   require not @readers.has(name)
   claim result == (@transactions is not none)
-  claim identical(@readers.get(name), @transactions)
+  claim identical(@readers.get(name), @transactions.map(snapshot => View { snapshot, keys }))
 
   snapshot = @transactions else return false
-  @readers[name] = snapshot
+  @readers[name] = View { snapshot, keys }
   true
 }
 
@@ -134,16 +136,25 @@ pub fn Standby.close_reader(edit self, name: Text) {
 
 pub fn Standby.get(self, name: Text, key: Text) -> Text? {
   require @readers.has(name)
-  claim @rows.is_exact_get(@readers[name], key, result)
+  proved require if @readers.get(name) is some(view) { view.has(key) }
+  claim @rows.is_exact_get(@readers[name].snapshot, key, result)
 
-  @rows.get(key, @readers[name])
+  @rows.get(key, @readers[name].snapshot)
 }
 
 pub fn Standby.scan(self, name: Text, range: KeyRange) -> List<(Text, Text)> {
   require @readers.has(name)
-  claim @rows.is_exact_scan(@readers[name], range, result)
+  proved require if @readers.get(name) is some(view) { view.has_all(range) }
+  claim @rows.is_exact_scan(@readers[name].snapshot, range, result)
 
-  @rows.scan(range, @readers[name])
+  @rows.scan(range, @readers[name].snapshot)
+}
+
+pub fn Standby.scan_all(self, name: Text) -> List<(Text, Text)> {
+  require @readers.has(name)
+  claim @rows.is_exact_listing(@readers[name], result)
+
+  @rows.scan_all(@readers[name])
 }
 
 // A standby that refuses readers needs nothing. With none in its way, it replays all that has been
@@ -154,10 +165,10 @@ pub fn Standby.feedback(self) -> Feedback? {
   // It leaves out no reader that's open, or that opens from now on.
   claim if result is some(feedback) {
     identical(some(feedback.replayed), @transactions)
-      and every _, snapshot in @readers { feedback.covers(snapshot) }
+      and every _, view in @readers { feedback.covers(view.snapshot) }
   }
 
-  Feedback { readers: @readers.values(), replayed: try @transactions }
+  Feedback { readers: @readers.map((_, view) => copy view.snapshot), replayed: try @transactions }
 }
 
 // When the next record stops waiting. The allowance runs from its arrival, and not from the start
@@ -171,12 +182,12 @@ fn Standby.readers_in_the_way(self, record: Record) -> List<Text> {
   claim every name: Text {
     result.has(name)
       == (record is :cleanup(cleanup)
-        and @readers.get(name) is some(snapshot)
-        and cleanup.conflicts_with(snapshot))
+        and @readers.get(name) is some(view)
+        and cleanup.conflicts_with(view.snapshot))
   }
 
   :cleanup(cleanup) = record else return []
-  @readers.keys().filter(name => cleanup.conflicts_with(@readers[name])).sorted()
+  @readers.keys().filter(name => cleanup.conflicts_with(@readers[name].snapshot)).sorted()
 }
 
 pub type Progress = caught_up | waiting(readers: List<Text>) | replayed(canceled: List<Text>)
@@ -184,8 +195,8 @@ pub type Progress = caught_up | waiting(readers: List<Text>) | replayed(canceled
 pub spec fn Standby.is_in_the_way(self, name: Text) -> Bool {
   @inbox.first() is some(next)
     and next.record is :cleanup(cleanup)
-    and @readers.get(name) is some(snapshot)
-    and any lifespan in cleanup.lifespans { snapshot.sees(lifespan) }
+    and @readers.get(name) is some(view)
+    and any lifespan in cleanup.lifespans { view.snapshot.sees(lifespan) }
 }
 
 pub spec fn Standby.is_overdue(self, now: Int, allowance: Allowance) -> Bool {
@@ -195,11 +206,11 @@ pub spec fn Standby.is_overdue(self, now: Int, allowance: Allowance) -> Bool {
 // Replays the oldest record that has been received, unless it can still wait for readers.
 pub fn Standby.replay_next(edit self, now: Millis, allowance: Allowance) -> Progress {
   // A reader either has just the rows that it had, or is gone and reported as canceled.
-  claim every name, snapshot in old @readers {
+  claim every name, view in old @readers {
     if result is :replayed(canceled) and canceled.has(name) {
       not @readers.has(name)
     } else {
-      identical(@readers.get(name), some(snapshot)) and @rows.looks_like(old @rows, snapshot)
+      identical(@readers.get(name), some(view)) and @rows.looks_like(old @rows, view.snapshot)
     }
   }
 
@@ -253,7 +264,7 @@ pub fn Standby.replay_next(edit self, now: Millis, allowance: Allowance) -> Prog
   if not in_the_way.is_empty() and not is_overdue { return :waiting(in_the_way) }
 
   if next.record is :cleanup(cleanup) {
-    @readers.retain((_, snapshot) => not cleanup.conflicts_with(snapshot))
+    @readers.retain((_, view) => not cleanup.conflicts_with(view.snapshot))
   }
 
   Received { record, .. } = @inbox.remove(0)
@@ -263,11 +274,11 @@ pub fn Standby.replay_next(edit self, now: Millis, allowance: Allowance) -> Prog
 
 fn Standby.apply(edit self, take record: Record) {
   proved require if record is :cleanup(cleanup) {
-    every _, snapshot in @readers { not cleanup.conflicts_with(snapshot) }
+    every _, view in @readers { not cleanup.conflicts_with(view.snapshot) }
   }
 
   claim identical(@readers, old @readers)
-  claim every _, snapshot in @readers { @rows.looks_like(old @rows, snapshot) }
+  claim every _, view in @readers { @rows.looks_like(old @rows, view.snapshot) }
   claim every before: Stage {
     every after: Stage {
       if (old self).agrees_with(before) and (old record).leads(before, after) {
