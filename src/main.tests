@@ -511,6 +511,51 @@ test "a reader reads only its own keys, however its ranges were given" with scen
     """))
 }
 
+test "a report on rows that nobody writes is in no cleanup's way" with scenarios {
+  with_tool(() => play("""
+    delay 10s
+    begin w
+    put w archive1 old
+    put w order1 5
+    commit w
+    [0s] w: committed
+    open report standby only archive b
+    open dash standby only order p
+    open all standby
+    {update("0s", "order1", "6")}
+    vacuum
+    [0s] primary: vacuum removed 1 version (7 bytes)
+    [0s] standby: replay paused for all, dash, until 10s at most
+    wait 1m
+    [10s] all: canceled: replay had to remove rows of its snapshot
+    [10s] dash: canceled: replay had to remove rows of its snapshot
+    [10s] standby: replay resumed after 10s
+    scan report
+    [60s] report: archive1 = old
+    [60s] report: 1 row
+    get dash archive1
+    [60s] dash: canceled: replay had to remove rows of its snapshot
+    get all archive1
+    [60s] all: canceled: replay had to remove rows of its snapshot
+    [60s] summary: peak lag 10s, 2 cancellations, peak extra space 0 versions (0 bytes)
+    """))
+}
+
+test "a reader isn't in the way if it sees one removed version, and has the key of another"
+    with scenarios {
+  with_tool(() => play("""
+    {update("0s", "a", "1")}
+    open r standby only b
+    {update("0s", "a", "2")}
+    {update("0s", "b", "1")}
+    {update("0s", "b", "2")}
+    vacuum
+    [0s] primary: vacuum removed 2 versions (4 bytes)
+    get r b
+    [0s] r: no row for b
+    """))
+}
+
 test "a mistake in a reader's keys stops the script" with scenarios {
   (lines, message) = each(
     ("\nopen r standby only a b d d\nget r a", "d isn't before d, so that range has no keys"),

@@ -37,6 +37,10 @@ fn Session.sees(self, serial: Int) -> Bool {
   @ending is none and @view.any((_, cell) => cell.serial == serial)
 }
 
+fn Session.needs(self, serial: Int) -> Bool {
+  @ending is none and @view.any((key, cell) => cell.serial == serial and @has(key))
+}
+
 data LogItem {
   logged_at: Int,
   received_at: Int? = none,
@@ -106,7 +110,7 @@ fn Model.step(edit self, edit rng: random.Rng) {
   match rng.below(100) {
     0..=11 => @quick_transaction(edit rng)
     12..=39 => @writer_step(edit rng, pick(edit rng, "w1 w1 w1 w2 w3"))
-    40..=69 => @reader_step(edit rng, pick(edit rng, "r1 r2 r3 r4"))
+    40..=69 => @reader_step(edit rng, pick(edit rng, "r1 r2 r3 r4 r5 r6"))
     70..=79 => @vacuum()
     80..=86 => @wait(rng.choice([0, 1, 2, 5, 14, 40]) else 0)
     87..=88 => {
@@ -155,6 +159,8 @@ fn Model.quick_transaction(edit self, edit rng: random.Rng) {
   }
 
   @commit("quick")
+  @settle()
+  if rng.below(2) == 0 { @vacuum() }
 }
 
 fn Model.begin(edit self, name: Text) {
@@ -356,7 +362,7 @@ fn Model.replay_one(edit self) -> Bool {
   item = @log.get(@replayed) else return false
   received_at = item.received_at else return false
   readers = @sessions.keys().sorted().filter(name => {
-    @sessions[name].is_on_standby and item.removed.any(serial => @sessions[name].sees(serial))
+    @sessions[name].is_on_standby and item.removed.any(serial => @sessions[name].needs(serial))
   })
 
   if not readers.is_empty() and not (@delay is some(delay) and @now - received_at >= delay) {

@@ -74,7 +74,7 @@ pub type Primary {
   claim every pub method {
     every name, view in old @views {
       if @views.get(name) is some(kept) {
-        identical(kept, view) and @rows.looks_like(old @rows, view.snapshot)
+        identical(kept, view) and @rows.looks_like(old @rows, view)
       }
     }
   }
@@ -232,7 +232,7 @@ pub data VacuumReport {
 
 // Removes every old version that nobody needs, even from between two that have to stay.
 pub fn Primary.vacuum(edit self, now: Millis) -> VacuumReport {
-  claim every _, view in @views { @rows.looks_like(old @rows, view.snapshot) }
+  claim every _, view in @views { @rows.looks_like(old @rows, view) }
 
   var removed = Space {}, keys = Set<Text>()
   for version in take @old_versions.take_unkept(@keepers()) {

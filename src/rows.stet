@@ -22,6 +22,7 @@ fn Cleanup.removes(self, key: Text, lifespan: Lifespan) -> Bool {
   @lifespans.has(lifespan) and not (@only is some(listed) and not listed.has((key, lifespan)))
 }
 
+// Whether the snapshot sees a version that it removes, of any key at all.
 pub fn Cleanup.conflicts_with(self, snapshot: Snapshot) -> Bool {
   @lifespans.any(lifespan => snapshot.sees(lifespan))
 }
@@ -78,11 +79,13 @@ pub spec fn Rows.shows(self, snapshot: Snapshot, key: Text, value: Text) -> Bool
   @versions.get(key) is some(versions) and has_visible(versions, snapshot, value)
 }
 
-// Whether the snapshot has just the same rows in both.
-pub spec fn Rows.looks_like(self, other: Rows, snapshot: Snapshot) -> Bool {
+// Whether the view has just the same rows in both.
+pub spec fn Rows.looks_like(self, other: Rows, view: View) -> Bool {
   every key: Text {
     every value: Text {
-      @shows(snapshot, key, value) == other.shows(snapshot, key, value)
+      if view.has(key) {
+        @shows(view.snapshot, key, value) == other.shows(view.snapshot, key, value)
+      }
     }
   }
 }
@@ -143,6 +146,19 @@ pub proof fn Rows.stays_settled(self, earlier: Snapshot, later: Snapshot) {
 
 // The snapshot can only see the last version that had been written by its time. A busy key may have
 // a great many.
+fn visible_version(versions: [Version], snapshot: Snapshot) -> read Version? {
+  claim if result is some(found) { snapshot.sees(found.lifespan) and versions.has(found) }
+  claim if are_in_order(versions, snapshot) {
+    every version in versions {
+      if snapshot.sees(version.lifespan) { result == version }
+    }
+  }
+
+  written = versions.partition_point(version => snapshot.has_ended(version.lifespan.created_by))
+  version = try versions[..written].last()
+  if snapshot.sees(version.lifespan) { version } else { none }
+}
+
 fn visible_value(versions: [Version], snapshot: Snapshot) -> Text? {
   claim if result is some(value) { has_visible(versions, snapshot, value) }
   claim if are_in_order(versions, snapshot) {
@@ -151,9 +167,7 @@ fn visible_value(versions: [Version], snapshot: Snapshot) -> Text? {
     }
   }
 
-  written = versions.partition_point(version => snapshot.has_ended(version.lifespan.created_by))
-  version = try versions[..written].last()
-  if snapshot.sees(version.lifespan) { version.value } else { none }
+  (try visible_version(versions, snapshot)).value
 }
 
 pub fn Rows.get(self, key: Text, snapshot: Snapshot) -> Text? {
@@ -289,8 +303,8 @@ pub spec fn Rows.keeps_order_of(self, before: Rows, id: TransactionId, snapshot:
 
 pub fn Rows.commit(edit self, id: TransactionId, writes: [Write]) {
   claim @results_from(old self, writes)
-  claim every snapshot: Snapshot {
-    if not snapshot.has_ended(id) { @looks_like(old self, snapshot) }
+  claim every view: View {
+    if not view.snapshot.has_ended(id) { @looks_like(old self, view) }
   }
 
   claim every snapshot: Snapshot { @keeps_order_of(old self, id, snapshot) }
@@ -303,8 +317,8 @@ fn Rows.write(edit self, id: TransactionId, write: Write) {
     @latest(key) == if key == write.key { write.value } else { (old self).latest(key) }
   }
 
-  claim every snapshot: Snapshot {
-    if not snapshot.has_ended(id) { @looks_like(old self, snapshot) }
+  claim every view: View {
+    if not view.snapshot.has_ended(id) { @looks_like(old self, view) }
   }
 
   claim every snapshot: Snapshot { @keeps_order_of(old self, id, snapshot) }
@@ -405,6 +419,38 @@ pub fn Rows.plan_cleanup(
   cleanup
 }
 
+spec fn Rows.loses_row(self, cleanup: Cleanup, key: Text, snapshot: Snapshot) -> Bool {
+  @versions.get(key) is some(versions) and any version in versions {
+    snapshot.sees(version.lifespan) and cleanup.removes(key, version.lifespan)
+  }
+}
+
+// Whether the cleanup removes a version that the view's snapshot sees, of a key that it has.
+pub spec fn Rows.takes_from(self, cleanup: Cleanup, view: View) -> Bool {
+  (any lifespan in cleanup.lifespans { view.snapshot.sees(lifespan) })
+    and if view.keys is not none {
+      any key in cleanup.keys { view.has(key) and @loses_row(cleanup, key, view.snapshot) }
+    }
+}
+
+pub fn Rows.has_conflict(self, cleanup: Cleanup, view: View) -> Bool {
+  proved require @is_in_order_for(view.snapshot)
+  claim result == @takes_from(cleanup, view)
+
+  cleanup.conflicts_with(view.snapshot)
+    and (view.keys is none or cleanup.keys.any(key => @has_conflict_at(cleanup, view, key)))
+}
+
+fn Rows.has_conflict_at(self, cleanup: Cleanup, view: View, key: Text) -> Bool {
+  proved require @is_in_order_for(view.snapshot)
+  claim result == (view.has(key) and @loses_row(cleanup, key, view.snapshot))
+
+  view.has(key)
+    and @versions.get(key) is some(versions)
+    and visible_version(versions, view.snapshot) is some(version)
+    and cleanup.removes(key, version.lifespan)
+}
+
 spec fn Rows.is_as_orderly_as(self, before: Rows, snapshot: Snapshot) -> Bool {
   (not before.is_settled_at(snapshot) or @is_settled_at(snapshot))
     and (not before.is_in_order_for(snapshot) or @is_in_order_for(snapshot))
@@ -416,8 +462,8 @@ pub fn Rows.has_keys_of(self, cleanup: Cleanup) -> Bool {
 }
 
 pub fn Rows.clean(edit self, cleanup: Cleanup) {
-  claim every snapshot: Snapshot {
-    if not cleanup.conflicts_with(snapshot) { @looks_like(old self, snapshot) }
+  claim every view: View {
+    if not (old self).takes_from(cleanup, view) { @looks_like(old self, view) }
   }
 
   claim every snapshot: Snapshot { @is_as_orderly_as(old self, snapshot) }
@@ -446,8 +492,10 @@ pub fn Rows.clean(edit self, cleanup: Cleanup) {
 }
 
 fn Rows.clean_key(edit self, key: Text, cleanup: Cleanup) {
-  claim every snapshot: Snapshot {
-    if not cleanup.conflicts_with(snapshot) { @looks_like(old self, snapshot) }
+  claim every view: View {
+    if not (view.has(key) and (old self).loses_row(cleanup, key, view.snapshot)) {
+      @looks_like(old self, view)
+    }
   }
 
   claim every snapshot: Snapshot { @is_as_orderly_as(old self, snapshot) }

@@ -177,17 +177,17 @@ pub fn Standby.deadline(self, allowance: Allowance) -> Millis? {
   allowance.deadline((try @inbox.first()).at)
 }
 
-// Returns the names of the readers whose snapshots conflict with the record, in order.
+// Returns the names of the readers that conflict with the record, in order.
 fn Standby.readers_in_the_way(self, record: Record) -> List<Text> {
   claim every name: Text {
     result.has(name)
       == (record is :cleanup(cleanup)
         and @readers.get(name) is some(view)
-        and cleanup.conflicts_with(view.snapshot))
+        and @rows.takes_from(cleanup, view))
   }
 
   :cleanup(cleanup) = record else return []
-  @readers.keys().filter(name => cleanup.conflicts_with(@readers[name].snapshot)).sorted()
+  @readers.keys().filter(name => @rows.has_conflict(cleanup, @readers[name])).sorted()
 }
 
 pub type Progress = caught_up | waiting(readers: List<Text>) | replayed(canceled: List<Text>)
@@ -196,7 +196,7 @@ pub spec fn Standby.is_in_the_way(self, name: Text) -> Bool {
   @inbox.first() is some(next)
     and next.record is :cleanup(cleanup)
     and @readers.get(name) is some(view)
-    and any lifespan in cleanup.lifespans { view.snapshot.sees(lifespan) }
+    and @rows.takes_from(cleanup, view)
 }
 
 pub spec fn Standby.is_overdue(self, now: Int, allowance: Allowance) -> Bool {
@@ -210,7 +210,7 @@ pub fn Standby.replay_next(edit self, now: Millis, allowance: Allowance) -> Prog
     if result is :replayed(canceled) and canceled.has(name) {
       not @readers.has(name)
     } else {
-      identical(@readers.get(name), some(view)) and @rows.looks_like(old @rows, view.snapshot)
+      identical(@readers.get(name), some(view)) and @rows.looks_like(old @rows, view)
     }
   }
 
@@ -263,10 +263,7 @@ pub fn Standby.replay_next(edit self, now: Millis, allowance: Allowance) -> Prog
   is_overdue = @deadline(allowance) is some(deadline) and now >= deadline
   if not in_the_way.is_empty() and not is_overdue { return :waiting(in_the_way) }
 
-  if next.record is :cleanup(cleanup) {
-    @readers.retain((_, view) => not cleanup.conflicts_with(view.snapshot))
-  }
-
+  for name in in_the_way { @close_reader(name) }
   Received { record, .. } = @inbox.remove(0)
   @apply(record)
   :replayed(in_the_way)
@@ -274,11 +271,11 @@ pub fn Standby.replay_next(edit self, now: Millis, allowance: Allowance) -> Prog
 
 fn Standby.apply(edit self, take record: Record) {
   proved require if record is :cleanup(cleanup) {
-    every _, view in @readers { not cleanup.conflicts_with(view.snapshot) }
+    every _, view in @readers { not @rows.takes_from(cleanup, view) }
   }
 
   claim identical(@readers, old @readers)
-  claim every _, view in @readers { @rows.looks_like(old @rows, view.snapshot) }
+  claim every _, view in @readers { @rows.looks_like(old @rows, view) }
   claim every before: Stage {
     every after: Stage {
       if (old self).agrees_with(before) and (old record).leads(before, after) {
