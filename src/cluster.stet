@@ -9,7 +9,7 @@ import ./log { History, Position, Record }
 import ./primary { Primary, Recovered }
 import ./rows { Write }
 import ./script { Command, Mistake, Store }
-import ./snapshots { Feedback, View }
+import ./snapshots { Feedback, ReaderId, View }
 import ./standby { Allowance, Progress, Standby }
 
 const default_allowance: Allowance = :limited(30_000)
@@ -54,6 +54,7 @@ pub type Cluster {
   pause: Pause? = none,
   figures: Figures = Figures.new(),
   sessions: Map<Text, Session> = Map(),
+  last_reader: ReaderId = 0,
 }
   // Each record that waits on the standby tells what the primary did at that position.
   claim @primary.log.start <= @standby.replayed <= @primary.log.end() - @standby.inbox.size
@@ -328,10 +329,13 @@ fn Cluster.abort(edit self, name: Text) {
 
 fn Cluster.open(edit self, name: Text, store: Store, only: List<KeyRange>?) {
   @add_session(name, :reader(store))
+  @last_reader += 1
   keys = only.map(ranges => Frozen.of(KeySet.of(ranges)))
   match store {
-    :primary => @primary.open_reader(name, keys)
-    :standby => if not @standby.open_reader(name, keys) { @stop_session(name, :refused) }
+    :primary => @primary.open_reader(name, keys, @last_reader)
+    :standby => if not @standby.open_reader(name, keys, @last_reader) {
+      @stop_session(name, :refused)
+    }
   }
 }
 

@@ -33,7 +33,7 @@ spec fn covers_all_readers(request: Feedback?, standby: Standby, history: Histor
   if request is some(feedback) {
     history.get(standby.replayed) is some(had)
       and had.transactions.follows(feedback.replayed)
-      and every _, view in standby.readers { feedback.covers(view.snapshot) }
+      and every _, view in standby.readers { feedback.covers(view) }
   }
 }
 

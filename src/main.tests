@@ -556,6 +556,36 @@ test "a reader isn't in the way if it sees one removed version, and has the key 
     """))
 }
 
+test "a reader keeps only its own keys' versions, and its name starts afresh" with scenarios {
+  (store, whom) = each(("primary", "its own sessions"), ("standby", "the standby"))
+  with_tool(() => play("""
+    feedback on
+    begin w
+    put w a 1
+    put w b 22
+    put w c 333
+    commit w
+    [0s] w: committed
+    open r {store} only a b
+    open twin {store} only b c
+    begin w
+    put w a x
+    put w b x
+    put w c x
+    commit w
+    [0s] w: committed
+    vacuum
+    [0s] primary: vacuum removed 1 version (4 bytes), kept 2 versions (5 bytes) for {whom}
+    close r
+    open r {store} only a b
+    vacuum
+    [0s] primary: vacuum removed 1 version (2 bytes), kept 1 version (3 bytes) for {whom}
+    scan twin
+    [0s] twin: b = 22
+    [0s] twin: 1 row
+    """))
+}
+
 test "a mistake in a reader's keys stops the script" with scenarios {
   (lines, message) = each(
     ("\nopen r standby only a b d d\nget r a", "d isn't before d, so that range has no keys"),

@@ -33,10 +33,6 @@ data Session {
 
 fn Session.has(self, key: Text) -> Bool { @only.is_empty() or @only.any(range => range.has(key)) }
 
-fn Session.sees(self, serial: Int) -> Bool {
-  @ending is none and @view.any((_, cell) => cell.serial == serial)
-}
-
 fn Session.needs(self, serial: Int) -> Bool {
   @ending is none and @view.any((key, cell) => cell.serial == serial and @has(key))
 }
@@ -287,11 +283,11 @@ fn Model.vacuum(edit self) {
   @run("vacuum")
   var own = List<OldCell>(), asked = List<OldCell>(), removed = List<OldCell>()
   for it in @old_cells {
-    if @sessions.any((_, session) => not session.is_on_standby and session.sees(it.cell.serial)) {
+    if @sessions.any((_, session) => not session.is_on_standby and session.needs(it.cell.serial)) {
       own.push(it)
     } else if @request is some(request)
         and (it.replaced_at >= request.replayed
-          or request.readers.any(r => r.sees(it.cell.serial))) {
+          or request.readers.any(r => r.needs(it.cell.serial))) {
       asked.push(it)
     } else {
       removed.push(it)

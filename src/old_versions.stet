@@ -1,11 +1,20 @@
 // The primary's list of the versions that have been replaced or deleted. Each is filed under what
 // keeps it, so a vacuum only has to look at it again once that has gone.
 import ./rows { OldVersion, Space }
+import ./snapshots { ReaderId, View }
 
-// A snapshot that needs old versions, which goes by its `ended_count`.
+// Sessions that have every key need the same versions if their snapshots have the same
+// `ended_count`, so they go by that. A reader that lacks some goes by its id.
+pub type Holder = snapshot(Int) | reader(ReaderId)
+
+pub fn Holder.of(view: View) -> Holder {
+  if view.keys is none { :snapshot(view.snapshot.ended_count()) } else { :reader(view.id) }
+}
+
+// What needs an old version.
 pub type Keeper =
-  | session(Int)  // A reader or a writer on the primary.
-  | standby_reader(Int)
+  | session(Holder)  // A reader or a writer on the primary.
+  | standby_reader(Holder)
   | standby_replay(Int)  // How far the standby has got, which is where its next reader would open.
 
 type Kept { versions: List<OldVersion> = [], space: Space = Space {} }

@@ -4,9 +4,9 @@ import sorted { SortedMap }
 import ./clock { Millis }
 import ./key_sets { KeyRange, KeySet }
 import ./log { Entry, Log, Position, Record, Stage }
-import ./old_versions { Keeper, OldVersions }
+import ./old_versions { Holder, Keeper, OldVersions }
 import ./rows { Cleanup, Rows, Space, Write }
-import ./snapshots { Feedback, Lifespan, Snapshot, TransactionId, View }
+import ./snapshots { Feedback, Lifespan, ReaderId, Snapshot, TransactionId, View }
 
 // An open transaction. Its writes stay here until it commits, so an abort has nothing to undo.
 type Writer { id: TransactionId, writes: SortedMap<Text, Text?> = SortedMap.new() }
@@ -137,7 +137,7 @@ pub fn Primary.restart(edit self, take recovered: Recovered, now: Millis) {
 
 pub fn Primary.forget_log_before(edit self, position: Position) { @log.forget_before(position) }
 
-pub fn Primary.open_reader(edit self, name: Text, keys: Frozen<KeySet>? = none) {
+pub fn Primary.open_reader(edit self, name: Text, keys: Frozen<KeySet>? = none, id: ReaderId = 0) {
   require not @views.has(name)
   claim @views.get(name) is some(view) and identical(view.keys, keys) and every key: Text {
     every value: Text {
@@ -145,7 +145,7 @@ pub fn Primary.open_reader(edit self, name: Text, keys: Frozen<KeySet>? = none) 
     }
   }
 
-  @views[name] = View { snapshot: @transactions, keys }
+  @views[name] = View { snapshot: @transactions, keys, id }
 }
 
 pub fn Primary.close_reader(edit self, name: Text) {
@@ -236,7 +236,7 @@ pub fn Primary.vacuum(edit self, now: Millis) -> VacuumReport {
 
   var removed = Space {}, keys = Set<Text>()
   for version in take @old_versions.take_unkept(@keepers()) {
-    if @keeper_of(version.lifespan) is some(keeper) {
+    if @keeper_of(version.key, version.lifespan) is some(keeper) {
       @old_versions.keep(version, keeper)
     } else {
       removed.add(version.space())
@@ -256,27 +256,29 @@ pub fn Primary.vacuum(edit self, now: Millis) -> VacuumReport {
 
 // `old_versions` only says which keys to look at, so no mistake there can cost a reader its rows.
 fn Primary.plan_vacuum(self, keys: Set<Text>) -> Cleanup {
-  claim every _, view in @views { not result.conflicts_with(view.snapshot) }
+  claim every _, view in @views { result.spares(view) }
 
   claim @rows.has_all_named_by(result) and result.comes_after(@transactions)
   claim result.honors(@feedback)
 
-  @rows.plan_cleanup(keys, goes_by_key: false, (_, lifespan) => @keeper_of(lifespan) is none)
+  goes_by_key = @views.any((_, view) => view.keys is not none)
+    or (@feedback is some(request) and request.readers.any(view => view.keys is not none))
+  @rows.plan_cleanup(keys, goes_by_key, (key, lifespan) => @keeper_of(key, lifespan) is none)
 }
 
 // The primary's own sessions come first, since what they keep isn't extra space.
-fn Primary.keeper_of(self, lifespan: Lifespan) -> Keeper? {
+fn Primary.keeper_of(self, key: Text, lifespan: Lifespan) -> Keeper? {
   claim (result is none)
-    == (not @views.any((_, view) => view.snapshot.sees(lifespan))
-      and not (@feedback is some(request) and request.needs(lifespan)))
+    == (not @views.any((_, view) => view.sees(key, lifespan))
+      and not (@feedback is some(request) and request.needs(key, lifespan)))
 
   for _, view in @views {
-    if view.snapshot.sees(lifespan) { return :session(view.snapshot.ended_count()) }
+    if view.sees(key, lifespan) { return :session(Holder.of(view)) }
   }
 
   feedback = try @feedback
   for reader in feedback.readers {
-    if reader.sees(lifespan) { return :standby_reader(reader.ended_count()) }
+    if reader.sees(key, lifespan) { return :standby_reader(Holder.of(reader)) }
   }
 
   if feedback.replayed.has_seen_deletion(lifespan) { return none }
@@ -285,9 +287,9 @@ fn Primary.keeper_of(self, lifespan: Lifespan) -> Keeper? {
 
 fn Primary.keepers(self) -> Set<Keeper> {
   var keepers = Set<Keeper>()
-  for _, view in @views { keepers.add(:session(view.snapshot.ended_count())) }
+  for _, view in @views { keepers.add(:session(Holder.of(view))) }
   if @feedback is some(feedback) {
-    for reader in feedback.readers { keepers.add(:standby_reader(reader.ended_count())) }
+    for reader in feedback.readers { keepers.add(:standby_reader(Holder.of(reader))) }
     keepers.add(:standby_replay(feedback.replayed.ended_count()))
   }
 

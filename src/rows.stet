@@ -33,11 +33,22 @@ pub spec fn Cleanup.comes_after(self, snapshot: Snapshot) -> Bool {
   every lifespan in @lifespans { snapshot.has_seen_deletion(lifespan) }
 }
 
+// Whether it takes nothing from the view, whatever rows it's replayed on.
+pub spec fn Cleanup.spares(self, view: View) -> Bool {
+  every lifespan in @lifespans {
+    if view.snapshot.sees(lifespan) {
+      view.keys is not none and every key: Text {
+        if view.has(key) { not @removes(key, lifespan) }
+      }
+    }
+  }
+}
+
 // Whether it gets in the way of no reader that the standby has reported, or that opens there later.
 pub spec fn Cleanup.honors(self, request: Feedback?) -> Bool {
   if request is some(feedback) {
-    every snapshot: Snapshot {
-      if feedback.covers(snapshot) { not @conflicts_with(snapshot) }
+    every view: View {
+      if feedback.covers(view) { @spares(view) }
     }
   }
 }

@@ -53,10 +53,14 @@ pub fn Snapshot.has_seen_deletion(self, lifespan: Lifespan) -> Bool {
   lifespan.deleted_by is some(id) and @has_ended(id)
 }
 
+// Tells a reader from every other in the run, even one that had the same name.
+pub type ReaderId = Int where it >= 0
+
 // What a session can read: its snapshot's rows, for the keys that it has.
 pub data View {
   snapshot: Snapshot,
   keys: Frozen<KeySet>? = none,  // With none, it has every key.
+  id: ReaderId = 0,              // A writer needs none.
 }
 
 pub fn View.has(self, key: Text) -> Bool { not (@keys is some(keys) and not keys.has(key)) }
@@ -69,16 +73,29 @@ pub fn View.has_all(self, range: KeyRange) -> Bool {
   not (@keys is some(keys) and not keys.has_all(range))
 }
 
-// The standby's request that the primary keep old versions. It covers the readers that are open,
-// and any that opens later, whose snapshot will be `replayed` or a newer one.
-pub data Feedback { readers: List<Snapshot>, replayed: Snapshot }
-
-pub spec fn Feedback.covers(self, snapshot: Snapshot) -> Bool {
-  @readers.has(snapshot) or snapshot.follows(@replayed)
+pub fn View.sees(self, key: Text, lifespan: Lifespan) -> Bool {
+  @snapshot.sees(lifespan) and @has(key)
 }
 
-pub spec fn Feedback.needs(self, lifespan: Lifespan) -> Bool {
-  not @replayed.has_seen_deletion(lifespan) or @readers.any(reader => reader.sees(lifespan))
+// Whether it's the earlier view, perhaps with fewer keys.
+pub spec fn View.is_within(self, earlier: View) -> Bool {
+  identical(@snapshot, earlier.snapshot)
+    and (@keys is not none or earlier.keys is none)
+    and every key: Text {
+      if @has(key) { earlier.has(key) }
+    }
+}
+
+// The standby's request that the primary keep old versions. It covers the readers that are open,
+// for their keys, and any that opens later, whose snapshot will be `replayed` or a newer one.
+pub data Feedback { readers: List<View>, replayed: Snapshot }
+
+pub spec fn Feedback.covers(self, view: View) -> Bool {
+  view.snapshot.follows(@replayed) or any reader in @readers { view.is_within(reader) }
+}
+
+pub spec fn Feedback.needs(self, key: Text, lifespan: Lifespan) -> Bool {
+  not @replayed.has_seen_deletion(lifespan) or @readers.any(reader => reader.sees(key, lifespan))
 }
 
 test "a snapshot sees what had ended, in whatever order it began" {

@@ -4,7 +4,7 @@ import ./clock { Millis }
 import ./key_sets { KeyRange, KeySet }
 import ./log { Log, Position, Record, Stage }
 import ./rows { Rows }
-import ./snapshots { Feedback, Snapshot, View }
+import ./snapshots { Feedback, ReaderId, Snapshot, View }
 
 // How long a record that has been received may wait for the readers in its way.
 pub type Allowance = limited(Millis) | unlimited
@@ -115,13 +115,18 @@ pub fn Standby.take_unsaved_changes(edit self) -> List<Record> {
 }
 
 // Returns false if the standby can't give out a snapshot yet.
-pub fn Standby.open_reader(edit self, name: Text, keys: Frozen<KeySet>? = none) -> Bool {
+pub fn Standby.open_reader(
+  edit self,
+  name: Text,
+  keys: Frozen<KeySet>? = none,
+  id: ReaderId = 0,
+) -> Bool {
   require not @readers.has(name)
   claim result == (@transactions is not none)
-  claim identical(@readers.get(name), @transactions.map(snapshot => View { snapshot, keys }))
+  claim identical(@readers.get(name), @transactions.map(snapshot => View { snapshot, keys, id }))
 
   snapshot = @transactions else return false
-  @readers[name] = View { snapshot, keys }
+  @readers[name] = View { snapshot, keys, id }
   true
 }
 
@@ -165,10 +170,10 @@ pub fn Standby.feedback(self) -> Feedback? {
   // It leaves out no reader that's open, or that opens from now on.
   claim if result is some(feedback) {
     identical(some(feedback.replayed), @transactions)
-      and every _, view in @readers { feedback.covers(view.snapshot) }
+      and every _, view in @readers { feedback.covers(view) }
   }
 
-  Feedback { readers: @readers.map((_, view) => copy view.snapshot), replayed: try @transactions }
+  Feedback { readers: @readers.values(), replayed: try @transactions }
 }
 
 // When the next record stops waiting. The allowance runs from its arrival, and not from the start
