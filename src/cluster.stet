@@ -55,6 +55,7 @@ pub type Cluster {
   figures: Figures = Figures.new(),
   sessions: Map<Text, Session> = Map(),
   last_reader: ReaderId = 0,
+  unsent_releases: List<(ReaderId, KeyRange)> = [],  // Those on the standby since its last request.
 }
   // Each record that waits on the standby tells what the primary did at that position.
   claim @primary.log.start <= @standby.replayed <= @primary.log.end() - @standby.inbox.size
@@ -138,6 +139,7 @@ pub fn Cluster.run(edit self, take command: Command) {
     :get(name, key) => @get(name, key)
     :scan(name, range) => @scan(name, range)
     :scan_all(name) => @scan_all(name)
+    :release(name, range) => @release(name, range)
     :close(name) => @close(name)
     :vacuum => @vacuum()
     :wait(time) => @wait(time)
@@ -159,8 +161,8 @@ fn Cluster.replicate(edit self) {
 
   if @is_connected { @standby.receive_from(@primary.log, @now) }
 
-  // A pause can end only when its last reader closes or the deadline comes, and those call
-  // `replay`.
+  // A pause can end only when its last reader closes or releases keys, or the deadline comes, and
+  // those call `replay`.
   if @pause is none { @replay() }
 }
 
@@ -354,6 +356,26 @@ fn Cluster.close(edit self, name: Text) {
   }
 }
 
+fn Cluster.release(edit self, name: Text, range: KeyRange) {
+  :reader(store) = @role(name)
+    else fail Mistake { message: "{name} is a writer, and has every key" }
+  if @sessions[name].ending is not none { return }
+  match store {
+    :primary => @primary.release(name, range)
+    :standby => @release_on_standby(name, range)
+  }
+}
+
+fn Cluster.release_on_standby(edit self, name: Text, range: KeyRange) {
+  @standby.release(name, range)
+  @unsent_releases.push((@standby.readers[name].id, range))
+
+  edit pause = @pause else return
+  if not pause.readers.has(name) or @standby.is_still_in_the_way(name) { return }
+  _ = pause.readers.swap_remove(name)
+  if pause.readers.is_empty() { @replay() }
+}
+
 fn Cluster.view(self, name: Text, store: Store) -> read View {
   match store {
     :primary => @primary.views[name]
@@ -406,6 +428,7 @@ fn Cluster.list_rows(edit self, name: Text, found: [(Text, Text)]) {
 fn Cluster.send_feedback(edit self) {
   if not @is_connected { return }
   @primary.hear_feedback(if @sends_feedback { @standby.feedback() } else { none })
+  for (reader, range) in replace(edit @unsent_releases, []) { @primary.hear_release(reader, range) }
 }
 
 fn Cluster.disconnect(edit self) {

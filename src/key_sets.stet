@@ -95,7 +95,7 @@ fn remove_starts(edit ends: Ends, range: KeyRange) {
     ends.get(from) == if range.has(from) { none } else { (old ends).get(from) }
   }
 
-  while first_start(ends, range) is some(from) {
+  while first_key_in(ends, range) is some(from) {
     invariant ends.is_valid() and every other: Text {
       ends.get(other) == (old ends).get(other) or (range.has(other) and not ends.has(other))
     }
@@ -104,14 +104,13 @@ fn remove_starts(edit ends: Ends, range: KeyRange) {
   }
 }
 
-fn first_start(ends: Ends, range: KeyRange) -> Text? {
-  proved require ends.is_valid()
-  claim if result is some(from) { range.has(from) }
-  claim if result is none {
-    every from: Text { not (range.has(from) and ends.has(from)) }
+pub fn first_key_in<V>(map: SortedMap<Text, V>, range: KeyRange) -> Text? {
+  claim if result is some(key) { range.has(key) }
+  claim if result is none and map.is_valid() {
+    every key: Text { not (range.has(key) and map.has(key)) }
   }
 
-  var later = ends.iter().at_least(range.from)
+  var later = map.iter().at_least(range.from)
   first = try later.next()
   if range.has(first.key) { first.key } else { none }
 }

@@ -586,9 +586,155 @@ test "a reader keeps only its own keys' versions, and its name starts afresh" wi
     """))
 }
 
+test "replay resumes as soon as a release leaves nobody in the way" with scenarios {
+  with_tool(() => play("""
+    begin w
+    put w a 1
+    put w b 2
+    put w c 3
+    commit w
+    [0s] w: committed
+    open export standby
+    open r standby only b c
+    begin w
+    put w a 4
+    delete w b
+    commit w
+    [0s] w: committed
+    vacuum
+    [0s] primary: vacuum removed 2 versions (4 bytes)
+    [0s] standby: replay paused for export, r, until 30s at most
+    wait 5s
+    release export a b
+    close r
+    wait 3s
+    status
+    [8s] status: lag 8s (1 record), 0 cancellations, extra space 0 versions (0 bytes)
+    get export b
+    [8s] export: b = 2
+    release export b c
+    [8s] standby: replay resumed after 8s
+    wait 1m
+    get export a
+    [68s] export: can't read outside its keys
+    scan export
+    [68s] export: c = 3
+    [68s] export: 1 row
+    [68s] summary: peak lag 8s, 0 cancellations, peak extra space 0 versions (0 bytes)
+    """))
+}
+
+test "the next vacuum frees what only a released range kept" with scenarios {
+  with_tool(() => play("""
+    feedback on
+    begin w
+    put w a 1
+    put w b 22
+    put w c 333
+    put w d 4444
+    commit w
+    [0s] w: committed
+    open p primary only a c
+    open s standby only b d
+    begin w
+    put w a x
+    put w b x
+    put w c x
+    put w d x
+    commit w
+    [0s] w: committed
+    vacuum
+    [0s] primary: vacuum removed 1 version (5 bytes), kept 2 versions (5 bytes) for its own sessions, kept 1 version (4 bytes) for the standby
+    release p b
+    vacuum
+    [0s] primary: vacuum removed 0 versions (0 bytes), kept 1 version (2 bytes) for its own sessions, kept 2 versions (7 bytes) for the standby
+    release s c
+    vacuum
+    [0s] primary: vacuum removed 1 version (4 bytes), kept 1 version (2 bytes) for its own sessions, kept 1 version (3 bytes) for the standby
+    scan p
+    [0s] p: a = 1
+    [0s] p: 1 row
+    scan s
+    [0s] s: b = 22
+    [0s] s: 1 row
+    [0s] summary: peak lag 0s, 0 cancellations, peak extra space 2 versions (7 bytes)
+    """))
+}
+
+test "while the link is down, the primary keeps to the keys that it last heard" with scenarios {
+  with_tool(() => play("""
+    feedback on
+    begin w
+    put w a 1
+    put w b 22
+    put w z 333
+    commit w
+    [0s] w: committed
+    open r standby only a c
+    begin w
+    put w a 4
+    put w b 5
+    commit w
+    [0s] w: committed
+    disconnect
+    release r a b
+    begin w
+    put w z 6
+    commit w
+    [0s] w: committed
+    vacuum
+    [0s] primary: vacuum removed 0 versions (0 bytes), kept 3 versions (9 bytes) for the standby
+    open late standby only z
+    connect
+    vacuum
+    [0s] primary: vacuum removed 1 version (2 bytes), kept 2 versions (7 bytes) for the standby
+    scan r
+    [0s] r: b = 22
+    [0s] r: 1 row
+    scan late
+    [0s] late: z = 333
+    [0s] late: 1 row
+    [0s] summary: peak lag 0s, 0 cancellations, peak extra space 3 versions (9 bytes)
+    """))
+}
+
+test "a reader that has stopped gives its reason whatever the key, and ignores a release"
+    with scenarios {
+  with_tool(() => play("""
+    begin w
+    put w a 1
+    put w z 2
+    commit w
+    [0s] w: committed
+    open r standby only a b
+    kill standby
+    [0s] standby: killed, and restarted from its files
+    [0s] r: lost when its store was killed
+    release r a
+    get r z
+    [0s] r: lost when its store was killed
+    open r standby only a b
+    [0s] r: refused: the standby doesn't know yet which transactions are open
+    get r z
+    [0s] r: refused: the standby doesn't know yet which transactions are open
+    announce
+    [0s] standby: knows which transactions are open, and accepts queries
+    open r standby
+    get r z
+    [0s] r: z = 2
+    release r !
+    release r a b
+    scan r
+    [0s] r: 0 rows
+    [0s] summary: peak lag 0s, 0 cancellations, peak extra space 0 versions (0 bytes)
+    """))
+}
+
 test "a mistake in a reader's keys stops the script" with scenarios {
   (lines, message) = each(
     ("\nopen r standby only a b d d\nget r a", "d isn't before d, so that range has no keys"),
+    ("begin w\nrelease w a b\ncommit w", "w is a writer, and has every key"),
+    ("\nrelease r a", "r isn't open"),
     ("\nopen r standby only", "expected open READER primary|standby [only FROM TO ... FROM [TO]]"),
   )
   with_tool(() => {

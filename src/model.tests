@@ -29,9 +29,13 @@ data Session {
   writes: Map<Text, Text?> = Map(),
   ending: Text? = none,
   only: List<Range> = [],
+  released: List<Range> = [],
 }
 
-fn Session.has(self, key: Text) -> Bool { @only.is_empty() or @only.any(range => range.has(key)) }
+fn Session.has(self, key: Text) -> Bool {
+  (@only.is_empty() or @only.any(range => range.has(key)))
+    and not @released.any(range => range.has(key))
+}
 
 fn Session.needs(self, serial: Int) -> Bool {
   @ending is none and @view.any((key, cell) => cell.serial == serial and @has(key))
@@ -216,6 +220,10 @@ fn Model.commit(edit self, name: Text) {
 fn Model.reader_step(edit self, edit rng: random.Rng, name: Text) {
   session = @sessions.get(name) else return @open(edit rng, name, rng.below(5) > 0)
   if session.ending is not none and rng.below(2) == 0 { return @open(edit rng, name, true) }
+  if rng.below(4) == 0 {
+    return @release(name, pick_range(edit rng, may_be_endless: true))
+  }
+
   if rng.below(4) > 0 { return @query(edit rng, name) }
   @run("close {name}")
   _ = @sessions.swap_remove(name)
@@ -231,6 +239,11 @@ fn Model.open(edit self, edit rng: random.Rng, name: Text, is_on_standby: Bool) 
   if is_on_standby and not @is_ready {
     @stop(name, "refused: the standby doesn't know yet which transactions are open")
   }
+}
+
+fn Model.release(edit self, name: Text, range: Range) {
+  @run("release {name} {range.text()}")
+  @sessions[name].released.push(range)
 }
 
 fn Model.query(edit self, edit rng: random.Rng, name: Text) {

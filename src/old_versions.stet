@@ -1,5 +1,7 @@
 // The primary's list of the versions that have been replaced or deleted. Each is filed under what
 // keeps it, so a vacuum only has to look at it again once that has gone.
+import sorted { SortedMap }
+import ./key_sets { KeyRange, first_key_in }
 import ./rows { OldVersion, Space }
 import ./snapshots { ReaderId, View }
 
@@ -17,7 +19,11 @@ pub type Keeper =
   | standby_reader(Holder)
   | standby_replay(Int)  // How far the standby has got, which is where its next reader would open.
 
-type Kept { versions: List<OldVersion> = [], space: Space = Space {} }
+type Kept {
+  versions: List<OldVersion> = [],
+  by_key: SortedMap<Text, OldVersion> = SortedMap.new(),  // A release moves `versions` here.
+  space: Space = Space {},
+}
 
 pub type OldVersions { unfiled: List<OldVersion>, kept: Map<Keeper, Kept> = Map() }
 
@@ -31,6 +37,7 @@ pub fn OldVersions.take_unkept(edit self, keepers: Set<Keeper>) -> List<OldVersi
   for keeper in @kept.keys() {
     if not keepers.has(keeper) and @kept.swap_remove(keeper) is some(freed) {
       unkept.append(freed.versions)
+      unkept.append(freed.by_key.values())
     }
   }
 
@@ -41,6 +48,21 @@ pub fn OldVersions.keep(edit self, take version: OldVersion, keeper: Keeper) {
   edit kept = @kept.get_or_insert(keeper, Kept {})
   kept.space.add(version.space())
   kept.versions.push(version)
+}
+
+// A reader has given up these keys, so the next vacuum has to look again at what it kept of them.
+pub fn OldVersions.release(edit self, reader: Keeper, range: KeyRange) {
+  edit kept = @kept.get(reader) else return
+  for version in take replace(edit kept.versions, []) {
+    if kept.by_key.put(version.key, version) is not none {
+      panic("a reader sees one version of a key")
+    }
+  }
+
+  while first_key_in(kept.by_key, range) is some(key) and kept.by_key.remove(key) is some(version) {
+    kept.space.subtract(version.space())
+    @unfiled.push(version)
+  }
 }
 
 pub fn OldVersions.space_kept_by(self, is_counted: fn(Keeper) -> Bool) -> Space {

@@ -74,8 +74,15 @@ pub type Primary {
   claim every pub method {
     every name, view in old @views {
       if @views.get(name) is some(kept) {
-        identical(kept, view) and @rows.looks_like(old @rows, view)
+        identical(kept.snapshot, view.snapshot) and @rows.looks_like(old @rows, view)
       }
+    }
+  }
+
+  // Only a release changes a session's keys.
+  claim every pub method except [release] {
+    every name, view in old @views {
+      if @views.get(name) is some(kept) { identical(kept, view) }
     }
   }
 
@@ -154,6 +161,18 @@ pub fn Primary.close_reader(edit self, name: Text) {
   _ = @views.swap_remove(name)
 }
 
+pub fn Primary.release(edit self, name: Text, range: KeyRange) {
+  require @views.has(name) and not @writers.has(name)
+  claim @views[name].is_left_by((old @views)[name], range)
+  claim every other: Text {
+    other == name or identical(@views.get(other), (old @views).get(other))
+  }
+
+  edit view = @views[name]
+  view.release(range)
+  @old_versions.release(:session(Holder.of(view)), range)
+}
+
 pub fn Primary.begin(edit self, name: Text, now: Millis) {
   @open_reader(name)
   id = @transactions.next_id
@@ -221,6 +240,11 @@ fn Primary.end_writer(edit self, name: Text) -> Writer {
 }
 
 pub fn Primary.hear_feedback(edit self, take feedback: Feedback?) { @feedback = feedback }
+
+// Call this as the primary hears a request in which a reader on the standby lacks these keys.
+pub fn Primary.hear_release(edit self, reader: ReaderId, range: KeyRange) {
+  @old_versions.release(:standby_reader(:reader(reader)), range)
+}
 
 // What became of the old versions in one vacuum. `kept_for_standby` is the extra space: those that
 // would have been removed if the standby hadn't asked.

@@ -61,6 +61,11 @@ pub fn Space.add(edit self, more: Space) {
   @bytes += more.bytes
 }
 
+pub fn Space.subtract(edit self, less: Space) {
+  @versions -= less.versions
+  @bytes -= less.bytes
+}
+
 // What a vacuum has to know of a version that has been replaced or deleted.
 pub data OldVersion { key: Text, lifespan: Lifespan, value_size: Size }
 

@@ -16,6 +16,7 @@ pub type Command =
   | get(Text, key: Text)
   | scan(Text, KeyRange)
   | scan_all(Text)
+  | release(Text, KeyRange)
   | close(Text)
   | vacuum
   | wait(Millis)
@@ -41,6 +42,7 @@ table Verb   | usage: Str {
   open       | "open READER primary|standby [only FROM TO ... FROM [TO]]"
   get        | "get NAME KEY"
   scan       | "scan NAME [FROM [TO]]"
+  release    | "release READER FROM [TO]"
   close      | "close READER"
   vacuum     | "vacuum"
   wait       | "wait TIME, such as 500ms, 30s, 5m or 2h"
@@ -84,6 +86,7 @@ fn parse_operands(verb: Verb, operands: [Str], line: Str) -> Command? {
     (:scan, [name]) => :scan_all(name)
     (:scan, [name, from]) => :scan(name, KeyRange { from })
     (:scan, [name, from, to]) => :scan(name, KeyRange { from, to })
+    (:release, [name, _]) | (:release, [name, _, _]) => :release(name, parse_range(operands[1..]))
     (:close, [name]) => :close(name)
     (:vacuum, []) => :vacuum
     (:wait, [time]) => :wait(try clock.parse(time))

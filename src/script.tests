@@ -28,6 +28,16 @@ test "a reader may name its keys, and the last range needs no end" {
   ) fails Mistake { .. }
 }
 
+test "a release has just one range" {
+  expect parse("release r a") == :command(:release("r", KeyRange { from: "a" }))
+  expect parse("release r a b") == :command(:release("r", KeyRange { from: "a", to: "b" }))
+  expect parse(each("release", "release r", "release r a b c", "release r a b c d")) fails Mistake {
+    message: "expected release READER FROM [TO]",
+  }
+
+  expect parse(each("release r a a", "release r b a")) fails Mistake { .. }
+}
+
 expect parse("kill standby") == :kill(:standby)
 expect parse(each("", " \t", "# begin w", "  #note")) is none
 

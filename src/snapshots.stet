@@ -77,6 +77,19 @@ pub fn View.sees(self, key: Text, lifespan: Lifespan) -> Bool {
   @snapshot.sees(lifespan) and @has(key)
 }
 
+pub fn View.release(edit self, range: KeyRange) {
+  claim @is_left_by(old self, range)
+
+  var keys = @keys.take() else Frozen.of(KeySet.of([KeyRange {}]))
+  keys.edit_value(set => set.remove(range))
+  @keys = keys
+}
+
+// Whether it's the earlier view, less just the keys in the range.
+pub spec fn View.is_left_by(self, earlier: View, range: KeyRange) -> Bool {
+  @is_within(earlier) and every key: Text { @has(key) == (earlier.has(key) and not range.has(key)) }
+}
+
 // Whether it's the earlier view, perhaps with fewer keys.
 pub spec fn View.is_within(self, earlier: View) -> Bool {
   identical(@snapshot, earlier.snapshot)

@@ -44,8 +44,8 @@ pub type Standby {
     identical(@rows, old @rows) and identical(@transactions, old @transactions)
   }
 
-  // A reader keeps its snapshot for as long as it's open.
-  claim every pub method {
+  // A reader keeps its snapshot for as long as it's open, and its keys until it releases them.
+  claim every pub method except [release] {
     every name, view in old @readers {
       if @readers.get(name) is some(kept) { identical(kept, view) }
     }
@@ -139,6 +139,16 @@ pub fn Standby.close_reader(edit self, name: Text) {
   _ = @readers.swap_remove(name)
 }
 
+pub fn Standby.release(edit self, name: Text, range: KeyRange) {
+  require @readers.has(name)
+  claim @readers[name].is_left_by((old @readers)[name], range)
+  claim every other: Text {
+    other == name or identical(@readers.get(other), (old @readers).get(other))
+  }
+
+  @readers[name].release(range)
+}
+
 pub fn Standby.get(self, name: Text, key: Text) -> Text? {
   require @readers.has(name)
   proved require if @readers.get(name) is some(view) { view.has(key) }
@@ -202,6 +212,15 @@ pub spec fn Standby.is_in_the_way(self, name: Text) -> Bool {
     and next.record is :cleanup(cleanup)
     and @readers.get(name) is some(view)
     and @rows.takes_from(cleanup, view)
+}
+
+pub fn Standby.is_still_in_the_way(self, name: Text) -> Bool {
+  require @readers.has(name)
+  claim result == @is_in_the_way(name)
+
+  @inbox.first() is some(next)
+    and next.record is :cleanup(cleanup)
+    and @rows.has_conflict(cleanup, @readers[name])
 }
 
 pub spec fn Standby.is_overdue(self, now: Int, allowance: Allowance) -> Bool {
