@@ -41,7 +41,12 @@ fn Role.store(self) -> Store {
 type Session { role: Role, ending: Ending? = none }
 
 // Replay is waiting for these readers.
-type Pause { since: Millis, readers: Set<Text> }
+type Pause {
+  since: Millis,
+  readers: Set<Text>,
+  // Where each one's last release left it in the cleanup's way.
+  conflicts: Map<Text, Size> = Map(),
+}
 
 pub type Cluster {
   pub readonly primary: Primary,
@@ -367,11 +372,20 @@ fn Cluster.release(edit self, name: Text, range: KeyRange) {
 }
 
 fn Cluster.release_on_standby(edit self, name: Text, range: KeyRange) {
+  // The request shares the reader's keys, so changing them would mean copying them all. It's out of
+  // date now, and a new one is sent before it's next needed.
+  if @is_connected { @primary.hear_feedback(none) }
+
   @standby.release(name, range)
   @unsent_releases.push((@standby.readers[name].id, range))
 
   edit pause = @pause else return
-  if not pause.readers.has(name) or @standby.is_still_in_the_way(name) { return }
+  if not pause.readers.has(name) { return }
+  if @standby.find_conflict(name, start: pause.conflicts.get(name) else 0) is some(found) {
+    pause.conflicts[name] = found
+    return
+  }
+
   _ = pause.readers.swap_remove(name)
   if pause.readers.is_empty() { @replay() }
 }

@@ -87,7 +87,9 @@ pub fn View.release(edit self, range: KeyRange) {
 
 // Whether it's the earlier view, less just the keys in the range.
 pub spec fn View.is_left_by(self, earlier: View, range: KeyRange) -> Bool {
-  @is_within(earlier) and every key: Text { @has(key) == (earlier.has(key) and not range.has(key)) }
+  @keys is not none
+    and @is_within(earlier)
+    and every key: Text { @has(key) == (earlier.has(key) and not range.has(key)) }
 }
 
 // Whether it's the earlier view, perhaps with fewer keys.

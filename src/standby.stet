@@ -214,13 +214,13 @@ pub spec fn Standby.is_in_the_way(self, name: Text) -> Bool {
     and @rows.takes_from(cleanup, view)
 }
 
-pub fn Standby.is_still_in_the_way(self, name: Text) -> Bool {
-  require @readers.has(name)
-  claim result == @is_in_the_way(name)
+// If a reader that lacks some keys is in the way, returns where to `start` the next such search.
+pub fn Standby.find_conflict(self, name: Text, start: Size) -> Size? {
+  proved require @readers.get(name) is some(view) and view.keys is not none
+  claim (result is not none) == @is_in_the_way(name)
 
-  @inbox.first() is some(next)
-    and next.record is :cleanup(cleanup)
-    and @rows.has_conflict(cleanup, @readers[name])
+  :cleanup(cleanup) = (try @inbox.first()).record else return none
+  @rows.find_conflict(cleanup, @readers[name], start)
 }
 
 pub spec fn Standby.is_overdue(self, now: Int, allowance: Allowance) -> Bool {

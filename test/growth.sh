@@ -58,3 +58,38 @@ awk 'BEGIN {
   print "begin w"
   for (i = 0; i < 200000; i++) print "put w key" i, i "\nscan w key" i, "key" i "!"
 }' | expect_quick "a writer's scans" 'w: key199999 = 199999'
+
+# An export gives up its keys one at a time, after the given lines and before the given ones. Every
+# row has been replaced by then, each in a transaction of its own. `step` sets the keys' order.
+releases() {
+  awk -v before="$1" -v after="$2" -v step="$3" 'BEGIN {
+    keys = 100000
+    print "begin w"
+    for (i = 0; i < keys; i++) printf "put w key%06d 1\n", i
+    print "commit w\n" before
+    for (i = 0; i < keys; i++) printf "begin w\nput w key%06d 2\ncommit w\n", i
+    print "vacuum"
+    for (i = 0; i < keys; i++) {
+      key = sprintf("key%06d", i * step % keys)
+      print "get export " key "\nrelease export " key, key "!\n" after
+    }
+  }' | expect_quick "releases by steps of $3 after $1" "$4"
+}
+
+for step in 1 99999 7919; do
+  releases 'open export standby' '' "$step" 'replay resumed after 0s'
+  for opening in 'open export primary' 'feedback on\nopen export standby'; do
+    releases "$opening" vacuum "$step" 'vacuum removed 1 version (10 bytes)'
+    [ "$(grep -c 'vacuum removed 1 version' out)" = 100000 ]
+  done
+done
+
+# A reader names 100,000 ranges, last first, while the keys between them are updated and cleaned up.
+awk 'BEGIN {
+  print "feedback on\nbegin w"
+  for (i = 0; i < 200000; i++) printf "put w key%06d 1\n", i
+  printf "commit w\nopen report standby only"
+  for (i = 199998; i >= 0; i -= 2) printf " key%06d key%06d", i, i + 1
+  for (i = 1; i < 200000; i += 2) printf "\nbegin w\nput w key%06d 2\ncommit w\nvacuum", i
+  print "\nscan report"
+}' | expect_quick "a reader with many ranges" 'report: 100,000 rows'
