@@ -362,6 +362,8 @@ fn Cluster.close(edit self, name: Text) {
 }
 
 fn Cluster.release(edit self, name: Text, range: KeyRange) {
+  claim if not old @is_connected { identical(@primary.feedback, old @primary.feedback) }
+
   :reader(store) = @role(name)
     else fail Mistake { message: "{name} is a writer, and has every key" }
   if @sessions[name].ending is not none { return }
@@ -376,7 +378,17 @@ fn Cluster.release_on_standby(edit self, name: Text, range: KeyRange) {
   // date now, and a new one is sent before it's next needed.
   if @is_connected { @primary.hear_feedback(none) }
 
+  spec before = @standby
+  spec history = @primary.log.history
   @standby.release(name, range)
+  prove every request: Feedback? {
+    if covers_all_readers(request, before, history) {
+      covers_all_readers(request, @standby, history)
+    }
+  } by {
+    stays_covered_after_release(request, before, @standby, history)
+  }
+
   @unsent_releases.push((@standby.readers[name].id, range))
 
   edit pause = @pause else return
@@ -440,9 +452,15 @@ fn Cluster.list_rows(edit self, name: Text, found: [(Text, Text)]) {
 // Feedback is always current while the link is up. Only a vacuum reads it, so it's enough to send
 // it before one, and before the link goes down.
 fn Cluster.send_feedback(edit self) {
+  claim if @is_connected {
+    (@primary.feedback is not none) == (@sends_feedback and @standby.transactions is not none)
+  } else {
+    identical(@primary.feedback, old @primary.feedback)
+  }
+
   if not @is_connected { return }
+  @primary.hear_releases(replace(edit @unsent_releases, []))
   @primary.hear_feedback(if @sends_feedback { @standby.feedback() } else { none })
-  for (reader, range) in replace(edit @unsent_releases, []) { @primary.hear_release(reader, range) }
 }
 
 fn Cluster.disconnect(edit self) {

@@ -48,6 +48,22 @@ proof fn stays_covered(request: Feedback?, before: Standby, after: Standby, hist
   }
 }
 
+proof fn stays_covered_after_release(
+  request: Feedback?,
+  before: Standby,
+  after: Standby,
+  history: History,
+) {
+  require after.replayed == before.replayed
+  require every name, view in after.readers {
+    before.readers.get(name) is some(earlier) and view.is_within(earlier)
+  }
+
+  claim if covers_all_readers(request, before, history) {
+    covers_all_readers(request, after, history)
+  }
+}
+
 // No reader is in the way of a cleanup that the primary logged while it held a request. So that
 // cleanup neither pauses replay nor cancels anyone.
 pub proof fn Cluster.request_spares_readers(self, name: Text) {

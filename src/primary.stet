@@ -241,9 +241,12 @@ fn Primary.end_writer(edit self, name: Text) -> Writer {
 
 pub fn Primary.hear_feedback(edit self, take feedback: Feedback?) { @feedback = feedback }
 
-// Call this as the primary hears a request in which a reader on the standby lacks these keys.
-pub fn Primary.hear_release(edit self, reader: ReaderId, range: KeyRange) {
-  @old_versions.release(:standby_reader(:reader(reader)), range)
+// Call this with each request, to say which keys the standby's readers have given up since the
+// last.
+pub fn Primary.hear_releases(edit self, releases: [(ReaderId, KeyRange)]) {
+  for (reader, range) in releases {
+    @old_versions.release(:standby_reader(:reader(reader)), range)
+  }
 }
 
 // What became of the old versions in one vacuum. `kept_for_standby` is the extra space: those that

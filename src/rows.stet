@@ -269,7 +269,23 @@ pub fn Rows.scan_all(self, view: View) -> List<(Text, Text)> {
 
   keys = view.keys else return @scan(KeyRange {}, view.snapshot)
   var found = List<(Text, Text)>()
-  for range in keys.ranges() { found.append(@scan(range, view.snapshot)) }
+  ranges = keys.ranges()
+  for at, range in ranges {
+    invariant is_sorted_by_key(found)
+    invariant every row in found {
+      every later in at..ranges.size { row.0 < ranges[later].from }
+    }
+
+    invariant every key: Text {
+      every value: Text {
+        found.has((key, value))
+          == ((any done in 0..at { ranges[done].has(key) }) and @shows(view.snapshot, key, value))
+      }
+    }
+
+    found.append(@scan(range, view.snapshot))
+  }
+
   found
 }
 
@@ -408,7 +424,14 @@ pub fn Rows.plan_cleanup(
   goes_by_key: Bool,
   should_remove: fn(Text, Lifespan) -> Bool,
 ) -> Cleanup {
-  claim @has_all_named_by(result)
+  claim @has_all_named_by(result) and (result.only is not none) == goes_by_key
+  claim every lifespan in result.lifespans {
+    lifespan.deleted_by is not none and any key in result.keys { should_remove(key, lifespan) }
+  }
+
+  claim if result.only is some(listed) {
+    every version in listed { should_remove(version.0, version.1) }
+  }
 
   var cleanup = Cleanup { only: if goes_by_key { Set() } else { none } }
   for key in keys {
@@ -435,10 +458,19 @@ pub fn Rows.plan_cleanup(
   cleanup
 }
 
-spec fn Rows.loses_row(self, cleanup: Cleanup, key: Text, snapshot: Snapshot) -> Bool {
-  @versions.get(key) is some(versions) and any version in versions {
+spec fn loses_visible(
+  versions: [Version],
+  cleanup: Cleanup,
+  key: Text,
+  snapshot: Snapshot,
+) -> Bool {
+  any version in versions {
     snapshot.sees(version.lifespan) and cleanup.removes(key, version.lifespan)
   }
+}
+
+spec fn Rows.loses_row(self, cleanup: Cleanup, key: Text, snapshot: Snapshot) -> Bool {
+  @versions.get(key) is some(versions) and loses_visible(versions, cleanup, key, snapshot)
 }
 
 // Whether the cleanup removes a version that the view's snapshot sees, of a key that it has.
@@ -504,13 +536,25 @@ pub fn Rows.clean(edit self, cleanup: Cleanup) {
     }
   }
 
-  for key in cleanup.keys { @clean_key(key, cleanup) }
+  for key in cleanup.keys {
+    invariant every view: View {
+      if not (old self).takes_from(cleanup, view) {
+        @looks_like(old self, view) and not @takes_from(cleanup, view)
+      }
+    }
+
+    invariant every snapshot: Snapshot { @is_as_orderly_as(old self, snapshot) }
+
+    @clean_key(key, cleanup)
+  }
 
   prove every snapshot: Snapshot {
     if (old self).is_settled_at(snapshot) and cleanup.comes_after(snapshot) {
       @results_from(old self, [])
     }
   } by {
+    prove not (old self).takes_from(cleanup, View { snapshot })
+    prove @looks_like(old self, View { snapshot })
     prove every key: Text {
       if @latest(key) is some(value) { (old self).shows(snapshot, key, value) }
     }
@@ -522,9 +566,10 @@ pub fn Rows.clean(edit self, cleanup: Cleanup) {
 }
 
 fn Rows.clean_key(edit self, key: Text, cleanup: Cleanup) {
+  proved require cleanup.keys.has(key)
   claim every view: View {
-    if not (view.has(key) and (old self).loses_row(cleanup, key, view.snapshot)) {
-      @looks_like(old self, view)
+    if not (old self).takes_from(cleanup, view) {
+      @looks_like(old self, view) and not @takes_from(cleanup, view)
     }
   }
 
@@ -537,7 +582,10 @@ fn Rows.clean_key(edit self, key: Text, cleanup: Cleanup) {
 
 fn remove_versions(edit versions: List<Version>, key: Text, cleanup: Cleanup) {
   claim every snapshot: Snapshot {
-    if not cleanup.conflicts_with(snapshot) { have_same_visible(versions, old versions, snapshot) }
+    not loses_visible(versions, cleanup, key, snapshot)
+      and if not loses_visible(old versions, cleanup, key, snapshot) {
+        have_same_visible(versions, old versions, snapshot)
+      }
   }
 
   claim every snapshot: Snapshot {

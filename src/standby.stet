@@ -214,6 +214,17 @@ pub spec fn Standby.is_in_the_way(self, name: Text) -> Bool {
     and @rows.takes_from(cleanup, view)
 }
 
+// Whatever a reader's snapshot sees, a cleanup of keys that it lacks neither waits for it nor
+// cancels it.
+pub proof fn Standby.ignores_keys_that_are_lacked(self, name: Text) {
+  require @inbox.first() is some(next)
+    and next.record is :cleanup(cleanup)
+    and not cleanup.keys.is_empty()
+    and @readers.get(name) is some(view)
+    and every key in cleanup.keys { not view.has(key) }
+  claim not @is_in_the_way(name)
+}
+
 // If a reader that lacks some keys is in the way, returns where to `start` the next such search.
 pub fn Standby.find_conflict(self, name: Text, start: Size) -> Size? {
   proved require @readers.get(name) is some(view) and view.keys is not none
@@ -237,6 +248,8 @@ pub fn Standby.replay_next(edit self, now: Millis, allowance: Allowance) -> Prog
       identical(@readers.get(name), some(view)) and @rows.looks_like(old @rows, view)
     }
   }
+
+  claim every name, _ in @readers { (old @readers).has(name) }
 
   // Only readers that conflict with the waiting cleanup are canceled, and only once its time is up.
   claim if result is :replayed(canceled) {
@@ -287,7 +300,17 @@ pub fn Standby.replay_next(edit self, now: Millis, allowance: Allowance) -> Prog
   is_overdue = @deadline(allowance) is some(deadline) and now >= deadline
   if not in_the_way.is_empty() and not is_overdue { return :waiting(in_the_way) }
 
-  for name in in_the_way { @close_reader(name) }
+  for at, name in in_the_way {
+    invariant every other: Text {
+      identical(
+        @readers.get(other),
+        if in_the_way[..at].has(other) { none } else { (old @readers).get(other) },
+      )
+    }
+
+    _ = @readers.swap_remove(name)
+  }
+
   Received { record, .. } = @inbox.remove(0)
   @apply(record)
   :replayed(in_the_way)
