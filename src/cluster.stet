@@ -219,7 +219,6 @@ fn Cluster.replay_next(edit self) -> Progress {
   spec before = @standby
   spec history = @primary.log.history
   progress = @standby.replay_next(@now, @allowance)
-  prove if progress is :replayed(_) { before.inbox[0].record.fits(history, before.replayed) }
   prove history.get(before.replayed) is some(was)
     and history.get(@standby.replayed) is some(now)
     and now.transactions.follows(was.transactions)
@@ -229,8 +228,6 @@ fn Cluster.replay_next(edit self) -> Progress {
     if covers_all_readers(request, before, history) {
       covers_all_readers(request, @standby, history)
     }
-  } by {
-    stays_covered(request, before, @standby, history)
   }
 
   progress

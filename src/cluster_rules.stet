@@ -37,17 +37,6 @@ spec fn covers_all_readers(request: Feedback?, standby: Standby, history: Histor
   }
 }
 
-proof fn stays_covered(request: Feedback?, before: Standby, after: Standby, history: History) {
-  require history.get(before.replayed) is some(was)
-    and history.get(after.replayed) is some(now)
-    and now.transactions.follows(was.transactions)
-  require every name, view in after.readers { identical(before.readers.get(name), some(view)) }
-
-  claim if covers_all_readers(request, before, history) {
-    covers_all_readers(request, after, history)
-  }
-}
-
 proof fn stays_covered_after_release(
   request: Feedback?,
   before: Standby,
