@@ -1,7 +1,11 @@
 # Notes
 
 ## Open questions about the spec
-None.
+1. The ticket for `extend` doesn't say when one fails, or in what words. It's refused only where
+   `extended` would break rule 1 or rule 5, as set out below. Are those answers the ones you want?
+2. To refuse no more than that, an `extend` goes by whether the primary really holds a request, even
+   while the link is down. A real standby couldn't know that a kill had made the primary forget it.
+   Should it go on refusing until the link is back?
 
 ## Rules that must always hold
 1. For the keys that I have, my query returns exactly the rows of my snapshot, or I'm told why I
@@ -16,18 +20,30 @@ None.
    transaction is ever seen in part.
 7. I never pause replay, get canceled or keep a version over a key that I lack, once the store
    concerned has heard so.
+8. If I'm told `extended`, I have every key of that range. If not, my keys are as they were.
+9. An `extend` takes no key from me, and changes no other session's keys.
 
 ## Other rules
-- A reader's keys are those in any range of its `only`, with or without rows, less those that it has
-  released. Without `only` it starts with every key, and a writer always has them all. A name that's
-  opened again starts afresh.
+- A reader starts with the keys in any range of its `only`, with or without rows. Each `release` then
+  takes its range out, and each `extend` that's answered `extended` puts its range in. Without `only`
+  it starts with every key, and a writer always has them all. A name that's opened again starts afresh.
 - A `get` of a key that the reader lacks, or a `scan` with a FROM whose range holds one, is answered
   `can't read outside its keys`. The reader stays open, and that isn't a cancellation. A scan whose
   FROM isn't before its TO finds 0 rows, and a bare scan covers just the reader's keys.
 - A `release` prints nothing, and keeps the snapshot. It may name keys that the reader lacks, and
   does nothing to a reader that has stopped. If it leaves nobody in the way, replay resumes at once.
-- It's a mistake for `only` to have no range, for a FROM in `only` or `release` not to be before its
-  TO, and for a `release` not to have just one range, or to name a writer or a name that isn't open.
+- An `extend` keeps the snapshot, and adds all of its range or none. One that's refused leaves the
+  reader open, and isn't a cancellation. Keys that the reader already has never get it refused.
+- An `extend` is refused if the reader's store has removed a version that its snapshot sees, of a key
+  in the range (rule 1). Removing other versions of those keys doesn't matter.
+- On the standby it's also refused if such a version is in a cleanup that has yet to be replayed, and
+  that the primary logged while it held a request. So it is while the link is down, if the request
+  that the primary holds doesn't keep such a version (both rule 5).
+- Any other cleanup that has yet to be replayed doesn't stop an `extend`. The reader is then in its
+  way. If it's already waiting, the reader joins that pause, with no new line and no new deadline.
+- It's a mistake for `only` to have no range, for a FROM in `only`, `release` or `extend` not to be
+  before its TO, and for a `release` or an `extend` not to have just one range, or to name a writer
+  or a name that isn't open.
 - A conflict goes by the keys that a reader has. Its age doesn't matter, and nor does which of those
   keys it has read so far.
 - A reader keeps old versions only of its own keys, on the primary and through feedback, and the next
@@ -44,14 +60,16 @@ None.
   files are put in, and their log is further on, the standby's rows can be replaced with only a note.
 - Transactions have snapshot isolation. A write aborts its transaction at once if another open one
   has written that key, or if the row that it sees is no longer the latest.
-- A session that was canceled, refused, aborted or lost in a kill answers each later query, write
-  or commit with that reason, whatever the key. Its name can be opened again without closing it.
+- A session that was canceled, refused, aborted or lost in a kill answers each later query, write,
+  commit or `extend` with that reason, whatever the key. Its name can be opened again without closing
+  it.
 - A reader lost in a kill isn't counted as a cancellation.
 - A cleanup stops waiting at its deadline exactly. A new allowance also applies to one that's
   already waiting.
 - Lag is the age of the oldest record that the standby hasn't replayed. It grows past the allowance
   while the link is down, when the standby still answers from what it has.
 - Extra space is the bytes of the keys and values that the latest vacuum kept only for the standby.
+  So a version stops counting at the next vacuum, once a reader on the primary has extended to it.
 - Feedback can't save a reader from a cleanup that's already in the log. While the link is down, the
   primary keeps to the last request that it heard, with the keys that its readers had then. A kill
   makes it forget that, so a reader can then be canceled with feedback on.
