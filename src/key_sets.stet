@@ -77,7 +77,26 @@ pub fn KeySet.has_all(self, range: KeyRange) -> Bool {
   range.to is some(to) and to <= end
 }
 
-fn KeySet.add(edit self, range: KeyRange) {
+// Returns ranges with just the keys of this one that it lacks.
+pub fn KeySet.gaps_in(self, range: KeyRange) -> List<KeyRange> {
+  claim every key: Text {
+    result.any(gap => gap.has(key)) == (range.has(key) and not @holds(key))
+  }
+
+  var gaps = KeySet.of([range])
+  if @range_reaching(range.from) is some(first) {
+    gaps.remove(KeyRange { from: first.key, to: first.value })
+  }
+
+  for entry in @ends.iter().at_least(range.from) {
+    if not range.has(entry.key) { break }
+    gaps.remove(KeyRange { from: entry.key, to: entry.value })
+  }
+
+  gaps.ranges()
+}
+
+pub fn KeySet.add(edit self, range: KeyRange) {
   claim every key: Text { @holds(key) == ((old self).holds(key) or range.has(key)) }
 
   if range.is_empty() { return }

@@ -18,3 +18,11 @@ test "a removal splits, shortens or drops ranges" {
   set.remove(range(""))
   expect set.ranges().is_empty()
 }
+
+test "the gaps in a range are the parts of it that the set lacks" {
+  set = KeySet.of([range("b", "d"), range("f", "g"), range("x")])
+  expect set.gaps_in(range("a")) == [range("a", "b"), range("d", "f"), range("g", "x")]
+  expect set.gaps_in(range("c", "h")) == [range("d", "f"), range("g", "h")]
+  expect set.gaps_in(range("d", "f")) == [range("d", "f")]
+  expect set.gaps_in(each(range("b", "d"), range("y"), range("e", "a"))).is_empty()
+}

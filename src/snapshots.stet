@@ -92,6 +92,28 @@ pub spec fn View.is_left_by(self, earlier: View, range: KeyRange) -> Bool {
     and every key: Text { @has(key) == (earlier.has(key) and not range.has(key)) }
 }
 
+// Returns ranges with just the keys of this one that it lacks.
+pub fn View.gaps_in(self, range: KeyRange) -> List<KeyRange> {
+  claim every key: Text {
+    result.any(gap => gap.has(key)) == (range.has(key) and not @has(key))
+  }
+
+  if @keys is some(keys) { keys.gaps_in(range) } else { [] }
+}
+
+pub fn View.extend(edit self, range: KeyRange) {
+  claim @is_extension_of(old self, range)
+
+  if edit @keys is some(keys) { keys.edit_value(set => set.add(range)) }
+}
+
+// Whether it's the earlier view, with just the keys in the range added.
+pub spec fn View.is_extension_of(self, earlier: View, range: KeyRange) -> Bool {
+  identical(@snapshot, earlier.snapshot)
+    and (@keys is none) == (earlier.keys is none)
+    and every key: Text { @has(key) == (earlier.has(key) or range.has(key)) }
+}
+
 // Whether it's the earlier view, perhaps with fewer keys.
 pub spec fn View.is_within(self, earlier: View) -> Bool {
   identical(@snapshot, earlier.snapshot)
@@ -128,4 +150,13 @@ test "a snapshot sees what had ended, in whatever order it began" {
   expect not snapshot.sees(Lifespan { created_by: later })
   expect snapshot.sees(Lifespan { created_by: quick, deleted_by: slow })
   expect not now.sees(Lifespan { created_by: quick, deleted_by: slow })
+}
+
+test "a view can take back keys that it has released" {
+  var view = View { snapshot: Snapshot {} }
+  view.extend(KeyRange { from: "a" })
+  expect view.gaps_in(KeyRange {}).is_empty()
+  view.release(KeyRange { from: "b" })
+  view.extend(KeyRange { from: "c", to: "d" })
+  expect view.gaps_in(KeyRange {}) == [KeyRange { from: "b", to: "c" }, KeyRange { from: "d" }]
 }
