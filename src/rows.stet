@@ -513,6 +513,21 @@ fn Rows.has_conflict_at(self, cleanup: Cleanup, view: View, key: Text) -> Bool {
     and cleanup.removes(key, version.lifespan)
 }
 
+// Returns the versions that the cleanup would remove, if they have one of these lifespans.
+pub fn Rows.removed_by(self, cleanup: Cleanup, among: Set<Lifespan>) -> List<(Text, Lifespan)> {
+  var found = List<(Text, Lifespan)>()
+  for key in cleanup.keys {
+    versions = @versions.get(key) else panic("a cleanup names only keys that have versions")
+    for version in versions {
+      if among.has(version.lifespan) and cleanup.removes(key, version.lifespan) {
+        found.push((key, version.lifespan))
+      }
+    }
+  }
+
+  found
+}
+
 spec fn Rows.is_as_orderly_as(self, before: Rows, snapshot: Snapshot) -> Bool {
   (not before.is_settled_at(snapshot) or @is_settled_at(snapshot))
     and (not before.is_in_order_for(snapshot) or @is_in_order_for(snapshot))

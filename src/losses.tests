@@ -1,0 +1,42 @@
+import ./key_sets { KeySet }
+import ./rows { Write }
+
+// The snapshot in which the first `count` transactions have ended.
+fn after(count: Size) -> Snapshot { Snapshot { next_id: count } }
+
+// Readers that have no keys, by how many transactions they see.
+fn readers(counts: [Size]) -> Map<Text, View> {
+  Map.of(
+    counts,
+    count => ("r{count}", View { snapshot: after(count), keys: Frozen.of(KeySet.of([])) }),
+  )
+}
+
+// Commits a write of the key, and cleans up the version that it replaces.
+fn Losses.replace_row(edit self, edit rows: Rows, id: Size, key: Text, views: Map<Text, View>) {
+  rows.commit(id, [Write { key, value: "{id}" }])
+  cleanup = rows.plan_cleanup(Set.of([key]), goes_by_key: false, (_, _) => true)
+  @note(rows, cleanup, views)
+  rows.clean(cleanup)
+}
+
+test "a snapshot loses just the versions that it saw" {
+  var losses = Losses.new(), rows = Rows.new()
+  rows.commit(0, ["a", "b", "c"].map(key => Write { key, value: "0" }))
+  losses.replace_row(edit rows, 1, "b", readers([0, 1]))
+  expect losses.has_any_in(after(1), [KeyRange { to: "a" }, KeyRange { from: "b", to: "c" }])
+  expect not losses.has_any_in(after(1), [KeyRange { to: "b" }, KeyRange { from: "c" }])
+  expect not losses.has_any_in(after(each(0, 2)), [KeyRange {}])
+
+  losses.replace_row(edit rows, 2, "c", readers([0, 1]))
+  expect losses.has_any_in(after(1), [KeyRange { from: "c" }])
+}
+
+test "losses last as long as their readers, and don't pile up" {
+  var losses = Losses.new(), rows = Rows.new()
+  for id in 0..1000 {
+    losses.replace_row(edit rows, id, "a", readers([1, id]))
+    expect losses.has_any_in(after(1), [KeyRange {}]) == (id > 0)
+    expect losses.versions.size < 5
+  }
+}
