@@ -19,6 +19,12 @@ const announce_interval = 15_000
 
 const outside_its_keys = "can't read outside its keys"
 
+// What a reader that's still open is told when it asks for more keys.
+table Extension | message: Str {
+  extended      | "extended"
+  rows_removed  | "can't extend: a vacuum has removed rows of its snapshot in that range"
+}
+
 // Why a session stopped before the script ended it.
 table Ending     | message: Str {
   write_conflict | "aborted by a write conflict"
@@ -145,6 +151,7 @@ pub fn Cluster.run(edit self, take command: Command) {
     :scan(name, range) => @scan(name, range)
     :scan_all(name) => @scan_all(name)
     :release(name, range) => @release(name, range)
+    :extend(name, range) => @extend(name, range)
     :close(name) => @close(name)
     :vacuum => @vacuum()
     :wait(time) => @wait(time)
@@ -358,11 +365,17 @@ fn Cluster.close(edit self, name: Text) {
   }
 }
 
+// For a line that changes a reader's keys.
+fn Cluster.store_of_reader(self, name: Text) -> Store {
+  :reader(store) = @role(name)
+    else fail Mistake { message: "{name} is a writer, and has every key" }
+  store
+}
+
 fn Cluster.release(edit self, name: Text, range: KeyRange) {
   claim if not old @is_connected { identical(@primary.feedback, old @primary.feedback) }
 
-  :reader(store) = @role(name)
-    else fail Mistake { message: "{name} is a writer, and has every key" }
+  store = @store_of_reader(name)
   if @sessions[name].ending is not none { return }
   match store {
     :primary => @primary.release(name, range)
@@ -397,6 +410,22 @@ fn Cluster.release_on_standby(edit self, name: Text, range: KeyRange) {
 
   _ = pause.readers.swap_remove(name)
   if pause.readers.is_empty() { @replay() }
+}
+
+fn Cluster.extend(edit self, name: Text, range: KeyRange) {
+  store = @store_of_reader(name)
+  if @report_if_stopped(name) { return }
+  answer: Extension = match store {
+    :primary => if @primary.extend(name, range) { :extended } else { :rows_removed }
+    :standby => @extend_on_standby(name, range)
+  }
+
+  @say(name, answer.message)
+}
+
+fn Cluster.extend_on_standby(edit self, name: Text, range: KeyRange) -> Extension {
+  if @is_connected { @primary.hear_feedback(none) }  // As for a release.
+  if @standby.extend(name, range) { :extended } else { :rows_removed }
 }
 
 fn Cluster.view(self, name: Text, store: Store) -> read View {

@@ -746,6 +746,262 @@ test "a mistake in a reader's keys stops the script" with scenarios {
   })
 }
 
+test "a reader takes on more keys, and reads them in the snapshot that it had" with scenarios {
+  store = each("primary", "standby")
+  with_tool(() => play("""
+    begin w
+    put w archive1 cust1
+    put w cust1 Ann
+    put w cust2 Bo
+    commit w
+    [0s] w: committed
+    open r {store} only archive b
+    begin w
+    put w cust1 Anna
+    delete w cust2
+    put w cust3 Cy
+    commit w
+    [0s] w: committed
+    get r archive1
+    [0s] r: archive1 = cust1
+    get r cust1
+    [0s] r: can't read outside its keys
+    wait 2s
+    extend r cust d
+    [2s] r: extended
+    get r cust1
+    [2s] r: cust1 = Ann
+    get r cust3
+    [2s] r: no row for cust3
+    scan r
+    [2s] r: archive1 = cust1
+    [2s] r: cust1 = Ann
+    [2s] r: cust2 = Bo
+    [2s] r: 3 rows
+    get r d
+    [2s] r: can't read outside its keys
+    [2s] summary: peak lag 0s, 0 cancellations, peak extra space 0 versions (0 bytes)
+    """))
+}
+
+test "a cleanup of other keys doesn't stop an extension" with scenarios {
+  with_tool(() => play("""
+    begin w
+    put w archive1 cust1
+    put w cust1 Ann
+    put w order1 new
+    commit w
+    [0s] w: committed
+    open r standby only archive b
+    open p primary only archive b
+    {update("0s", "order1", "paid")}
+    vacuum
+    [0s] primary: vacuum removed 1 version (9 bytes)
+    wait 5m
+    extend r cust d
+    [300s] r: extended
+    extend p cust d
+    [300s] p: extended
+    get r cust1
+    [300s] r: cust1 = Ann
+    get p cust1
+    [300s] p: cust1 = Ann
+    get r order1
+    [300s] r: can't read outside its keys
+    [300s] summary: peak lag 0s, 0 cancellations, peak extra space 0 versions (0 bytes)
+    """))
+}
+
+test "an extension may touch, overlap or bring back a reader's keys, and is its alone"
+    with scenarios {
+  with_tool(() => play("""
+    begin w
+    put w a 1
+    put w c 2
+    put w e 3
+    put w z 4
+    commit w
+    [0s] w: committed
+    open r standby only a b
+    open other standby only a b
+    open all primary
+    extend r c d
+    [0s] r: extended
+    scan r a d
+    [0s] r: can't read outside its keys
+    extend r b c
+    [0s] r: extended
+    scan r a d
+    [0s] r: a = 1
+    [0s] r: c = 2
+    [0s] r: 2 rows
+    extend r a c
+    [0s] r: extended
+    release r c d
+    get r c
+    [0s] r: can't read outside its keys
+    extend r bb
+    [0s] r: extended
+    scan r
+    [0s] r: a = 1
+    [0s] r: c = 2
+    [0s] r: e = 3
+    [0s] r: z = 4
+    [0s] r: 4 rows
+    get other c
+    [0s] other: can't read outside its keys
+    extend all a b
+    [0s] all: extended
+    get all z
+    [0s] all: z = 4
+    [0s] summary: peak lag 0s, 0 cancellations, peak extra space 0 versions (0 bytes)
+    """))
+}
+
+test "new keys count for pauses and cancellations, and a stopped reader gives its reason"
+    with scenarios {
+  with_tool(() => play("""
+    delay 10s
+    begin w
+    put w a 1
+    put w c 2
+    commit w
+    [0s] w: committed
+    open r standby only a b
+    open s standby only a b
+    extend r c d
+    [0s] r: extended
+    {update("0s", "c", "3")}
+    vacuum
+    [0s] primary: vacuum removed 1 version (2 bytes)
+    [0s] standby: replay paused for r, until 10s at most
+    wait 4s
+    get r c
+    [4s] r: c = 2
+    wait 6s
+    [10s] r: canceled: replay had to remove rows of its snapshot
+    [10s] standby: replay resumed after 10s
+    extend r e f
+    [10s] r: canceled: replay had to remove rows of its snapshot
+    get s a
+    [10s] s: a = 1
+    kill standby
+    [10s] standby: killed, and restarted from its files
+    [10s] s: lost when its store was killed
+    extend s e f
+    [10s] s: lost when its store was killed
+    open t standby only a b
+    [10s] t: refused: the standby doesn't know yet which transactions are open
+    extend t e f
+    [10s] t: refused: the standby doesn't know yet which transactions are open
+    [10s] summary: peak lag 10s, 1 cancellation, peak extra space 0 versions (0 bytes)
+    """))
+}
+
+test "new keys keep their versions until they're released" with scenarios {
+  with_tool(() => play("""
+    feedback on
+    begin w
+    put w a 1
+    put w c 22
+    put w e 333
+    put w g 4444
+    commit w
+    [0s] w: committed
+    open r standby only a b
+    open p primary only a b
+    extend r c d
+    [0s] r: extended
+    extend p e f
+    [0s] p: extended
+    begin w
+    put w c x
+    put w e x
+    put w g x
+    commit w
+    [0s] w: committed
+    vacuum
+    [0s] primary: vacuum removed 1 version (5 bytes), kept 1 version (4 bytes) for its own sessions, kept 1 version (3 bytes) for the standby
+    wait 1h
+    get r c
+    [3600s] r: c = 22
+    get p e
+    [3600s] p: e = 333
+    release r c d
+    release p e f
+    vacuum
+    [3600s] primary: vacuum removed 2 versions (7 bytes)
+    [3600s] summary: peak lag 0s, 0 cancellations, peak extra space 1 version (3 bytes)
+    """))
+}
+
+const rows_removed = "can't extend: a vacuum has removed rows of its snapshot in that range"
+
+test "an extension is refused whole, and just if it would miss a row of the snapshot"
+    with scenarios {
+  store = each("primary", "standby")
+  opening = each("open r {store} only a b", "open r {store}\nrelease r b")
+  change = each("put w c 4", "delete w c")
+  with_tool(() => play("""
+    begin w
+    put w a 1
+    put w b 2
+    put w c 3
+    commit w
+    [0s] w: committed
+    {opening}
+    {update("0s", "d", "1")}
+    begin w
+    {change}
+    put w d 2
+    commit w
+    [0s] w: committed
+    vacuum
+    [0s] primary: vacuum removed 2 versions (4 bytes)
+    extend r a e
+    [0s] r: {rows_removed}
+    scan r
+    [0s] r: a = 1
+    [0s] r: 1 row
+    extend r b c
+    [0s] r: extended
+    extend r c!
+    [0s] r: extended
+    scan r
+    [0s] r: a = 1
+    [0s] r: b = 2
+    [0s] r: 2 rows
+    close r
+    {opening}
+    extend r a e
+    [0s] r: extended
+    [0s] summary: peak lag 0s, 0 cancellations, peak extra space 0 versions (0 bytes)
+    """))
+}
+
+test "a mistake in an extension stops the script" with scenarios {
+  (lines, printed, message) = each(
+    (
+      "open r standby only a b\nextend r c\nextend r b b\nstatus",
+      "r: extended",
+      "3: b isn't before b, so that range has no keys",
+    ),
+    (
+      "begin w\nput w a 1\nget w a\nextend w a b\ncommit w",
+      "w: a = 1",
+      "4: w is a writer, and has every key",
+    ),
+    ("open r primary\nextend r a\nclose r\nextend r a", "r: extended", "4: r isn't open"),
+  )
+  with_tool(() => {
+    expect run_command("db", input: lines) == CommandResult {
+      exit_code: 1,
+      stdout: "[0s] {printed}\n",
+      stderr: "standby: line {message}\n",
+    }
+  })
+}
+
 // Runs three random scripts on the same stores, and returns all that they printed.
 fn check_against_model(seed: u32, command: Str) -> Text {
   var rng = random.new(seed), model = Model.new(), printed = ""

@@ -4,6 +4,7 @@ import sorted { SortedMap }
 import ./clock { Millis }
 import ./key_sets { KeyRange, KeySet }
 import ./log { Entry, Log, Position, Record, Stage }
+import ./losses { Losses }
 import ./old_versions { Holder, Keeper, OldVersions }
 import ./rows { Cleanup, Rows, Space, Write }
 import ./snapshots { Feedback, Lifespan, ReaderId, Snapshot, TransactionId, View }
@@ -44,6 +45,7 @@ pub type Primary {
   pub readonly log: Log,
   pub readonly transactions: Snapshot,
   old_versions: OldVersions,
+  losses: Losses = Losses.new(),
   pub readonly views: Map<Text, View> = Map(),  // Every writer and reader has one.
   writers: Map<Text, Writer> = Map(),
   locked_keys: Set<Text> = Set(),  // The keys that open transactions have written.
@@ -79,8 +81,8 @@ pub type Primary {
     }
   }
 
-  // Only a release changes a session's keys.
-  claim every pub method except [release] {
+  // Only a release or an extension changes a session's keys.
+  claim every pub method except [release, extend] {
     every name, view in old @views {
       if @views.get(name) is some(kept) { identical(kept, view) }
     }
@@ -171,6 +173,16 @@ pub fn Primary.release(edit self, name: Text, range: KeyRange) {
   edit view = @views[name]
   view.release(range)
   @old_versions.release(:session(Holder.of(view)), range)
+}
+
+// Returns false if a vacuum has taken any of the reader's rows in the range.
+pub fn Primary.extend(edit self, name: Text, range: KeyRange) -> Bool {
+  require @views.has(name) and not @writers.has(name)
+
+  edit view = @views[name]
+  if @losses.has_any_in(view.snapshot, view.gaps_in(range)) { return false }
+  view.extend(range)
+  true
 }
 
 pub fn Primary.begin(edit self, name: Text, now: Millis) {
@@ -272,7 +284,10 @@ pub fn Primary.vacuum(edit self, now: Millis) -> VacuumReport {
   }
 
   cleanup = @plan_vacuum(keys)
-  if not cleanup.keys.is_empty() { @apply(:cleanup(cleanup), now) }
+  if not cleanup.keys.is_empty() {
+    if cleanup.only is not none { @losses.note(@rows, cleanup, @views) }
+    @apply(:cleanup(cleanup), now)
+  }
 
   VacuumReport {
     removed,

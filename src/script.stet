@@ -17,6 +17,7 @@ pub type Command =
   | scan(Text, KeyRange)
   | scan_all(Text)
   | release(Text, KeyRange)
+  | extend(Text, KeyRange)
   | close(Text)
   | vacuum
   | wait(Millis)
@@ -43,6 +44,7 @@ table Verb   | usage: Str {
   get        | "get NAME KEY"
   scan       | "scan NAME [FROM [TO]]"
   release    | "release READER FROM [TO]"
+  extend     | "extend READER FROM [TO]"
   close      | "close READER"
   vacuum     | "vacuum"
   wait       | "wait TIME, such as 500ms, 30s, 5m or 2h"
@@ -87,6 +89,7 @@ fn parse_operands(verb: Verb, operands: [Str], line: Str) -> Command? {
     (:scan, [name, from]) => :scan(name, KeyRange { from })
     (:scan, [name, from, to]) => :scan(name, KeyRange { from, to })
     (:release, [name, _]) | (:release, [name, _, _]) => :release(name, parse_range(operands[1..]))
+    (:extend, [name, _]) | (:extend, [name, _, _]) => :extend(name, parse_range(operands[1..]))
     (:close, [name]) => :close(name)
     (:vacuum, []) => :vacuum
     (:wait, [time]) => :wait(try clock.parse(time))

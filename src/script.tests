@@ -38,6 +38,16 @@ test "a release has just one range" {
   expect parse(each("release r a a", "release r b a")) fails Mistake { .. }
 }
 
+test "an extend has just one range" {
+  expect parse("extend r a") == :command(:extend("r", KeyRange { from: "a" }))
+  expect parse("extend r a b") == :command(:extend("r", KeyRange { from: "a", to: "b" }))
+  expect parse(each("extend", "extend r", "extend r a b c", "extend r a b c d")) fails Mistake {
+    message: "expected extend READER FROM [TO]",
+  }
+
+  expect parse(each("extend r a a", "extend r b a")) fails Mistake { .. }
+}
+
 expect parse("kill standby") == :kill(:standby)
 expect parse(each("", " \t", "# begin w", "  #note")) is none
 

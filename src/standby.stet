@@ -3,6 +3,7 @@
 import ./clock { Millis }
 import ./key_sets { KeyRange, KeySet }
 import ./log { Log, Position, Record, Stage }
+import ./losses { Losses }
 import ./rows { Rows }
 import ./snapshots { Feedback, ReaderId, Snapshot, View }
 
@@ -27,6 +28,7 @@ pub type Standby {
   pub readonly transactions: Snapshot? = none,
   pub readonly readers: Map<Text, View> = Map(),
   pub readonly inbox: Deque<Received> = Deque(),
+  losses: Losses = Losses.new(),
   unsaved_changes: List<Record> = [],
 }
   // There are readers only while the open transactions are known, and none is ahead of them.
@@ -44,8 +46,8 @@ pub type Standby {
     identical(@rows, old @rows) and identical(@transactions, old @transactions)
   }
 
-  // A reader keeps its snapshot for as long as it's open, and its keys until it releases them.
-  claim every pub method except [release] {
+  // A reader keeps its snapshot for as long as it's open, and its keys until it changes them.
+  claim every pub method except [release, extend] {
     every name, view in old @readers {
       if @readers.get(name) is some(kept) { identical(kept, view) }
     }
@@ -147,6 +149,16 @@ pub fn Standby.release(edit self, name: Text, range: KeyRange) {
   }
 
   @readers[name].release(range)
+}
+
+// Returns false if a cleanup has taken any of the reader's rows in the range.
+pub fn Standby.extend(edit self, name: Text, range: KeyRange) -> Bool {
+  require @readers.has(name)
+
+  edit view = @readers[name]
+  if @losses.has_any_in(view.snapshot, view.gaps_in(range)) { return false }
+  view.extend(range)
+  true
 }
 
 pub fn Standby.get(self, name: Text, key: Text) -> Text? {
@@ -335,6 +347,7 @@ fn Standby.apply(edit self, take record: Record) {
     @rows.check_settled_at(listed)
   }
 
+  if record is :cleanup(cleanup) { @losses.note(@rows, cleanup, @readers) }
   follow_transactions(edit @transactions, record)
   record.apply_to(edit @rows)
   @replayed += 1
