@@ -46,7 +46,8 @@ fn Role.store(self) -> Store {
 // answered with the ending.
 type Session { role: Role, ending: Ending? = none }
 
-// Replay is waiting for these readers.
+// Replay is waiting for these readers. Others may have extended their keys into the cleanup's way
+// since, and are found once these have gone.
 type Pause {
   since: Millis,
   readers: Set<Text>,
@@ -195,11 +196,12 @@ fn Cluster.replay(edit self) {
       :caught_up => return
       :waiting(readers) => {
         prove @standby.is_in_the_way(readers[0])
-        prove if (old self).is_pause_accurate() and @pause is some(pause) {
-          pause.readers.has(readers[0])
+        if edit @pause is some(pause) {
+          pause.readers = Set.of(readers)
+        } else {
+          @start_pause(readers)
         }
 
-        if @pause is none { @start_pause(readers) }
         return
       }
       :replayed(canceled) => {
@@ -339,6 +341,9 @@ fn Cluster.abort(edit self, name: Text) {
 }
 
 fn Cluster.open(edit self, name: Text, store: Store, only: List<KeyRange>?) {
+  // One that opens during a pause already sees the deletions that the waiting cleanup follows.
+  claim if succeeds and store is :standby { not @standby.is_in_the_way(name) }
+
   @add_session(name, :reader(store))
   @last_reader += 1
   keys = only.map(ranges => Frozen.of(KeySet.of(ranges)))

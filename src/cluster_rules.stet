@@ -63,13 +63,12 @@ pub proof fn Cluster.request_spares_readers(self, name: Text) {
   }
 }
 
-// Whether any pause names just the readers that are in the way. One that opens meanwhile can't join
-// them, since its snapshot already sees the deletions that the waiting cleanup follows.
+// Whether any pause names only readers that are in the way, and is for a cleanup that's waiting.
 spec fn Cluster.is_pause_accurate(self) -> Bool {
   if @pause is some(pause) {
     @standby.inbox.first() is some(next)
       and next.at <= pause.since
-      and every name: Text { pause.readers.has(name) == @standby.is_in_the_way(name) }
+      and every name in pause.readers { @standby.is_in_the_way(name) }
   }
 }
 

@@ -979,6 +979,33 @@ test "an extension is refused whole, and just if it would miss a row of the snap
     """))
 }
 
+test "a reader that extends into a waiting cleanup joins its pause" with scenarios {
+  leaving = each("close first", "release first c")
+  canceled = "canceled: replay had to remove rows of its snapshot"
+  ending = each(
+    "close r\n[7s] standby: replay resumed after 7s",
+    "release r c\n[7s] standby: replay resumed after 7s\nextend r c\n[7s] r: {rows_removed}",
+    "wait 1m\n[30s] r: {canceled}\n[30s] standby: replay resumed after 30s",
+  )
+  with_tool(() => play("""
+    {update("0s", "c", "1")}
+    open first standby
+    open r standby only a b
+    {update("0s", "c", "2")}
+    vacuum
+    [0s] primary: vacuum removed 1 version (2 bytes)
+    [0s] standby: replay paused for first, until 30s at most
+    wait 5s
+    extend r c d
+    [5s] r: extended
+    {leaving}
+    wait 2s
+    get r c
+    [7s] r: c = 1
+    {ending}
+    """))
+}
+
 test "a mistake in an extension stops the script" with scenarios {
   (lines, printed, message) = each(
     (
