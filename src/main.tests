@@ -1006,6 +1006,28 @@ test "a reader that extends into a waiting cleanup joins its pause" with scenari
     """))
 }
 
+test "a version stops being extra space once a reader on the primary extends to it" with scenarios {
+  keeper = each("open s standby", "open s standby only c", "disconnect")
+  with_tool(() => play("""
+    feedback on
+    {update("0s", "c", "1")}
+    open p primary only a b
+    {update("0s", "d", "22")}
+    {keeper}
+    {update("0s", "c", "2")}
+    {update("0s", "d", "3")}
+    vacuum
+    [0s] primary: vacuum removed 0 versions (0 bytes), kept 2 versions (5 bytes) for the standby
+    extend p c
+    [0s] p: extended
+    vacuum
+    [0s] primary: vacuum removed 0 versions (0 bytes), kept 1 version (2 bytes) for its own sessions, kept 1 version (3 bytes) for the standby
+    release p c
+    vacuum
+    [0s] primary: vacuum removed 0 versions (0 bytes), kept 2 versions (5 bytes) for the standby
+    """))
+}
+
 test "a mistake in an extension stops the script" with scenarios {
   (lines, printed, message) = each(
     (

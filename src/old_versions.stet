@@ -21,7 +21,7 @@ pub type Keeper =
 
 type Kept {
   versions: List<OldVersion> = [],
-  by_key: SortedMap<Text, OldVersion> = SortedMap.new(),  // A release moves `versions` here.
+  by_key: SortedMap<Text, List<OldVersion>> = SortedMap.new(),  // `move_range` puts them here.
   space: Space = Space {},
 }
 
@@ -37,7 +37,7 @@ pub fn OldVersions.take_unkept(edit self, keepers: Set<Keeper>) -> List<OldVersi
   for keeper in @kept.keys() {
     if not keepers.has(keeper) and @kept.swap_remove(keeper) is some(freed) {
       unkept.append(freed.versions)
-      unkept.append(freed.by_key.values())
+      for (_, versions) in freed.by_key.pairs() { unkept.extend(versions) }
     }
   }
 
@@ -52,16 +52,25 @@ pub fn OldVersions.keep(edit self, take version: OldVersion, keeper: Keeper) {
 
 // A reader has given up these keys, so the next vacuum has to look again at what it kept of them.
 pub fn OldVersions.release(edit self, reader: Keeper, range: KeyRange) {
-  edit kept = @kept.get(reader) else return
-  for version in take replace(edit kept.versions, []) {
-    if kept.by_key.put(version.key, version) is not none {
-      panic("a reader sees one version of a key")
-    }
+  if edit @kept.get(reader) is some(kept) { kept.move_range(range, edit @unfiled) }
+}
+
+// A reader on the primary has taken on these keys, so what's kept of them for the standby may no
+// longer be extra space.
+pub fn OldVersions.extend(edit self, range: KeyRange) {
+  for keeper, edit kept in @kept {
+    if keeper is not :session(_) { kept.move_range(range, edit @unfiled) }
+  }
+}
+
+fn Kept.move_range(edit self, range: KeyRange, edit into: List<OldVersion>) {
+  for version in take replace(edit @versions, []) {
+    @by_key.get_or_insert(version.key, []).push(version)
   }
 
-  while first_key_in(kept.by_key, range) is some(key) and kept.by_key.remove(key) is some(version) {
-    kept.space.subtract(version.space())
-    @unfiled.push(version)
+  while first_key_in(@by_key, range) is some(key) and @by_key.remove(key) is some(versions) {
+    for version in versions { @space.subtract(version.space()) }
+    into.append(versions)
   }
 }
 

@@ -180,8 +180,10 @@ pub fn Primary.extend(edit self, name: Text, range: KeyRange) -> Bool {
   require @views.has(name) and not @writers.has(name)
 
   edit view = @views[name]
-  if @losses.has_any_in(view.snapshot, view.gaps_in(range)) { return false }
+  gaps = view.gaps_in(range)
+  if @losses.has_any_in(view.snapshot, gaps) { return false }
   view.extend(range)
+  for gap in gaps { @old_versions.extend(gap) }
   true
 }
 
