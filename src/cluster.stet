@@ -23,6 +23,7 @@ const outside_its_keys = "can't read outside its keys"
 table Extension | message: Str {
   extended      | "extended"
   rows_removed  | "can't extend: a vacuum has removed rows of its snapshot in that range"
+  link_down     | "can't extend: the link is down, and the primary wasn't asked to keep those rows"
 }
 
 // Why a session stopped before the script ended it.
@@ -430,6 +431,12 @@ fn Cluster.extend(edit self, name: Text, range: KeyRange) {
 
 fn Cluster.extend_on_standby(edit self, name: Text, range: KeyRange) -> Extension {
   if @is_connected { @primary.hear_feedback(none) }  // As for a release.
+
+  // A request that can't be replaced still has to spare this reader.
+  if @primary.feedback is some(request) and not @standby.can_extend_under(request, name, range) {
+    return :link_down
+  }
+
   if @standby.extend(name, range) { :extended } else { :rows_removed }
 }
 
@@ -507,7 +514,17 @@ fn Cluster.vacuum(edit self) {
   }
 
   @send_feedback()
+  position = @primary.log.end()
   report = @primary.vacuum(@now)
+
+  // A cleanup that's logged under a request mustn't find a reader in its way, however late it
+  // comes.
+  if @primary.feedback is not none
+      and position < @primary.log.end()
+      and @primary.log.entry_at(position).record is :cleanup(cleanup) {
+    @standby.give_way_to(cleanup)
+  }
+
   @figures.note_extra_space(report.kept_for_standby)
   var message = "vacuum removed {space_text(report.removed)}"
   if report.kept_for_primary.versions > 0 {
@@ -565,7 +582,7 @@ fn Cluster.set_clock(edit self, time: Millis) {
 fn Cluster.lag(self) -> Lag {
   records = @primary.log.end() - @standby.replayed
   if records == 0 { return Lag {} }
-  Lag { records, age: @now - @primary.log.logged_at(@standby.replayed) }
+  Lag { records, age: @now - @primary.log.entry_at(@standby.replayed).logged_at }
 }
 
 pub fn Cluster.summarize(edit self) { @say("summary", @figures.summary()) }

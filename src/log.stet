@@ -165,10 +165,10 @@ pub fn Log.forget_before(edit self, position: Position) {
   @start = position
 }
 
-pub fn Log.logged_at(self, position: Position) -> Millis {
+pub fn Log.entry_at(self, position: Position) -> read Entry {
   require @start <= position < @end()
 
-  @entries[position - @start].logged_at
+  @entries[position - @start]
 }
 
 pub fn Log.entries_from(self, position: Position) -> List<Entry> {

@@ -25,6 +25,7 @@ fn may_be_missed(lifespan: Lifespan, views: Map<Text, View>) -> Bool {
 
 // Call this before the rows are cleaned, with all of the store's open views.
 pub fn Losses.note(edit self, rows: Rows, cleanup: Cleanup, views: Map<Text, View>) {
+  if views.all((_, view) => view.keys is none) { return }
   missed = cleanup.lifespans.filter(lifespan => may_be_missed(lifespan, views))
   if missed.is_empty() { return }
 

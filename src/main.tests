@@ -1028,6 +1028,90 @@ test "a version stops being extra space once a reader on the primary extends to 
     """))
 }
 
+test "no reader extends into a queued cleanup that was logged under a request" with scenarios {
+  (feedback, answer, ending) = each(
+    ("on", rows_removed, "get r c\n[0s] r: can't read outside its keys"),
+    ("off", "extended", "[0s] standby: replay paused for r, until 30s at most"),
+  )
+  with_tool(() => play("""
+    {update("0s", "c", "1")}
+    {update("0s", "x", "1")}
+    open first standby only x
+    open r standby only a b
+    open p primary only c d
+    {update("0s", "c", "2")}
+    {update("0s", "x", "2")}
+    vacuum
+    [0s] primary: vacuum removed 1 version (2 bytes), kept 1 version (2 bytes) for its own sessions
+    [0s] standby: replay paused for first, until 30s at most
+    close p
+    feedback {feedback}
+    vacuum
+    [0s] primary: vacuum removed 1 version (2 bytes)
+    extend r c d
+    [0s] r: {answer}
+    close first
+    [0s] standby: replay resumed after 0s
+    {ending}
+    """))
+}
+
+const link_down = "can't extend: the link is down, and the primary wasn't asked to keep those rows"
+
+test "with the link down, a reader extends only to rows that the primary's request keeps"
+    with scenarios {
+  with_tool(() => play("""
+    feedback on
+    begin w
+    put w c 1
+    put w d 1
+    put w e 1
+    put w f 1
+    commit w
+    [0s] w: committed
+    open r standby only f
+    open other standby only d e
+    begin w
+    put w c 2
+    put w d 2
+    put w f 2
+    commit w
+    [0s] w: committed
+    disconnect
+    {update("0s", "e", "2")}
+    release r f
+    extend r c
+    [0s] r: {link_down}
+    extend r d
+    [0s] r: extended
+    vacuum
+    [0s] primary: vacuum removed 1 version (2 bytes), kept 3 versions (6 bytes) for the standby
+    connect
+    {scan_of("r", ["d", "e", "f"])}
+    extend r c
+    [0s] r: {rows_removed}
+    """))
+}
+
+test "an extension that the request held up goes through once that's gone" with scenarios {
+  remedy = each("connect", "kill primary\n[0s] primary: killed, and restarted from its files")
+  with_tool(() => play("""
+    feedback on
+    {update("0s", "c", "1")}
+    open r standby only a b
+    {update("0s", "c", "2")}
+    disconnect
+    feedback off
+    extend r c
+    [0s] r: {link_down}
+    {remedy}
+    extend r c
+    [0s] r: extended
+    get r c
+    [0s] r: c = 1
+    """))
+}
+
 test "a mistake in an extension stops the script" with scenarios {
   (lines, printed, message) = each(
     (

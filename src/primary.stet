@@ -287,7 +287,7 @@ pub fn Primary.vacuum(edit self, now: Millis) -> VacuumReport {
 
   cleanup = @plan_vacuum(keys)
   if not cleanup.keys.is_empty() {
-    if cleanup.only is not none { @losses.note(@rows, cleanup, @views) }
+    @losses.note(@rows, cleanup, @views)
     @apply(:cleanup(cleanup), now)
   }
 

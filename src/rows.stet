@@ -528,6 +528,19 @@ pub fn Rows.removed_by(self, cleanup: Cleanup, among: Set<Lifespan>) -> List<(Te
   found
 }
 
+// Whether the request keeps every version that the snapshot sees in the range.
+pub fn Rows.are_kept_by(self, request: Feedback, snapshot: Snapshot, range: KeyRange) -> Bool {
+  for entry in @versions.iter().at_least(range.from) {
+    if not range.has(entry.key) { break }
+    if visible_version(entry.value, snapshot) is some(version)
+        and not request.needs(entry.key, version.lifespan) {
+      return false
+    }
+  }
+
+  true
+}
+
 spec fn Rows.is_as_orderly_as(self, before: Rows, snapshot: Snapshot) -> Bool {
   (not before.is_settled_at(snapshot) or @is_settled_at(snapshot))
     and (not before.is_in_order_for(snapshot) or @is_in_order_for(snapshot))

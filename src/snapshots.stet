@@ -131,7 +131,7 @@ pub spec fn Feedback.covers(self, view: View) -> Bool {
   view.snapshot.follows(@replayed) or any reader in @readers { view.is_within(reader) }
 }
 
-pub spec fn Feedback.needs(self, key: Text, lifespan: Lifespan) -> Bool {
+pub fn Feedback.needs(self, key: Text, lifespan: Lifespan) -> Bool {
   not @replayed.has_seen_deletion(lifespan) or @readers.any(reader => reader.sees(key, lifespan))
 }
 

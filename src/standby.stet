@@ -4,7 +4,7 @@ import ./clock { Millis }
 import ./key_sets { KeyRange, KeySet }
 import ./log { Log, Position, Record, Stage }
 import ./losses { Losses }
-import ./rows { Rows }
+import ./rows { Cleanup, Rows }
 import ./snapshots { Feedback, ReaderId, Snapshot, View }
 
 // How long a record that has been received may wait for the readers in its way.
@@ -159,6 +159,17 @@ pub fn Standby.extend(edit self, name: Text, range: KeyRange) -> Bool {
   if @losses.has_any_in(view.snapshot, view.gaps_in(range)) { return false }
   view.extend(range)
   true
+}
+
+// From now on no reader can extend into this cleanup's way, though it has yet to be replayed.
+pub fn Standby.give_way_to(edit self, cleanup: Cleanup) { @losses.note(@rows, cleanup, @readers) }
+
+// Whether the request keeps all the rows that the reader would gain with this range.
+pub fn Standby.can_extend_under(self, request: Feedback, name: Text, range: KeyRange) -> Bool {
+  require @readers.has(name)
+
+  view = @readers[name]
+  view.gaps_in(range).all(gap => @rows.are_kept_by(request, view.snapshot, gap))
 }
 
 pub fn Standby.get(self, name: Text, key: Text) -> Text? {
