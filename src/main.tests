@@ -1160,7 +1160,9 @@ test "the random scripts reach every kind of event" with scenarios {
     expect printed.contains(event)
   }
 
-  expect printed.contains("for the standby")
+  expect ["for the standby", "extended", rows_removed, link_down].all(
+    event => printed.contains(event)
+  )
 }
 
 test "checkpoints keep the files as small as the data" with scenarios {

@@ -23,18 +23,21 @@ fn Range.text(self) -> Text {
 data Cell { value: Text, serial: Int }
 data OldCell { key: Text, cell: Cell, replaced_at: Int }
 
+// A release, or an extension that was granted.
+data Change { range: Range, is_added: Bool }
+
 data Session {
   is_on_standby: Bool = false,
   view: Map<Text, Cell>,
   writes: Map<Text, Text?> = Map(),
   ending: Text? = none,
   only: List<Range> = [],
-  released: List<Range> = [],
+  changes: List<Change> = [],
 }
 
 fn Session.has(self, key: Text) -> Bool {
-  (@only.is_empty() or @only.any(range => range.has(key)))
-    and not @released.any(range => range.has(key))
+  if @changes.last_where(change => change.range.has(key)) is some(last) { return last.is_added }
+  @only.is_empty() or @only.any(range => range.has(key))
 }
 
 fn Session.needs(self, serial: Int) -> Bool {
@@ -45,11 +48,16 @@ data LogItem {
   logged_at: Int,
   received_at: Int? = none,
   table_after: Map<Text, Cell>,
-  removed: List<Int> = [],
+  removed: List<OldCell> = [],
   is_list: Bool = false,
+  is_under_request: Bool = false,
 }
 
 data Request { readers: List<Session>, replayed: Int }
+
+fn Request.keeps(self, it: OldCell) -> Bool {
+  it.replaced_at >= @replayed or @readers.any(reader => reader.needs(it.cell.serial))
+}
 
 pub type Model {
   pub readonly script: Text = "",
@@ -107,7 +115,7 @@ fn pick_range(edit rng: random.Rng, may_be_endless: Bool) -> Range {
 }
 
 fn Model.step(edit self, edit rng: random.Rng) {
-  match rng.below(100) {
+  match rng.below(106) {
     0..=11 => @quick_transaction(edit rng)
     12..=39 => @writer_step(edit rng, pick(edit rng, "w1 w1 w1 w2 w3"))
     40..=69 => @reader_step(edit rng, pick(edit rng, "r1 r2 r3 r4 r5 r6"))
@@ -117,25 +125,53 @@ fn Model.step(edit self, edit rng: random.Rng) {
       @delay = rng.choice([some(0), some(2), some(5), some(30), none]) else none
       @run(if @delay is some(seconds) { "delay {seconds}s" } else { "delay forever" })
     }
-    89..=90 => {
-      @sends_feedback = rng.below(2) == 0
-      @run(if @sends_feedback { "feedback on" } else { "feedback off" })
-    }
-    91..=93 => {
-      @is_connected = rng.below(3) > 0
-      @run(if @is_connected { "connect" } else { "disconnect" })
-    }
+    89..=90 => @set_feedback(rng.below(2) == 0)
+    91..=93 => @set_link(rng.below(3) > 0)
     94 => {
       @run("announce")
       @append(is_list: true)
     }
     95..=96 => @kill(pick(edit rng, "primary standby"))
+    97..=102 => @late_extension(edit rng)
     else => {
       @run("status")
       lag = "{@lag()}s ({(@log.size - @replayed).with_noun("record", "records")})"
       @say("status", "lag {lag}, {@canceled()}, extra space {space(@extra)}")
     }
   }
+}
+
+fn Model.set_feedback(edit self, is_on: Bool) {
+  @sends_feedback = is_on
+  @run(if is_on { "feedback on" } else { "feedback off" })
+}
+
+fn Model.set_link(edit self, is_up: Bool) {
+  @is_connected = is_up
+  @run(if is_up { "connect" } else { "disconnect" })
+}
+
+// A reader asks for keys whose rows have since been replaced, with the link and feedback in any
+// state. Single steps seldom line that up.
+fn Model.late_extension(edit self, edit rng: random.Rng) {
+  if @sessions.swap_remove("late") is not none { @run("close late") }
+  @settle()
+  @open(edit rng, "late", rng.below(4) > 0)
+  @release("late", pick_range(edit rng, may_be_endless: true))
+  @settle()
+  @quick_transaction(edit rng)
+  @settle()
+  @set_feedback(rng.below(2) == 0)
+  @settle()
+  was_connected = @is_connected
+  @set_link(rng.below(2) == 0)
+  @settle()
+  if rng.below(2) == 0 { @vacuum() }
+  @settle()
+  @extend("late", Range { from: pick(edit rng, "Z Z a é"), to: none })
+  @query(edit rng, "late")
+  @settle()
+  @set_link(was_connected)
 }
 
 fn Model.run(edit self, line: Str) { @script.add("{line}\n") }
@@ -147,8 +183,14 @@ fn Model.stop(edit self, name: Text, why: Text) {
   @say(name, why)
 }
 
-fn Model.append(edit self, removed: [Int] = [], is_list: Bool = false) {
-  @log.push(LogItem { logged_at: @now, table_after: @latest, removed, is_list })
+fn Model.append(edit self, removed: [OldCell] = [], is_list: Bool = false) {
+  @log.push(LogItem {
+    logged_at: @now,
+    table_after: @latest,
+    removed,
+    is_list,
+    is_under_request: @request is not none,
+  })
 }
 
 // Old versions have to be common, and to share lifespans, for a reader's keys to matter.
@@ -224,6 +266,11 @@ fn Model.reader_step(edit self, edit rng: random.Rng, name: Text) {
     return @release(name, pick_range(edit rng, may_be_endless: true))
   }
 
+  if rng.below(3) == 0 {
+    @extend(name, pick_range(edit rng, may_be_endless: true))
+    return @query(edit rng, name)
+  }
+
   if rng.below(4) > 0 { return @query(edit rng, name) }
   @run("close {name}")
   _ = @sessions.swap_remove(name)
@@ -243,7 +290,39 @@ fn Model.open(edit self, edit rng: random.Rng, name: Text, is_on_standby: Bool) 
 
 fn Model.release(edit self, name: Text, range: Range) {
   @run("release {name} {range.text()}")
-  @sessions[name].released.push(range)
+  @sessions[name].changes.push(Change { range, is_added: false })
+}
+
+fn Model.extend(edit self, name: Text, range: Range) {
+  @run("extend {name} {range.text()}")
+  if @sessions[name].ending is some(why) { return @say(name, why) }
+
+  var extended = copy @sessions[name]
+  extended.changes.push(Change { range, is_added: true })
+  if @objection_to(extended) is some(why) { return @say(name, "can't extend: {why}") }
+  @sessions[name] = extended
+  @say(name, "extended")
+}
+
+// Why the session couldn't be promised its rows, or be spared by a request, if it had these keys.
+fn Model.objection_to(self, session: Session) -> Text? {
+  done = if session.is_on_standby { @replayed } else { @log.size }
+  still_there = @old_cells + @log[done..].flat_map(item => item.removed)
+  if session.is_on_standby
+      and not @is_connected
+      and @request is some(request)
+      and still_there.any(it => session.needs(it.cell.serial) and not request.keeps(it)) {
+    return "the link is down, and the primary wasn't asked to keep those rows"
+  }
+
+  for at, item in @log {
+    if (at < done or item.is_under_request)
+        and item.removed.any(it => session.needs(it.cell.serial)) {
+      return "a vacuum has removed rows of its snapshot in that range"
+    }
+  }
+
+  none
 }
 
 fn Model.query(edit self, edit rng: random.Rng, name: Text) {
@@ -298,9 +377,7 @@ fn Model.vacuum(edit self) {
   for it in @old_cells {
     if @sessions.any((_, session) => not session.is_on_standby and session.needs(it.cell.serial)) {
       own.push(it)
-    } else if @request is some(request)
-        and (it.replaced_at >= request.replayed
-          or request.readers.any(r => r.needs(it.cell.serial))) {
+    } else if @request is some(request) and request.keeps(it) {
       asked.push(it)
     } else {
       removed.push(it)
@@ -311,7 +388,7 @@ fn Model.vacuum(edit self) {
   if not own.is_empty() { message.add(", kept {space(own)} for its own sessions") }
   if not asked.is_empty() { message.add(", kept {space(asked)} for the standby") }
   @say("primary", message)
-  if not removed.is_empty() { @append(removed.map(it => it.cell.serial)) }
+  if not removed.is_empty() { @append(removed) }
   if bytes_in(asked) > bytes_in(@peak_extra) { @peak_extra = asked }
   @old_cells = own + asked
   @extra = asked
@@ -371,8 +448,10 @@ fn Model.replay_one(edit self) -> Bool {
   item = @log.get(@replayed) else return false
   received_at = item.received_at else return false
   readers = @sessions.keys().sorted().filter(name => {
-    @sessions[name].is_on_standby and item.removed.any(serial => @sessions[name].needs(serial))
+    @sessions[name].is_on_standby and item.removed.any(it => @sessions[name].needs(it.cell.serial))
   })
+
+  expect readers.is_empty() or not item.is_under_request  // Rule 5 in NOTES.md.
 
   if not readers.is_empty() and not (@delay is some(delay) and @now - received_at >= delay) {
     if @paused_since is none {
