@@ -6,6 +6,7 @@ import ./clock { Millis }
 import ./figures { Figures, Lag, space_text }
 import ./key_sets { KeyRange, KeySet }
 import ./log { History, Position, Record }
+import ./pause { Pause }
 import ./primary { Primary, Recovered }
 import ./rows { Write }
 import ./script { Command, Mistake, Store }
@@ -46,15 +47,6 @@ fn Role.store(self) -> Store {
 // A script can't branch, so it may go on using a session that has stopped. Each use is then
 // answered with the ending.
 type Session { role: Role, ending: Ending? = none }
-
-// Replay is waiting for these readers. Others may have extended their keys into the cleanup's way
-// since, and are found once these have gone.
-type Pause {
-  since: Millis,
-  readers: Set<Text>,
-  // Where each one's last release left it in the cleanup's way.
-  conflicts: Map<Text, Size> = Map(),
-}
 
 pub type Cluster {
   pub readonly primary: Primary,
@@ -197,8 +189,11 @@ fn Cluster.replay(edit self) {
       :caught_up => return
       :waiting(readers) => {
         prove @standby.is_in_the_way(readers[0])
-        if edit @pause is some(pause) {
-          pause.readers = Set.of(readers)
+
+        // The standby has the last word on who's in the way, so no slip in a pause can end it
+        // early.
+        if @pause is some(pause) {
+          if pause.readers.is_empty() { @pause = Pause.new(pause.since, readers) }
         } else {
           @start_pause(readers)
         }
@@ -261,7 +256,7 @@ fn Cluster.start_pause(edit self, readers: [Text]) {
   proved require every name: Text { readers.has(name) == @standby.is_in_the_way(name) }
   claim @pause is not none and @is_pause_justified()
 
-  @pause = Pause { since: @now, readers: Set.of(readers) }
+  @pause = Pause.new(@now, readers)
   limit = match @standby.deadline(@allowance) {
     some(deadline) => "until {clock.text(deadline)} at most"
     none => "with no limit"
@@ -365,7 +360,7 @@ fn Cluster.close(edit self, name: Text) {
     :standby => {
       @standby.close_reader(name)
       edit pause = @pause else return
-      _ = pause.readers.swap_remove(name)
+      pause.remove(name)
       if pause.readers.is_empty() { @replay() }
     }
   }
@@ -408,13 +403,7 @@ fn Cluster.release_on_standby(edit self, name: Text, range: KeyRange) {
   @unsent_releases.push((@standby.readers[name].id, range))
 
   edit pause = @pause else return
-  if not pause.readers.has(name) { return }
-  if @standby.find_conflict(name, start: pause.conflicts.get(name) else 0) is some(found) {
-    pause.conflicts[name] = found
-    return
-  }
-
-  _ = pause.readers.swap_remove(name)
+  pause.note_release(@standby, name)
   if pause.readers.is_empty() { @replay() }
 }
 
@@ -437,7 +426,13 @@ fn Cluster.extend_on_standby(edit self, name: Text, range: KeyRange) -> Extensio
     return :link_down
   }
 
-  if @standby.extend(name, range) { :extended } else { :rows_removed }
+  gaps = @standby.readers[name].gaps_in(range)
+  if not @standby.extend(name, range) { return :rows_removed }
+  if edit @pause is some(pause) {
+    for gap in gaps { pause.note_extension(@standby, name, gap) }
+  }
+
+  :extended
 }
 
 fn Cluster.view(self, name: Text, store: Store) -> read View {

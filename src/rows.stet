@@ -503,7 +503,7 @@ pub fn Rows.find_conflict(self, cleanup: Cleanup, view: View, start: Size) -> Si
   cleanup.keys[..start].find_where(key => @has_conflict_at(cleanup, view, key))
 }
 
-fn Rows.has_conflict_at(self, cleanup: Cleanup, view: View, key: Text) -> Bool {
+pub fn Rows.has_conflict_at(self, cleanup: Cleanup, view: View, key: Text) -> Bool {
   proved require @is_in_order_for(view.snapshot)
   claim result == (view.has(key) and @loses_row(cleanup, key, view.snapshot))
 

@@ -257,6 +257,21 @@ pub fn Standby.find_conflict(self, name: Text, start: Size) -> Size? {
   @rows.find_conflict(cleanup, @readers[name], start)
 }
 
+// The keys of the cleanup that's next to be replayed.
+pub fn Standby.waiting_keys(self) -> [Text] {
+  if @inbox.first() is some(next) and next.record is :cleanup(cleanup) { cleanup.keys } else { [] }
+}
+
+// Whether the reader is in the way over that one of the `waiting_keys`.
+pub fn Standby.has_conflict_at(self, name: Text, at: Size) -> Bool {
+  require @readers.has(name)
+  claim if result { @is_in_the_way(name) }
+
+  @inbox.first() is some(next)
+    and next.record is :cleanup(cleanup)
+    and @rows.has_conflict_at(cleanup, @readers[name], cleanup.keys[at])
+}
+
 pub spec fn Standby.is_overdue(self, now: Int, allowance: Allowance) -> Bool {
   @inbox.first() is some(next) and allowance is :limited(delay) and now - next.at >= delay
 }

@@ -93,3 +93,35 @@ awk 'BEGIN {
   for (i = 1; i < 200000; i += 2) printf "\nbegin w\nput w key%06d 2\ncommit w\nvacuum", i
   print "\nscan report"
 }' | expect_quick "a reader with many ranges" 'report: 100,000 rows'
+
+# A report asks for 100,000 keys one at a time, after the given lines. Every row has been replaced and
+# vacuumed by then. After each it may vacuum, or release this key or the last. All get one answer.
+extensions() {
+  awk -v before="$1" -v after="$2" 'BEGIN {
+    keys = 100000
+    print "begin w"
+    for (i = 0; i < keys; i++) printf "put w key%06d 1\n", i
+    print "commit w\n" before
+    for (i = 0; i < keys; i++) printf "begin w\nput w key%06d 2\ncommit w\n", i
+    print "vacuum"
+    last = "a b"
+    for (i = 0; i < keys; i++) {
+      this = sprintf("key%06d key%06d!", i * 7919 % keys, i * 7919 % keys)
+      print "extend report " this
+      print after == "this" ? "release report " this : after == "last" ? "release report " last : after
+      if (i == 0 && after == "last") print "close other"
+      last = this
+    }
+  }' | expect_quick "extensions after $1" "report: $3"
+  [ "$(grep -c "report: $3" out)" = 100000 ] || { echo "extensions after $1: too few of $3"; exit 1; }
+}
+
+for store in primary standby; do
+  opening="open report $store only a b"
+  extensions "$opening" '' "can't extend"
+  extensions "feedback on\n$opening\ndisconnect" vacuum extended
+done
+
+for released in this last; do
+  extensions 'open report standby only a b\nopen other standby' "$released" extended
+done
