@@ -5,7 +5,7 @@ import error
 import ./clock { Millis }
 import ./figures { Figures, Lag, space_text }
 import ./key_sets { KeyRange, KeySet }
-import ./log { History, Position, Record }
+import ./log { History, Position, Record, Stage }
 import ./pause { Pause }
 import ./primary { Primary, Recovered }
 import ./rows { Write }
@@ -73,17 +73,17 @@ pub type Cluster {
   claim @primary.log.history.get(@standby.replayed) is some(had) and @standby.agrees_with(had)
 
   // The request that the primary holds covers every reader, however long the link has been down.
-  // So does each one that it held as it logged a record that the standby has yet to replay.
+  // Each cleanup that it logged under a request spares them all until it has been replayed.
   claim covers_all_readers(@primary.feedback, @standby, @primary.log.history)
   claim every position: Position {
     if @standby.replayed < position <= @primary.log.end()
         and @primary.log.history.get(position) is some(stage) {
-      covers_all_readers(stage.request, @standby, @primary.log.history)
+      spares_all_readers(stage, @standby, @primary.log.history)
     }
   }
 
   // While the link is down, only a kill takes that request from the primary.
-  claim every pub method except [restart_primary] {
+  claim every method except [restart_primary] {
     if not old @is_connected { identical(@primary.feedback, old @primary.feedback) }
   }
 
@@ -235,6 +235,10 @@ fn Cluster.replay_next(edit self) -> Progress {
     }
   }
 
+  prove every stage: Stage {
+    if spares_all_readers(stage, before, history) { spares_all_readers(stage, @standby, history) }
+  }
+
   progress
 }
 
@@ -374,8 +378,6 @@ fn Cluster.store_of_reader(self, name: Text) -> Store {
 }
 
 fn Cluster.release(edit self, name: Text, range: KeyRange) {
-  claim if not old @is_connected { identical(@primary.feedback, old @primary.feedback) }
-
   store = @store_of_reader(name)
   if @sessions[name].ending is not none { return }
   match store {
@@ -389,17 +391,7 @@ fn Cluster.release_on_standby(edit self, name: Text, range: KeyRange) {
   // date now, and a new one is sent before it's next needed.
   if @is_connected { @primary.hear_feedback(none) }
 
-  spec before = @standby
-  spec history = @primary.log.history
   @standby.release(name, range)
-  prove every request: Feedback? {
-    if covers_all_readers(request, before, history) {
-      covers_all_readers(request, @standby, history)
-    }
-  } by {
-    stays_covered_after_release(request, before, @standby, history)
-  }
-
   @unsent_releases.push((@standby.readers[name].id, range))
 
   edit pause = @pause else return
@@ -410,12 +402,29 @@ fn Cluster.release_on_standby(edit self, name: Text, range: KeyRange) {
 fn Cluster.extend(edit self, name: Text, range: KeyRange) {
   store = @store_of_reader(name)
   if @report_if_stopped(name) { return }
-  answer: Extension = match store {
+  answer = @extend_on(store, name, range)
+  @say(name, answer.message)
+}
+
+fn Cluster.extend_on(edit self, store: Store, name: Text, range: KeyRange) -> Extension {
+  // The reader gains the whole range or nothing, and no other session's keys change.
+  claim if result is :extended {
+    (old self).views(store).get(name) is some(before)
+      and @views(store).get(name) is some(after)
+      and after.is_extension_of(before, range)
+  }
+
+  claim every place: Store {
+    every other: Text {
+      (result is :extended and place == store and other == name)
+        or identical(@views(place).get(other), (old self).views(place).get(other))
+    }
+  }
+
+  match store {
     :primary => if @primary.extend(name, range) { :extended } else { :rows_removed }
     :standby => @extend_on_standby(name, range)
   }
-
-  @say(name, answer.message)
 }
 
 fn Cluster.extend_on_standby(edit self, name: Text, range: KeyRange) -> Extension {
@@ -510,6 +519,7 @@ fn Cluster.vacuum(edit self) {
 
   @send_feedback()
   position = @primary.log.end()
+  spec before = self
   report = @primary.vacuum(@now)
 
   // A cleanup that's logged under a request mustn't find a reader in its way, however late it
@@ -518,6 +528,31 @@ fn Cluster.vacuum(edit self) {
       and position < @primary.log.end()
       and @primary.log.entry_at(position).record is :cleanup(cleanup) {
     @standby.give_way_to(cleanup)
+    prove @primary.feedback is some(request)
+      and cleanup.honors(request)
+      and before.standby.is_covered_by(request)
+    prove @standby.is_clear_of(cleanup)
+    prove @primary.log.history.get(@standby.replayed) is some(had)
+      and cleanup.comes_after(had.transactions)
+    prove @primary.log.history.get(position + 1) is some(stage) and stage.cleanup == cleanup
+    prove @primary.log.history.get(position + 1) is some(stage)
+        and stage.cleanup is some(logged)
+        and @standby.is_clear_of(logged) by {
+      if @primary.log.history.get(position + 1) is some(stage) and stage.cleanup is some(logged) {
+        @standby.is_clear_of_equals(cleanup, logged)
+      }
+    }
+  }
+
+  prove every stage: Stage {
+    if spares_all_readers(stage, before.standby, before.primary.log.history) {
+      spares_all_readers(stage, @standby, @primary.log.history)
+    }
+  }
+
+  prove if position < @primary.log.end() {
+    @primary.log.history.get(position + 1) is some(stage)
+      and spares_all_readers(stage, @standby, @primary.log.history)
   }
 
   @figures.note_extra_space(report.kept_for_standby)

@@ -15,6 +15,10 @@ pub proof fn Cluster.new_snapshot_is_the_primarys(self) {
   }
 }
 
+spec fn Cluster.views(self, store: Store) -> Map<Text, View> {
+  if store is :primary { @primary.views } else { @standby.readers }
+}
+
 // Whether each reader that the standby has dropped is marked as canceled, and no other session is.
 spec fn Cluster.tells_of_cancellations(self, before: Cluster) -> Bool {
   every name: Text {
@@ -33,23 +37,18 @@ spec fn covers_all_readers(request: Feedback?, standby: Standby, history: Histor
   if request is some(feedback) {
     history.get(standby.replayed) is some(had)
       and had.transactions.follows(feedback.replayed)
-      and every _, view in standby.readers { feedback.covers(view) }
+      and standby.is_covered_by(feedback)
   }
 }
 
-proof fn stays_covered_after_release(
-  request: Feedback?,
-  before: Standby,
-  after: Standby,
-  history: History,
-) {
-  require after.replayed == before.replayed
-  require every name, view in after.readers {
-    before.readers.get(name) is some(earlier) and view.is_within(earlier)
-  }
-
-  claim if covers_all_readers(request, before, history) {
-    covers_all_readers(request, after, history)
+// If the primary logged a cleanup under a request to reach this stage, whether it spares the
+// readers that are open and all that will be, whatever keys they extend to.
+spec fn spares_all_readers(stage: Stage, standby: Standby, history: History) -> Bool {
+  opaque
+  if stage.request is not none and stage.cleanup is some(cleanup) {
+    history.get(standby.replayed) is some(had)
+      and cleanup.comes_after(had.transactions)
+      and standby.is_clear_of(cleanup)
   }
 }
 
@@ -60,6 +59,16 @@ pub proof fn Cluster.request_spares_readers(self, name: Text) {
   claim if @primary.log.history.get(@standby.replayed + 1) is some(stage)
       and stage.request is not none {
     not @standby.is_in_the_way(name)
+  }
+
+  if @primary.log.history.get(@standby.replayed + 1) is some(stage)
+      and stage.request is not none
+      and @standby.inbox.first() is some(next)
+      and next.record is :cleanup(cleanup) {
+    prove next.record.fits(@primary.log.history, @standby.replayed)
+    prove stage.cleanup == cleanup
+    prove spares_all_readers(stage, @standby, @primary.log.history)
+    if stage.cleanup is some(logged) { @standby.is_clear_of_equals(logged, cleanup) }
   }
 }
 

@@ -89,6 +89,23 @@ pub fn KeySet.gaps_in(self, range: KeyRange) -> List<KeyRange> {
   }
 
   for entry in @ends.iter().at_least(range.from) {
+    invariant _rest.is_valid() and not _rest.is_reversed() and sorted.is_ascending(_rest.entries())
+    invariant every left in _rest.entries() {
+      left.key >= range.from and @ends.get(left.key) == some(left.value)
+    }
+
+    invariant every key: Text {
+      if gaps.holds(key) { range.has(key) } else { not range.has(key) or @holds(key) }
+    }
+
+    invariant every key: Text {
+      every from: Text {
+        if gaps.holds(key) and @ends.get(from) is some(to) and KeyRange { from, to }.has(key) {
+          any left in _rest.entries() { left.key == from }
+        }
+      }
+    }
+
     if not range.has(entry.key) { break }
     gaps.remove(KeyRange { from: entry.key, to: entry.value })
   }

@@ -36,6 +36,7 @@ pub data Stage {
   transactions: Snapshot,
   rows: Rows,
   request: Feedback? = none,  // The one that it held as it logged the record before this position.
+  cleanup: Cleanup? = none,   // That record, if it was one.
 }
 
 // Whether the record tells truly, and in full, what the primary did between these stages.
@@ -44,7 +45,13 @@ pub spec fn Record.leads(self, before: Stage, after: Stage) -> Bool {
 
   claim if result { after.transactions.follows(before.transactions) }
 
-  @leads_transactions(before, after) and after.rows.results_from(before.rows, @writes())
+  after.cleanup == @as_cleanup()
+    and @leads_transactions(before, after)
+    and after.rows.results_from(before.rows, @writes())
+}
+
+pub spec fn Record.as_cleanup(self) -> Cleanup? {
+  if self is :cleanup(cleanup) { cleanup } else { none }
 }
 
 spec fn Record.writes(self) -> [Write] {
@@ -167,6 +174,7 @@ pub fn Log.forget_before(edit self, position: Position) {
 
 pub fn Log.entry_at(self, position: Position) -> read Entry {
   require @start <= position < @end()
+  claim if position >= @history_start { result.record.fits(@history, position) }
 
   @entries[position - @start]
 }

@@ -30,6 +30,10 @@ pub fn Pause.remove(edit self, name: Text) {
 // Call this once the reader has released some keys.
 pub fn Pause.note_release(edit self, standby: Standby, name: Text) {
   proved require standby.readers.get(name) is some(view) and view.keys is not none
+  claim @since == old @since
+  claim every other in @readers {
+    (old @readers).has(other) and if other == name { standby.is_in_the_way(name) }
+  }
 
   if not @readers.has(name) { return }
   edit leads = @leads.get_or_insert(name, Leads {})
@@ -44,6 +48,9 @@ pub fn Pause.note_release(edit self, standby: Standby, name: Text) {
 
 // Call this once the reader has gained the keys in this range.
 pub fn Pause.note_extension(edit self, standby: Standby, name: Text, range: KeyRange) {
+  claim @since == old @since and every other in old @readers { @readers.has(other) }
+  claim every other in @readers { (old @readers).has(other) or standby.is_in_the_way(other) }
+
   if @indexes.is_empty() {
     for at, key in standby.waiting_keys() { _ = @indexes.put(key, at) }
   }

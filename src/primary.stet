@@ -69,6 +69,14 @@ pub type Primary {
     }
   }
 
+  claim every pub method except [vacuum] {
+    every position: Position {
+      if (old @log).end() < position <= @log.end() {
+        @log.history.get(position) is some(stage) and stage.cleanup is none
+      }
+    }
+  }
+
   claim every pub method except [hear_feedback, restart] { identical(@feedback, old @feedback) }
 
   // Only a commit changes the latest rows, and nothing changes those of a snapshot that stays open.
@@ -77,6 +85,16 @@ pub type Primary {
     every name, view in old @views {
       if @views.get(name) is some(kept) {
         identical(kept.snapshot, view.snapshot) and @rows.looks_like(old @rows, view)
+      }
+    }
+  }
+
+  // Nor do its rows for the keys that it lacks, unless that's noted as a loss for good.
+  claim every pub method {
+    every name, view in old @views {
+      if @views.has(name) {
+        @losses.remembers(old @losses, view)
+          and @losses.accounts_for(old @rows, @rows, view.snapshot)
       }
     }
   }
@@ -178,6 +196,11 @@ pub fn Primary.release(edit self, name: Text, range: KeyRange) {
 // Returns false if a vacuum has taken any of the reader's rows in the range.
 pub fn Primary.extend(edit self, name: Text, range: KeyRange) -> Bool {
   require @views.has(name) and not @writers.has(name)
+  claim result == not (old @losses).rules_out((old @views)[name], range)
+  claim if result { @views[name].is_extension_of((old @views)[name], range) }
+  claim every other: Text {
+    (result and other == name) or identical(@views.get(other), (old @views).get(other))
+  }
 
   edit view = @views[name]
   gaps = view.gaps_in(range)
@@ -274,6 +297,7 @@ pub data VacuumReport {
 // Removes every old version that nobody needs, even from between two that have to stay.
 pub fn Primary.vacuum(edit self, now: Millis) -> VacuumReport {
   claim every _, view in @views { @rows.looks_like(old @rows, view) }
+  claim @log.end() <= (old @log).end() + 1
 
   var removed = Space {}, keys = Set<Text>()
   for version in take @old_versions.take_unkept(@keepers()) {
@@ -286,10 +310,7 @@ pub fn Primary.vacuum(edit self, now: Millis) -> VacuumReport {
   }
 
   cleanup = @plan_vacuum(keys)
-  if not cleanup.keys.is_empty() {
-    @losses.note(@rows, cleanup, @views)
-    @apply(:cleanup(cleanup), now)
-  }
+  if not cleanup.keys.is_empty() { @apply(:cleanup(cleanup), now) }
 
   VacuumReport {
     removed,
@@ -360,11 +381,12 @@ fn Primary.apply(edit self, take record: Record, now: Millis) {
     :cleanup(_) | :open_transactions(_) => {}
   }
 
-  record.apply_to(edit @rows)
+  @losses.apply(record, edit @rows, @views)
+  spec cleanup = record.as_cleanup()
   @log.append(
     now,
     record,
-    proof_only(Stage { transactions: @transactions, rows: @rows, request: @feedback }),
+    proof_only(Stage { transactions: @transactions, rows: @rows, request: @feedback, cleanup }),
   )
 }
 

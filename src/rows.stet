@@ -18,7 +18,7 @@ pub data Cleanup {
 }
 
 // Whether it removes this version of one of its keys.
-fn Cleanup.removes(self, key: Text, lifespan: Lifespan) -> Bool {
+pub fn Cleanup.removes(self, key: Text, lifespan: Lifespan) -> Bool {
   @lifespans.has(lifespan) and not (@only is some(listed) and not listed.has((key, lifespan)))
 }
 
@@ -44,11 +44,14 @@ pub spec fn Cleanup.spares(self, view: View) -> Bool {
   }
 }
 
-// Whether it gets in the way of no reader that the standby has reported, or that opens there later.
+// Whether it removes nothing that's needed by a reader that the standby has reported, or that opens
+// there later.
 pub spec fn Cleanup.honors(self, request: Feedback?) -> Bool {
   if request is some(feedback) {
-    every view: View {
-      if feedback.covers(view) { @spares(view) }
+    every lifespan in @lifespans {
+      (any key in @keys { not feedback.needs(key, lifespan) }) and every key: Text {
+        not (@removes(key, lifespan) and feedback.needs(key, lifespan))
+      }
     }
   }
 }
@@ -333,7 +336,23 @@ pub spec fn Rows.keeps_order_of(self, before: Rows, id: TransactionId, snapshot:
   }
 }
 
+// Whether each version whose deletion the snapshot has seen was also in the earlier rows.
+pub spec fn Rows.adds_nothing_before(self, before: Rows, snapshot: Snapshot) -> Bool {
+  opaque
+  every key: Text {
+    every lifespan: Lifespan {
+      if @has_version(key, lifespan) and snapshot.has_seen_deletion(lifespan) {
+        before.has_version(key, lifespan)
+      }
+    }
+  }
+}
+
 pub fn Rows.commit(edit self, id: TransactionId, writes: [Write]) {
+  claim every snapshot: Snapshot {
+    snapshot.has_ended(id) or @adds_nothing_before(old self, snapshot)
+  }
+
   claim @results_from(old self, writes)
   claim every view: View {
     if not view.snapshot.has_ended(id) { @looks_like(old self, view) }
@@ -345,6 +364,10 @@ pub fn Rows.commit(edit self, id: TransactionId, writes: [Write]) {
 }
 
 fn Rows.write(edit self, id: TransactionId, write: Write) {
+  claim every snapshot: Snapshot {
+    snapshot.has_ended(id) or @adds_nothing_before(old self, snapshot)
+  }
+
   claim every key: Text {
     @latest(key) == if key == write.key { write.value } else { (old self).latest(key) }
   }
@@ -361,6 +384,12 @@ fn Rows.write(edit self, id: TransactionId, write: Write) {
 }
 
 fn add_version(edit versions: List<Version>, id: TransactionId, value: Text?) {
+  claim every version in versions {
+    version.lifespan.deleted_by is none
+      or version.lifespan.deleted_by == id
+      or (old versions).has(version)
+  }
+
   claim every snapshot: Snapshot {
     if not snapshot.has_ended(id) { have_same_visible(versions, old versions, snapshot) }
   }
@@ -382,7 +411,7 @@ fn add_version(edit versions: List<Version>, id: TransactionId, value: Text?) {
   }
 }
 
-spec fn Rows.has_version(self, key: Text, lifespan: Lifespan) -> Bool {
+pub spec fn Rows.has_version(self, key: Text, lifespan: Lifespan) -> Bool {
   @versions.get(key) is some(versions) and any version in versions { version.lifespan == lifespan }
 }
 
@@ -469,7 +498,7 @@ spec fn loses_visible(
   }
 }
 
-spec fn Rows.loses_row(self, cleanup: Cleanup, key: Text, snapshot: Snapshot) -> Bool {
+pub spec fn Rows.loses_row(self, cleanup: Cleanup, key: Text, snapshot: Snapshot) -> Bool {
   @versions.get(key) is some(versions) and loses_visible(versions, cleanup, key, snapshot)
 }
 
@@ -515,10 +544,42 @@ pub fn Rows.has_conflict_at(self, cleanup: Cleanup, view: View, key: Text) -> Bo
 
 // Returns the versions that the cleanup would remove, if they have one of these lifespans.
 pub fn Rows.removed_by(self, cleanup: Cleanup, among: Set<Lifespan>) -> List<(Text, Lifespan)> {
+  claim every key: Text {
+    every lifespan: Lifespan {
+      result.has((key, lifespan))
+        == (among.has(lifespan)
+          and cleanup.keys.has(key)
+          and @has_version(key, lifespan)
+          and cleanup.removes(key, lifespan))
+    }
+  }
+
   var found = List<(Text, Lifespan)>()
-  for key in cleanup.keys {
+  for at, key in cleanup.keys {
+    invariant every other: Text {
+      every lifespan: Lifespan {
+        found.has((other, lifespan))
+          == (among.has(lifespan)
+            and cleanup.keys[..at].has(other)
+            and @has_version(other, lifespan)
+            and cleanup.removes(other, lifespan))
+      }
+    }
+
     versions = @versions.get(key) else panic("a cleanup names only keys that have versions")
-    for version in versions {
+    spec earlier = found
+    for done, version in versions {
+      invariant every other: Text {
+        every lifespan: Lifespan {
+          found.has((other, lifespan))
+            == (earlier.has((other, lifespan))
+              or (other == key
+                and among.has(lifespan)
+                and cleanup.removes(key, lifespan)
+                and versions[..done].any(it => it.lifespan == lifespan)))
+        }
+      }
+
       if among.has(version.lifespan) and cleanup.removes(key, version.lifespan) {
         found.push((key, version.lifespan))
       }
@@ -528,9 +589,29 @@ pub fn Rows.removed_by(self, cleanup: Cleanup, among: Set<Lifespan>) -> List<(Te
   found
 }
 
+pub spec fn Rows.is_kept_by(self, request: Feedback, snapshot: Snapshot, key: Text) -> Bool {
+  every lifespan: Lifespan {
+    if @has_version(key, lifespan) and snapshot.sees(lifespan) { request.needs(key, lifespan) }
+  }
+}
+
 // Whether the request keeps every version that the snapshot sees in the range.
 pub fn Rows.are_kept_by(self, request: Feedback, snapshot: Snapshot, range: KeyRange) -> Bool {
+  proved require @is_in_order_for(snapshot)
+  claim result == every key: Text { not range.has(key) or @is_kept_by(request, snapshot, key) }
+
   for entry in @versions.iter().at_least(range.from) {
+    invariant _rest.is_valid() and not _rest.is_reversed() and sorted.is_ascending(_rest.entries())
+    invariant every left in _rest.entries() {
+      left.key >= range.from and identical(@versions.get(left.key), some(left.value))
+    }
+
+    invariant every key: Text {
+      if range.has(key) and not @is_kept_by(request, snapshot, key) {
+        any left in _rest.entries() { left.key == key }
+      }
+    }
+
     if not range.has(entry.key) { break }
     if visible_version(entry.value, snapshot) is some(version)
         and not request.needs(entry.key, version.lifespan) {
@@ -551,7 +632,67 @@ pub fn Rows.has_keys_of(self, cleanup: Cleanup) -> Bool {
   cleanup.keys.all(key => @versions.has(key))
 }
 
+// Whether these are the earlier rows, less at most the versions that the cleanup removes.
+pub spec fn Rows.is_left_by(self, before: Rows, cleanup: Cleanup) -> Bool {
+  opaque
+  every key: Text {
+    every version: Version {
+      if @holds(key, version) {
+        before.holds(key, version)
+      } else {
+        not before.holds(key, version)
+          or (cleanup.keys.has(key) and cleanup.removes(key, version.lifespan))
+      }
+    }
+  }
+}
+
+pub proof fn Rows.changes_only_what_is_lost(
+  self,
+  before: Rows,
+  cleanup: Cleanup,
+  snapshot: Snapshot,
+) {
+  require @is_left_by(before, cleanup)
+  claim @adds_nothing_before(before, snapshot)
+  claim every key: Text {
+    every value: Text {
+      (cleanup.keys.has(key) and before.loses_row(cleanup, key, snapshot))
+        or @shows(snapshot, key, value) == before.shows(snapshot, key, value)
+    }
+  }
+
+  prove every key: Text {
+    every value: Text {
+      if @shows(snapshot, key, value) {
+        any version: Version {
+          @holds(key, version) and snapshot.sees(version.lifespan) and version.value == value
+        }
+      }
+    }
+  }
+
+  prove every key: Text {
+    every value: Text {
+      if before.shows(snapshot, key, value) {
+        any version: Version {
+          before.holds(key, version) and snapshot.sees(version.lifespan) and version.value == value
+        }
+      }
+    }
+  }
+}
+
+spec fn Rows.holds(self, key: Text, version: Version) -> Bool {
+  @versions.get(key) is some(versions) and versions.has(version)
+}
+
 pub fn Rows.clean(edit self, cleanup: Cleanup) {
+  claim @is_left_by(old self, cleanup)
+  claim every snapshot: Snapshot { @adds_nothing_before(old self, snapshot) } by {
+    @changes_only_what_is_lost(old self, cleanup, snapshot)
+  }
+
   claim every view: View {
     if not (old self).takes_from(cleanup, view) { @looks_like(old self, view) }
   }
@@ -572,6 +713,7 @@ pub fn Rows.clean(edit self, cleanup: Cleanup) {
     }
 
     invariant every snapshot: Snapshot { @is_as_orderly_as(old self, snapshot) }
+    invariant @is_left_by(old self, cleanup)
 
     @clean_key(key, cleanup)
   }
@@ -595,6 +737,7 @@ pub fn Rows.clean(edit self, cleanup: Cleanup) {
 
 fn Rows.clean_key(edit self, key: Text, cleanup: Cleanup) {
   proved require cleanup.keys.has(key)
+  claim @is_left_by(old self, cleanup)
   claim every view: View {
     if not (old self).takes_from(cleanup, view) {
       @looks_like(old self, view) and not @takes_from(cleanup, view)
@@ -609,6 +752,11 @@ fn Rows.clean_key(edit self, key: Text, cleanup: Cleanup) {
 }
 
 fn remove_versions(edit versions: List<Version>, key: Text, cleanup: Cleanup) {
+  claim every version: Version {
+    versions.has(version)
+      == ((old versions).has(version) and not cleanup.removes(key, version.lifespan))
+  }
+
   claim every snapshot: Snapshot {
     not loses_visible(versions, cleanup, key, snapshot)
       and if not loses_visible(old versions, cleanup, key, snapshot) {

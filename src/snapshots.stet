@@ -127,10 +127,6 @@ pub spec fn View.is_within(self, earlier: View) -> Bool {
 // for their keys, and any that opens later, whose snapshot will be `replayed` or a newer one.
 pub data Feedback { readers: List<View>, replayed: Snapshot }
 
-pub spec fn Feedback.covers(self, view: View) -> Bool {
-  view.snapshot.follows(@replayed) or any reader in @readers { view.is_within(reader) }
-}
-
 pub fn Feedback.needs(self, key: Text, lifespan: Lifespan) -> Bool {
   not @replayed.has_seen_deletion(lifespan) or @readers.any(reader => reader.sees(key, lifespan))
 }

@@ -1,11 +1,13 @@
 // The read-only store. It replays the primary's log, and gives its readers snapshots that it
 // rebuilds from the logged starts and ends of transactions.
+part standby_rules
+
 import ./clock { Millis }
 import ./key_sets { KeyRange, KeySet }
 import ./log { Log, Position, Record, Stage }
 import ./losses { Losses }
 import ./rows { Cleanup, Rows }
-import ./snapshots { Feedback, ReaderId, Snapshot, View }
+import ./snapshots { Feedback, Lifespan, ReaderId, Snapshot, View }
 
 // How long a record that has been received may wait for the readers in its way.
 pub type Allowance = limited(Millis) | unlimited
@@ -50,6 +52,37 @@ pub type Standby {
   claim every pub method except [release, extend] {
     every name, view in old @readers {
       if @readers.get(name) is some(kept) { identical(kept, view) }
+    }
+  }
+
+  // Its rows for the keys that it lacks don't change either, unless that's noted as a loss for
+  // good.
+  claim every pub method {
+    every name, view in old @readers {
+      if @readers.has(name) {
+        @losses.remembers(old @losses, view)
+          and @losses.accounts_for(old @rows, @rows, view.snapshot)
+      }
+    }
+  }
+
+  // No reader can get into the way of a cleanup that they're all clear of, even by extending.
+  claim every pub method {
+    every cleanup: Cleanup {
+      if (old self).is_clear_of(cleanup)
+          and (if old @transactions is some(known) { cleanup.comes_after(known) }) {
+        @is_clear_of(cleanup)
+      }
+    }
+  }
+
+  // Only an extension can take a reader outside a request.
+  claim every pub method except [extend] {
+    every request: Feedback {
+      if (old self).is_covered_by(request)
+          and (if old @transactions is some(known) { known.follows(request.replayed) }) {
+        @is_covered_by(request)
+      }
     }
   }
 
@@ -154,6 +187,21 @@ pub fn Standby.release(edit self, name: Text, range: KeyRange) {
 // Returns false if a cleanup has taken any of the reader's rows in the range.
 pub fn Standby.extend(edit self, name: Text, range: KeyRange) -> Bool {
   require @readers.has(name)
+  claim result == not (old @losses).rules_out((old @readers)[name], range)
+  claim if result { @readers[name].is_extension_of((old @readers)[name], range) }
+  claim every other: Text {
+    (result and other == name) or identical(@readers.get(other), (old @readers).get(other))
+  }
+
+  claim every request: Feedback {
+    if (old self).is_covered_by(request) and (old self).keeps_gains(request, name, range) {
+      @is_covered_by(request)
+    }
+  }
+
+  claim every other: Text {
+    if (old self).is_in_the_way(other) { @is_in_the_way(other) }
+  }
 
   edit view = @readers[name]
   if @losses.has_any_in(view.snapshot, view.gaps_in(range)) { return false }
@@ -162,11 +210,19 @@ pub fn Standby.extend(edit self, name: Text, range: KeyRange) -> Bool {
 }
 
 // From now on no reader can extend into this cleanup's way, though it has yet to be replayed.
-pub fn Standby.give_way_to(edit self, cleanup: Cleanup) { @losses.note(@rows, cleanup, @readers) }
+pub fn Standby.give_way_to(edit self, cleanup: Cleanup) {
+  claim identical(@readers, old @readers)
+  claim every request: Feedback {
+    if (old self).is_covered_by(request) and cleanup.honors(request) { @is_clear_of(cleanup) }
+  }
+
+  @losses.note(@rows, cleanup, @readers)
+}
 
 // Whether the request keeps all the rows that the reader would gain with this range.
 pub fn Standby.can_extend_under(self, request: Feedback, name: Text, range: KeyRange) -> Bool {
   require @readers.has(name)
+  claim result == @keeps_gains(request, name, range)
 
   view = @readers[name]
   view.gaps_in(range).all(gap => @rows.are_kept_by(request, view.snapshot, gap))
@@ -202,8 +258,7 @@ pub fn Standby.feedback(self) -> Feedback? {
 
   // It leaves out no reader that's open, or that opens from now on.
   claim if result is some(feedback) {
-    identical(some(feedback.replayed), @transactions)
-      and every _, view in @readers { feedback.covers(view) }
+    identical(some(feedback.replayed), @transactions) and @is_covered_by(feedback)
   }
 
   Feedback { readers: @readers.values(), replayed: try @transactions }
@@ -351,6 +406,7 @@ pub fn Standby.replay_next(edit self, now: Millis, allowance: Allowance) -> Prog
 
   Received { record, .. } = @inbox.remove(0)
   @apply(record)
+  proof @stays_safe_after_replay(old self)
   :replayed(in_the_way)
 }
 
@@ -361,6 +417,11 @@ fn Standby.apply(edit self, take record: Record) {
 
   claim identical(@readers, old @readers)
   claim every _, view in @readers { @rows.looks_like(old @rows, view) }
+  claim every _, view in @readers {
+    @losses.remembers(old @losses, view) and @losses.accounts_for(old @rows, @rows, view.snapshot)
+  }
+
+  claim if old @transactions is some(known) { @rows.adds_nothing_before(old @rows, known) }
   claim every before: Stage {
     every after: Stage {
       if (old self).agrees_with(before) and (old record).leads(before, after) {
@@ -373,9 +434,8 @@ fn Standby.apply(edit self, take record: Record) {
     @rows.check_settled_at(listed)
   }
 
-  if record is :cleanup(cleanup) { @losses.note(@rows, cleanup, @readers) }
   follow_transactions(edit @transactions, record)
-  record.apply_to(edit @rows)
+  @losses.apply(record, edit @rows, @readers)
   @replayed += 1
   if record.changes_rows() { @unsaved_changes.push(record) }
 }
