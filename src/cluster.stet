@@ -531,7 +531,6 @@ fn Cluster.vacuum(edit self) {
     prove @primary.feedback is some(request)
       and cleanup.honors(request)
       and before.standby.is_covered_by(request)
-    prove @standby.is_clear_of(cleanup)
     prove @primary.log.history.get(@standby.replayed) is some(had)
       and cleanup.comes_after(had.transactions)
     prove @primary.log.history.get(position + 1) is some(stage) and stage.cleanup == cleanup

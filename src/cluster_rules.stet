@@ -65,9 +65,6 @@ pub proof fn Cluster.request_spares_readers(self, name: Text) {
       and stage.request is not none
       and @standby.inbox.first() is some(next)
       and next.record is :cleanup(cleanup) {
-    prove next.record.fits(@primary.log.history, @standby.replayed)
-    prove stage.cleanup == cleanup
-    prove spares_all_readers(stage, @standby, @primary.log.history)
     if stage.cleanup is some(logged) { @standby.is_clear_of_equals(logged, cleanup) }
   }
 }

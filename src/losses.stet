@@ -71,8 +71,6 @@ pub proof fn Losses.accounts_for_cleanup(
 ) {
   require after.is_left_by(before, cleanup) and @covers(before, cleanup, snapshot)
   claim @accounts_for(before, after, snapshot)
-
-  after.changes_only_what_is_lost(before, cleanup, snapshot)
 }
 
 pub proof fn Losses.accounts_for_no_change(self, before: Rows, after: Rows, snapshot: Snapshot) {

@@ -18,7 +18,7 @@ pub data Cleanup {
 }
 
 // Whether it removes this version of one of its keys.
-pub fn Cleanup.removes(self, key: Text, lifespan: Lifespan) -> Bool {
+fn Cleanup.removes(self, key: Text, lifespan: Lifespan) -> Bool {
   @lifespans.has(lifespan) and not (@only is some(listed) and not listed.has((key, lifespan)))
 }
 
@@ -555,17 +555,7 @@ pub fn Rows.removed_by(self, cleanup: Cleanup, among: Set<Lifespan>) -> List<(Te
   }
 
   var found = List<(Text, Lifespan)>()
-  for at, key in cleanup.keys {
-    invariant every other: Text {
-      every lifespan: Lifespan {
-        found.has((other, lifespan))
-          == (among.has(lifespan)
-            and cleanup.keys[..at].has(other)
-            and @has_version(other, lifespan)
-            and cleanup.removes(other, lifespan))
-      }
-    }
-
+  for key in cleanup.keys {
     versions = @versions.get(key) else panic("a cleanup names only keys that have versions")
     spec earlier = found
     for done, version in versions {
@@ -647,40 +637,9 @@ pub spec fn Rows.is_left_by(self, before: Rows, cleanup: Cleanup) -> Bool {
   }
 }
 
-pub proof fn Rows.changes_only_what_is_lost(
-  self,
-  before: Rows,
-  cleanup: Cleanup,
-  snapshot: Snapshot,
-) {
+proof fn Rows.cleaning_adds_nothing(self, before: Rows, cleanup: Cleanup, snapshot: Snapshot) {
   require @is_left_by(before, cleanup)
   claim @adds_nothing_before(before, snapshot)
-  claim every key: Text {
-    every value: Text {
-      (cleanup.keys.has(key) and before.loses_row(cleanup, key, snapshot))
-        or @shows(snapshot, key, value) == before.shows(snapshot, key, value)
-    }
-  }
-
-  prove every key: Text {
-    every value: Text {
-      if @shows(snapshot, key, value) {
-        any version: Version {
-          @holds(key, version) and snapshot.sees(version.lifespan) and version.value == value
-        }
-      }
-    }
-  }
-
-  prove every key: Text {
-    every value: Text {
-      if before.shows(snapshot, key, value) {
-        any version: Version {
-          before.holds(key, version) and snapshot.sees(version.lifespan) and version.value == value
-        }
-      }
-    }
-  }
 }
 
 spec fn Rows.holds(self, key: Text, version: Version) -> Bool {
@@ -690,7 +649,7 @@ spec fn Rows.holds(self, key: Text, version: Version) -> Bool {
 pub fn Rows.clean(edit self, cleanup: Cleanup) {
   claim @is_left_by(old self, cleanup)
   claim every snapshot: Snapshot { @adds_nothing_before(old self, snapshot) } by {
-    @changes_only_what_is_lost(old self, cleanup, snapshot)
+    @cleaning_adds_nothing(old self, cleanup, snapshot)
   }
 
   claim every view: View {

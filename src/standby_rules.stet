@@ -66,16 +66,6 @@ proof fn Standby.stays_safe_after_replay(self, before: Standby) {
     } by {
       @stays_clear(before, known, cleanup, view)
     }
-
-    prove every request: Feedback {
-      every key: Text {
-        every lifespan: Lifespan {
-          if known.follows(request.replayed) and @rows.has_version(key, lifespan) {
-            request.needs(key, lifespan) or before.rows.has_version(key, lifespan)
-          }
-        }
-      }
-    }
   }
 }
 
@@ -85,16 +75,4 @@ proof fn Standby.stays_clear(self, before: Standby, known: Snapshot, cleanup: Cl
   require not before.rows.takes_from(cleanup, view)
     and before.losses.covers(before.rows, cleanup, view.snapshot)
   claim not @rows.takes_from(cleanup, view) and @losses.covers(@rows, cleanup, view.snapshot)
-
-  prove every key: Text {
-    if @rows.loses_row(cleanup, key, view.snapshot) {
-      before.rows.loses_row(cleanup, key, view.snapshot)
-    }
-  } by {
-    prove any lifespan in cleanup.lifespans {
-      @rows.has_version(key, lifespan)
-        and view.snapshot.sees(lifespan)
-        and cleanup.removes(key, lifespan)
-    }
-  }
 }
