@@ -152,7 +152,10 @@ fn Losses.prune(edit self, views: Map<Text, View>) {
     @versions.has(version) == ((old @versions).has(version) and may_be_missed(version.1, views))
   }
 
-  @versions.retain(version => may_be_missed(version.1, views))
+  // A large commit's versions share a lifespan, which is checked against the readers just once.
+  var lifespans = Set.of(@versions.map(version => version.1))
+  lifespans.retain(lifespan => may_be_missed(lifespan, views))
+  @versions.retain(version => lifespans.has(version.1))
   @size_after_pruning = @versions.size
   @by_key.clear()
   @indexed = 0

@@ -125,3 +125,14 @@ done
 for released in this last; do
   extensions 'open report standby only a b\nopen other standby' "$released" extended
 done
+
+# A reader that lacked them loses 300,000 versions and closes. A crowd of newer ones then loses one.
+awk 'BEGIN {
+  for (round = 1; round <= 2; round++) {
+    print "begin w"
+    for (i = 0; i < 300000; i++) print "put w key" i, round
+    print "commit w\n" (round == 1 ? "open report standby only a b" : "vacuum\nclose report")
+  }
+  for (i = 0; i < 50000; i++) print "open r" i, "standby only a b"
+  print "begin w\nput w key0 3\ncommit w\nvacuum\nextend r0 key1"
+}' | expect_quick "a closed reader's losses" 'r0: extended'
