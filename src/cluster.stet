@@ -341,8 +341,12 @@ fn Cluster.abort(edit self, name: Text) {
 }
 
 fn Cluster.open(edit self, name: Text, store: Store, only: List<KeyRange>?) {
-  // One that opens during a pause already sees the deletions that the waiting cleanup follows.
-  claim if succeeds and store is :standby { not @standby.is_in_the_way(name) }
+  // One that opens during a pause sees nothing that the waiting cleanup removes, of any key.
+  claim if succeeds and store is :standby and @standby.readers.get(name) is some(view) {
+    if @standby.inbox.first() is some(next) and next.record is :cleanup(cleanup) {
+      not cleanup.conflicts_with(view.snapshot)
+    }
+  }
 
   @add_session(name, :reader(store))
   @last_reader += 1
