@@ -91,3 +91,74 @@ README.md or NOTES.md names each of these. I tried them, and each could hurt a u
 - **Another primary's files replace the standby's rows.** With a longer, checkpointed log put in
   primary/, the run exited with 0, and the last copy of the old rows was gone. The note says only that
   "the log that it needs is gone". Should the two stores share an id?
+
+## 2027-01-07, at b455b09 (a second look at the same code)
+I found no wrong answer, lost commit or panic. I found three more bugs of speed. Unlike those above,
+each needs only one or two readers, though it takes a long script.
+
+### What I tried
+- A fresh throwaway model, on 1,000 folders of three 700-step runs each, with up to about 600 keys,
+  many not ASCII, and readers with up to 30 ranges. Every line agreed. Half of the folders had their
+  first two runs on the builds from before `only` (59a22f4) and `extend` (095cfe8), which agreed too.
+- 3,402 runs with a real kill, an I/O error or a full disk put in at each open, read, write, sync and
+  rename in turn. They began with a new folder, or a standby that was behind, missing or from an old
+  backup. The next run always had every reported commit, on both stores, and no part of one.
+- A commit of 2.3 GB, and 2.3 GB of versions of one key. Both were saved, and opened again.
+- Closed or full standard streams, odd command lines, a second run after a `kill` and a checkpoint,
+  and 200 short runs on one folder, whose files stayed small.
+- Thousands of `kill` lines (8 to 15 ms each, with one row), and of `delay` lines in a large pause
+  (2 ms each). Those are slow, but I didn't count them as bugs.
+
+### Bugs, worst first
+Each script goes to `tmp/main` with a new folder, and the numbers go on from those above.
+
+**6. Turning feedback on during a pause makes vacuums take minutes.** One export holds up a queue of
+cleanups, and releases its keys one by one while updates and vacuums go on.
+```sh
+awk 'BEGIN { n = 100000; print "begin w"
+  for (i = 0; i < n; i++) print "put w k" i, 0
+  print "commit w\nopen export standby"
+  for (i = 0; i < n; i++) print "begin w\nput w k" i, "1\ncommit w\nvacuum"
+  print "feedback on"
+  for (i = 0; i < n; i++) print "release export k" i, "k" i "!\nbegin w\nput w k" i, "2\ncommit w\nvacuum" }'
+```
+It should take seconds, since there's one reader, and each update adds just one old version. It took
+**179 s**, and 1.8 s without `feedback on`. Twice as many keys cost four times as much.
+
+**7. One idle report slows every other reader's `extend` of a busy key.** The report lacks the keys of
+a large vacuum. Brief readers then come one at a time, and each extends to one row.
+```sh
+awk 'BEGIN { n = 200000; print "begin w\nput w busy 0"
+  for (i = 0; i < n; i++) print "put w k" i, 0
+  print "commit w\nopen report standby only a b\nbegin w"
+  for (i = 0; i < n; i++) print "put w k" i, 1
+  print "commit w\nvacuum"
+  for (i = 0; i < n; i++) {
+    print "open r standby only a b\nextend r busy c\nget r busy\nrelease r busy c"
+    print "begin w\nput w busy", i "\ncommit w\nvacuum\nclose r" } }'
+```
+It should take seconds. Each `extend` adds one row, with no old version that any open reader sees.
+It took **144 s**, and 3.1 s without the `open report` line.
+
+**8. With feedback on, a `release` or an `extend` after a link cut is slow if its reader has many
+ranges.**
+```sh
+awk 'BEGIN { print "feedback on\nopen r standby"
+  for (i = 0; i < 50000; i++) print "disconnect\nrelease r k" i, "k" i "!\nconnect" }'
+```
+It should take under a second. The stores are empty, and README.md says that "a release is quick,
+however many ranges its reader has". It took **61 s**, and 0.1 s without `feedback on`. With
+`only a b` on the reader and `extend` in place of `release`, it took 75 s.
+
+### For the owner to decide
+- **A lost primary leaves the standby's copy unreadable.** With primary/ removed, the run exits with
+  3, since the standby is ahead. NOTES.md's way on is to remove the standby's folder, which is then the
+  last copy of the rows. Should there be a way to read it, or to make it the primary?
+- **"Try again after `connect`" can be false hope.** With feedback on and the link down, a vacuum
+  removed a version that a reader lacked. Its `extend` was told that the link is down, and after
+  `connect`, that a vacuum had removed the rows. README.md's table fits both answers. Which comes first?
+- **A comment after a command is read as part of it.** `scan r # everything` printed `0 rows` for a
+  reader with the rows k and z, and `put w k 5 # five` wrote `5 # five`. Only a whole line is a
+  comment, by NOTES.md, but README.md's example uses one without saying so.
+- **Deleting rows doesn't free the disk.** After 200 MB of rows were deleted and vacuumed, each store's
+  files were still that size, in the next run too. Should a large vacuum bring on a checkpoint?
