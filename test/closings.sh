@@ -1,0 +1,39 @@
+#!/bin/sh
+# Closing a reader should cost about as much as leaving it open, whichever reader it is and whatever
+# it kept. A crowd opens between updates, and then closes with a vacuum after each.
+set -eu
+. "$(dirname "$0")/twins.inc"
+
+closings='
+function update(key) { print "begin w\nput w " key " 1\ncommit w" }
+
+function closer(i) {
+  if (order == "oldest") return i
+  if (order == "newest") return readers - 1 - i
+  if (order == "middle") return readers / 2 + (i % 2 ? -(i + 1) / 2 : i / 2)
+  return i * 7919 % readers
+}
+
+BEGIN {
+  readers = 1500
+  print "feedback on"
+  for (i = 0; i < readers; i++) {
+    if (rows == "busy") for (j = 0; j < 3; j++) update("k" j)
+    print "open r" i, opening
+  }
+
+  if (rows == "busy") for (j = 0; j < 3; j++) update("k" j)
+  print "vacuum"
+  for (i = 0; i < readers; i++) print (suspect ? "close r" closer(i) "\n" : "") "vacuum"
+  print "vacuum"
+}'
+
+for rows in busy; do
+  for opening in primary standby 'primary only k l' 'standby only k l'; do
+    for order in oldest newest middle scattered; do
+      expect_as_quick "$rows rows, $opening, $order first" 'vacuum removed 0 versions (0 bytes)' \
+        -v rows="$rows" -v opening="$opening" -v order="$order" "$closings"
+      if tail -n 2 out | grep -q kept; then echo "closed readers still keep versions"; exit 1; fi
+    done
+  done
+done
