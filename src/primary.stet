@@ -6,7 +6,7 @@ import ./key_sets { KeyRange, KeySet }
 import ./log { Entry, Log, Position, Record, Stage }
 import ./losses { Losses }
 import ./old_versions { Holder, Keeper, OldVersions }
-import ./rows { Cleanup, Rows, Space, Write }
+import ./rows { Cleanup, OldVersion, Rows, Space, Write }
 import ./snapshots { Feedback, Lifespan, ReaderId, Snapshot, TransactionId, View }
 
 // An open transaction. Its writes stay here until it commits, so an abort has nothing to undo.
@@ -299,17 +299,19 @@ pub fn Primary.vacuum(edit self, now: Millis) -> VacuumReport {
   claim every _, view in @views { @rows.looks_like(old @rows, view) }
   claim @log.end() <= (old @log).end() + 1
 
-  var removed = Space {}, keys = Set<Text>()
+  var removed = Space {}, unneeded = List<OldVersion>()
   for version in take @old_versions.take_unkept(@keepers()) {
+    invariant every found in unneeded { not @needs(found.key, found.lifespan) }
+
     if @keeper_of(version.key, version.lifespan) is some(keeper) {
       @old_versions.keep(version, keeper)
     } else {
       removed.add(version.space())
-      keys.add(version.key)
+      unneeded.push(version)
     }
   }
 
-  cleanup = @plan_vacuum(keys)
+  cleanup = @plan_vacuum(unneeded)
   if not cleanup.keys.is_empty() { @apply(:cleanup(cleanup), now) }
 
   VacuumReport {
@@ -319,8 +321,16 @@ pub fn Primary.vacuum(edit self, now: Millis) -> VacuumReport {
   }
 }
 
-// `old_versions` only says which keys to look at, so no mistake there can cost a reader its rows.
-fn Primary.plan_vacuum(self, keys: Set<Text>) -> Cleanup {
+// Whether a session sees the version, or the standby has asked for it.
+spec fn Primary.needs(self, key: Text, lifespan: Lifespan) -> Bool {
+  @views.any((_, view) => view.sees(key, lifespan))
+    or (@feedback is some(request) and request.needs(key, lifespan))
+}
+
+// `old_versions` only says which versions to look at, so no mistake there can cost a reader its
+// rows.
+fn Primary.plan_vacuum(self, take unneeded: List<OldVersion>) -> Cleanup {
+  proved require every version in unneeded { not @needs(version.key, version.lifespan) }
   claim every _, view in @views { result.spares(view) }
 
   claim @rows.has_all_named_by(result) and result.comes_after(@transactions)
@@ -328,14 +338,12 @@ fn Primary.plan_vacuum(self, keys: Set<Text>) -> Cleanup {
 
   goes_by_key = @views.any((_, view) => view.keys is not none)
     or (@feedback is some(request) and request.readers.any(view => view.keys is not none))
-  @rows.plan_cleanup(keys, goes_by_key, (key, lifespan) => @keeper_of(key, lifespan) is none)
+  @rows.plan_cleanup(unneeded, goes_by_key)
 }
 
 // The primary's own sessions come first, since what they keep isn't extra space.
 fn Primary.keeper_of(self, key: Text, lifespan: Lifespan) -> Keeper? {
-  claim (result is none)
-    == (not @views.any((_, view) => view.sees(key, lifespan))
-      and not (@feedback is some(request) and request.needs(key, lifespan)))
+  claim (result is not none) == @needs(key, lifespan)
 
   for _, view in @views {
     if view.sees(key, lifespan) { return :session(Holder.of(view)) }

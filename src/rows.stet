@@ -71,6 +71,7 @@ pub fn Space.subtract(edit self, less: Space) {
 
 // What a vacuum has to know of a version that has been replaced or deleted.
 pub data OldVersion { key: Text, lifespan: Lifespan, value_size: Size }
+  where lifespan.deleted_by is not none
 
 pub fn OldVersion.space(self) -> Space { Space { versions: 1, bytes: @key.size + @value_size } }
 
@@ -445,46 +446,53 @@ pub fn Rows.replaced_by(self, id: TransactionId, key: Text) -> OldVersion? {
   OldVersion { key, lifespan, value_size: latest.value.size }
 }
 
-// Offers `should_remove` each version of these keys that has been replaced or deleted. Unless
-// `goes_by_key`, its answer has to depend on the lifespan alone.
-pub fn Rows.plan_cleanup(
-  self,
-  keys: Set<Text>,
-  goes_by_key: Bool,
-  should_remove: fn(Text, Lifespan) -> Bool,
-) -> Cleanup {
+// A version is deleted by a transaction that saw it, so a key's versions are deleted by ascending
+// ids. That makes this quick for a busy key, though its answer doesn't rely on it.
+fn has_lifespan(versions: [Version], lifespan: Lifespan) -> Bool {
+  claim result == any version in versions { version.lifespan == lifespan }
+
+  start = versions.partition_point(version => version.lifespan.ends_before(lifespan))
+  versions[start..].any(version => version.lifespan == lifespan)
+    or versions[..start].any(version => version.lifespan == lifespan)
+}
+
+// Returns the cleanup that removes these versions. Unless `goes_by_key`, it also removes any other
+// version of one of their keys that has one of their lifespans.
+pub fn Rows.plan_cleanup(self, unneeded: [OldVersion], goes_by_key: Bool) -> Cleanup {
   claim @has_all_named_by(result) and (result.only is not none) == goes_by_key
   claim every lifespan in result.lifespans {
-    lifespan.deleted_by is not none and any key in result.keys { should_remove(key, lifespan) }
+    any version in unneeded {
+      version.lifespan == lifespan and result.keys.has(version.key)
+    }
   }
 
   claim if result.only is some(listed) {
-    every version in listed { should_remove(version.0, version.1) }
+    every (key, lifespan) in listed {
+      any version in unneeded { version.key == key and version.lifespan == lifespan }
+    }
   }
 
-  var cleanup = Cleanup { only: if goes_by_key { Set() } else { none } }
-  for key in keys {
-    versions = @versions.get(key) else panic("a key with old versions has versions")
-    var is_chosen = false
-    for version in versions {
-      invariant every lifespan in cleanup.lifespans {
-        (is_chosen and @has_version(key, lifespan) and cleanup.removes(key, lifespan))
-          or any chosen in cleanup.keys {
-            @has_version(chosen, lifespan) and cleanup.removes(chosen, lifespan)
-          }
-      }
-
-      if version.is_old() and should_remove(key, version.lifespan) {
-        cleanup.lifespans.add(version.lifespan)
-        if edit cleanup.only is some(listed) { listed.add((key, version.lifespan)) }
-        is_chosen = true
+  var keys = Set<Text>(), lifespans = Set<Lifespan>(), listed = Set<(Text, Lifespan)>()
+  for version in unneeded {
+    invariant every lifespan in lifespans {
+      any done in unneeded {
+        done.lifespan == lifespan
+          and keys.has(done.key)
+          and @has_version(done.key, lifespan)
+          and if goes_by_key { listed.has((done.key, lifespan)) }
       }
     }
 
-    if is_chosen { cleanup.keys.push(key) }
+    if not (@versions.get(version.key) is some(held) and has_lifespan(held, version.lifespan)) {
+      panic("an old version is held until a cleanup removes it")
+    }
+
+    keys.add(version.key)
+    lifespans.add(version.lifespan)
+    if goes_by_key { listed.add((version.key, version.lifespan)) }
   }
 
-  cleanup
+  Cleanup { keys: keys.keys(), lifespans, only: if goes_by_key { listed } else { none } }
 }
 
 spec fn loses_visible(

@@ -9,9 +9,7 @@ fn sample() -> Rows {
   rows
 }
 
-fn Rows.full_cleanup(self) -> Cleanup {
-  @plan_cleanup(Set.of(@versions.keys()), goes_by_key: false, (_, _) => true)
-}
+fn Rows.full_cleanup(self) -> Cleanup { @plan_cleanup(@old_versions(), goes_by_key: false) }
 
 test "each snapshot reads the versions of its own time" {
   rows = sample()
@@ -54,14 +52,8 @@ test "a cleanup can spare a version that shares its key with one that goes, and 
     rows.commit(id, ["a", "b"].map(key => Write { key, value: "{id}" }))
   }
 
-  keys = Set.of(rows.versions.keys())
-  rows.clean(
-    rows.plan_cleanup(
-      keys,
-      goes_by_key: true,
-      (key, lifespan) => key == "a" or lifespan.created_by == 1,
-    )
-  )
+  unneeded = rows.old_versions().filter(it => it.key == "a" or it.lifespan.created_by == 1)
+  rows.clean(rows.plan_cleanup(unneeded, goes_by_key: true))
   expect rows.scan(KeyRange {}, after(1)) == [("b", "0")]
   expect rows.scan(KeyRange {}, after(2)).is_empty()
 }

@@ -45,6 +45,11 @@ pub fn Snapshot.end_transaction(edit self, ended: TransactionId) {
 // The transaction that wrote a row version, and the one that replaced or deleted it.
 pub data Lifespan { created_by: TransactionId, deleted_by: TransactionId? = none }
 
+// Whether it was deleted by a lower id than the other, which may still stand.
+pub fn Lifespan.ends_before(self, other: Lifespan) -> Bool {
+  @deleted_by is some(id) and not (other.deleted_by is some(later) and later <= id)
+}
+
 pub fn Snapshot.sees(self, lifespan: Lifespan) -> Bool {
   @has_ended(lifespan.created_by) and not @has_seen_deletion(lifespan)
 }
