@@ -11,3 +11,14 @@ expect_as_quick "readers of one busy key" 'removed 1 version (5 bytes), kept 1 v
   print "begin w\nput w k x\ncommit w\nvacuum"
   for (i = 0; i < n; i++) print (suspect ? "close r" i "\n" : "") "vacuum"
 }'
+
+expect_as_quick "readers that come and go" 'vacuum removed 1 version' -v n=$((120 * percent)) 'BEGIN {
+  print "feedback on\nbegin w"
+  for (i = 0; i < n; i++) print "put w k" i, 0
+  print "commit w"
+  for (i = 0; i < n; i++) {
+    print "open r" i " standby\nbegin w\nput w k" i, "1\ncommit w"
+    if (suspect && i >= n / 3) print "close r" (i - n / 3)
+    print "vacuum"
+  }
+}'
