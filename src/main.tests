@@ -1028,6 +1028,33 @@ test "a version stops being extra space once a reader on the primary extends to 
     """))
 }
 
+test "so does one that a reader on the standby has just released, though another there sees it"
+    with scenarios {
+  with_tool(() => play("""
+    feedback on
+    begin w
+    put w k 1
+    commit w
+    [0s] w: committed
+    open first standby
+    release first a b
+    open second standby
+    open own primary only a b
+    begin w
+    put w k 2
+    commit w
+    [0s] w: committed
+    vacuum
+    [0s] primary: vacuum removed 0 versions (0 bytes), kept 1 version (2 bytes) for the standby
+    release first k
+    disconnect
+    extend own k
+    [0s] own: extended
+    vacuum
+    [0s] primary: vacuum removed 0 versions (0 bytes), kept 1 version (2 bytes) for its own sessions
+    """))
+}
+
 test "no reader extends into a queued cleanup that was logged under a request" with scenarios {
   (feedback, answer, ending) = each(
     ("on", rows_removed, "get r c\n[0s] r: can't read outside its keys"),

@@ -19,25 +19,39 @@ pub type Keeper =
   | standby_reader(Holder)
   | standby_replay(Int)  // How far the standby has got, which is where its next reader would open.
 
+// Who kept a version until now.
+pub type Origin = nobody | session | standby
+
+fn Keeper.origin(self) -> Origin {
+  if self is :session(_) { :session } else { :standby }
+}
+
 type Kept {
   versions: List<OldVersion> = [],
   by_key: SortedMap<Text, List<OldVersion>> = SortedMap.new(),  // `move_range` puts them here.
   space: Space = Space {},
 }
 
-pub type OldVersions { unfiled: List<OldVersion>, kept: Map<Keeper, Kept> = Map() }
+pub type Unfiled = Map<Origin, List<OldVersion>>
 
-pub fn OldVersions.new(take unfiled: List<OldVersion>) -> OldVersions { OldVersions { unfiled } }
+pub type OldVersions { unfiled: Unfiled, kept: Map<Keeper, Kept> = Map() }
 
-pub fn OldVersions.add(edit self, take version: OldVersion) { @unfiled.push(version) }
+pub fn OldVersions.new(take versions: List<OldVersion>) -> OldVersions {
+  OldVersions { unfiled: Map.of_pairs([(Origin.nobody, versions)]) }
+}
+
+pub fn OldVersions.add(edit self, take version: OldVersion) {
+  @unfiled.get_or_insert(:nobody, []).push(version)
+}
 
 // Removes and returns those that are new, or whose keeper isn't one of these any more.
-pub fn OldVersions.take_unkept(edit self, keepers: Set<Keeper>) -> List<OldVersion> {
-  var unkept = replace(edit @unfiled, [])
+pub fn OldVersions.take_unkept(edit self, keepers: Set<Keeper>) -> Unfiled {
+  var unkept = replace(edit @unfiled, Map())
   for keeper in @kept.keys() {
     if not keepers.has(keeper) and @kept.swap_remove(keeper) is some(freed) {
-      unkept.append(freed.versions)
-      for (_, versions) in freed.by_key.pairs() { unkept.extend(versions) }
+      edit into = unkept.get_or_insert(keeper.origin(), [])
+      into.append(freed.versions)
+      for (_, versions) in freed.by_key.pairs() { into.extend(versions) }
     }
   }
 
@@ -52,14 +66,18 @@ pub fn OldVersions.keep(edit self, take version: OldVersion, keeper: Keeper) {
 
 // A reader has given up these keys, so the next vacuum has to look again at what it kept of them.
 pub fn OldVersions.release(edit self, reader: Keeper, range: KeyRange) {
-  if edit @kept.get(reader) is some(kept) { kept.move_range(range, edit @unfiled) }
+  edit kept = @kept.get(reader) else return
+  kept.move_range(range, edit @unfiled.get_or_insert(reader.origin(), []))
 }
 
 // A reader on the primary has taken on these keys, so what's kept of them for the standby may no
 // longer be extra space.
 pub fn OldVersions.extend(edit self, range: KeyRange) {
+  released = @unfiled.swap_remove(:standby) else []
+  edit into = @unfiled.get_or_insert(:nobody, [])
+  into.append(released)
   for keeper, edit kept in @kept {
-    if keeper is not :session(_) { kept.move_range(range, edit @unfiled) }
+    if keeper is not :session(_) { kept.move_range(range, edit into) }
   }
 }
 

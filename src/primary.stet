@@ -1,11 +1,13 @@
 // The store that takes writes. It runs transactions under snapshot isolation, and logs them.
 import error
+import random { Rng }
 import sorted { SortedMap }
 import ./clock { Millis }
 import ./key_sets { KeyRange, KeySet }
 import ./log { Entry, Log, Position, Record, Stage }
 import ./losses { Losses }
-import ./old_versions { Holder, Keeper, OldVersions }
+import ./old_versions { Holder, Keeper, OldVersions, Origin }
+import ./reader_search { ReaderSearch }
 import ./rows { Cleanup, OldVersion, Rows, Space, Write }
 import ./snapshots { Feedback, Lifespan, ReaderId, Snapshot, TransactionId, View }
 
@@ -45,6 +47,7 @@ pub type Primary {
   pub readonly log: Log,
   pub readonly transactions: Snapshot,
   old_versions: OldVersions,
+  rng: Rng = random.new(0),  // It picks keepers, which affects only how long a vacuum takes.
   losses: Losses = Losses.new(),
   pub readonly views: Map<Text, View> = Map(),  // Every writer and reader has one.
   writers: Map<Text, Writer> = Map(),
@@ -299,18 +302,13 @@ pub fn Primary.vacuum(edit self, now: Millis) -> VacuumReport {
   claim every _, view in @views { @rows.looks_like(old @rows, view) }
   claim @log.end() <= (old @log).end() + 1
 
-  var removed = Space {}, unneeded = List<OldVersion>()
-  for version in take @old_versions.take_unkept(@keepers()) {
-    invariant every found in unneeded { not @needs(found.key, found.lifespan) }
-
-    if @keeper_of(version.key, version.lifespan) is some(keeper) {
-      @old_versions.keep(version, keeper)
-    } else {
-      removed.add(version.space())
-      unneeded.push(version)
-    }
+  var unneeded = List<OldVersion>()
+  for (origin, versions) in take @old_versions.take_unkept(@keepers()).into_list() {
+    unneeded.append(@file(versions, origin))
   }
 
+  var removed = Space {}
+  for version in unneeded { removed.add(version.space()) }
   cleanup = @plan_vacuum(unneeded)
   if not cleanup.keys.is_empty() { @apply(:cleanup(cleanup), now) }
 
@@ -341,20 +339,51 @@ fn Primary.plan_vacuum(self, take unneeded: List<OldVersion>) -> Cleanup {
   @rows.plan_cleanup(unneeded, goes_by_key)
 }
 
-// The primary's own sessions come first, since what they keep isn't extra space.
-fn Primary.keeper_of(self, key: Text, lifespan: Lifespan) -> Keeper? {
-  claim (result is not none) == @needs(key, lifespan)
+// Files each version under something that needs it, and returns those that nothing needs.
+fn Primary.file(edit self, take versions: List<OldVersion>, origin: Origin) -> List<OldVersion> {
+  claim every version in result { not @needs(version.key, version.lifespan) }
 
-  for _, view in @views {
-    if view.sees(key, lifespan) { return :session(Holder.of(view)) }
+  // If the next keeper were chosen by any rule, readers that closed in that order would each hand
+  // on all of the versions. At random, a version moves only a few times, whatever the order.
+  var sessions = ReaderSearch.new(), readers = ReaderSearch.new()
+  if origin is not :nobody {
+    sessions.draw(@views.size, edit @rng)
+    if @feedback is some(request) { readers.draw(request.readers.size, edit @rng) }
   }
+
+  var unneeded = List<OldVersion>()
+  for version in take versions {
+    // The primary's own sessions come first, since what they keep isn't extra space. But if the
+    // standby kept this one, they've been tried already.
+    found = if origin is :standby {
+      @standby_keeper(version, edit readers) else @session_keeper(version, edit sessions)
+    } else {
+      @session_keeper(version, edit sessions) else @standby_keeper(version, edit readers)
+    }
+
+    if found is some(keeper) { @old_versions.keep(version, keeper) } else { unneeded.push(version) }
+  }
+
+  unneeded
+}
+
+fn Primary.session_keeper(self, version: OldVersion, edit search: ReaderSearch) -> Keeper? {
+  claim (result is not none) == @views.any((_, view) => view.sees(version.key, version.lifespan))
+
+  at = try search.find(@views.size, at => @views.value_at(at).sees(version.key, version.lifespan))
+  :session(Holder.of(@views.value_at(at)))
+}
+
+fn Primary.standby_keeper(self, version: OldVersion, edit search: ReaderSearch) -> Keeper? {
+  claim (result is not none)
+    == (@feedback is some(request) and request.needs(version.key, version.lifespan))
 
   feedback = try @feedback
-  for reader in feedback.readers {
-    if reader.sees(key, lifespan) { return :standby_reader(Holder.of(reader)) }
+  if feedback.find_reader(version.key, version.lifespan, edit search) is some(reader) {
+    return :standby_reader(Holder.of(reader))
   }
 
-  if feedback.replayed.has_seen_deletion(lifespan) { return none }
+  if feedback.replayed.has_seen_deletion(version.lifespan) { return none }
   :standby_replay(feedback.replayed.ended_count())
 }
 
