@@ -22,3 +22,13 @@ expect_as_quick "readers that come and go" 'vacuum removed 1 version' -v n=$((12
     print "vacuum"
   }
 }'
+
+expect_as_quick "feedback turned on during a pause" 'export: 0 rows' -v n=$((1000 * percent)) 'BEGIN {
+  print "begin w"
+  for (i = 0; i < n; i++) print "put w k" i, 0
+  print "commit w\nopen export standby"
+  for (i = 0; i < n; i++) print "begin w\nput w k" i, "1\ncommit w\nvacuum"
+  if (suspect) print "feedback on"
+  for (i = 0; i < n; i++) print "release export k" i, "k" i "!\nbegin w\nput w k" i, "2\ncommit w\nvacuum"
+  print "scan export"
+}'
