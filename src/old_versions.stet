@@ -3,7 +3,7 @@
 import sorted { SortedMap }
 import ./key_sets { KeyRange, first_key_in }
 import ./rows { OldVersion, Space }
-import ./snapshots { ReaderId, View }
+import ./snapshots { ReaderId, Snapshot, TransactionId, View }
 
 // Sessions that have every key need the same versions if their snapshots have the same
 // `ended_count`, so they go by that. A reader that lacks some goes by its id.
@@ -17,7 +17,32 @@ pub fn Holder.of(view: View) -> Holder {
 pub type Keeper =
   | session(Holder)  // A reader or a writer on the primary.
   | standby_reader(Holder)
-  | standby_replay(Int)  // How far the standby has got, which is where its next reader would open.
+  | standby_replay(Milestone)  // Its next reader would open before that.
+
+// A transaction's start or end that the standby has yet to replay.
+pub type Milestone = start(TransactionId) | end(TransactionId)
+
+// Returns one that comes no later than the deleter's end. It's at the roundest id that will do, so
+// that versions share a few milestones, and each is looked at only a few times on the way there.
+pub fn Milestone.toward(deleter: TransactionId, replayed: Snapshot) -> Milestone {
+  require not replayed.has_ended(deleter)
+  claim not result.is_passed_by(replayed)
+  claim every later: Snapshot {
+    if later.has_ended(deleter) { result.is_passed_by(later) }
+  }
+
+  if deleter < replayed.next_id { return :end(deleter) }
+  var id = deleter
+  while id > 0 and (id & (id - 1)) >= replayed.next_id { id &= id - 1 }
+  :start(id)
+}
+
+pub fn Milestone.is_passed_by(self, replayed: Snapshot) -> Bool {
+  match self {
+    :start(id) => id < replayed.next_id
+    :end(id) => replayed.has_ended(id)
+  }
+}
 
 // Who kept a version until now.
 pub type Origin = nobody | session | standby
@@ -44,11 +69,17 @@ pub fn OldVersions.add(edit self, take version: OldVersion) {
   @unfiled.get_or_insert(:nobody, []).push(version)
 }
 
-// Removes and returns those that are new, or whose keeper isn't one of these any more.
-pub fn OldVersions.take_unkept(edit self, keepers: Set<Keeper>) -> Unfiled {
+// Removes and returns those that are new, or whose keeper has gone.
+pub fn OldVersions.take_unkept(edit self, readers: Set<Keeper>, replayed: Snapshot?) -> Unfiled {
   var unkept = replace(edit @unfiled, Map())
   for keeper in @kept.keys() {
-    if not keepers.has(keeper) and @kept.swap_remove(keeper) is some(freed) {
+    stands = if keeper is :standby_replay(milestone) {
+      replayed is some(snapshot) and not milestone.is_passed_by(snapshot)
+    } else {
+      readers.has(keeper)
+    }
+
+    if not stands and @kept.swap_remove(keeper) is some(freed) {
       edit into = unkept.get_or_insert(keeper.origin(), [])
       into.append(freed.versions)
       for (_, versions) in freed.by_key.pairs() { into.extend(versions) }

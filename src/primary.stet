@@ -6,7 +6,7 @@ import ./clock { Millis }
 import ./key_sets { KeyRange, KeySet }
 import ./log { Entry, Log, Position, Record, Stage }
 import ./losses { Losses }
-import ./old_versions { Holder, Keeper, OldVersions, Origin }
+import ./old_versions { Holder, Keeper, Milestone, OldVersions, Origin }
 import ./reader_search { ReaderSearch }
 import ./rows { Cleanup, OldVersion, Rows, Space, Write }
 import ./snapshots { Feedback, Lifespan, ReaderId, Snapshot, TransactionId, View }
@@ -303,9 +303,8 @@ pub fn Primary.vacuum(edit self, now: Millis) -> VacuumReport {
   claim @log.end() <= (old @log).end() + 1
 
   var unneeded = List<OldVersion>()
-  for (origin, versions) in take @old_versions.take_unkept(@keepers()).into_list() {
-    unneeded.append(@file(versions, origin))
-  }
+  unkept = @old_versions.take_unkept(@holders(), @feedback?.replayed)
+  for (origin, versions) in take unkept.into_list() { unneeded.append(@file(versions, origin)) }
 
   var removed = Space {}
   for version in unneeded { removed.add(version.space()) }
@@ -379,20 +378,19 @@ fn Primary.standby_keeper(self, version: OldVersion, edit search: ReaderSearch) 
     == (@feedback is some(request) and request.needs(version.key, version.lifespan))
 
   feedback = try @feedback
-  if feedback.find_reader(version.key, version.lifespan, edit search) is some(reader) {
-    return :standby_reader(Holder.of(reader))
+  if version.lifespan.deleted_by is some(deleter) and not feedback.replayed.has_ended(deleter) {
+    return :standby_replay(Milestone.toward(deleter, feedback.replayed))
   }
 
-  if feedback.replayed.has_seen_deletion(version.lifespan) { return none }
-  :standby_replay(feedback.replayed.ended_count())
+  :standby_reader(Holder.of(try feedback.find_reader(version.key, version.lifespan, edit search)))
 }
 
-fn Primary.keepers(self) -> Set<Keeper> {
+// The sessions and the standby's readers.
+fn Primary.holders(self) -> Set<Keeper> {
   var keepers = Set<Keeper>()
   for _, view in @views { keepers.add(:session(Holder.of(view))) }
   if @feedback is some(feedback) {
     for reader in feedback.readers { keepers.add(:standby_reader(Holder.of(reader))) }
-    keepers.add(:standby_replay(feedback.replayed.ended_count()))
   }
 
   keepers
