@@ -32,3 +32,15 @@ expect_as_quick "feedback turned on during a pause" 'export: 0 rows' -v n=$((100
   for (i = 0; i < n; i++) print "release export k" i, "k" i "!\nbegin w\nput w k" i, "2\ncommit w\nvacuum"
   print "scan export"
 }'
+
+expect_as_quick "one idle report" "r: busy = $((2000 * percent - 2))" -v n=$((2000 * percent)) 'BEGIN {
+  print "begin w\nput w busy 0"
+  for (i = 0; i < n; i++) print "put w k" i, 0
+  print "commit w\n" (suspect ? "open report standby only a b\n" : "") "begin w"
+  for (i = 0; i < n; i++) print "put w k" i, 1
+  print "commit w\nvacuum"
+  for (i = 0; i < n; i++) {
+    print "open r standby only a b\nextend r busy c\nget r busy\nrelease r busy c"
+    print "begin w\nput w busy", i "\ncommit w\nvacuum\nclose r"
+  }
+}'
