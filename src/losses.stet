@@ -5,60 +5,97 @@ import sorted { SortedMap }
 import ./key_sets { KeyRange }
 import ./log { Record }
 import ./rows { Cleanup, Rows }
-import ./snapshots { Lifespan, Snapshot, View }
+import ./snapshots { Lifespan, ReaderId, Snapshot, View }
+
+// Ids are given out in order, and a reader can't lose what had gone before it opened.
+data Loss { lifespan: Lifespan, newest_reader: ReaderId }
+
+fn Loss.is_of(self, snapshot: Snapshot, reader: ReaderId) -> Bool {
+  reader <= @newest_reader and snapshot.sees(@lifespan)
+}
 
 // One list serves all of a store's readers.
 pub type Losses {
-  versions: List<(Text, Lifespan)> = [],
+  versions: List<(Text, Loss)> = [],
   size_after_pruning: Size = 0,
 
-  // The first `indexed` of those. Only a search adds to this, since most scripts make none.
-  by_key: SortedMap<Text, List<Lifespan>> = SortedMap.new(),
-  indexed: Size = 0,
+  // Those from `index_start` up to `index_end`. A search adds just the ones that it needs, since
+  // most scripts make none, and an idle reader's may never be needed.
+  by_key: SortedMap<Text, List<Loss>> = SortedMap.new(),
+  index_start: Size = 0,
+  index_end: Size = 0,
 }
-  claim @by_key.is_valid() and @indexed <= @versions.size
+  claim are_in_order(@versions)
+  claim @by_key.is_valid() and @index_start <= @index_end <= @versions.size
   claim every key: Text {
-    every lifespan: Lifespan {
-      (@by_key.get(key) is some(lifespans) and lifespans.has(lifespan))
-        == @versions[..@indexed].has((key, lifespan))
+    every loss: Loss {
+      is_filed(@by_key, key, loss) == @versions[@index_start..@index_end].has((key, loss))
     }
   }
 
-// Whether the snapshot has lost its version of this key.
-pub spec fn Losses.has(self, snapshot: Snapshot, key: Text) -> Bool {
-  any lifespan: Lifespan { @versions.has((key, lifespan)) and snapshot.sees(lifespan) }
+// So all that a reader has lost is at the list's end, after what only older readers have.
+spec fn are_in_order(versions: [(Text, Loss)]) -> Bool {
+  every later in 0..versions.size {
+    every earlier in 0..later {
+      versions[earlier].1.newest_reader <= versions[later].1.newest_reader
+    }
+  }
+}
+
+spec fn is_filed(by_key: SortedMap<Text, List<Loss>>, key: Text, loss: Loss) -> Bool {
+  by_key.get(key) is some(losses) and losses.has(loss)
+}
+
+// Whether the reader has lost its snapshot's version of this key.
+pub spec fn Losses.has(self, snapshot: Snapshot, reader: ReaderId, key: Text) -> Bool {
+  any loss: Loss { @versions.has((key, loss)) and loss.is_of(snapshot, reader) }
 }
 
 // Whether a view that lacks some keys still has all the losses that it had.
 pub spec fn Losses.remembers(self, before: Losses, view: View) -> Bool {
   opaque
   every key: Text {
-    if view.keys is not none and before.has(view.snapshot, key) { @has(view.snapshot, key) }
+    if view.keys is not none and before.has(view.snapshot, view.id, key) {
+      @has(view.snapshot, view.id, key)
+    }
   }
 }
 
 // Whether it has each key whose row differs for this snapshot, whatever keys its reader has.
-pub spec fn Losses.accounts_for(self, before: Rows, after: Rows, snapshot: Snapshot) -> Bool {
+pub spec fn Losses.accounts_for(
+  self,
+  before: Rows,
+  after: Rows,
+  snapshot: Snapshot,
+  reader: ReaderId,
+) -> Bool {
   opaque
   every key: Text {
     every value: Text {
-      @has(snapshot, key) or after.shows(snapshot, key, value) == before.shows(snapshot, key, value)
+      @has(snapshot, reader, key)
+        or after.shows(snapshot, key, value) == before.shows(snapshot, key, value)
     }
   }
 }
 
 // Whether it has each key whose row the cleanup takes from this snapshot.
-pub spec fn Losses.covers(self, rows: Rows, cleanup: Cleanup, snapshot: Snapshot) -> Bool {
+pub spec fn Losses.covers(
+  self,
+  rows: Rows,
+  cleanup: Cleanup,
+  snapshot: Snapshot,
+  reader: ReaderId,
+) -> Bool {
   opaque
   every key in cleanup.keys {
-    if rows.loses_row(cleanup, key, snapshot) { @has(snapshot, key) }
+    if rows.loses_row(cleanup, key, snapshot) { @has(snapshot, reader, key) }
   }
 }
 
 // Whether the view has lost the row of a key that it would gain with this range.
 pub spec fn Losses.rules_out(self, view: View, range: KeyRange) -> Bool {
   any key: Text {
-    range.has(key) and not view.has(key) and @has(view.snapshot, key)
+    range.has(key) and not view.has(key) and @has(view.snapshot, view.id, key)
   }
 }
 
@@ -68,14 +105,21 @@ pub proof fn Losses.accounts_for_cleanup(
   after: Rows,
   cleanup: Cleanup,
   snapshot: Snapshot,
+  reader: ReaderId,
 ) {
-  require after.is_left_by(before, cleanup) and @covers(before, cleanup, snapshot)
-  claim @accounts_for(before, after, snapshot)
+  require after.is_left_by(before, cleanup) and @covers(before, cleanup, snapshot, reader)
+  claim @accounts_for(before, after, snapshot, reader)
 }
 
-pub proof fn Losses.accounts_for_no_change(self, before: Rows, after: Rows, snapshot: Snapshot) {
+pub proof fn Losses.accounts_for_no_change(
+  self,
+  before: Rows,
+  after: Rows,
+  snapshot: Snapshot,
+  reader: ReaderId,
+) {
   require after.looks_like(before, View { snapshot })
-  claim @accounts_for(before, after, snapshot)
+  claim @accounts_for(before, after, snapshot, reader)
 }
 
 pub fn Losses.new() -> Losses { Losses {} }
@@ -94,7 +138,7 @@ pub fn Losses.apply(edit self, record: Record, edit rows: Rows, views: Map<Text,
       :commit(id, _) => not view.snapshot.has_ended(id)
       else => true
     } {
-      @accounts_for(old rows, rows, view.snapshot)
+      @accounts_for(old rows, rows, view.snapshot, view.id)
     }
   }
 
@@ -103,20 +147,20 @@ pub fn Losses.apply(edit self, record: Record, edit rows: Rows, views: Map<Text,
 
   prove every _, view in views {
     if record is :cleanup(cleanup) and not (old rows).takes_from(cleanup, view) {
-      @accounts_for(old rows, rows, view.snapshot)
+      @accounts_for(old rows, rows, view.snapshot, view.id)
     }
   } by {
     if record is :cleanup(removal) {
-      @accounts_for_cleanup(old rows, rows, removal, view.snapshot)
+      @accounts_for_cleanup(old rows, rows, removal, view.snapshot, view.id)
     }
   }
 
   prove every _, view in views {
     if record is :commit(id, _) and not view.snapshot.has_ended(id) {
-      @accounts_for(old rows, rows, view.snapshot)
+      @accounts_for(old rows, rows, view.snapshot, view.id)
     }
   } by {
-    @accounts_for_no_change(old rows, rows, view.snapshot)
+    @accounts_for_no_change(old rows, rows, view.snapshot, view.id)
   }
 }
 
@@ -125,8 +169,8 @@ pub fn Losses.note(edit self, rows: Rows, cleanup: Cleanup, views: Map<Text, Vie
   claim every _, view in views {
     every key: Text {
       if view.keys is not none {
-        @has(view.snapshot, key)
-          == ((old self).has(view.snapshot, key)
+        @has(view.snapshot, view.id, key)
+          == ((old self).has(view.snapshot, view.id, key)
             or (cleanup.keys.has(key) and rows.loses_row(cleanup, key, view.snapshot)))
       }
     }
@@ -134,7 +178,7 @@ pub fn Losses.note(edit self, rows: Rows, cleanup: Cleanup, views: Map<Text, Vie
 
   claim every _, view in views {
     @remembers(old self, view)
-      and (rows.takes_from(cleanup, view) or @covers(rows, cleanup, view.snapshot))
+      and (rows.takes_from(cleanup, view) or @covers(rows, cleanup, view.snapshot, view.id))
   }
 
   if views.all((_, view) => view.keys is none) { return }
@@ -143,69 +187,120 @@ pub fn Losses.note(edit self, rows: Rows, cleanup: Cleanup, views: Map<Text, Vie
 
   // Waiting for the list to double spreads the cost of this over its entries.
   if @versions.size > 2 * @size_after_pruning { @prune(views) }
-  @versions.append(rows.removed_by(cleanup, among: missed))
+  @add(rows.removed_by(cleanup, among: missed), views)
+}
+
+fn Losses.add(edit self, take removed: List<(Text, Lifespan)>, views: Map<Text, View>) {
+  claim every _, view in views {
+    every key: Text {
+      @has(view.snapshot, view.id, key)
+        == ((old self).has(view.snapshot, view.id, key) or any lifespan: Lifespan {
+          (old removed).has((key, lifespan)) and view.snapshot.sees(lifespan)
+        })
+    }
+  }
+
+  var newest_reader: ReaderId = @versions.last().map(last => last.1.newest_reader) else 0
+  for _, view in views { newest_reader = max(newest_reader, view.id) }
+  @versions.append(removed.map(((key, lifespan)) => (key, Loss { lifespan, newest_reader })))
 }
 
 // Forgets what only mattered to readers that have gone.
 fn Losses.prune(edit self, views: Map<Text, View>) {
-  claim every version: (Text, Lifespan) {
-    @versions.has(version) == ((old @versions).has(version) and may_be_missed(version.1, views))
+  claim every version: (Text, Loss) {
+    @versions.has(version)
+      == ((old @versions).has(version) and may_be_missed(version.1.lifespan, views))
   }
 
   // A large commit's versions share a lifespan, which is checked against the readers just once.
-  var lifespans = Set.of(@versions.map(version => version.1))
+  var lifespans = Set.of(@versions.map(version => version.1.lifespan))
   lifespans.retain(lifespan => may_be_missed(lifespan, views))
-  @versions.retain(version => lifespans.has(version.1))
+  @versions.retain(version => lifespans.has(version.1.lifespan))
   @size_after_pruning = @versions.size
   @by_key.clear()
-  @indexed = 0
+  (@index_start, @index_end) = (0, 0)
 }
 
-// Whether the snapshot has lost its version of any key in these ranges.
-pub fn Losses.has_any_in(edit self, snapshot: Snapshot, ranges: [KeyRange]) -> Bool {
+// Whether the reader has lost its version of any key in these ranges.
+pub fn Losses.has_any_in(edit self, view: View, ranges: [KeyRange]) -> Bool {
   claim identical(@versions, old @versions)
-  claim result == any key: Text { ranges.any(range => range.has(key)) and @has(snapshot, key) }
+  claim result == any key: Text {
+    ranges.any(range => range.has(key)) and @has(view.snapshot, view.id, key)
+  }
 
-  @update_index()
-  ranges.any(range => @search(snapshot, range))
+  start = @versions.partition_point(version => version.1.newest_reader < view.id)
+  @index_from(start)
+
+  // Others may have lost far more in a range than has been removed since this reader opened.
+  recent = @versions[start..]
+  ranges.any(range => {
+    @search_index(view, range, most: recent.size)
+      else recent.any(((key, loss)) => loss.is_of(view.snapshot, view.id) and range.has(key))
+  })
 }
 
-fn Losses.update_index(edit self) {
-  claim identical(@versions, old @versions) and @indexed == @versions.size
+fn Losses.index_from(edit self, start: Size) {
+  require start <= @versions.size
+  claim identical(@versions, old @versions)
+  claim @index_start <= start and @index_end == @versions.size
 
-  while @versions.get(@indexed) is some((key, lifespan)) {
-    invariant @by_key.is_valid() and @indexed <= @versions.size
-    invariant every other: Text {
-      every filed: Lifespan {
-        (@by_key.get(other) is some(lifespans) and lifespans.has(filed))
-          == @versions[..@indexed].has((other, filed))
+  if @index_start == @index_end { (@index_start, @index_end) = (start, start) }
+  if start < @index_start { add_to_index(edit @by_key, @versions[start..@index_start]) }
+  add_to_index(edit @by_key, @versions[@index_end..])
+  (@index_start, @index_end) = (min(start, @index_start), @versions.size)
+}
+
+fn add_to_index(edit by_key: SortedMap<Text, List<Loss>>, versions: [(Text, Loss)]) {
+  proved require by_key.is_valid()
+  claim by_key.is_valid() and every key: Text {
+    every loss: Loss {
+      is_filed(by_key, key, loss) == (is_filed(old by_key, key, loss) or versions.has((key, loss)))
+    }
+  }
+
+  for at, (key, loss) in versions {
+    invariant by_key.is_valid() and every other: Text {
+      every filed: Loss {
+        is_filed(by_key, other, filed)
+          == (is_filed(old by_key, other, filed) or versions[..at].has((other, filed)))
       }
     }
 
-    @by_key.get_or_insert(key, []).push(lifespan)
-    @indexed += 1
+    by_key.get_or_insert(key, []).push(loss)
   }
 }
 
-fn Losses.search(self, snapshot: Snapshot, range: KeyRange) -> Bool {
-  proved require @indexed == @versions.size
-  claim result == any key: Text { range.has(key) and @has(snapshot, key) }
+// Whether the index has one of the reader's losses in the range. Returns none if that would mean
+// looking at more than `most`.
+fn Losses.search_index(self, view: View, range: KeyRange, most: Size) -> Bool? {
+  claim if result is some(found) {
+    found == any key: Text { range.has(key) and @has_filed(view, key) }
+  }
 
+  var left = most
   for entry in @by_key.iter().at_least(range.from) {
     invariant _rest.is_valid() and not _rest.is_reversed() and sorted.is_ascending(_rest.entries())
-    invariant every left in _rest.entries() {
-      left.key >= range.from and identical(@by_key.get(left.key), some(left.value))
+    invariant every later in _rest.entries() {
+      later.key >= range.from and identical(@by_key.get(later.key), some(later.value))
     }
 
     invariant every key: Text {
-      if range.has(key) and @has(snapshot, key) {
-        any left in _rest.entries() { left.key == key }
+      if range.has(key) and @has_filed(view, key) {
+        any later in _rest.entries() { later.key == key }
       }
     }
 
     if not range.has(entry.key) { break }
-    if entry.value.any(lifespan => snapshot.sees(lifespan)) { return true }
+    if entry.value.size > left { return none }
+    if entry.value.any(loss => loss.is_of(view.snapshot, view.id)) { return true }
+    left -= entry.value.size
   }
 
   false
+}
+
+spec fn Losses.has_filed(self, view: View, key: Text) -> Bool {
+  any loss: Loss {
+    is_filed(@by_key, key, loss) and loss.is_of(view.snapshot, view.id)
+  }
 }

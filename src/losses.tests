@@ -1,15 +1,13 @@
 import ./key_sets { KeySet }
 import ./rows { Write }
 
-// The snapshot in which the first `count` transactions have ended.
-fn after(count: Size) -> Snapshot { Snapshot { next_id: count } }
+// A reader with no keys, which opened once the first `count` transactions had ended.
+fn after(count: Size) -> View {
+  View { snapshot: Snapshot { next_id: count }, keys: Frozen.of(KeySet.of([])), id: count }
+}
 
-// Readers that have no keys, by how many transactions they see.
 fn readers(counts: [Size]) -> Map<Text, View> {
-  Map.of(
-    counts,
-    count => ("r{count}", View { snapshot: after(count), keys: Frozen.of(KeySet.of([])) }),
-  )
+  Map.of(counts, count => ("r{count}", after(count)))
 }
 
 // Commits a write of the key, and cleans up the version that it replaces.
@@ -38,5 +36,23 @@ test "losses last as long as their readers, and don't pile up" {
     losses.replace_row(edit rows, id, "a", readers([1, id]))
     expect losses.has_any_in(after(1), [KeyRange {}]) == (id > 0)
     expect losses.versions.size < 5
+  }
+}
+
+test "each reader finds just its own losses, in whatever order they ask" (
+  steps: List<(u8, u8, u8)>,
+) {
+  var losses = Losses.new(), rows = Rows.new(), open = List<Size>(), written = List<Text>()
+  for id, (write, asker, from) in steps {
+    open.push(id)
+    if write % 3 == 0 { _ = open.remove(write % open.size) }
+    written.push("{write % 5}")
+    losses.replace_row(edit rows, id, written[id], readers(open))
+    if open.is_empty() { continue }
+
+    reader = open[asker % open.size]
+    range = KeyRange { from: "{from % 5}", to: "{from % 5 + 1 + from / 64}" }
+    expect losses.has_any_in(after(reader), [range])
+      == written[reader..].any(key => range.has(key) and written[..reader].has(key))
   }
 }

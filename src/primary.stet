@@ -97,7 +97,7 @@ pub type Primary {
     every name, view in old @views {
       if @views.has(name) {
         @losses.remembers(old @losses, view)
-          and @losses.accounts_for(old @rows, @rows, view.snapshot)
+          and @losses.accounts_for(old @rows, @rows, view.snapshot, view.id)
       }
     }
   }
@@ -207,7 +207,7 @@ pub fn Primary.extend(edit self, name: Text, range: KeyRange) -> Bool {
 
   edit view = @views[name]
   gaps = view.gaps_in(range)
-  if @losses.has_any_in(view.snapshot, gaps) { return false }
+  if @losses.has_any_in(view, gaps) { return false }
   view.extend(range)
   for gap in gaps { @old_versions.extend(gap) }
   true

@@ -59,7 +59,8 @@ pub fn Snapshot.has_seen_deletion(self, lifespan: Lifespan) -> Bool {
   lifespan.deleted_by is some(id) and @has_ended(id)
 }
 
-// Tells a reader from every other in the run, even one that had the same name.
+// Tells a reader from every other in the run, even one that had the same name. A later reader's is
+// higher.
 pub type ReaderId = Int where it >= 0
 
 // What a session can read: its snapshot's rows, for the keys that it has.
@@ -116,6 +117,7 @@ pub fn View.extend(edit self, range: KeyRange) {
 // Whether it's the earlier view, with just the keys in the range added.
 pub spec fn View.is_extension_of(self, earlier: View, range: KeyRange) -> Bool {
   identical(@snapshot, earlier.snapshot)
+    and @id == earlier.id
     and (@keys is none) == (earlier.keys is none)
     and every key: Text { @has(key) == (earlier.has(key) or range.has(key)) }
 }
@@ -123,6 +125,7 @@ pub spec fn View.is_extension_of(self, earlier: View, range: KeyRange) -> Bool {
 // Whether it's the earlier view, perhaps with fewer keys.
 pub spec fn View.is_within(self, earlier: View) -> Bool {
   identical(@snapshot, earlier.snapshot)
+    and @id == earlier.id
     and (@keys is not none or earlier.keys is none)
     and every key: Text {
       if @has(key) { earlier.has(key) }

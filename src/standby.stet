@@ -61,7 +61,7 @@ pub type Standby {
     every name, view in old @readers {
       if @readers.has(name) {
         @losses.remembers(old @losses, view)
-          and @losses.accounts_for(old @rows, @rows, view.snapshot)
+          and @losses.accounts_for(old @rows, @rows, view.snapshot, view.id)
       }
     }
   }
@@ -204,7 +204,7 @@ pub fn Standby.extend(edit self, name: Text, range: KeyRange) -> Bool {
   }
 
   edit view = @readers[name]
-  if @losses.has_any_in(view.snapshot, view.gaps_in(range)) { return false }
+  if @losses.has_any_in(view, view.gaps_in(range)) { return false }
   view.extend(range)
   true
 }
@@ -418,7 +418,8 @@ fn Standby.apply(edit self, take record: Record) {
   claim identical(@readers, old @readers)
   claim every _, view in @readers { @rows.looks_like(old @rows, view) }
   claim every _, view in @readers {
-    @losses.remembers(old @losses, view) and @losses.accounts_for(old @rows, @rows, view.snapshot)
+    @losses.remembers(old @losses, view)
+      and @losses.accounts_for(old @rows, @rows, view.snapshot, view.id)
   }
 
   claim if old @transactions is some(known) { @rows.adds_nothing_before(old @rows, known) }

@@ -5,7 +5,7 @@ part of standby
 pub spec fn Standby.is_clear_of(self, cleanup: Cleanup) -> Bool {
   opaque
   every _, view in @readers {
-    not @rows.takes_from(cleanup, view) and @losses.covers(@rows, cleanup, view.snapshot)
+    not @rows.takes_from(cleanup, view) and @losses.covers(@rows, cleanup, view.snapshot, view.id)
   }
 }
 
@@ -60,7 +60,8 @@ proof fn Standby.stays_safe_after_replay(self, before: Standby) {
     prove every cleanup: Cleanup {
       every _, view in @readers {
         if before.is_clear_of(cleanup) and cleanup.comes_after(known) {
-          not @rows.takes_from(cleanup, view) and @losses.covers(@rows, cleanup, view.snapshot)
+          not @rows.takes_from(cleanup, view)
+            and @losses.covers(@rows, cleanup, view.snapshot, view.id)
         }
       }
     } by {
@@ -73,6 +74,7 @@ proof fn Standby.stays_clear(self, before: Standby, known: Snapshot, cleanup: Cl
   require @rows.adds_nothing_before(before.rows, known) and cleanup.comes_after(known)
   require @losses.remembers(before.losses, view)
   require not before.rows.takes_from(cleanup, view)
-    and before.losses.covers(before.rows, cleanup, view.snapshot)
-  claim not @rows.takes_from(cleanup, view) and @losses.covers(@rows, cleanup, view.snapshot)
+    and before.losses.covers(before.rows, cleanup, view.snapshot, view.id)
+  claim not @rows.takes_from(cleanup, view)
+    and @losses.covers(@rows, cleanup, view.snapshot, view.id)
 }
