@@ -55,6 +55,7 @@ type Kept {
   versions: List<OldVersion> = [],
   by_key: SortedMap<Text, List<OldVersion>> = SortedMap.new(),  // `move_range` puts them here.
   space: Space = Space {},
+  old_since: Int = 0,  // The latest of theirs.
 }
 
 pub type Unfiled = Map<Origin, List<OldVersion>>
@@ -92,6 +93,7 @@ pub fn OldVersions.take_unkept(edit self, readers: Set<Keeper>, replayed: Snapsh
 pub fn OldVersions.keep(edit self, take version: OldVersion, keeper: Keeper) {
   edit kept = @kept.get_or_insert(keeper, Kept {})
   kept.space.add(version.space())
+  kept.old_since = max(kept.old_since, version.old_since)
   kept.versions.push(version)
 }
 
@@ -103,12 +105,14 @@ pub fn OldVersions.release(edit self, reader: Keeper, range: KeyRange) {
 
 // A reader on the primary has taken on these keys, so what's kept of them for the standby may no
 // longer be extra space.
-pub fn OldVersions.extend(edit self, range: KeyRange) {
+pub fn OldVersions.extend(edit self, snapshot: Snapshot, range: KeyRange) {
   released = @unfiled.swap_remove(:standby) else []
   edit into = @unfiled.get_or_insert(:nobody, [])
   into.append(released)
   for keeper, edit kept in @kept {
-    if keeper is not :session(_) { kept.move_range(range, edit into) }
+    if keeper is not :session(_) and kept.old_since > snapshot.ended_count() {
+      kept.move_range(range, edit into)
+    }
   }
 }
 

@@ -51,6 +51,7 @@ pub fn Pause.note_extension(edit self, standby: Standby, name: Text, range: KeyR
   claim @since == old @since and every other in old @readers { @readers.has(other) }
   claim every other in @readers { (old @readers).has(other) or standby.is_in_the_way(other) }
 
+  if standby.is_up_to_date(name) { return }
   if @indexes.is_empty() {
     for at, key in standby.waiting_keys() { _ = @indexes.put(key, at) }
   }

@@ -209,7 +209,7 @@ pub fn Primary.extend(edit self, name: Text, range: KeyRange) -> Bool {
   gaps = view.gaps_in(range)
   if @losses.has_any_in(view, gaps) { return false }
   view.extend(range)
-  for gap in gaps { @old_versions.extend(gap) }
+  for gap in gaps { @old_versions.extend(view.snapshot, gap) }
   true
 }
 
@@ -261,7 +261,9 @@ pub fn Primary.commit(edit self, name: Text, now: Millis) {
   writer = @end_writer(name)
   writes = writer.list_writes()
   for write in writes {
-    if @rows.replaced_by(writer.id, write.key) is some(version) { @old_versions.add(version) }
+    if take @rows.replaced_by(writer.id, write.key) is some(version) {
+      @old_versions.add(OldVersion { ..version, old_since: @transactions.ended_count() + 1 })
+    }
   }
 
   @apply(:commit(writer.id, writes), now)

@@ -70,8 +70,12 @@ pub fn Space.subtract(edit self, less: Space) {
 }
 
 // What a vacuum has to know of a version that has been replaced or deleted.
-pub data OldVersion { key: Text, lifespan: Lifespan, value_size: Size }
-  where lifespan.deleted_by is not none
+pub data OldVersion {
+  key: Text,
+  lifespan: Lifespan,
+  value_size: Size,
+  old_since: Int = 0,  // No open snapshot with at least this `ended_count` sees it.
+} where lifespan.deleted_by is not none
 
 pub fn OldVersion.space(self) -> Space { Space { versions: 1, bytes: @key.size + @value_size } }
 

@@ -312,6 +312,13 @@ pub fn Standby.find_conflict(self, name: Text, start: Size) -> Size? {
   @rows.find_conflict(cleanup, @readers[name], start)
 }
 
+// Whether no transaction has ended since the reader opened. It then sees no old version.
+pub fn Standby.is_up_to_date(self, name: Text) -> Bool {
+  require @readers.has(name)
+
+  @transactions is some(known) and known.ended_count() == @readers[name].snapshot.ended_count()
+}
+
 // The keys of the cleanup that's next to be replayed.
 pub fn Standby.waiting_keys(self) -> [Text] {
   if @inbox.first() is some(next) and next.record is :cleanup(cleanup) { cleanup.keys } else { [] }
