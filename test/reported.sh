@@ -44,3 +44,14 @@ expect_as_quick "one idle report" "r: busy = $((2000 * percent - 2))" -v n=$((20
     print "begin w\nput w busy", i "\ncommit w\nvacuum\nclose r"
   }
 }'
+
+expect_as_quick "an extend with the link down" 'r49: extended' -v n=$((10 * percent)) 'BEGIN {
+  print "feedback on\nbegin w"
+  for (i = 0; i < 100 * n; i++) print "put w k" i, 0
+  print "commit w"
+  for (i = 0; i < n; i++) print "open r" i " standby only a b"
+  print "open all standby\nbegin w"
+  for (i = 0; i < 100 * n; i++) print "put w k" i, 1
+  print "commit w\ndisconnect"
+  for (i = 0; i < 50; i++) print (suspect ? "extend r" i : "scan all") " k l"
+}'
