@@ -8,6 +8,7 @@ import ./key_sets { KeyRange, KeySet }
 import ./log { History, Position, Record, Stage }
 import ./pause { Pause }
 import ./primary { Primary, Recovered }
+import ./reader_search { ReaderSearch }
 import ./rows { Write }
 import ./script { Command, Mistake, Store }
 import ./snapshots { Feedback, ReaderId, View }
@@ -61,6 +62,7 @@ pub type Cluster {
   sessions: Map<Text, Session> = Map(),
   last_reader: ReaderId = 0,
   unsent_releases: List<(ReaderId, KeyRange)> = [],  // Those on the standby since its last request.
+  request_search: ReaderSearch = ReaderSearch.new(),  // For extensions while the link is down.
 }
   // Each record that waits on the standby tells what the primary did at that position.
   claim @primary.log.start <= @standby.replayed <= @primary.log.end() - @standby.inbox.size
@@ -435,7 +437,8 @@ fn Cluster.extend_on_standby(edit self, name: Text, range: KeyRange) -> Extensio
   if @is_connected { @primary.hear_feedback(none) }  // As for a release.
 
   // A request that can't be replaced still has to spare this reader.
-  if @primary.feedback is some(request) and not @standby.can_extend_under(request, name, range) {
+  if @primary.feedback is some(request)
+      and not @standby.can_extend_under(request, name, range, edit @request_search) {
     return :link_down
   }
 

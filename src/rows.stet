@@ -1,6 +1,7 @@
 // The row versions that a store holds, and reads of them through a snapshot.
 import sorted { SortedMap }
 import ./key_sets { KeyRange }
+import ./reader_search { ReaderSearch }
 import ./snapshots { Feedback, Lifespan, Snapshot, TransactionId, View }
 
 pub data Version { value: Text, lifespan: Lifespan }
@@ -598,7 +599,13 @@ pub spec fn Rows.is_kept_by(self, request: Feedback, snapshot: Snapshot, key: Te
 }
 
 // Whether the request keeps every version that the snapshot sees in the range.
-pub fn Rows.are_kept_by(self, request: Feedback, snapshot: Snapshot, range: KeyRange) -> Bool {
+pub fn Rows.are_kept_by(
+  self,
+  request: Feedback,
+  snapshot: Snapshot,
+  range: KeyRange,
+  edit search: ReaderSearch,
+) -> Bool {
   proved require @is_in_order_for(snapshot)
   claim result == every key: Text { not range.has(key) or @is_kept_by(request, snapshot, key) }
 
@@ -616,7 +623,8 @@ pub fn Rows.are_kept_by(self, request: Feedback, snapshot: Snapshot, range: KeyR
 
     if not range.has(entry.key) { break }
     if visible_version(entry.value, snapshot) is some(version)
-        and not request.needs(entry.key, version.lifespan) {
+        and request.replayed.has_seen_deletion(version.lifespan)
+        and request.find_reader(entry.key, version.lifespan, edit search) is none {
       return false
     }
   }

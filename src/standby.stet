@@ -6,6 +6,7 @@ import ./clock { Millis }
 import ./key_sets { KeyRange, KeySet }
 import ./log { Log, Position, Record, Stage }
 import ./losses { Losses }
+import ./reader_search { ReaderSearch }
 import ./rows { Cleanup, Rows }
 import ./snapshots { Feedback, Lifespan, ReaderId, Snapshot, View }
 
@@ -220,12 +221,22 @@ pub fn Standby.give_way_to(edit self, cleanup: Cleanup) {
 }
 
 // Whether the request keeps all the rows that the reader would gain with this range.
-pub fn Standby.can_extend_under(self, request: Feedback, name: Text, range: KeyRange) -> Bool {
+pub fn Standby.can_extend_under(
+  self,
+  request: Feedback,
+  name: Text,
+  range: KeyRange,
+  edit search: ReaderSearch,
+) -> Bool {
   require @readers.has(name)
   claim result == @keeps_gains(request, name, range)
 
   view = @readers[name]
-  view.gaps_in(range).all(gap => @rows.are_kept_by(request, view.snapshot, gap))
+  for gap in view.gaps_in(range) {
+    if not @rows.are_kept_by(request, view.snapshot, gap, edit search) { return false }
+  }
+
+  true
 }
 
 pub fn Standby.get(self, name: Text, key: Text) -> Text? {
