@@ -8,7 +8,8 @@ const most_draws = 16
 // Readers go by their indexes. These only set the order, so they can't make an answer wrong.
 pub type ReaderSearch {
   drawn: List<Size> = [],
-  found: List<Size> = [],  // The latest comes last. A few readers usually see most versions.
+  last: Size = 0,          // Versions often come in the order of their readers.
+  found: List<Size> = [],  // Otherwise, a few readers usually see most. The latest comes last.
 }
 
 pub fn ReaderSearch.new() -> ReaderSearch { ReaderSearch {} }
@@ -26,6 +27,15 @@ pub fn ReaderSearch.find(edit self, readers: Size, sees: fn(Size) -> Bool) -> Si
 
   for reader in @drawn {
     if reader < readers and sees(reader) { return reader }
+  }
+
+  @last = try @find_likeliest(readers, sees)
+  @last
+}
+
+fn ReaderSearch.find_likeliest(edit self, readers: Size, sees: fn(Size) -> Bool) -> Size? {
+  for reader in @last..min(@last + 2, readers) {
+    if sees(reader) { return reader }
   }
 
   if @found.find_last_where(reader => reader < readers and sees(reader)) is some(at) {
