@@ -1162,6 +1162,223 @@ test "a mistake in an extension stops the script" with scenarios {
   })
 }
 
+test "readers of one busy key each free their own version as they close" with scenarios {
+  with_tool(() => play("""
+    feedback on
+    {update("0s", "k", "0")}
+    open r0 standby
+    {update("0s", "k", "1")}
+    open r1 standby
+    {update("0s", "k", "2")}
+    open r2 standby
+    {update("0s", "k", "x")}
+    vacuum
+    [0s] primary: vacuum removed 0 versions (0 bytes), kept 3 versions (6 bytes) for the standby
+    close r1
+    vacuum
+    [0s] primary: vacuum removed 1 version (2 bytes), kept 2 versions (4 bytes) for the standby
+    get r0 k
+    [0s] r0: k = 0
+    get r2 k
+    [0s] r2: k = 2
+    close r0
+    vacuum
+    [0s] primary: vacuum removed 1 version (2 bytes), kept 1 version (2 bytes) for the standby
+    close r2
+    vacuum
+    [0s] primary: vacuum removed 1 version (2 bytes)
+    [0s] summary: peak lag 0s, 0 cancellations, peak extra space 3 versions (6 bytes)
+    """))
+}
+
+test "a version is kept until the last of the readers that come and go has closed" with scenarios {
+  with_tool(() => play("""
+    feedback on
+    begin w
+    put w k0 0
+    put w k1 0
+    put w k2 0
+    put w k3 0
+    commit w
+    [0s] w: committed
+    open r0 standby
+    {update("0s", "k0", "1")}
+    vacuum
+    [0s] primary: vacuum removed 0 versions (0 bytes), kept 1 version (3 bytes) for the standby
+    open r1 standby
+    {update("0s", "k1", "1")}
+    vacuum
+    [0s] primary: vacuum removed 0 versions (0 bytes), kept 2 versions (6 bytes) for the standby
+    open r2 standby
+    {update("0s", "k2", "1")}
+    close r0
+    vacuum
+    [0s] primary: vacuum removed 1 version (3 bytes), kept 2 versions (6 bytes) for the standby
+    open r3 standby
+    {update("0s", "k3", "1")}
+    close r1
+    vacuum
+    [0s] primary: vacuum removed 1 version (3 bytes), kept 2 versions (6 bytes) for the standby
+    scan r2
+    [0s] r2: k0 = 1
+    [0s] r2: k1 = 1
+    [0s] r2: k2 = 0
+    [0s] r2: k3 = 0
+    [0s] r2: 4 rows
+    [0s] summary: peak lag 0s, 0 cancellations, peak extra space 2 versions (6 bytes)
+    """))
+}
+
+test "feedback that's turned on during a pause keeps versions until replay has passed them"
+    with scenarios {
+  with_tool(() => play("""
+    begin w
+    put w k0 0
+    put w k1 0
+    put w k2 0
+    commit w
+    [0s] w: committed
+    open export standby
+    {update("0s", "k0", "1")}
+    vacuum
+    [0s] primary: vacuum removed 1 version (3 bytes)
+    [0s] standby: replay paused for export, until 30s at most
+    {update("0s", "k1", "1")}
+    vacuum
+    [0s] primary: vacuum removed 1 version (3 bytes)
+    feedback on
+    release export k0 k0!
+    [0s] standby: replay resumed after 0s
+    [0s] standby: replay paused for export, until 30s at most
+    {update("0s", "k0", "2")}
+    vacuum
+    [0s] primary: vacuum removed 0 versions (0 bytes), kept 1 version (3 bytes) for the standby
+    get export k1
+    [0s] export: k1 = 0
+    release export k1 k1!
+    [0s] standby: replay resumed after 0s
+    {update("0s", "k1", "2")}
+    vacuum
+    [0s] primary: vacuum removed 2 versions (6 bytes)
+    scan export
+    [0s] export: k2 = 0
+    [0s] export: 1 row
+    [0s] summary: peak lag 0s, 0 cancellations, peak extra space 1 version (3 bytes)
+    """))
+}
+
+test "an idle report's losses are its own, and a brief reader's end with it" with scenarios {
+  with_tool(() => play("""
+    begin w
+    put w busy 0
+    put w k0 0
+    commit w
+    [0s] w: committed
+    open report standby only a b
+    {update("0s", "k0", "1")}
+    vacuum
+    [0s] primary: vacuum removed 1 version (3 bytes)
+    open r standby only a b
+    extend r busy c
+    [0s] r: extended
+    get r busy
+    [0s] r: busy = 0
+    release r busy c
+    {update("0s", "busy", "1")}
+    vacuum
+    [0s] primary: vacuum removed 1 version (5 bytes)
+    extend r busy c
+    [0s] r: {rows_removed}
+    close r
+    open r standby only a b
+    extend r busy c
+    [0s] r: extended
+    get r busy
+    [0s] r: busy = 1
+    extend report busy c
+    [0s] report: {rows_removed}
+    extend report k l
+    [0s] report: {rows_removed}
+    extend report c k
+    [0s] report: extended
+    [0s] summary: peak lag 0s, 0 cancellations, peak extra space 0 versions (0 bytes)
+    """))
+}
+
+test "with the link down, a reader extends to rows that the request keeps for another"
+    with scenarios {
+  with_tool(() => play("""
+    feedback on
+    begin w
+    put w k0 0
+    put w k1 0
+    commit w
+    [0s] w: committed
+    open r0 standby only a b
+    open r1 standby only a b
+    open all standby
+    begin w
+    put w k0 1
+    put w k1 1
+    commit w
+    [0s] w: committed
+    disconnect
+    extend r0 k l
+    [0s] r0: extended
+    close all
+    vacuum
+    [0s] primary: vacuum removed 0 versions (0 bytes), kept 2 versions (6 bytes) for the standby
+    connect
+    vacuum
+    [0s] primary: vacuum removed 0 versions (0 bytes), kept 2 versions (6 bytes) for the standby
+    scan r0
+    [0s] r0: k0 = 0
+    [0s] r0: k1 = 0
+    [0s] r0: 2 rows
+    close r0
+    vacuum
+    [0s] primary: vacuum removed 2 versions (6 bytes)
+    extend r1 k l
+    [0s] r1: {rows_removed}
+    [0s] summary: peak lag 0s, 0 cancellations, peak extra space 2 versions (6 bytes)
+    """))
+}
+
+test "when both refusals apply, the answer is the link's, and the other follows a connect"
+    with scenarios {
+  with_tool(() => play("""
+    feedback on
+    begin w
+    put w k0 0
+    put w k1 0
+    commit w
+    [0s] w: committed
+    open r standby only a b
+    open other standby only k0 k1
+    begin w
+    put w k0 1
+    put w k1 1
+    commit w
+    [0s] w: committed
+    disconnect
+    extend r k l
+    [0s] r: {link_down}
+    extend r k0 k1
+    [0s] r: extended
+    vacuum
+    [0s] primary: vacuum removed 1 version (3 bytes), kept 1 version (3 bytes) for the standby
+    extend r k1 l
+    [0s] r: {link_down}
+    connect
+    extend r k1 l
+    [0s] r: {rows_removed}
+    scan r
+    [0s] r: k0 = 0
+    [0s] r: 1 row
+    [0s] summary: peak lag 0s, 0 cancellations, peak extra space 1 version (3 bytes)
+    """))
+}
+
 // Runs three random scripts on the same stores, and returns all that they printed.
 fn check_against_model(seed: u32, command: Str) -> Text {
   var rng = random.new(seed), model = Model.new(), printed = ""
