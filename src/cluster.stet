@@ -225,11 +225,22 @@ fn Cluster.replay_next(edit self) -> Progress {
 
   spec before = @standby
   spec history = @primary.log.history
+  prove every request: Feedback {
+    if covers_all_readers(request, before, history) {
+      before.is_covered_by(request)
+        and if before.transactions is some(known) { known.follows(request.replayed) }
+    }
+  }
+
   progress = @standby.replay_next(@now, @allowance)
   prove history.get(before.replayed) is some(was)
     and history.get(@standby.replayed) is some(now)
     and now.transactions.follows(was.transactions)
   prove every name, view in @standby.readers { identical(before.readers.get(name), some(view)) }
+
+  prove every request: Feedback {
+    if covers_all_readers(request, before, history) { @standby.is_covered_by(request) }
+  }
 
   prove every request: Feedback? {
     if covers_all_readers(request, before, history) {

@@ -306,7 +306,11 @@ pub fn Primary.vacuum(edit self, now: Millis) -> VacuumReport {
 
   var unneeded = List<OldVersion>()
   unkept = @old_versions.take_unkept(@holders(), @feedback?.replayed)
-  for (origin, versions) in take unkept.into_list() { unneeded.append(@file(versions, origin)) }
+  for (origin, versions) in take unkept.into_list() {
+    invariant every version in unneeded { not @needs(version.key, version.lifespan) }
+
+    unneeded.append(@file(versions, origin))
+  }
 
   var removed = Space {}
   for version in unneeded { removed.add(version.space()) }

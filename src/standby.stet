@@ -232,7 +232,12 @@ pub fn Standby.can_extend_under(
   claim result == @keeps_gains(request, name, range)
 
   view = @readers[name]
-  for gap in view.gaps_in(range) {
+  gaps = view.gaps_in(range)
+  for at, gap in gaps {
+    invariant every key: Text {
+      if gaps[..at].any(done => done.has(key)) { @rows.is_kept_by(request, view.snapshot, key) }
+    }
+
     if not @rows.are_kept_by(request, view.snapshot, gap, edit search) { return false }
   }
 
