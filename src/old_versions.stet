@@ -44,7 +44,8 @@ pub fn Milestone.is_passed_by(self, replayed: Snapshot) -> Bool {
   }
 }
 
-// Who kept a version until now.
+// Who kept a version until now. A new one, or one that a session may just have gained, has
+// `nobody`.
 pub type Origin = nobody | session | standby
 
 fn Keeper.origin(self) -> Origin {
@@ -55,7 +56,7 @@ type Kept {
   versions: List<OldVersion> = [],
   by_key: SortedMap<Text, List<OldVersion>> = SortedMap.new(),  // `move_range` puts them here.
   space: Space = Space {},
-  old_since: Int = 0,  // The latest of theirs.
+  old_since: Int = 0,  // The latest of any version that has been filed here.
 }
 
 pub type Unfiled = Map<Origin, List<OldVersion>>
@@ -71,13 +72,13 @@ pub fn OldVersions.add(edit self, take version: OldVersion) {
 }
 
 // Removes and returns those that are new, or whose keeper has gone.
-pub fn OldVersions.take_unkept(edit self, readers: Set<Keeper>, replayed: Snapshot?) -> Unfiled {
+pub fn OldVersions.take_unkept(edit self, holders: Set<Keeper>, replayed: Snapshot?) -> Unfiled {
   var unkept = replace(edit @unfiled, Map())
   for keeper in @kept.keys() {
     stands = if keeper is :standby_replay(milestone) {
       replayed is some(snapshot) and not milestone.is_passed_by(snapshot)
     } else {
-      readers.has(keeper)
+      holders.has(keeper)
     }
 
     if not stands and @kept.swap_remove(keeper) is some(freed) {
@@ -106,9 +107,11 @@ pub fn OldVersions.release(edit self, reader: Keeper, range: KeyRange) {
 // A reader on the primary has taken on these keys, so what's kept of them for the standby may no
 // longer be extra space.
 pub fn OldVersions.extend(edit self, snapshot: Snapshot, range: KeyRange) {
+  // What the standby has just released has to be checked against the sessions again, too.
   released = @unfiled.swap_remove(:standby) else []
   edit into = @unfiled.get_or_insert(:nobody, [])
   into.append(released)
+
   for keeper, edit kept in @kept {
     if keeper is not :session(_) and kept.old_since > snapshot.ended_count() {
       kept.move_range(range, edit into)

@@ -330,8 +330,6 @@ spec fn Primary.needs(self, key: Text, lifespan: Lifespan) -> Bool {
     or (@feedback is some(request) and request.needs(key, lifespan))
 }
 
-// `old_versions` only says which versions to look at, so no mistake there can cost a reader its
-// rows.
 fn Primary.plan_vacuum(self, take unneeded: List<OldVersion>) -> Cleanup {
   proved require every version in unneeded { not @needs(version.key, version.lifespan) }
   claim every _, view in @views { result.spares(view) }
@@ -345,6 +343,7 @@ fn Primary.plan_vacuum(self, take unneeded: List<OldVersion>) -> Cleanup {
 }
 
 // Files each version under something that needs it, and returns those that nothing needs.
+// `old_versions` only says which to look at, so no mistake there can cost a reader its rows.
 fn Primary.file(edit self, take versions: List<OldVersion>, origin: Origin) -> List<OldVersion> {
   claim every version in result { not @needs(version.key, version.lifespan) }
 
