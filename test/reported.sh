@@ -4,7 +4,9 @@ set -eu
 . "$(dirname "$0")/twins.inc"
 percent=${PERCENT:-50}
 
-expect_as_quick "readers of one busy key" 'removed 1 version (5 bytes), kept 1 version (5 bytes)' \
+last=k$((100 * percent - 1))
+one="1 version (${#last} bytes)"
+expect_as_quick "readers of one busy key" "removed $one, kept $one" \
   -v n=$((100 * percent)) 'BEGIN {
   print "feedback on"
   for (i = 0; i < n; i++) print "begin w\nput w k", i "\ncommit w\nopen r" i " standby"
