@@ -1,11 +1,9 @@
 # Notes
 
 ## Open questions about the spec
-1. The ticket for `extend` doesn't say when one fails, or in what words. It's refused only where
-   `extended` would break rule 1 or rule 5, as set out below. Are those answers the ones you want?
-2. To refuse no more than that, an `extend` goes by whether the primary really holds a request, even
-   while the link is down. A real standby couldn't know that a kill had made the primary forget it.
-   Should it go on refusing until the link is back?
+1. Rule 10 has limits, which README.md gives under "What it costs". The nearest is thousands of readers
+   that each keep their own versions of many busy keys. Queues in place of lists would help there, but
+   in a trial they took a quarter more memory for ordinary large scripts. Is that load worth it?
 
 ## Rules that must always hold
 1. For the keys that I have, my query returns exactly the rows of my snapshot, or I'm told why I
@@ -22,6 +20,7 @@
    concerned has heard so.
 8. If I'm told `extended`, I have every key of that range. If not, my keys are as they were.
 9. An `extend` takes no key from me, and changes no other session's keys.
+10. Closing a reader, or leaving one idle, doesn't turn a run of seconds into minutes.
 
 ## Other rules
 - A reader starts with the keys in any range of its `only`, with or without rows. Each `release` then
@@ -38,7 +37,8 @@
   in the range (rule 1). Removing other versions of those keys doesn't matter.
 - On the standby it's also refused if such a version is in a cleanup that has yet to be replayed, and
   that the primary logged while it held a request. So it is while the link is down, if the request
-  that the primary holds doesn't keep such a version (both rule 5).
+  that the primary holds doesn't keep such a version (both rule 5). That goes by whether the primary
+  really holds one, so a kill that makes it forget the request ends those refusals.
 - Any other cleanup that has yet to be replayed doesn't stop an `extend`. The reader is then in its
   way. If it's already waiting, the reader joins that pause, with no new line and no new deadline.
 - It's a mistake for `only` to have no range, for a FROM in `only`, `release` or `extend` not to be
@@ -86,4 +86,4 @@
 - A primary whose log has lost records that it saved stops the run, until primary/saved_to is
   removed. Any standby that has those records is then ahead of it.
 - A kill stops the run if the store's files no longer hold all that it saved in this run.
-- Keys sort by their bytes. A line that begins with # is a comment.
+- Keys sort by their bytes.

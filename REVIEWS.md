@@ -1,4 +1,6 @@
 # Reviews
+Bugs 1, 2, 3, 6 and 7 below have been fixed, and README.md gives the costs of 4, 5 and 8. The owner has
+kept today's behavior in each of the questions.
 
 ## 2027-01-07, at 2fb803f (after `extend`)
 I found no wrong answer, lost commit or panic. I found five bugs of speed, all with many readers
