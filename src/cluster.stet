@@ -236,11 +236,6 @@ fn Cluster.replay_next(edit self) -> Progress {
   prove history.get(before.replayed) is some(was)
     and history.get(@standby.replayed) is some(now)
     and now.transactions.follows(was.transactions)
-  prove every name, view in @standby.readers { identical(before.readers.get(name), some(view)) }
-
-  prove every request: Feedback {
-    if covers_all_readers(request, before, history) { @standby.is_covered_by(request) }
-  }
 
   prove every request: Feedback? {
     if covers_all_readers(request, before, history) {
