@@ -1,10 +1,5 @@
 # Notes
 
-## Open questions about the spec
-1. Rule 10 has limits, which README.md gives under "What it costs". The nearest is thousands of readers
-   that each keep their own versions of many busy keys. Queues in place of lists would help there, but
-   in a trial they took a quarter more memory for ordinary large scripts. Is that load worth it?
-
 ## Rules that must always hold
 1. For the keys that I have, my query returns exactly the rows of my snapshot, or I'm told why I
    stopped, whatever was cleaned up elsewhere. A read that reaches outside them gives no rows.
@@ -20,61 +15,51 @@
    concerned has heard so.
 8. If I'm told `extended`, I have every key of that range. If not, my keys are as they were.
 9. An `extend` takes no key from me, and changes no other session's keys.
-10. Closing a reader, or leaving one idle, doesn't turn a run of seconds into minutes.
+10. Closing a reader, or leaving one idle, doesn't turn a run of seconds into minutes, within the limits
+    that README.md gives under "What it costs".
 
 ## Other rules
-- A reader starts with the keys in any range of its `only`, with or without rows. Each `release` then
-  takes its range out, and each `extend` that's answered `extended` puts its range in. Without `only`
-  it starts with every key, and a writer always has them all. A name that's opened again starts afresh.
-- A `get` of a key that the reader lacks, or a `scan` with a FROM whose range holds one, is answered
-  `can't read outside its keys`. The reader stays open, and that isn't a cancellation. A scan whose
-  FROM isn't before its TO finds 0 rows, and a bare scan covers just the reader's keys.
-- A `release` prints nothing, and keeps the snapshot. It may name keys that the reader lacks, and
-  does nothing to a reader that has stopped. If it leaves nobody in the way, replay resumes at once.
-- An `extend` keeps the snapshot, and adds all of its range or none. One that's refused leaves the
-  reader open, and isn't a cancellation. Keys that the reader already has never get it refused.
-- An `extend` is refused if the reader's store has removed a version that its snapshot sees, of a key
-  in the range (rule 1). Removing other versions of those keys doesn't matter.
-- On the standby it's also refused if such a version is in a cleanup that has yet to be replayed, and
-  that the primary logged while it held a request. So it is while the link is down, if the request
-  that the primary holds doesn't keep such a version (both rule 5). That goes by whether the primary
-  really holds one, so a kill that makes it forget the request ends those refusals.
-- Any other cleanup that has yet to be replayed doesn't stop an `extend`. The reader is then in its
-  way. If it's already waiting, the reader joins that pause, with no new line and no new deadline.
-- It's a mistake for `only` to have no range, for a FROM in `only`, `release` or `extend` not to be
-  before its TO, and for a `release` or an `extend` not to have just one range, or to name a writer
-  or a name that isn't open.
-- A conflict goes by the keys that a reader has. Its age doesn't matter, and nor does which of those
-  keys it has read so far.
-- A reader keeps old versions only of its own keys, on the primary and through feedback, and the next
-  vacuum frees what only a released range kept. The standby's request still covers every key for
-  readers that have yet to open.
-- The allowance runs from when the standby received the cleanup, so pauses in a row add up to no more
-  lag than one allowance. A reader that opens during a pause may be canceled a moment later, by a
-  cleanup that was queued behind it.
-- A killed standby's files hold only rows, so it waits for the next list of open transactions in the
-  primary's log.
-- Time is the script's own clock, so a script always prints the same.
-- There's no limit on how many sessions are open at once.
-- The primary's files are the authority, and don't say which standby is theirs. If another primary's
-  files are put in, and their log is further on, the standby's rows can be replaced with only a note.
+### Sessions
 - Transactions have snapshot isolation. A write aborts its transaction at once if another open one
   has written that key, or if the row that it sees is no longer the latest.
 - A session that was canceled, refused, aborted or lost in a kill answers each later query, write,
-  commit or `extend` with that reason, whatever the key. Its name can be opened again without closing
-  it.
-- A reader lost in a kill isn't counted as a cancellation.
-- A cleanup stops waiting at its deadline exactly. A new allowance also applies to one that's
-  already waiting.
+  commit or `extend` with that reason, whatever the key, and ignores a `release`. Its name can be
+  opened again without closing it, and a name that's opened again starts afresh.
+- Only a reader that replay drops counts as a cancellation. One that's lost in a kill doesn't, and nor
+  does a refused read or `extend`, which leaves its reader open.
+
+### A reader's keys
+- A reader has every key in its ranges, with or without a row, and a writer has all keys. A `get` of
+  any other key, or a `scan` with a FROM whose range holds one, is answered `can't read outside its
+  keys`. A scan whose FROM isn't before its TO finds 0 rows.
+- A `release` prints nothing, and may name keys that the reader lacks. It counts at once: replay
+  resumes if nobody is left in the way, and the next vacuum frees what only that range kept.
+- An `extend` is refused only over a version that the reader's snapshot sees, of a key that it would
+  gain, and only for the reasons that README.md gives. If it gains such a version in any other cleanup
+  that has yet to be replayed, it's in that cleanup's way. Where that one is already waiting, it joins
+  the pause, with no new line and no new deadline.
+- It's a mistake for `only` to have no range, for a FROM in `only`, `release` or `extend` not to be
+  before its TO, and for a `release` or an `extend` not to have just one range, or to name a writer
+  or a name that isn't open.
+
+### Pauses and feedback
+- The allowance runs from when the standby received the cleanup, and ends at its deadline exactly. So
+  pauses in a row add up to no more lag than one allowance, and a reader that opens during a pause may
+  be canceled a moment later, by a cleanup that was queued behind it. A new allowance also applies to
+  a cleanup that's already waiting.
+- The standby's request covers its open readers for their own keys, and readers that have yet to open
+  for every key. It can't save a reader from a cleanup that's already in the log.
+- While the link is down, the primary keeps to the last request that it heard, with the keys that its
+  readers had then, even after `feedback off`. A kill of the primary makes it forget that. An `extend`
+  is then no longer refused for the link, and a reader can be canceled with feedback on.
 - Lag is the age of the oldest record that the standby hasn't replayed. It grows past the allowance
   while the link is down, when the standby still answers from what it has.
 - Extra space is the bytes of the keys and values that the latest vacuum kept only for the standby.
   So a version stops counting at the next vacuum, once a reader on the primary has extended to it.
-- Feedback can't save a reader from a cleanup that's already in the log. While the link is down, the
-  primary keeps to the last request that it heard, with the keys that its readers had then. A kill
-  makes it forget that, so a reader can then be canceled with feedback on.
 - One `wait` logs the open transactions at most once, at the first multiple of 15s that it reaches.
   The primary also logs them whenever it starts.
+
+### Runs and files
 - Only rows outlast a run. Each run starts at 0s, with the default settings, no open sessions and a
   standby that has caught up. Transactions that a script leaves open are lost.
 - A mistake stops the script with no summary. The lines before it stay done.
@@ -85,5 +70,3 @@
   stops the run until its folder is removed.
 - A primary whose log has lost records that it saved stops the run, until primary/saved_to is
   removed. Any standby that has those records is then ahead of it.
-- A kill stops the run if the store's files no longer hold all that it saved in this run.
-- Keys sort by their bytes.

@@ -81,7 +81,9 @@ pub data OldVersion {
 pub fn OldVersion.space(self) -> Space { Space { versions: 1, bytes: @key.size + @value_size } }
 
 pub type Rows {
-  versions: SortedMap<Text, List<Version>> = SortedMap.new(),  // Each key's, oldest first.
+  // Each key's, oldest first. Queues would be quicker to clean for a busy key, but they take a
+  // quarter more memory in ordinary large scripts.
+  versions: SortedMap<Text, List<Version>> = SortedMap.new(),
 }
   claim @versions.is_valid()
 
