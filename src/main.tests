@@ -3,68 +3,14 @@ import codec
 import random
 import server/scenarios { CommandResult, becomes_true, run_command, start_command }
 import ./model { Model }
+import ./scenes/dialogues { link_down, play, rows_removed, scan_of, update }
 
 // The scene starts with empty stores in db. Making them logs a note, which no later run repeats.
-fn with_tool(scene: fn()) {
+pub fn with_tool(scene: fn()) {
   scenarios.run(main, autostart: false, () => {
     expect run_command("db").exit_code == 0
     scene()
   })
-}
-
-// Runs the lines of a dialogue that don't begin with a time, and expects it to print those that do.
-// A dialogue may leave out the summary that ends every run.
-fn play(dialogue: Str) {
-  lines = dialogue.lines()
-  commands = lines.filter(line => not line.starts_with("[")).join("\n")
-  result = run_command("db", input: commands)
-  expect result.exit_code == 0 and result.stderr == ""
-
-  var printed = result.stdout.lines()
-  if not dialogue.contains("] summary: ") {
-    expect printed.pop() is some(last) and last.contains("] summary: ")
-  }
-
-  expect printed == lines.filter(line => line.starts_with("["))
-}
-
-test "a reader on the primary keeps its snapshot" with scenarios {
-  with_tool(() => play("""
-    begin w
-    put w pears 4
-    put w apples 10 kg
-    open early primary
-    wait 1500ms
-    commit w
-    [1.500s] w: committed
-    get early pears
-    [1.500s] early: no row for pears
-    close early
-    open late primary
-    scan late
-    [1.500s] late: apples = 10 kg
-    [1.500s] late: pears = 4
-    [1.500s] late: 2 rows
-    """))
-}
-
-test "a writer that loses a conflict commits nothing" with scenarios {
-  with_tool(() => play("""
-    begin first
-    begin second
-    put second b 2
-    put first a 1
-    put second a 2
-    [0s] second: aborted by a write conflict
-    commit second
-    [0s] second: aborted by a write conflict
-    commit first
-    [0s] first: committed
-    begin second
-    scan second
-    [0s] second: a = 1
-    [0s] second: 1 row
-    """))
 }
 
 test "a mistake stops the script, and names its line" with scenarios {
@@ -219,11 +165,6 @@ test "a standby with another primary's rows is refused, until its files are remo
     expect run_command("db", input: "open r standby\nget r a").stdout
       .starts_with("[0s] r: a = ours\n")
   })
-}
-
-// The lines of a dialogue that commit one write at the given time.
-fn update(time: Str, key: Str, value: Str) -> Text {
-  "begin w\nput w {key} {value}\ncommit w\n[{time}] w: committed"
 }
 
 test "a report that finishes within the allowance only delays replay" with scenarios {
@@ -423,31 +364,6 @@ test "status gives the figures as they stand, and the summary gives their peaks"
     [12s] status: lag 0s (0 records), 1 cancellation, extra space 0 versions (0 bytes)
     [12s] summary: peak lag 10s, 1 cancellation, peak extra space 1 version (2 bytes)
     """))
-}
-
-test "keys sort by their bytes, on both stores and in a writer's own scan" with scenarios {
-  // A dictionary would put é before z and a before Z, and UTF-16 would put 😀 before ～.
-  keys = ["Z", "a", "e\u{301}", "z", "é", "éa", "～", "😀"]
-  puts = keys.reversed().map(key => "put w {key} 1").join("\n")
-  with_tool(() => {
-    play("begin w\n{puts}\n{scan_of("w", keys)}\ncommit w\n[0s] w: committed")
-    play("""
-      open p primary
-      {scan_of("p", keys)}
-      open s standby
-      {scan_of("s", keys)}
-      scan s éa 😀
-      [0s] s: éa = 1
-      [0s] s: ～ = 1
-      [0s] s: 2 rows
-      """)
-  })
-}
-
-// The lines of a dialogue in which a scan finds these keys, each with the value 1.
-fn scan_of(name: Str, keys: [Str]) -> Text {
-  rows = keys.map(key => "[0s] {name}: {key} = 1").join("\n")
-  "scan {name}\n{rows}\n[0s] {name}: {keys.size} rows"
 }
 
 test "space is counted in bytes, and not in characters" with scenarios {
@@ -935,8 +851,6 @@ test "new keys keep their versions until they're released" with scenarios {
     """))
 }
 
-const rows_removed = "can't extend: a vacuum has removed rows of its snapshot in that range"
-
 test "an extension is refused whole, and just if it would miss a row of the snapshot"
     with scenarios {
   store = each("primary", "standby")
@@ -1082,8 +996,6 @@ test "no reader extends into a queued cleanup that was logged under a request" w
     {ending}
     """))
 }
-
-const link_down = "can't extend: the link is down, and the primary wasn't asked to keep those rows"
 
 test "with the link down, a reader extends only to rows that the primary's request keeps"
     with scenarios {
