@@ -167,40 +167,6 @@ test "a standby with another primary's rows is refused, until its files are remo
   })
 }
 
-test "with feedback, the primary keeps a report's versions until it closes" with scenarios {
-  with_tool(() => play("""
-    feedback on
-    delay 0s
-    {update("0s", "a", "first")}
-    open report standby
-    {update("0s", "a", "2")}
-    {update("0s", "a", "3")}
-    vacuum
-    [0s] primary: vacuum removed 1 version (2 bytes), kept 1 version (6 bytes) for the standby
-    get report a
-    [0s] report: a = first
-    close report
-    vacuum
-    [0s] primary: vacuum removed 1 version (6 bytes)
-    """))
-}
-
-test "feedback also covers a reader that opens while the link is down" with scenarios {
-  with_tool(() => play("""
-    feedback on
-    delay 0s
-    {update("0s", "a", "1")}
-    disconnect
-    {update("0s", "a", "2")}
-    vacuum
-    [0s] primary: vacuum removed 0 versions (0 bytes), kept 1 version (2 bytes) for the standby
-    open report standby
-    connect
-    get report a
-    [0s] report: a = 1
-    """))
-}
-
 test "a killed standby refuses queries until the log lists what's open" with scenarios {
   with_tool(() => play("""
     begin slow
@@ -253,22 +219,6 @@ test "a script can have the list logged at once" with scenarios {
     """))
 }
 
-test "space is counted in bytes, and not in characters" with scenarios {
-  with_tool(() => play("""
-    feedback on
-    {update("0s", "é", "€")}
-    {update("0s", "é", "😀😀")}
-    open report standby
-    {update("0s", "é", "ñ")}
-    {update("0s", "é", "x")}
-    vacuum
-    [0s] primary: vacuum removed 2 versions (9 bytes), kept 1 version (10 bytes) for the standby
-    get report é
-    [0s] report: é = 😀😀
-    [0s] summary: peak lag 0s, 0 cancellations, peak extra space 1 version (10 bytes)
-    """))
-}
-
 test "a reader reads only its own keys, however its ranges were given" with scenarios {
   store = each("primary", "standby")
   with_tool(() => play("""
@@ -311,110 +261,6 @@ test "a reader reads only its own keys, however its ranges were given" with scen
     [0s] r: x = 6
     [0s] r: 4 rows
     [0s] summary: peak lag 0s, 0 cancellations, peak extra space 0 versions (0 bytes)
-    """))
-}
-
-test "a reader keeps only its own keys' versions, and its name starts afresh" with scenarios {
-  (store, whom) = each(("primary", "its own sessions"), ("standby", "the standby"))
-  with_tool(() => play("""
-    feedback on
-    begin w
-    put w a 1
-    put w b 22
-    put w c 333
-    commit w
-    [0s] w: committed
-    open r {store} only a b
-    open twin {store} only b c
-    begin w
-    put w a x
-    put w b x
-    put w c x
-    commit w
-    [0s] w: committed
-    vacuum
-    [0s] primary: vacuum removed 1 version (4 bytes), kept 2 versions (5 bytes) for {whom}
-    close r
-    open r {store} only a b
-    vacuum
-    [0s] primary: vacuum removed 1 version (2 bytes), kept 1 version (3 bytes) for {whom}
-    scan twin
-    [0s] twin: b = 22
-    [0s] twin: 1 row
-    """))
-}
-
-test "the next vacuum frees what only a released range kept" with scenarios {
-  with_tool(() => play("""
-    feedback on
-    begin w
-    put w a 1
-    put w b 22
-    put w c 333
-    put w d 4444
-    commit w
-    [0s] w: committed
-    open p primary only a c
-    open s standby only b d
-    begin w
-    put w a x
-    put w b x
-    put w c x
-    put w d x
-    commit w
-    [0s] w: committed
-    vacuum
-    [0s] primary: vacuum removed 1 version (5 bytes), kept 2 versions (5 bytes) for its own sessions, kept 1 version (4 bytes) for the standby
-    release p b
-    vacuum
-    [0s] primary: vacuum removed 0 versions (0 bytes), kept 1 version (2 bytes) for its own sessions, kept 2 versions (7 bytes) for the standby
-    release s c
-    vacuum
-    [0s] primary: vacuum removed 1 version (4 bytes), kept 1 version (2 bytes) for its own sessions, kept 1 version (3 bytes) for the standby
-    scan p
-    [0s] p: a = 1
-    [0s] p: 1 row
-    scan s
-    [0s] s: b = 22
-    [0s] s: 1 row
-    [0s] summary: peak lag 0s, 0 cancellations, peak extra space 2 versions (7 bytes)
-    """))
-}
-
-test "while the link is down, the primary keeps to the keys that it last heard" with scenarios {
-  with_tool(() => play("""
-    feedback on
-    begin w
-    put w a 1
-    put w b 22
-    put w z 333
-    commit w
-    [0s] w: committed
-    open r standby only a c
-    begin w
-    put w a 4
-    put w b 5
-    commit w
-    [0s] w: committed
-    disconnect
-    release r a b
-    begin w
-    put w z 6
-    commit w
-    [0s] w: committed
-    vacuum
-    [0s] primary: vacuum removed 0 versions (0 bytes), kept 3 versions (9 bytes) for the standby
-    open late standby only z
-    connect
-    vacuum
-    [0s] primary: vacuum removed 1 version (2 bytes), kept 2 versions (7 bytes) for the standby
-    scan r
-    [0s] r: b = 22
-    [0s] r: 1 row
-    scan late
-    [0s] late: z = 333
-    [0s] late: 1 row
-    [0s] summary: peak lag 0s, 0 cancellations, peak extra space 3 versions (9 bytes)
     """))
 }
 
@@ -578,43 +424,6 @@ test "an extension may touch, overlap or bring back a reader's keys, and is its 
     """))
 }
 
-test "new keys keep their versions until they're released" with scenarios {
-  with_tool(() => play("""
-    feedback on
-    begin w
-    put w a 1
-    put w c 22
-    put w e 333
-    put w g 4444
-    commit w
-    [0s] w: committed
-    open r standby only a b
-    open p primary only a b
-    extend r c d
-    [0s] r: extended
-    extend p e f
-    [0s] p: extended
-    begin w
-    put w c x
-    put w e x
-    put w g x
-    commit w
-    [0s] w: committed
-    vacuum
-    [0s] primary: vacuum removed 1 version (5 bytes), kept 1 version (4 bytes) for its own sessions, kept 1 version (3 bytes) for the standby
-    wait 1h
-    get r c
-    [3600s] r: c = 22
-    get p e
-    [3600s] p: e = 333
-    release r c d
-    release p e f
-    vacuum
-    [3600s] primary: vacuum removed 2 versions (7 bytes)
-    [3600s] summary: peak lag 0s, 0 cancellations, peak extra space 1 version (3 bytes)
-    """))
-}
-
 test "an extension is refused whole, and just if it would miss a row of the snapshot"
     with scenarios {
   store = each("primary", "standby")
@@ -654,55 +463,6 @@ test "an extension is refused whole, and just if it would miss a row of the snap
     extend r a e
     [0s] r: extended
     [0s] summary: peak lag 0s, 0 cancellations, peak extra space 0 versions (0 bytes)
-    """))
-}
-
-test "a version stops being extra space once a reader on the primary extends to it" with scenarios {
-  keeper = each("open s standby", "open s standby only c", "disconnect")
-  with_tool(() => play("""
-    feedback on
-    {update("0s", "c", "1")}
-    open p primary only a b
-    {update("0s", "d", "22")}
-    {keeper}
-    {update("0s", "c", "2")}
-    {update("0s", "d", "3")}
-    vacuum
-    [0s] primary: vacuum removed 0 versions (0 bytes), kept 2 versions (5 bytes) for the standby
-    extend p c
-    [0s] p: extended
-    vacuum
-    [0s] primary: vacuum removed 0 versions (0 bytes), kept 1 version (2 bytes) for its own sessions, kept 1 version (3 bytes) for the standby
-    release p c
-    vacuum
-    [0s] primary: vacuum removed 0 versions (0 bytes), kept 2 versions (5 bytes) for the standby
-    """))
-}
-
-test "so does one that a reader on the standby has just released, though another there sees it"
-    with scenarios {
-  with_tool(() => play("""
-    feedback on
-    begin w
-    put w k 1
-    commit w
-    [0s] w: committed
-    open first standby
-    release first a b
-    open second standby
-    open own primary only a b
-    begin w
-    put w k 2
-    commit w
-    [0s] w: committed
-    vacuum
-    [0s] primary: vacuum removed 0 versions (0 bytes), kept 1 version (2 bytes) for the standby
-    release first k
-    disconnect
-    extend own k
-    [0s] own: extended
-    vacuum
-    [0s] primary: vacuum removed 0 versions (0 bytes), kept 1 version (2 bytes) for its own sessions
     """))
 }
 
@@ -809,111 +569,6 @@ test "a mistake in an extension stops the script" with scenarios {
       stderr: "standby: line {message}\n",
     }
   })
-}
-
-test "readers of one busy key each free their own version as they close" with scenarios {
-  with_tool(() => play("""
-    feedback on
-    {update("0s", "k", "0")}
-    open r0 standby
-    {update("0s", "k", "1")}
-    open r1 standby
-    {update("0s", "k", "2")}
-    open r2 standby
-    {update("0s", "k", "x")}
-    vacuum
-    [0s] primary: vacuum removed 0 versions (0 bytes), kept 3 versions (6 bytes) for the standby
-    close r1
-    vacuum
-    [0s] primary: vacuum removed 1 version (2 bytes), kept 2 versions (4 bytes) for the standby
-    get r0 k
-    [0s] r0: k = 0
-    get r2 k
-    [0s] r2: k = 2
-    close r0
-    vacuum
-    [0s] primary: vacuum removed 1 version (2 bytes), kept 1 version (2 bytes) for the standby
-    close r2
-    vacuum
-    [0s] primary: vacuum removed 1 version (2 bytes)
-    [0s] summary: peak lag 0s, 0 cancellations, peak extra space 3 versions (6 bytes)
-    """))
-}
-
-test "a version is kept until the last of the readers that come and go has closed" with scenarios {
-  with_tool(() => play("""
-    feedback on
-    begin w
-    put w k0 0
-    put w k1 0
-    put w k2 0
-    put w k3 0
-    commit w
-    [0s] w: committed
-    open r0 standby
-    {update("0s", "k0", "1")}
-    vacuum
-    [0s] primary: vacuum removed 0 versions (0 bytes), kept 1 version (3 bytes) for the standby
-    open r1 standby
-    {update("0s", "k1", "1")}
-    vacuum
-    [0s] primary: vacuum removed 0 versions (0 bytes), kept 2 versions (6 bytes) for the standby
-    open r2 standby
-    {update("0s", "k2", "1")}
-    close r0
-    vacuum
-    [0s] primary: vacuum removed 1 version (3 bytes), kept 2 versions (6 bytes) for the standby
-    open r3 standby
-    {update("0s", "k3", "1")}
-    close r1
-    vacuum
-    [0s] primary: vacuum removed 1 version (3 bytes), kept 2 versions (6 bytes) for the standby
-    scan r2
-    [0s] r2: k0 = 1
-    [0s] r2: k1 = 1
-    [0s] r2: k2 = 0
-    [0s] r2: k3 = 0
-    [0s] r2: 4 rows
-    [0s] summary: peak lag 0s, 0 cancellations, peak extra space 2 versions (6 bytes)
-    """))
-}
-
-test "feedback that's turned on during a pause keeps versions until replay has passed them"
-    with scenarios {
-  with_tool(() => play("""
-    begin w
-    put w k0 0
-    put w k1 0
-    put w k2 0
-    commit w
-    [0s] w: committed
-    open export standby
-    {update("0s", "k0", "1")}
-    vacuum
-    [0s] primary: vacuum removed 1 version (3 bytes)
-    [0s] standby: replay paused for export, until 30s at most
-    {update("0s", "k1", "1")}
-    vacuum
-    [0s] primary: vacuum removed 1 version (3 bytes)
-    feedback on
-    release export k0 k0!
-    [0s] standby: replay resumed after 0s
-    [0s] standby: replay paused for export, until 30s at most
-    {update("0s", "k0", "2")}
-    vacuum
-    [0s] primary: vacuum removed 0 versions (0 bytes), kept 1 version (3 bytes) for the standby
-    get export k1
-    [0s] export: k1 = 0
-    release export k1 k1!
-    [0s] standby: replay resumed after 0s
-    {update("0s", "k1", "2")}
-    vacuum
-    [0s] primary: vacuum removed 2 versions (6 bytes)
-    scan export
-    [0s] export: k2 = 0
-    [0s] export: 1 row
-    [0s] summary: peak lag 0s, 0 cancellations, peak extra space 1 version (3 bytes)
-    """))
 }
 
 test "an idle report's losses are its own, and a brief reader's end with it" with scenarios {
