@@ -1,7 +1,7 @@
 // These tests and those in scenes/ run the real main on a simulated machine. Here are the ones for
 // the command line, how a script is read, and its mistakes.
 import server/scenarios { CommandResult, becomes_true, run_command, start_command }
-import ./scenes/dialogues { play }
+import ./scenes/dialogues { commands_in, play, printed_in, update }
 
 pub fn with_new_machine(scene: fn()) { scenarios.run(main, autostart: false, scene) }
 
@@ -10,21 +10,6 @@ pub fn with_tool(scene: fn()) {
   with_new_machine(() => {
     expect run_command("db").exit_code == 0
     scene()
-  })
-}
-
-test "a mistake stops the script, and names its line" with scenarios {
-  (lines, message) = each(
-    ("\nfetch r", "there's no command called fetch"),
-    ("\nscan r", "r isn't open"),
-    ("begin w\nopen w primary", "w is already open"),
-    ("begin w\nclose w", "w is a writer, so commit or abort it"),
-    ("open r primary\nput r a 1", "r is a reader, and can't write"),
-    ("wait 1ms\nwait 9223372036854775807ms", "the clock can't go that far"),
-  )
-  with_tool(() => {
-    expect run_command("db", input: "{lines}\nbegin later\ncommit later")
-      == CommandResult { exit_code: 1, stderr: "standby: line 2: {message}\n" }
   })
 }
 
@@ -39,14 +24,6 @@ test "a wrong command line is reported" with scenarios {
   with_tool(() => {
     result = run_command(each("", "db a b", "db --checkpoint-bytes -1"))
     expect result.exit_code == 2 and result.stdout == "" and result.stderr != ""
-  })
-}
-
-test "the commits before a mistake are kept and reported" with scenarios {
-  with_tool(() => {
-    result = run_command("db", input: "begin w\nput w a 1\ncommit w\noops\n")
-    expect result.exit_code == 1 and result.stdout == "[0s] w: committed\n"
-    play("open r primary\nget r a\n[0s] r: a = 1")
   })
 }
 
@@ -66,41 +43,51 @@ test "a typed line is answered at once, and a second run is kept out meanwhile" 
   })
 }
 
-test "a mistake in a reader's keys stops the script" with scenarios {
-  (lines, message) = each(
-    ("\nopen r standby only a b d d\nget r a", "d isn't before d, so that range has no keys"),
-    ("begin w\nrelease w a b\ncommit w", "w is a writer, and has every key"),
-    ("\nrelease r a", "r isn't open"),
-    ("\nopen r standby only", "expected open READER primary|standby [only FROM TO ... FROM [TO]]"),
+test "a mistake stops the script, and names its line" with scenarios {
+  opening = each("", update("0s", "z", "1"))
+  (earlier, mistake, message) = each(
+    ("", "fetch r", "there's no command called fetch"),
+    ("", "scan r", "r isn't open"),
+    ("begin w", "open w primary", "w is already open"),
+    ("begin w", "close w", "w is a writer, so commit or abort it"),
+    ("open r primary", "put r a 1", "r is a reader, and can't write"),
+    ("wait 1ms", "wait 9223372036854775807ms", "the clock can't go that far"),
+    ("", "open r standby only a b d d", "d isn't before d, so that range has no keys"),
+    (
+      "",
+      "open r standby only",
+      "expected open READER primary|standby [only FROM TO ... FROM [TO]]",
+    ),
+    ("", "release r a", "r isn't open"),
+    ("begin w", "release w a b", "w is a writer, and has every key"),
+    (
+      "open r standby only a b\nextend r c\n[0s] r: extended",
+      "extend r b b",
+      "b isn't before b, so that range has no keys",
+    ),
+    (
+      "begin w\nput w a 1\nget w a\n[0s] w: a = 1",
+      "extend w a b",
+      "w is a writer, and has every key",
+    ),
+    ("open r primary\nextend r a\n[0s] r: extended\nclose r", "extend r a", "r isn't open"),
   )
+  dialogue = "{opening}\n{earlier}\n{mistake}"
+  lines = commands_in(dialogue)
+  ending = each("", "\nbegin later\ncommit later")
   with_tool(() => {
-    expect run_command("db", input: "begin w\nput w a 1\ncommit w\n{lines}") == CommandResult {
+    expect run_command("db", input: lines.join("\n") + ending) == CommandResult {
       exit_code: 1,
-      stdout: "[0s] w: committed\n",
-      stderr: "standby: line 5: {message}\n",
+      stdout: printed_in(dialogue).map(line => "{line}\n").join(""),
+      stderr: "standby: line {lines.size}: {message}\n",
     }
   })
 }
 
-test "a mistake in an extension stops the script" with scenarios {
-  (lines, printed, message) = each(
-    (
-      "open r standby only a b\nextend r c\nextend r b b\nstatus",
-      "r: extended",
-      "3: b isn't before b, so that range has no keys",
-    ),
-    (
-      "begin w\nput w a 1\nget w a\nextend w a b\ncommit w",
-      "w: a = 1",
-      "4: w is a writer, and has every key",
-    ),
-    ("open r primary\nextend r a\nclose r\nextend r a", "r: extended", "4: r isn't open"),
-  )
+test "the commits before a mistake are kept and reported" with scenarios {
   with_tool(() => {
-    expect run_command("db", input: lines) == CommandResult {
-      exit_code: 1,
-      stdout: "[0s] {printed}\n",
-      stderr: "standby: line {message}\n",
-    }
+    result = run_command("db", input: "begin w\nput w a 1\ncommit w\noops\n")
+    expect result.exit_code == 1 and result.stdout == "[0s] w: committed\n"
+    play("open r primary\nget r a\n[0s] r: a = 1")
   })
 }

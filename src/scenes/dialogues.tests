@@ -6,12 +6,19 @@ pub const rows_removed = "can't extend: a vacuum has removed rows of its snapsho
 pub const link_down =
   "can't extend: the link is down, and the primary wasn't asked to keep those rows"
 
-// Runs the lines of a dialogue that don't begin with a time, and expects it to print those that do.
-// A dialogue may leave out the summary that ends every run.
+// The lines that are printed begin with a time, and the others are the script.
+pub fn printed_in(dialogue: Str) -> List<Str> {
+  dialogue.lines().filter(line => line.starts_with("["))
+}
+
+pub fn commands_in(dialogue: Str) -> List<Str> {
+  dialogue.lines().filter(line => not line.starts_with("["))
+}
+
+// Runs the dialogue's script, and expects it to print the rest. A dialogue may leave out the
+// summary that ends every run.
 pub fn play(dialogue: Str) {
-  lines = dialogue.lines()
-  commands = lines.filter(line => not line.starts_with("[")).join("\n")
-  result = run_command("db", input: commands)
+  result = run_command("db", input: commands_in(dialogue).join("\n"))
   expect result.exit_code == 0 and result.stderr == ""
 
   var printed = result.stdout.lines()
@@ -19,7 +26,7 @@ pub fn play(dialogue: Str) {
     expect printed.pop() is some(last) and last.contains("] summary: ")
   }
 
-  expect printed == lines.filter(line => line.starts_with("["))
+  expect printed == printed_in(dialogue)
 }
 
 // The lines of a dialogue that commit one write at the given time.
