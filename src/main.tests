@@ -91,3 +91,46 @@ test "the commits before a mistake are kept and reported" with scenarios {
     play("open r primary\nget r a\n[0s] r: a = 1")
   })
 }
+
+test "a script in a file stops at its mistake, and leaves the next run just its commits"
+    with scenarios {
+  with_tool(() => {
+    scenarios.write_file(
+      "day.txt",
+      """
+        # A script in a file, which stops at its mistake.
+        delay 0s
+        feedback on
+        begin w
+        put w a 1
+        commit w
+        disconnect
+        wait 2m
+        begin w
+        put w a 22 # not a comment
+        commit w
+        begin left
+        put left b 1
+        fetch left b
+        commit left
+        """,
+    )
+    expect run_command("db day.txt --checkpoint-bytes 1") == CommandResult {
+      exit_code: 1,
+      stdout: "[0s] w: committed\n[120s] w: committed\n",
+      stderr: "standby: line 14: there's no command called fetch\n",
+    }
+
+    play("""
+      open r standby
+      scan r # everything
+      [0s] r: a = 22 # not a comment
+      [0s] r: 1 row
+      {update("0s", "a", "3")}
+      vacuum
+      [0s] primary: vacuum removed 2 versions (21 bytes)
+      [0s] standby: replay paused for r, until 30s at most
+      [0s] summary: peak lag 0s, 0 cancellations, peak extra space 0 versions (0 bytes)
+      """)
+  })
+}

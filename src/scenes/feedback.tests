@@ -194,3 +194,33 @@ test "while the link is down, the primary keeps to the keys that it last heard" 
     [0s] summary: peak lag 0s, 0 cancellations, peak extra space 3 versions (9 bytes)
     """))
 }
+
+test "a primary that's killed while the link is down forgets the request" with scenarios {
+  with_tool(() => play("""
+    feedback on
+    {update("0s", "a", "1")}
+    open r standby
+    disconnect
+    {update("0s", "a", "2")}
+    begin slow
+    put slow b 1
+    vacuum
+    [0s] primary: vacuum removed 0 versions (0 bytes), kept 1 version (2 bytes) for the standby
+    kill primary
+    [0s] primary: killed, and restarted from its files
+    [0s] slow: lost when its store was killed
+    vacuum
+    [0s] primary: vacuum removed 1 version (2 bytes)
+    wait 1m
+    status
+    [60s] status: lag 60s (6 records), 0 cancellations, extra space 0 versions (0 bytes)
+    connect
+    [60s] standby: replay paused for r, until 90s at most
+    get r a
+    [60s] r: a = 1
+    wait 30s
+    [90s] r: canceled: replay had to remove rows of its snapshot
+    [90s] standby: replay resumed after 30s
+    [90s] summary: peak lag 90s, 1 cancellation, peak extra space 1 version (2 bytes)
+    """))
+}

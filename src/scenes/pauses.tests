@@ -265,3 +265,100 @@ test "a reader that extends into a waiting cleanup joins its pause" with scenari
     {ending}
     """))
 }
+
+test "a reader that opens during a pause gets only what's left of the next cleanup's allowance"
+    with scenarios {
+  with_tool(() => play("""
+    delay 10s
+    {update("0s", "a", "1")}
+    open first standby
+    {update("0s", "a", "2")}
+    vacuum
+    [0s] primary: vacuum removed 1 version (2 bytes)
+    [0s] standby: replay paused for first, until 10s at most
+    wait 3s
+    {update("3s", "a", "3")}
+    vacuum
+    [3s] primary: vacuum removed 1 version (2 bytes)
+    wait 6500ms
+    open late standby
+    open quiet standby only b
+    get late a
+    [9.500s] late: a = 2
+    status
+    [9.500s] status: lag 9.500s (4 records), 0 cancellations, extra space 0 versions (0 bytes)
+    wait 1m
+    [10s] first: canceled: replay had to remove rows of its snapshot
+    [10s] standby: replay resumed after 10s
+    [10s] standby: replay paused for late, until 13s at most
+    [13s] late: canceled: replay had to remove rows of its snapshot
+    [13s] standby: replay resumed after 3s
+    scan quiet
+    [69.500s] quiet: 0 rows
+    [69.500s] summary: peak lag 10s, 2 cancellations, peak extra space 0 versions (0 bytes)
+    """))
+}
+
+test "a pause goes on under an allowance that has time left, and none starts under 0s"
+    with scenarios {
+  with_tool(() => play("""
+    delay forever
+    {update("0s", "a", "1")}
+    open r standby
+    {update("0s", "a", "2")}
+    vacuum
+    [0s] primary: vacuum removed 1 version (2 bytes)
+    [0s] standby: replay paused for r, with no limit
+    wait 1h
+    delay 2h
+    status
+    [3600s] status: lag 3600s (2 records), 0 cancellations, extra space 0 versions (0 bytes)
+    delay 5s
+    [3600s] r: canceled: replay had to remove rows of its snapshot
+    [3600s] standby: replay resumed after 3600s
+    delay 0s
+    open r standby
+    {update("3600s", "a", "3")}
+    vacuum
+    [3600s] primary: vacuum removed 1 version (2 bytes)
+    [3600s] r: canceled: replay had to remove rows of its snapshot
+    [3600s] summary: peak lag 3600s, 2 cancellations, peak extra space 0 versions (0 bytes)
+    """))
+}
+
+test "a reader that has joined a pause holds it until it has released every conflict"
+    with scenarios {
+  with_tool(() => play("""
+    feedback on
+    begin w
+    put w c 1
+    put w e 1
+    commit w
+    [0s] w: committed
+    open first standby only c d
+    open r standby only a b
+    feedback off
+    begin w
+    put w c 2
+    put w e 2
+    commit w
+    [0s] w: committed
+    vacuum
+    [0s] primary: vacuum removed 2 versions (4 bytes)
+    [0s] standby: replay paused for first, until 30s at most
+    wait 5s
+    extend r c f
+    [5s] r: extended
+    close first
+    release r c d
+    wait 2s
+    scan r
+    [7s] r: e = 1
+    [7s] r: 1 row
+    release r e f
+    [7s] standby: replay resumed after 7s
+    extend r c d
+    [7s] r: {rows_removed}
+    [7s] summary: peak lag 7s, 0 cancellations, peak extra space 0 versions (0 bytes)
+    """))
+}

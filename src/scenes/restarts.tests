@@ -103,3 +103,29 @@ test "a run begins by sending the standby what it missed in the last one" with s
     play("open r standby\nget r a\n[0s] r: a = 1")
   })
 }
+
+test "the list comes at a multiple of 15s, whenever the standby was killed" with scenarios {
+  with_tool(() => play("""
+    begin slow
+    put slow a 1
+    {update("0s", "b", "2")}
+    wait 1s
+    kill standby
+    [1s] standby: killed, and restarted from its files
+    wait 13999ms
+    open r standby
+    [14.999s] r: refused: the standby doesn't know yet which transactions are open
+    wait 1ms
+    [15s] standby: knows which transactions are open, and accepts queries
+    open r standby
+    commit slow
+    [15s] slow: committed
+    scan r
+    [15s] r: b = 2
+    [15s] r: 1 row
+    open s standby
+    get s a
+    [15s] s: a = 1
+    [15s] summary: peak lag 0s, 0 cancellations, peak extra space 0 versions (0 bytes)
+    """))
+}

@@ -60,3 +60,38 @@ test "keys sort by their bytes, on both stores and in a writer's own scan" with 
       """)
   })
 }
+
+test "a writer that's aborted or that aborts leaves no rows, and holds no keys" with scenarios {
+  with_tool(() => play("""
+    begin a
+    begin b
+    begin c
+    put a k 1
+    put b j 2
+    put b k 2
+    [0s] b: aborted by a write conflict
+    put c j 3
+    scan c
+    [0s] c: j = 3
+    [0s] c: 1 row
+    commit a
+    [0s] a: committed
+    put c k 3
+    [0s] c: aborted by a write conflict
+    commit b
+    [0s] b: aborted by a write conflict
+    abort c
+    begin c
+    delete c k
+    put c m two  words
+    scan c
+    [0s] c: m = two  words
+    [0s] c: 1 row
+    abort c
+    open r standby
+    scan r
+    [0s] r: k = 1
+    [0s] r: 1 row
+    [0s] summary: peak lag 0s, 0 cancellations, peak extra space 0 versions (0 bytes)
+    """))
+}
