@@ -6,8 +6,6 @@ set -eu
 
 # An export holds up a queue of cleanups, and lets one through with each release.
 catching_up='
-function update(key) { print "begin w\nput w " key " 1\ncommit w" }
-
 BEGIN {
   n = 25000
   print "begin w"
@@ -38,8 +36,8 @@ for kept in later busy earlier; do
   for writer in none idle large; do
     for restart in 0 1; do
       expect_as_quick "$kept versions, writer $writer, restart $restart" 'for the standby' \
-        -v kept="$kept" -v writer="$writer" -v restart="$restart" "$catching_up"
-      if tail -n 2 out | grep -q kept; then echo "a standby that's caught up keeps versions"; exit 1; fi
+        -v kept="$kept" -v writer="$writer" -v restart="$restart" "$steps$catching_up"
+      expect_nothing_kept
     done
   done
 done

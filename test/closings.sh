@@ -5,8 +5,6 @@ set -eu
 . "$(dirname "$0")/twins.inc"
 
 closings='
-function update(key) { print "begin w\nput w " key " 1\ncommit w" }
-
 function load(  j) {
   print "begin w"
   for (j = 0; j < 12000; j++) print "put w k" j, 0
@@ -47,8 +45,8 @@ for rows in busy spread shared; do
   for opening in primary standby 'primary only k l' 'standby only k l'; do
     for order in oldest newest middle scattered; do
       expect_as_quick "$rows rows, $opening, $order first" 'vacuum removed 0 versions (0 bytes)' \
-        -v rows="$rows" -v opening="$opening" -v order="$order" "$closings"
-      if tail -n 2 out | grep -q kept; then echo "closed readers still keep versions"; exit 1; fi
+        -v rows="$rows" -v opening="$opening" -v order="$order" "$steps$closings"
+      expect_nothing_kept
     done
   done
 done

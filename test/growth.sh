@@ -2,13 +2,15 @@
 # A line's cost mustn't grow with what earlier lines have piled up. Each script here takes about a
 # second, and would take minutes if it did.
 set -eu
+. "$(dirname "$0")/helpers.inc"
 
 # Runs the script on standard input against new stores, and expects this among what it prints.
 expect_quick() {
+  subject=$1
   rm -rf db
   cat > script
-  timeout 20 "$PROGRAM" db script > out 2> err || { echo "$1: exit code $?: $(cat err)"; exit 1; }
-  grep -qF -- "$2" out || { echo "$1: expected '$2', but got: $(tail -n 3 out)"; exit 1; }
+  timeout 20 "$PROGRAM" db script > out 2> err || fail "exit code $?: $(cat err)"
+  expect_lines out some -F "$2"
 }
 
 # Updates and vacuums take turns, while the given lines make the primary keep old versions. Brief
@@ -52,7 +54,7 @@ while kill -0 "$process" && ! grep -q status: out; do sleep 0.05; done
 kilobytes=$(ps -o rss= -p "$process")
 exec 3>&-
 wait "$process"
-[ "$kilobytes" -lt 200000 ] || { echo "readers after a crowd of writers: $kilobytes KB"; exit 1; }
+[ "$kilobytes" -lt 200000 ] || fail "readers after a crowd of writers take $kilobytes KB"
 
 awk 'BEGIN {
   print "begin w"
@@ -62,6 +64,7 @@ awk 'BEGIN {
 # An export gives up its keys one at a time, after the given lines and before the given ones. Every
 # row has been replaced by then, each in a transaction of its own. `step` sets the keys' order.
 releases() {
+  subject="releases by steps of $3 after $1"
   awk -v before="$1" -v after="$2" -v step="$3" 'BEGIN {
     keys = 100000
     print "begin w"
@@ -73,14 +76,14 @@ releases() {
       key = sprintf("key%06d", i * step % keys)
       print "get export " key "\nrelease export " key, key "!\n" after
     }
-  }' | expect_quick "releases by steps of $3 after $1" "$4"
+  }' | expect_quick "$subject" "$4"
 }
 
 for step in 1 99999 7919; do
   releases 'open export standby' '' "$step" 'replay resumed after 0s'
   for opening in 'open export primary' 'feedback on\nopen export standby'; do
     releases "$opening" vacuum "$step" 'vacuum removed 1 version (10 bytes)'
-    [ "$(grep -c 'vacuum removed 1 version' out)" = 100000 ]
+    expect_lines out 100000 'vacuum removed 1 version'
   done
 done
 
@@ -97,6 +100,7 @@ awk 'BEGIN {
 # A report asks for 100,000 keys one at a time, after the given lines. Every row has been replaced and
 # vacuumed by then. After each it may vacuum, or release this key or the last. All get one answer.
 extensions() {
+  subject="extensions after $1"
   awk -v before="$1" -v after="$2" 'BEGIN {
     keys = 100000
     print "begin w"
@@ -112,8 +116,8 @@ extensions() {
       if (i == 0 && after == "last") print "close other"
       last = this
     }
-  }' | expect_quick "extensions after $1" "report: $3"
-  [ "$(grep -c "report: $3" out)" = 100000 ] || { echo "extensions after $1: too few of $3"; exit 1; }
+  }' | expect_quick "$subject" "report: $3"
+  expect_lines out 100000 "report: $3"
 }
 
 for store in primary standby; do

@@ -6,8 +6,6 @@ set -eu
 
 # The report sits through a large vacuum. Readers then extend over its keys, again and again.
 idle='
-function update(key) { print "begin w\nput w " key " 1\ncommit w\nvacuum" }
-
 BEGIN {
   n = 30000
   print "begin w\nput w busy 0"
@@ -23,6 +21,7 @@ BEGIN {
     name = readers == "lasting" ? "r0" : "r" i
     print "extend", name, "b z\nrelease", name, "b z"
     update(readers == "brief" ? "busy" : "z" i)
+    print "vacuum"
     if (readers != "lasting") print "close", name
   }
 }'
@@ -32,8 +31,8 @@ for store in primary standby; do
       'feedback on\nopen report standby only k l'; do
     for readers in brief overlapping lasting; do
       expect_as_quick "$readers readers on the $store, beside $report" 'r0: extended' \
-        -v store="$store" -v report="$report" -v readers="$readers" "$idle"
-      [ "$(grep -c ': extended' out)" = 30000 ]
+        -v store="$store" -v report="$report" -v readers="$readers" "$steps$idle"
+      expect_lines out 30000 ': extended'
     done
   done
 done

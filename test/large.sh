@@ -1,10 +1,7 @@
 #!/bin/sh
 # Runs large scripts through the built program, and kills it for real in the middle of one.
 set -eu
-
-expect_line() {
-  grep -qxF -- "$1" out || { echo "expected '$1', but the output ends: $(tail -n 3 out)"; exit 1; }
-}
+. "$(dirname "$0")/helpers.inc"
 
 # A report reads 300,000 rows while all of them are replaced and cleaned up.
 awk 'BEGIN {
@@ -17,9 +14,9 @@ awk 'BEGIN {
   print "vacuum\nscan report\nwait 1m\nkill standby\nannounce\nopen report standby\nscan report"
 }' > script
 "$PROGRAM" bulk script > out
-[ "$(grep -c '^\[0s\] report: key.* = round1$' out)" = 300000 ]
-[ "$(grep -c '^\[60s\] report: key.* = round2$' out)" = 300000 ]
-expect_line '[30s] report: canceled: replay had to remove rows of its snapshot'
+expect_lines out 300000 '^\[0s\] report: key.* = round1$'
+expect_lines out 300000 '^\[60s\] report: key.* = round2$'
+expect_lines out some -xF '[30s] report: canceled: replay had to remove rows of its snapshot'
 
 # An old reader keeps asking for one key, which gains 200,000 versions.
 awk 'BEGIN {
@@ -30,7 +27,7 @@ awk 'BEGIN {
   }
 }' > script
 "$PROGRAM" busy script > out
-[ "$(grep -c 'report: key = 0$' out)" = 200000 ]
+expect_lines out 200000 'report: key = 0$'
 
 # One cleanup waits for 5,000 readers, each of which sees a version of its own.
 awk 'BEGIN {
@@ -39,7 +36,7 @@ awk 'BEGIN {
   for (i = 0; i < 5000; i++) print "wait 1ms\nclose r" i
 }' > script
 "$PROGRAM" readers script > out
-expect_line '[4.999s] standby: replay resumed after 4.999s'
+expect_lines out some -xF '[4.999s] standby: replay resumed after 4.999s'
 
 # Each transaction sets two rows to its number, until the program is killed.
 : > out
@@ -54,5 +51,5 @@ reported=$(grep -c 'w: committed' out)
 
 printf 'open p primary\nscan p\nopen s standby\nscan s\n' | "$PROGRAM" killed > out
 number=$(sed -n 's/^\[0s\] p: a = //p' out)
-[ "$number" -ge "$reported" ]
-for row in 'p: b' 's: a' 's: b'; do expect_line "[0s] $row = $number"; done
+[ "$number" -ge "$reported" ] || fail "$reported commits were reported, but $number survived"
+for row in 'p: b' 's: a' 's: b'; do expect_lines out some -xF "[0s] $row = $number"; done

@@ -44,7 +44,7 @@ for keepers in one slices alternating; do
     for ranges in wide narrow; do
       expect_as_quick "$ranges ranges, keepers $keepers after $place readers" 'r49: extended' \
         -v keepers="$keepers" -v place="$place" -v ranges="$ranges" "$link_down"
-      if grep -q "can't extend" out; then echo "an extend was refused"; exit 1; fi
+      expect_lines out 0 "can't extend"
     done
   done
 done

@@ -1,6 +1,7 @@
 #!/bin/sh
 # Tests the output and exit codes of the built program, $PROGRAM. It runs in an empty folder.
 set -eu
+. "$(dirname "$0")/helpers.inc"
 
 # Runs a command, saves what it prints in the files out and err, and checks its exit code.
 expect_exit() {
@@ -8,22 +9,16 @@ expect_exit() {
   shift
   code=0
   "$@" > out 2> err || code=$?
-  if [ "$code" != "$expected_code" ]; then
-    echo "$*: expected exit code $expected_code, but got $code: $(cat err)"
-    exit 1
-  fi
-}
-
-expect_text() {
-  grep -qF -- "$2" "$1" || { echo "expected '$2' in $1, but got: $(cat "$1")"; exit 1; }
+  [ "$code" = "$expected_code" ] ||
+    fail "$*: expected exit code $expected_code, but got $code: $(cat err)"
 }
 
 printf 'begin w\nput w a 1\ncommit w\n' > in
 expect_exit 0 "$PROGRAM" db in
-expect_text out 'w: committed'
+expect_lines out some -F 'w: committed'
 
 expect_exit 2 "$PROGRAM" db missing
-expect_text err 'no such file or folder'
+expect_lines err some -F 'no such file or folder'
 
 expect_exit 0 "$PROGRAM" --help
-expect_text out usage
+expect_lines out some -F usage
