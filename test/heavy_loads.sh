@@ -1,5 +1,5 @@
 #!/bin/sh
-# The scripts that the reviews found slow, each beside its quicker twin. PERCENT sets their size.
+# Five heavy loads, each timed against its quicker twin. PERCENT sets their size.
 set -eu
 . "$(dirname "$0")/twins.inc"
 percent=${PERCENT:-50}

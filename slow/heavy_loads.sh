@@ -1,9 +1,9 @@
 #!/bin/sh
-# Runs test/reported.sh at the reviews' size, and at twice that, which takes a few minutes.
+# Runs test/heavy_loads.sh at two and four times its usual size, which takes a few minutes.
 # Run it from the project's top, after `stet build`.
 set -eu
 export PROGRAM="$PWD/tmp/main"
-script="$PWD/test/reported.sh"
+script="$PWD/test/heavy_loads.sh"
 folder=$(mktemp -d)
 trap 'rm -rf "$folder"' EXIT
 cd "$folder"
