@@ -9,9 +9,10 @@ import ./log { History, Position, Record, Stage }
 import ./pause { Pause }
 import ./primary { Primary, Recovered }
 import ./reader_search { ReaderSearch }
+import ./requests { Request }
 import ./rows { Write }
 import ./script { Command, Mistake, Store }
-import ./snapshots { Feedback, ReaderId, View }
+import ./snapshots { ReaderId, View }
 import ./standby { Allowance, Progress, Standby }
 
 const default_allowance: Allowance = :limited(30_000)
@@ -76,7 +77,7 @@ pub type Cluster {
 
   // The request that the primary holds covers every reader, however long the link has been down.
   // Each cleanup that it logged under a request spares them all until it has been replayed.
-  claim covers_all_readers(@primary.feedback, @standby, @primary.log.history)
+  claim covers_all_readers(@primary.request, @standby, @primary.log.history)
   claim every position: Position {
     if @standby.replayed < position <= @primary.log.end()
         and @primary.log.history.get(position) is some(stage) {
@@ -86,7 +87,7 @@ pub type Cluster {
 
   // While the link is down, only a kill takes that request from the primary.
   claim every method except [restart_primary] {
-    if not old @is_connected { identical(@primary.feedback, old @primary.feedback) }
+    if not old @is_connected { identical(@primary.request, old @primary.request) }
   }
 
   // No allowance starts in the future, and only a wait moves the clock.
@@ -104,7 +105,7 @@ pub type Cluster {
 // The standby catches up, and the primary then logs that nothing is open, so it's ready for
 // readers. Returns none if the standby turns out to have other rows than the primary.
 pub fn Cluster.new(take primary: Primary, take standby: Standby) -> Cluster? {
-  proved require standby.is_just_started() and primary.feedback is none
+  proved require standby.is_just_started() and primary.request is none
   claim if result is some(cluster) { cluster.is_on_time() }
 
   caught_up = try standby.caught_up_with(primary.log)
@@ -134,7 +135,7 @@ pub fn Cluster.run(edit self, take command: Command) {
 
   // A vacuum, or the link going down, leaves the primary with a request if the standby makes one.
   claim if old command is :vacuum | :disconnect and old @is_connected {
-    (@primary.feedback is not none) == (@sends_feedback and old @standby.transactions is not none)
+    (@primary.request is not none) == (@sends_feedback and old @standby.transactions is not none)
   }
 
   match command {
@@ -225,7 +226,7 @@ fn Cluster.replay_next(edit self) -> Progress {
 
   spec before = @standby
   spec history = @primary.log.history
-  prove every request: Feedback {
+  prove every request: Request {
     if covers_all_readers(request, before, history) {
       before.is_covered_by(request)
         and if before.transactions is some(known) { known.follows(request.replayed) }
@@ -237,7 +238,7 @@ fn Cluster.replay_next(edit self) -> Progress {
     and history.get(@standby.replayed) is some(now)
     and now.transactions.follows(was.transactions)
 
-  prove every request: Feedback? {
+  prove every request: Request? {
     if covers_all_readers(request, before, history) {
       covers_all_readers(request, @standby, history)
     }
@@ -401,7 +402,7 @@ fn Cluster.release(edit self, name: Text, range: KeyRange) {
 fn Cluster.release_on_standby(edit self, name: Text, range: KeyRange) {
   // The request shares the reader's keys, so changing them would mean copying them all. It's out of
   // date now, and a new one is sent before it's next needed.
-  if @is_connected { @primary.hear_feedback(none) }
+  if @is_connected { @primary.hear_request(none) }
 
   @standby.release(name, range)
   @unsent_releases.push((@standby.readers[name].id, range))
@@ -440,10 +441,10 @@ fn Cluster.extend_on(edit self, store: Store, name: Text, range: KeyRange) -> Ex
 }
 
 fn Cluster.extend_on_standby(edit self, name: Text, range: KeyRange) -> Extension {
-  if @is_connected { @primary.hear_feedback(none) }  // As for a release.
+  if @is_connected { @primary.hear_request(none) }  // As for a release.
 
   // A request that can't be replaced still has to spare this reader.
-  if @primary.feedback is some(request)
+  if @primary.request is some(request)
       and not @standby.can_extend_under(request, name, range, edit @request_search) {
     return :link_down
   }
@@ -504,44 +505,44 @@ fn Cluster.list_rows(edit self, name: Text, found: [(Text, Text)]) {
   @say(name, found.size.with_noun("row", "rows"))
 }
 
-// Feedback is always current while the link is up. Only a vacuum reads it, so it's enough to send
-// it before one, and before the link goes down.
-fn Cluster.send_feedback(edit self) {
+// The request is always current while the link is up. Only a vacuum reads it, so it's enough to
+// send it before one, and before the link goes down.
+fn Cluster.send_request(edit self) {
   claim if @is_connected {
-    (@primary.feedback is not none) == (@sends_feedback and @standby.transactions is not none)
+    (@primary.request is not none) == (@sends_feedback and @standby.transactions is not none)
   } else {
-    identical(@primary.feedback, old @primary.feedback)
+    identical(@primary.request, old @primary.request)
   }
 
   if not @is_connected { return }
   @primary.hear_releases(replace(edit @unsent_releases, []))
-  @primary.hear_feedback(if @sends_feedback { @standby.feedback() } else { none })
+  @primary.hear_request(if @sends_feedback { @standby.request() } else { none })
 }
 
 fn Cluster.disconnect(edit self) {
-  @send_feedback()
+  @send_request()
   @is_connected = false
 }
 
 fn Cluster.vacuum(edit self) {
   claim before Primary.vacuum(primary, _) {
     if old @is_connected and old @sends_feedback and old @standby.transactions is not none {
-      primary.feedback is not none
+      primary.request is not none
     }
   }
 
-  @send_feedback()
+  @send_request()
   position = @primary.log.end()
   spec before = self
   report = @primary.vacuum(@now)
 
   // A cleanup that's logged under a request mustn't find a reader in its way, however late it
   // comes.
-  if @primary.feedback is not none
+  if @primary.request is not none
       and position < @primary.log.end()
       and @primary.log.entry_at(position).record is :cleanup(cleanup) {
     @standby.give_way_to(cleanup)
-    prove @primary.feedback is some(request)
+    prove @primary.request is some(request)
       and cleanup.honors(request)
       and before.standby.is_covered_by(request)
     prove @primary.log.history.get(@standby.replayed) is some(had)

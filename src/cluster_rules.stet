@@ -1,6 +1,8 @@
 // The terms that Cluster's claims use, and what those claims add up to for a reader.
 part of cluster
 
+import ./requests { Request }
+
 // A reader that opens on the standby gets just the rows that were the latest on the primary when
 // its log was at the position that the standby has reached.
 pub proof fn Cluster.new_snapshot_is_the_primarys(self) {
@@ -32,12 +34,12 @@ spec fn Cluster.tells_of_cancellations(self, before: Cluster) -> Bool {
 }
 
 // Whether the request, if any, covers the readers that are open and all that will be.
-spec fn covers_all_readers(request: Feedback?, standby: Standby, history: History) -> Bool {
+spec fn covers_all_readers(request: Request?, standby: Standby, history: History) -> Bool {
   opaque
-  if request is some(feedback) {
+  if request is some(held) {
     history.get(standby.replayed) is some(had)
-      and had.transactions.follows(feedback.replayed)
-      and standby.is_covered_by(feedback)
+      and had.transactions.follows(held.replayed)
+      and standby.is_covered_by(held)
   }
 }
 

@@ -1,8 +1,9 @@
 // The primary's log, which is all that the standby hears from it.
 import error
 import ./clock { Millis }
+import ./requests { Request }
 import ./rows { Cleanup, Rows, Write }
-import ./snapshots { Feedback, Snapshot, TransactionId }
+import ./snapshots { Snapshot, TransactionId }
 
 // A place in the log, as the number of entries that come before it.
 pub type Position = Int where it >= 0
@@ -35,8 +36,9 @@ pub data Entry { logged_at: Millis, record: Record }
 pub data Stage {
   transactions: Snapshot,
   rows: Rows,
-  request: Feedback? = none,  // The one that it held as it logged the record before this position.
-  cleanup: Cleanup? = none,   // That record, if it was one.
+  // The one that it held as it logged the record before this position.
+  request: Request? = none,
+  cleanup: Cleanup? = none,  // That record, if it was one.
 }
 
 // Whether the record tells truly, and in full, what the primary did between these stages.

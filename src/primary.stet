@@ -8,8 +8,9 @@ import ./log { Entry, Log, Position, Record, Stage }
 import ./losses { Losses }
 import ./old_versions { Holder, Keeper, Milestone, OldVersions, Origin }
 import ./reader_search { ReaderSearch }
+import ./requests { Request }
 import ./rows { Cleanup, OldVersion, Rows, Space, Write }
-import ./snapshots { Feedback, Lifespan, ReaderId, Snapshot, TransactionId, View }
+import ./snapshots { Lifespan, ReaderId, Snapshot, TransactionId, View }
 
 // An open transaction. Its writes stay here until it commits, so an abort has nothing to undo.
 type Writer { id: TransactionId, writes: SortedMap<Text, Text?> = SortedMap.new() }
@@ -54,7 +55,7 @@ pub type Primary {
   locked_keys: Set<Text> = Set(),  // The keys that open transactions have written.
 
   // The last that was heard, which stands while the link is down.
-  pub readonly feedback: Feedback? = none,
+  pub readonly request: Request? = none,
 }
   // The log has a record of every change to the transactions or the rows.
   claim @log.history.get(@log.end()) is some(stage)
@@ -67,7 +68,7 @@ pub type Primary {
   claim every pub method {
     every position: Position {
       if (old @log).end() < position <= @log.end() {
-        @log.history.get(position) is some(stage) and identical(stage.request, @feedback)
+        @log.history.get(position) is some(stage) and identical(stage.request, @request)
       }
     }
   }
@@ -80,7 +81,7 @@ pub type Primary {
     }
   }
 
-  claim every pub method except [hear_feedback, restart] { identical(@feedback, old @feedback) }
+  claim every pub method except [hear_request, restart] { identical(@request, old @request) }
 
   // Only a commit changes the latest rows, and nothing changes those of a snapshot that stays open.
   claim every pub method except [commit] { @rows.results_from(old @rows, []) }
@@ -281,7 +282,7 @@ fn Primary.end_writer(edit self, name: Text) -> Writer {
   writer
 }
 
-pub fn Primary.hear_feedback(edit self, take feedback: Feedback?) { @feedback = feedback }
+pub fn Primary.hear_request(edit self, take request: Request?) { @request = request }
 
 // Call this with each request, to say which keys the standby's readers have given up since the
 // last.
@@ -305,7 +306,7 @@ pub fn Primary.vacuum(edit self, now: Millis) -> VacuumReport {
   claim @log.end() <= (old @log).end() + 1
 
   var unneeded = List<OldVersion>()
-  unkept = @old_versions.take_unkept(@holders(), @feedback?.replayed)
+  unkept = @old_versions.take_unkept(@holders(), @request?.replayed)
   for (origin, versions) in take unkept.into_list() {
     invariant every version in unneeded { not @needs(version.key, version.lifespan) }
 
@@ -327,7 +328,7 @@ pub fn Primary.vacuum(edit self, now: Millis) -> VacuumReport {
 // Whether a session sees the version, or the standby has asked for it.
 spec fn Primary.needs(self, key: Text, lifespan: Lifespan) -> Bool {
   @views.any((_, view) => view.sees(key, lifespan))
-    or (@feedback is some(request) and request.needs(key, lifespan))
+    or (@request is some(request) and request.needs(key, lifespan))
 }
 
 fn Primary.plan_vacuum(self, take unneeded: List<OldVersion>) -> Cleanup {
@@ -335,10 +336,10 @@ fn Primary.plan_vacuum(self, take unneeded: List<OldVersion>) -> Cleanup {
   claim every _, view in @views { result.spares(view) }
 
   claim @rows.has_all_named_by(result) and result.comes_after(@transactions)
-  claim result.honors(@feedback)
+  claim result.honors(@request)
 
   goes_by_key = @views.any((_, view) => view.keys is not none)
-    or (@feedback is some(request) and request.readers.any(view => view.keys is not none))
+    or (@request is some(request) and request.readers.any(view => view.keys is not none))
   @rows.plan_cleanup(unneeded, goes_by_key)
 }
 
@@ -352,7 +353,7 @@ fn Primary.file(edit self, take versions: List<OldVersion>, origin: Origin) -> L
   var sessions = ReaderSearch.new(), readers = ReaderSearch.new()
   if origin is not :nobody {
     sessions.draw(@views.size, edit @rng)
-    if @feedback is some(request) { readers.draw(request.readers.size, edit @rng) }
+    if @request is some(request) { readers.draw(request.readers.size, edit @rng) }
   }
 
   var unneeded = List<OldVersion>()
@@ -380,22 +381,22 @@ fn Primary.session_keeper(self, version: OldVersion, edit search: ReaderSearch) 
 
 fn Primary.standby_keeper(self, version: OldVersion, edit search: ReaderSearch) -> Keeper? {
   claim (result is not none)
-    == (@feedback is some(request) and request.needs(version.key, version.lifespan))
+    == (@request is some(request) and request.needs(version.key, version.lifespan))
 
-  feedback = try @feedback
-  if version.lifespan.deleted_by is some(deleter) and not feedback.replayed.has_ended(deleter) {
-    return :standby_replay(Milestone.toward(deleter, feedback.replayed))
+  request = try @request
+  if version.lifespan.deleted_by is some(deleter) and not request.replayed.has_ended(deleter) {
+    return :standby_replay(Milestone.toward(deleter, request.replayed))
   }
 
-  :standby_reader(Holder.of(try feedback.find_reader(version.key, version.lifespan, edit search)))
+  :standby_reader(Holder.of(try request.find_reader(version.key, version.lifespan, edit search)))
 }
 
 // The sessions and the standby's readers.
 fn Primary.holders(self) -> Set<Keeper> {
   var keepers = Set<Keeper>()
   for _, view in @views { keepers.add(:session(Holder.of(view))) }
-  if @feedback is some(feedback) {
-    for reader in feedback.readers { keepers.add(:standby_reader(Holder.of(reader))) }
+  if @request is some(request) {
+    for reader in request.readers { keepers.add(:standby_reader(Holder.of(reader))) }
   }
 
   keepers
@@ -411,7 +412,7 @@ fn Primary.apply(edit self, take record: Record, now: Millis) {
     :commit(_, _) | :abort(_) => true
     :cleanup(cleanup) => @rows.has_all_named_by(cleanup)
       and cleanup.comes_after(@transactions)
-      and cleanup.honors(@feedback)
+      and cleanup.honors(@request)
     :open_transactions(listed) => identical(listed, @transactions)
   }
 
@@ -426,7 +427,7 @@ fn Primary.apply(edit self, take record: Record, now: Millis) {
   @log.append(
     now,
     record,
-    proof_only(Stage { transactions: @transactions, rows: @rows, request: @feedback, cleanup }),
+    proof_only(Stage { transactions: @transactions, rows: @rows, request: @request, cleanup }),
   )
 }
 

@@ -2,7 +2,8 @@
 import sorted { SortedMap }
 import ./key_sets { KeyRange }
 import ./reader_search { ReaderSearch }
-import ./snapshots { Feedback, Lifespan, Snapshot, TransactionId, View }
+import ./requests { Request }
+import ./snapshots { Lifespan, Snapshot, TransactionId, View }
 
 pub data Version { value: Text, lifespan: Lifespan }
 
@@ -47,12 +48,11 @@ pub spec fn Cleanup.spares(self, view: View) -> Bool {
 
 // Whether it removes nothing that's needed by a reader that the standby has reported, or that opens
 // there later.
-pub spec fn Cleanup.honors(self, request: Feedback?) -> Bool {
-  if request is some(feedback) {
+pub spec fn Cleanup.honors(self, request: Request?) -> Bool {
+  if request is some(held) {
     every lifespan in @lifespans {
-      (any key in @keys { not feedback.needs(key, lifespan) }) and every key: Text {
-        not (@removes(key, lifespan) and feedback.needs(key, lifespan))
-      }
+      (any key in @keys { not held.needs(key, lifespan) })
+        and every key: Text { not (@removes(key, lifespan) and held.needs(key, lifespan)) }
     }
   }
 }
@@ -594,7 +594,7 @@ pub fn Rows.removed_by(self, cleanup: Cleanup, among: Set<Lifespan>) -> List<(Te
   found
 }
 
-pub spec fn Rows.is_kept_by(self, request: Feedback, snapshot: Snapshot, key: Text) -> Bool {
+pub spec fn Rows.is_kept_by(self, request: Request, snapshot: Snapshot, key: Text) -> Bool {
   every lifespan: Lifespan {
     if @has_version(key, lifespan) and snapshot.sees(lifespan) { request.needs(key, lifespan) }
   }
@@ -603,7 +603,7 @@ pub spec fn Rows.is_kept_by(self, request: Feedback, snapshot: Snapshot, key: Te
 // Whether the request keeps every version that the snapshot sees in the range.
 pub fn Rows.are_kept_by(
   self,
-  request: Feedback,
+  request: Request,
   snapshot: Snapshot,
   range: KeyRange,
   edit search: ReaderSearch,

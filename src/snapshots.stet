@@ -1,7 +1,6 @@
 // Which transactions a reader may see. Both stores build snapshots from transaction starts and
 // ends: the primary as they happen, and the standby as it finds them in the log.
 import ./key_sets { KeyRange, KeySet }
-import ./reader_search { ReaderSearch }
 
 pub type TransactionId = Int where it >= 0
 
@@ -130,25 +129,6 @@ pub spec fn View.is_within(self, earlier: View) -> Bool {
     and every key: Text {
       if @has(key) { earlier.has(key) }
     }
-}
-
-// The standby's request that the primary keep old versions. It covers the readers that are open,
-// for their keys, and any that opens later, whose snapshot will be `replayed` or a newer one.
-pub data Feedback { readers: List<View>, replayed: Snapshot }
-
-pub fn Feedback.needs(self, key: Text, lifespan: Lifespan) -> Bool {
-  not @replayed.has_seen_deletion(lifespan) or @readers.any(reader => reader.sees(key, lifespan))
-}
-
-pub fn Feedback.find_reader(
-  self,
-  key: Text,
-  lifespan: Lifespan,
-  edit search: ReaderSearch,
-) -> read View? {
-  claim (result is not none) == @readers.any(reader => reader.sees(key, lifespan))
-
-  @readers[try search.find(@readers.size, at => @readers[at].sees(key, lifespan))]
 }
 
 test "a snapshot sees what had ended, in whatever order it began" {

@@ -7,8 +7,9 @@ import ./key_sets { KeyRange, KeySet }
 import ./log { Log, Position, Record, Stage }
 import ./losses { Losses }
 import ./reader_search { ReaderSearch }
+import ./requests { Request }
 import ./rows { Cleanup, Rows }
-import ./snapshots { Feedback, Lifespan, ReaderId, Snapshot, View }
+import ./snapshots { Lifespan, ReaderId, Snapshot, View }
 
 // How long a record that has been received may wait for the readers in its way.
 pub type Allowance = limited(Millis) | unlimited
@@ -79,7 +80,7 @@ pub type Standby {
 
   // Only an extension can take a reader outside a request.
   claim every pub method except [extend] {
-    every request: Feedback {
+    every request: Request {
       if (old self).is_covered_by(request)
           and (if old @transactions is some(known) { known.follows(request.replayed) }) {
         @is_covered_by(request)
@@ -194,7 +195,7 @@ pub fn Standby.extend(edit self, name: Text, range: KeyRange) -> Bool {
     (result and other == name) or identical(@readers.get(other), (old @readers).get(other))
   }
 
-  claim every request: Feedback {
+  claim every request: Request {
     if (old self).is_covered_by(request) and (old self).keeps_gains(request, name, range) {
       @is_covered_by(request)
     }
@@ -213,7 +214,7 @@ pub fn Standby.extend(edit self, name: Text, range: KeyRange) -> Bool {
 // From now on no reader can extend into this cleanup's way, though it has yet to be replayed.
 pub fn Standby.give_way_to(edit self, cleanup: Cleanup) {
   claim identical(@readers, old @readers)
-  claim every request: Feedback {
+  claim every request: Request {
     if (old self).is_covered_by(request) and cleanup.honors(request) { @is_clear_of(cleanup) }
   }
 
@@ -223,7 +224,7 @@ pub fn Standby.give_way_to(edit self, cleanup: Cleanup) {
 // Whether the request keeps all the rows that the reader would gain with this range.
 pub fn Standby.can_extend_under(
   self,
-  request: Feedback,
+  request: Request,
   name: Text,
   range: KeyRange,
   edit search: ReaderSearch,
@@ -269,15 +270,15 @@ pub fn Standby.scan_all(self, name: Text) -> List<(Text, Text)> {
 
 // A standby that refuses readers needs nothing. With none in its way, it replays all that has been
 // logged before it can take one.
-pub fn Standby.feedback(self) -> Feedback? {
+pub fn Standby.request(self) -> Request? {
   claim (result is none) == (@transactions is none)
 
   // It leaves out no reader that's open, or that opens from now on.
-  claim if result is some(feedback) {
-    identical(some(feedback.replayed), @transactions) and @is_covered_by(feedback)
+  claim if result is some(request) {
+    identical(some(request.replayed), @transactions) and @is_covered_by(request)
   }
 
-  Feedback { readers: @readers.values(), replayed: try @transactions }
+  Request { readers: @readers.values(), replayed: try @transactions }
 }
 
 // When the next record stops waiting. The allowance runs from its arrival, and not from the start

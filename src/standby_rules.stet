@@ -1,6 +1,8 @@
 // The terms for how a request protects the standby's readers, and why replay preserves them.
 part of standby
 
+import ./requests { Request }
+
 // Whether the cleanup takes nothing from any reader, nor from any keys that one could extend to.
 pub spec fn Standby.is_clear_of(self, cleanup: Cleanup) -> Bool {
   opaque
@@ -10,7 +12,7 @@ pub spec fn Standby.is_clear_of(self, cleanup: Cleanup) -> Bool {
 }
 
 // Whether the request keeps every version that's seen by a reader that has its key.
-pub spec fn Standby.is_covered_by(self, request: Feedback) -> Bool {
+pub spec fn Standby.is_covered_by(self, request: Request) -> Bool {
   opaque
   every _, view in @readers {
     every key: Text {
@@ -24,7 +26,7 @@ pub spec fn Standby.is_covered_by(self, request: Feedback) -> Bool {
 }
 
 // Whether it also keeps those of the keys that the reader would gain with this range.
-pub spec fn Standby.keeps_gains(self, request: Feedback, name: Text, range: KeyRange) -> Bool {
+pub spec fn Standby.keeps_gains(self, request: Request, name: Text, range: KeyRange) -> Bool {
   @readers.get(name) is some(view) and every key: Text {
     if range.has(key) and not view.has(key) { @rows.is_kept_by(request, view.snapshot, key) }
   }
@@ -49,7 +51,7 @@ proof fn Standby.stays_safe_after_replay(self, before: Standby) {
     }
   }
 
-  claim every request: Feedback {
+  claim every request: Request {
     if before.is_covered_by(request)
         and (if before.transactions is some(known) { known.follows(request.replayed) }) {
       @is_covered_by(request)
