@@ -1,5 +1,5 @@
 // Runs a script's commands against the stores, and writes the transcript. It uses no files.
-part cluster_rules
+part cluster_request, cluster_rules
 
 import error
 import ./clock { Millis }
@@ -56,14 +56,12 @@ pub type Cluster {
   pub readonly transcript: Text = "",
   now: Millis = 0,
   is_connected: Bool = true,
-  sends_feedback: Bool = false,
+  feedback: Feedback = Feedback {},
   allowance: Allowance = default_allowance,
   pause: Pause? = none,
   figures: Figures = Figures.new(),
   sessions: Map<Text, Session> = Map(),
   last_reader: ReaderId = 0,
-  unsent_releases: List<(ReaderId, KeyRange)> = [],  // Those on the standby since its last request.
-  request_search: ReaderSearch = ReaderSearch.new(),  // For extensions while the link is down.
 }
   // Each record that waits on the standby tells what the primary did at that position.
   claim @primary.log.start <= @standby.replayed <= @primary.log.end() - @standby.inbox.size
@@ -135,7 +133,7 @@ pub fn Cluster.run(edit self, take command: Command) {
 
   // A vacuum, or the link going down, leaves the primary with a request if the standby makes one.
   claim if old command is :vacuum | :disconnect and old @is_connected {
-    (@primary.request is not none) == (@sends_feedback and old @standby.transactions is not none)
+    (@primary.request is not none) == (@feedback.is_on and old @standby.transactions is not none)
   }
 
   match command {
@@ -153,7 +151,7 @@ pub fn Cluster.run(edit self, take command: Command) {
     :vacuum => @vacuum()
     :wait(time) => @wait(time)
     :delay(allowance) => @set_allowance(allowance)
-    :feedback(is_on) => @sends_feedback = is_on
+    :feedback(is_on) => @feedback.is_on = is_on
     :disconnect => @disconnect()
     :connect => @is_connected = true
     :status => @say("status", @figures.status(@lag()))
@@ -400,12 +398,9 @@ fn Cluster.release(edit self, name: Text, range: KeyRange) {
 }
 
 fn Cluster.release_on_standby(edit self, name: Text, range: KeyRange) {
-  // The request shares the reader's keys, so changing them would mean copying them all. It's out of
-  // date now, and a new one is sent before it's next needed.
-  if @is_connected { @primary.hear_request(none) }
-
+  @discard_stale_request()
   @standby.release(name, range)
-  @unsent_releases.push((@standby.readers[name].id, range))
+  @feedback.note_release(@standby.readers[name].id, range)
 
   edit pause = @pause else return
   pause.note_release(@standby, name)
@@ -441,11 +436,13 @@ fn Cluster.extend_on(edit self, store: Store, name: Text, range: KeyRange) -> Ex
 }
 
 fn Cluster.extend_on_standby(edit self, name: Text, range: KeyRange) -> Extension {
-  if @is_connected { @primary.hear_request(none) }  // As for a release.
+  @discard_stale_request()
 
-  // A request that can't be replaced still has to spare this reader.
-  if @primary.request is some(request)
-      and not @standby.can_extend_under(request, name, range, edit @request_search) {
+  // With the link down, the primary's request can't be replaced, and still has to spare this
+  // reader.
+  if not @is_connected
+      and @primary.request is some(request)
+      and not @standby.can_extend_under(request, name, range, edit @feedback.search) {
     return :link_down
   }
 
@@ -505,20 +502,6 @@ fn Cluster.list_rows(edit self, name: Text, found: [(Text, Text)]) {
   @say(name, found.size.with_noun("row", "rows"))
 }
 
-// The request is always current while the link is up. Only a vacuum reads it, so it's enough to
-// send it before one, and before the link goes down.
-fn Cluster.send_request(edit self) {
-  claim if @is_connected {
-    (@primary.request is not none) == (@sends_feedback and @standby.transactions is not none)
-  } else {
-    identical(@primary.request, old @primary.request)
-  }
-
-  if not @is_connected { return }
-  @primary.hear_releases(replace(edit @unsent_releases, []))
-  @primary.hear_request(if @sends_feedback { @standby.request() } else { none })
-}
-
 fn Cluster.disconnect(edit self) {
   @send_request()
   @is_connected = false
@@ -526,7 +509,7 @@ fn Cluster.disconnect(edit self) {
 
 fn Cluster.vacuum(edit self) {
   claim before Primary.vacuum(primary, _) {
-    if old @is_connected and old @sends_feedback and old @standby.transactions is not none {
+    if old @is_connected and old @feedback.is_on and old @standby.transactions is not none {
       primary.request is not none
     }
   }
