@@ -3,14 +3,14 @@ part cluster_request, cluster_rules
 
 import error
 import ./clock { Millis }
-import ./figures { Figures, Lag, space_text }
+import ./figures { Figures, Lag, vacuum_text }
 import ./key_sets { KeyRange, KeySet }
-import ./log { History, Position, Record, Stage }
+import ./log { History, Log, Position, Record, Stage }
 import ./pause { Pause }
 import ./primary { Primary, Recovered }
 import ./reader_search { ReaderSearch }
 import ./requests { Request }
-import ./rows { Write }
+import ./rows { Cleanup, Write }
 import ./script { Command, Mistake, Store }
 import ./snapshots { ReaderId, View }
 import ./standby { Allowance, Progress, Standby }
@@ -515,53 +515,19 @@ fn Cluster.vacuum(edit self) {
   }
 
   @send_request()
-  position = @primary.log.end()
   spec before = self
+  position = @primary.log.end()
   report = @primary.vacuum(@now)
 
   // A cleanup that's logged under a request mustn't find a reader in its way, however late it
   // comes.
-  if @primary.request is not none
-      and position < @primary.log.end()
-      and @primary.log.entry_at(position).record is :cleanup(cleanup) {
+  if @primary.request is not none and @primary.log.cleanup_at(position) is some(cleanup) {
     @standby.give_way_to(cleanup)
-    prove @primary.request is some(request)
-      and cleanup.honors(request)
-      and before.standby.is_covered_by(request)
-    prove @primary.log.history.get(@standby.replayed) is some(had)
-      and cleanup.comes_after(had.transactions)
-    prove @primary.log.history.get(position + 1) is some(stage) and stage.cleanup == cleanup
-    prove @primary.log.history.get(position + 1) is some(stage)
-        and stage.cleanup is some(logged)
-        and @standby.is_clear_of(logged) by {
-      if @primary.log.history.get(position + 1) is some(stage) and stage.cleanup is some(logged) {
-        @standby.is_clear_of_equals(cleanup, logged)
-      }
-    }
   }
 
-  prove every stage: Stage {
-    if spares_all_readers(stage, before.standby, before.primary.log.history) {
-      spares_all_readers(stage, @standby, @primary.log.history)
-    }
-  }
-
-  prove if position < @primary.log.end() {
-    @primary.log.history.get(position + 1) is some(stage)
-      and spares_all_readers(stage, @standby, @primary.log.history)
-  }
-
+  proof vacuum_spares_readers(before, @primary.log, @standby)
   @figures.note_extra_space(report.kept_for_standby)
-  var message = "vacuum removed {space_text(report.removed)}"
-  if report.kept_for_primary.versions > 0 {
-    message.add(", kept {space_text(report.kept_for_primary)} for its own sessions")
-  }
-
-  if report.kept_for_standby.versions > 0 {
-    message.add(", kept {space_text(report.kept_for_standby)} for the standby")
-  }
-
-  @say("primary", message)
+  @say("primary", vacuum_text(report))
 }
 
 fn Cluster.wait(edit self, time: Millis) {

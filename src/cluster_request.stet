@@ -32,5 +32,8 @@ fn Cluster.send_request(edit self) {
 // changing them would mean copying them all. With the link up, it won't be read again before
 // `send_request` replaces it, so it can go. Feedback stays as it was.
 fn Cluster.discard_stale_request(edit self) {
+  claim identical(self, Cluster { ..old self, primary: @primary })
+  claim if @is_connected { @primary.request is none }
+
   if @is_connected { @primary.hear_request(none) }
 }

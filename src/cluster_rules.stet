@@ -54,6 +54,62 @@ spec fn spares_all_readers(stage: Stage, standby: Standby, history: History) -> 
   }
 }
 
+// Whether the log is the earlier one and at most one more record, logged under this request.
+spec fn adds_one_under(request: Request?, log: Log, earlier: Log) -> Bool {
+  log.continues(earlier)
+    and if log.end() > earlier.end() {
+      log.end() == earlier.end() + 1
+        and log.history.get(log.end()) is some(stage)
+        and identical(stage.request, request)
+    }
+}
+
+// After a vacuum, the cleanups that spared all readers still do. So does the new one, if it was
+// logged under a request and the standby has given way to it.
+proof fn vacuum_spares_readers(before: Cluster, log: Log, standby: Standby) {
+  require adds_one_under(before.primary.request, log, before.primary.log)
+  require standby.replayed == before.standby.replayed
+  require every cleanup: Cleanup {
+    if before.standby.is_clear_of(cleanup)
+        and (if before.standby.transactions is some(known) { cleanup.comes_after(known) }) {
+      standby.is_clear_of(cleanup)
+    }
+  }
+
+  require if before.primary.request is some(request)
+      and log.cleanup_at(before.primary.log.end()) is some(cleanup)
+      and before.standby.is_covered_by(request)
+      and cleanup.honors(request) {
+    standby.is_clear_of(cleanup)
+  }
+
+  claim every position: Position {
+    if standby.replayed < position <= log.end() and log.history.get(position) is some(stage) {
+      spares_all_readers(stage, standby, log.history)
+    }
+  }
+
+  spec end = before.primary.log.end()
+  if before.primary.request is some(request) and log.cleanup_at(end) is some(cleanup) {
+    prove cleanup.honors(request) and before.standby.is_covered_by(request)
+    prove log.history.get(standby.replayed) is some(had) and cleanup.comes_after(had.transactions)
+    prove log.history.get(end + 1) is some(stage) and stage.cleanup == cleanup
+    if log.history.get(end + 1) is some(stage) and stage.cleanup is some(logged) {
+      standby.is_clear_of_equals(cleanup, logged)
+    }
+  }
+
+  prove every stage: Stage {
+    if spares_all_readers(stage, before.standby, before.primary.log.history) {
+      spares_all_readers(stage, standby, log.history)
+    }
+  }
+
+  prove if end < log.end() {
+    log.history.get(end + 1) is some(stage) and spares_all_readers(stage, standby, log.history)
+  }
+}
+
 // No reader is in the way of a cleanup that the primary logged while it held a request. So that
 // cleanup neither pauses replay nor cancels anyone.
 pub proof fn Cluster.request_spares_readers(self, name: Text) {

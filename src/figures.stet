@@ -1,5 +1,6 @@
 // What the long queries have cost in one run: lag, cancellations and space.
 import ./clock { Millis }
+import ./primary { VacuumReport }
 import ./rows { Space }
 
 // How many of the log's records the standby hasn't replayed, and the age of the oldest.
@@ -37,6 +38,19 @@ fn Figures.cancellations_text(self) -> Text {
   @cancellations.with_noun("cancellation", "cancellations")
 }
 
-pub fn space_text(space: Space) -> Text {
+pub fn vacuum_text(report: VacuumReport) -> Text {
+  var text = "vacuum removed {space_text(report.removed)}"
+  if report.kept_for_primary.versions > 0 {
+    text.add(", kept {space_text(report.kept_for_primary)} for its own sessions")
+  }
+
+  if report.kept_for_standby.versions > 0 {
+    text.add(", kept {space_text(report.kept_for_standby)} for the standby")
+  }
+
+  text
+}
+
+fn space_text(space: Space) -> Text {
   "{space.versions.with_noun("version", "versions")} ({space.bytes.with_noun("byte", "bytes")})"
 }

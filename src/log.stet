@@ -181,6 +181,13 @@ pub fn Log.entry_at(self, position: Position) -> read Entry {
   @entries[position - @start]
 }
 
+// Returns none at the log's end, or if the record there is of another kind.
+pub fn Log.cleanup_at(self, position: Position) -> read Cleanup? {
+  require @start <= position <= @end()
+
+  if position < @end() and @entry_at(position).record is :cleanup(cleanup) { cleanup } else { none }
+}
+
 pub fn Log.entries_from(self, position: Position) -> List<Entry> {
   require @start <= position <= @end()
 
