@@ -2,6 +2,7 @@
 part cluster_request, cluster_rules
 
 import error
+import ./cleanups { Cleanup }
 import ./clock { Millis }
 import ./figures { Figures, Lag, vacuum_text }
 import ./key_sets { KeyRange, KeySet }
@@ -10,7 +11,7 @@ import ./pause { Pause }
 import ./primary { Primary, Recovered }
 import ./reader_search { ReaderSearch }
 import ./requests { Request }
-import ./rows { Cleanup, Write }
+import ./rows { Write }
 import ./script { Command, Mistake, Store }
 import ./snapshots { ReaderId, View }
 import ./standby { Allowance, Progress, Standby }

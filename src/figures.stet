@@ -1,7 +1,7 @@
 // What the long queries have cost in one run: lag, cancellations and space.
 import ./clock { Millis }
 import ./primary { VacuumReport }
-import ./rows { Space }
+import ./space { Space }
 
 // How many of the log's records the standby hasn't replayed, and the age of the oldest.
 pub data Lag { records: Size = 0, age: Millis = 0 }

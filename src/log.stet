@@ -1,8 +1,9 @@
 // The primary's log, which is all that the standby hears from it.
 import error
+import ./cleanups { Cleanup }
 import ./clock { Millis }
 import ./requests { Request }
-import ./rows { Cleanup, Rows, Write }
+import ./rows { Rows, Write }
 import ./snapshots { Snapshot, TransactionId }
 
 // A place in the log, as the number of entries that come before it.

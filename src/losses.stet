@@ -2,9 +2,10 @@
 // leaves no trace in the rows, so a store notes it here, and never lets the reader take on that
 // key.
 import sorted { SortedMap }
+import ./cleanups { Cleanup }
 import ./key_sets { KeyRange }
 import ./log { Record }
-import ./rows { Cleanup, Rows }
+import ./rows { Rows }
 import ./snapshots { Lifespan, ReaderId, Snapshot, View }
 
 // Ids are given out in order, and a reader can't lose what had gone before it opened.

@@ -2,8 +2,18 @@
 // keeps it, so a vacuum only has to look at it again once that has gone.
 import sorted { SortedMap }
 import ./key_sets { KeyRange, first_key_in }
-import ./rows { OldVersion, Space }
-import ./snapshots { ReaderId, Snapshot, TransactionId, View }
+import ./snapshots { Lifespan, ReaderId, Snapshot, TransactionId, View }
+import ./space { Space }
+
+// What a vacuum has to know of a version that has been replaced or deleted.
+pub data OldVersion {
+  key: Text,
+  lifespan: Lifespan,
+  value_size: Size,
+  old_since: Int = 0,  // No open snapshot with at least this `ended_count` sees it.
+} where lifespan.deleted_by is not none
+
+pub fn OldVersion.space(self) -> Space { Space { versions: 1, bytes: @key.size + @value_size } }
 
 // Sessions that have every key need the same versions if their snapshots have the same
 // `ended_count`, so they go by that. A reader that lacks some goes by its id.

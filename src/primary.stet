@@ -2,15 +2,17 @@
 import error
 import random { Rng }
 import sorted { SortedMap }
+import ./cleanups { Cleanup }
 import ./clock { Millis }
 import ./key_sets { KeyRange, KeySet }
 import ./log { Entry, Log, Position, Record, Stage }
 import ./losses { Losses }
-import ./old_versions { Holder, Keeper, Milestone, OldVersions, Origin }
+import ./old_versions { Holder, Keeper, Milestone, OldVersion, OldVersions, Origin }
 import ./reader_search { ReaderSearch }
 import ./requests { Request }
-import ./rows { Cleanup, OldVersion, Rows, Space, Write }
+import ./rows { Rows, Write }
 import ./snapshots { Lifespan, ReaderId, Snapshot, TransactionId, View }
+import ./space { Space }
 
 // An open transaction. Its writes stay here until it commits, so an abort has nothing to undo.
 type Writer { id: TransactionId, writes: SortedMap<Text, Text?> = SortedMap.new() }
@@ -338,9 +340,9 @@ fn Primary.plan_vacuum(self, take unneeded: List<OldVersion>) -> Cleanup {
   claim @rows.has_all_named_by(result) and result.comes_after(@transactions)
   claim result.honors(@request)
 
-  goes_by_key = @views.any((_, view) => view.keys is not none)
+  any_lacks_keys = @views.any((_, view) => view.keys is not none)
     or (@request is some(request) and request.readers.any(view => view.keys is not none))
-  @rows.plan_cleanup(unneeded, goes_by_key)
+  @rows.plan_cleanup(unneeded, if any_lacks_keys { :by_version } else { :by_lifespan })
 }
 
 // Files each version under something that needs it, and returns those that nothing needs.

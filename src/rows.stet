@@ -1,6 +1,8 @@
 // The row versions that a store holds, and reads of them through a snapshot.
 import sorted { SortedMap }
+import ./cleanups { Cleanup, CleanupForm }
 import ./key_sets { KeyRange }
+import ./old_versions { OldVersion }
 import ./reader_search { ReaderSearch }
 import ./requests { Request }
 import ./snapshots { Lifespan, Snapshot, TransactionId, View }
@@ -9,76 +11,6 @@ pub data Version { value: Text, lifespan: Lifespan }
 
 // A value of none deletes the row.
 pub data Write { key: Text, value: Text? }
-
-// Removes the versions of these keys that have one of these lifespans. Whether a snapshot sees a
-// version depends only on its lifespan, so the versions that share one usually all go together.
-// Where a reader may need some of them and not others, `only` lists those that go.
-pub data Cleanup {
-  keys: List<Text> = [],
-  lifespans: Set<Lifespan> = Set(),
-  only: Set<(Text, Lifespan)>? = none,
-}
-
-// Whether it removes this version of one of its keys.
-fn Cleanup.removes(self, key: Text, lifespan: Lifespan) -> Bool {
-  @lifespans.has(lifespan) and not (@only is some(listed) and not listed.has((key, lifespan)))
-}
-
-// Whether the snapshot sees a version that it removes, of any key at all.
-pub fn Cleanup.conflicts_with(self, snapshot: Snapshot) -> Bool {
-  @lifespans.any(lifespan => snapshot.sees(lifespan))
-}
-
-// Whether all that it removes had been replaced or deleted by the snapshot's time. It then
-// conflicts with neither that snapshot nor any later one.
-pub spec fn Cleanup.comes_after(self, snapshot: Snapshot) -> Bool {
-  every lifespan in @lifespans { snapshot.has_seen_deletion(lifespan) }
-}
-
-// Whether it takes nothing from the view, whatever rows it's replayed on.
-pub spec fn Cleanup.spares(self, view: View) -> Bool {
-  every lifespan in @lifespans {
-    if view.snapshot.sees(lifespan) {
-      view.keys is not none and every key: Text {
-        if view.has(key) { not @removes(key, lifespan) }
-      }
-    }
-  }
-}
-
-// Whether it removes nothing that's needed by a reader that the standby has reported, or that opens
-// there later.
-pub spec fn Cleanup.honors(self, request: Request?) -> Bool {
-  if request is some(held) {
-    every lifespan in @lifespans {
-      (any key in @keys { not held.needs(key, lifespan) })
-        and every key: Text { not (@removes(key, lifespan) and held.needs(key, lifespan)) }
-    }
-  }
-}
-
-// A number of versions, and the size of their keys and values.
-pub data Space { versions: Size = 0, bytes: Size = 0 }
-
-pub fn Space.add(edit self, more: Space) {
-  @versions += more.versions
-  @bytes += more.bytes
-}
-
-pub fn Space.subtract(edit self, less: Space) {
-  @versions -= less.versions
-  @bytes -= less.bytes
-}
-
-// What a vacuum has to know of a version that has been replaced or deleted.
-pub data OldVersion {
-  key: Text,
-  lifespan: Lifespan,
-  value_size: Size,
-  old_since: Int = 0,  // No open snapshot with at least this `ended_count` sees it.
-} where lifespan.deleted_by is not none
-
-pub fn OldVersion.space(self) -> Space { Space { versions: 1, bytes: @key.size + @value_size } }
 
 pub type Rows {
   // Each key's, oldest first. Queues would be quicker to clean for a busy key, but they take a
@@ -463,10 +395,10 @@ fn has_lifespan(versions: [Version], lifespan: Lifespan) -> Bool {
     or versions[..start].any(version => version.lifespan == lifespan)
 }
 
-// Returns the cleanup that removes these versions. Unless `goes_by_key`, it also removes any other
-// version of one of their keys that has one of their lifespans.
-pub fn Rows.plan_cleanup(self, unneeded: [OldVersion], goes_by_key: Bool) -> Cleanup {
-  claim @has_all_named_by(result) and (result.only is not none) == goes_by_key
+// Returns the cleanup that removes these versions. If it goes by lifespan, it also removes any
+// other version of one of their keys that has one of their lifespans.
+pub fn Rows.plan_cleanup(self, unneeded: [OldVersion], form: CleanupForm) -> Cleanup {
+  claim @has_all_named_by(result) and result.form() == form
   claim every lifespan in result.lifespans {
     any version in unneeded {
       version.lifespan == lifespan and result.keys.has(version.key)
@@ -486,7 +418,7 @@ pub fn Rows.plan_cleanup(self, unneeded: [OldVersion], goes_by_key: Bool) -> Cle
         done.lifespan == lifespan
           and keys.has(done.key)
           and @has_version(done.key, lifespan)
-          and if goes_by_key { listed.has((done.key, lifespan)) }
+          and if form is :by_version { listed.has((done.key, lifespan)) }
       }
     }
 
@@ -496,10 +428,10 @@ pub fn Rows.plan_cleanup(self, unneeded: [OldVersion], goes_by_key: Bool) -> Cle
 
     keys.add(version.key)
     lifespans.add(version.lifespan)
-    if goes_by_key { listed.add((version.key, version.lifespan)) }
+    if form is :by_version { listed.add((version.key, version.lifespan)) }
   }
 
-  Cleanup { keys: keys.keys(), lifespans, only: if goes_by_key { listed } else { none } }
+  Cleanup { keys: keys.keys(), lifespans, only: if form is :by_version { listed } else { none } }
 }
 
 spec fn loses_visible(

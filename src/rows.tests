@@ -9,7 +9,7 @@ fn sample() -> Rows {
   rows
 }
 
-fn Rows.full_cleanup(self) -> Cleanup { @plan_cleanup(@old_versions(), goes_by_key: false) }
+fn Rows.full_cleanup(self) -> Cleanup { @plan_cleanup(@old_versions(), :by_lifespan) }
 
 test "each snapshot reads the versions of its own time" {
   rows = sample()
@@ -53,7 +53,7 @@ test "a cleanup can spare a version that shares its key with one that goes, and 
   }
 
   unneeded = rows.old_versions().filter(it => it.key == "a" or it.lifespan.created_by == 1)
-  rows.clean(rows.plan_cleanup(unneeded, goes_by_key: true))
+  rows.clean(rows.plan_cleanup(unneeded, :by_version))
   expect rows.scan(KeyRange {}, after(1)) == [("b", "0")]
   expect rows.scan(KeyRange {}, after(2)).is_empty()
 }

@@ -2,13 +2,14 @@
 // rebuilds from the logged starts and ends of transactions.
 part standby_rules
 
+import ./cleanups { Cleanup }
 import ./clock { Millis }
 import ./key_sets { KeyRange, KeySet }
 import ./log { Log, Position, Record, Stage }
 import ./losses { Losses }
 import ./reader_search { ReaderSearch }
 import ./requests { Request }
-import ./rows { Cleanup, Rows }
+import ./rows { Rows }
 import ./snapshots { Lifespan, ReaderId, Snapshot, View }
 
 // How long a record that has been received may wait for the readers in its way.

@@ -1,5 +1,5 @@
 import ./panics { panic_of }
-import ./rows { Cleanup, Write }
+import ./rows { Write }
 import ./snapshots { Lifespan }
 
 fn Standby.replay(edit self, records: [Record]) {
