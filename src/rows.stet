@@ -1,4 +1,6 @@
-// The row versions that a store holds, and reads of them through a snapshot.
+// The row versions that a store holds, the commits that add them, and reads through a snapshot.
+part rows_conflicts, rows_requests
+
 import sorted { SortedMap }
 import ./cleanups { Cleanup, CleanupForm }
 import ./key_sets { KeyRange }
@@ -432,138 +434,6 @@ pub fn Rows.plan_cleanup(self, unneeded: [OldVersion], form: CleanupForm) -> Cle
   }
 
   Cleanup { keys: keys.keys(), lifespans, only: if form is :by_version { listed } else { none } }
-}
-
-spec fn loses_visible(
-  versions: [Version],
-  cleanup: Cleanup,
-  key: Text,
-  snapshot: Snapshot,
-) -> Bool {
-  any version in versions {
-    snapshot.sees(version.lifespan) and cleanup.removes(key, version.lifespan)
-  }
-}
-
-pub spec fn Rows.loses_row(self, cleanup: Cleanup, key: Text, snapshot: Snapshot) -> Bool {
-  @versions.get(key) is some(versions) and loses_visible(versions, cleanup, key, snapshot)
-}
-
-// Whether the cleanup removes a version that the view's snapshot sees, of a key that it has.
-pub spec fn Rows.takes_from(self, cleanup: Cleanup, view: View) -> Bool {
-  (any lifespan in cleanup.lifespans { view.snapshot.sees(lifespan) })
-    and if view.keys is not none {
-      any key in cleanup.keys { view.has(key) and @loses_row(cleanup, key, view.snapshot) }
-    }
-}
-
-pub fn Rows.has_conflict(self, cleanup: Cleanup, view: View) -> Bool {
-  proved require @is_in_order_for(view.snapshot)
-  claim result == @takes_from(cleanup, view)
-
-  cleanup.conflicts_with(view.snapshot)
-    and (view.keys is none or @find_conflict(cleanup, view, 0) is not none)
-}
-
-// Returns the index of a key over which the view conflicts with the cleanup. The search goes round
-// from `start`, so that after a release it can go on from the key that it found before.
-pub fn Rows.find_conflict(self, cleanup: Cleanup, view: View, start: Size) -> Size? {
-  require start <= cleanup.keys.size
-  proved require view.keys is not none and @is_in_order_for(view.snapshot)
-  claim (result is not none) == @takes_from(cleanup, view)
-
-  for at in start..cleanup.keys.size {
-    if @has_conflict_at(cleanup, view, cleanup.keys[at]) { return at }
-  }
-
-  cleanup.keys[..start].find_where(key => @has_conflict_at(cleanup, view, key))
-}
-
-pub fn Rows.has_conflict_at(self, cleanup: Cleanup, view: View, key: Text) -> Bool {
-  proved require @is_in_order_for(view.snapshot)
-  claim result == (view.has(key) and @loses_row(cleanup, key, view.snapshot))
-
-  view.has(key)
-    and @versions.get(key) is some(versions)
-    and visible_version(versions, view.snapshot) is some(version)
-    and cleanup.removes(key, version.lifespan)
-}
-
-// Returns the versions that the cleanup would remove, if they have one of these lifespans.
-pub fn Rows.removed_by(self, cleanup: Cleanup, among: Set<Lifespan>) -> List<(Text, Lifespan)> {
-  claim every key: Text {
-    every lifespan: Lifespan {
-      result.has((key, lifespan))
-        == (among.has(lifespan)
-          and cleanup.keys.has(key)
-          and @has_version(key, lifespan)
-          and cleanup.removes(key, lifespan))
-    }
-  }
-
-  var found = List<(Text, Lifespan)>()
-  for key in cleanup.keys {
-    versions = @versions.get(key) else panic("a cleanup names only keys that have versions")
-    spec earlier = found
-    for done, version in versions {
-      invariant every other: Text {
-        every lifespan: Lifespan {
-          found.has((other, lifespan))
-            == (earlier.has((other, lifespan))
-              or (other == key
-                and among.has(lifespan)
-                and cleanup.removes(key, lifespan)
-                and versions[..done].any(it => it.lifespan == lifespan)))
-        }
-      }
-
-      if among.has(version.lifespan) and cleanup.removes(key, version.lifespan) {
-        found.push((key, version.lifespan))
-      }
-    }
-  }
-
-  found
-}
-
-pub spec fn Rows.is_kept_by(self, request: Request, snapshot: Snapshot, key: Text) -> Bool {
-  every lifespan: Lifespan {
-    if @has_version(key, lifespan) and snapshot.sees(lifespan) { request.needs(key, lifespan) }
-  }
-}
-
-// Whether the request keeps every version that the snapshot sees in the range.
-pub fn Rows.are_kept_by(
-  self,
-  request: Request,
-  snapshot: Snapshot,
-  range: KeyRange,
-  edit search: ReaderSearch,
-) -> Bool {
-  proved require @is_in_order_for(snapshot)
-  claim result == every key: Text { not range.has(key) or @is_kept_by(request, snapshot, key) }
-
-  for entry in @versions.iter().at_least(range.from) {
-    invariant _rest.is_valid() and not _rest.is_reversed() and sorted.is_ascending(_rest.entries())
-    invariant every left in _rest.entries() {
-      left.key >= range.from and identical(@versions.get(left.key), some(left.value))
-    }
-
-    invariant every key: Text {
-      if range.has(key) and not @is_kept_by(request, snapshot, key) {
-        any left in _rest.entries() { left.key == key }
-      }
-    }
-
-    if not range.has(entry.key) { break }
-    if visible_version(entry.value, snapshot) is some(version)
-        and request.replayed.has_seen_deletion(version.lifespan)
-        and request.find_reader(entry.key, version.lifespan, edit search) is none {
-      return false
-    }
-  }
-
-  true
 }
 
 spec fn Rows.is_as_orderly_as(self, before: Rows, snapshot: Snapshot) -> Bool {
