@@ -28,8 +28,9 @@ pub fn Cleanup.removes(self, key: Text, lifespan: Lifespan) -> Bool {
   @lifespans.has(lifespan) and not (@only is some(listed) and not listed.has((key, lifespan)))
 }
 
-// Whether the snapshot sees a version that it removes, of any key at all.
-pub fn Cleanup.conflicts_with(self, snapshot: Snapshot) -> Bool {
+// Whether the snapshot sees a version that it removes, of any key at all. That's a conflict only
+// for a reader that has the key, which is for `Rows.has_conflict` to say.
+pub fn Cleanup.removes_any_seen_by(self, snapshot: Snapshot) -> Bool {
   @lifespans.any(lifespan => snapshot.sees(lifespan))
 }
 

@@ -352,7 +352,7 @@ fn Cluster.open(edit self, name: Text, store: Store, only: List<KeyRange>?) {
   // One that opens during a pause sees nothing that the waiting cleanup removes, of any key.
   claim if succeeds and store is :standby and @standby.readers.get(name) is some(view) {
     if @standby.inbox.first() is some(next) and next.record is :cleanup(cleanup) {
-      not cleanup.conflicts_with(view.snapshot)
+      not cleanup.removes_any_seen_by(view.snapshot)
     }
   }
 

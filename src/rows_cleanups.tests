@@ -1,7 +1,7 @@
 test "a cleanup conflicts only with the snapshots that see what it removes" {
   var rows = sample()
   cleanup = rows.full_cleanup()
-  expect [0, 1, 2, 3].filter(count => cleanup.conflicts_with(after(count))) == [1]
+  expect [0, 1, 2, 3].filter(count => cleanup.removes_any_seen_by(after(count))) == [1]
 
   rows.clean(cleanup)
   expect rows.scan(KeyRange {}, after(1)).is_empty()

@@ -24,11 +24,12 @@ pub spec fn Rows.takes_from(self, cleanup: Cleanup, view: View) -> Bool {
     }
 }
 
+// Whether the view's reader is in the cleanup's way.
 pub fn Rows.has_conflict(self, cleanup: Cleanup, view: View) -> Bool {
   proved require @is_in_order_for(view.snapshot)
   claim result == @takes_from(cleanup, view)
 
-  cleanup.conflicts_with(view.snapshot)
+  cleanup.removes_any_seen_by(view.snapshot)
     and (view.keys is none or @find_conflict(cleanup, view, 0) is not none)
 }
 
@@ -40,13 +41,14 @@ pub fn Rows.find_conflict(self, cleanup: Cleanup, view: View, start: Size) -> Si
   claim (result is not none) == @takes_from(cleanup, view)
 
   for at in start..cleanup.keys.size {
-    if @has_conflict_at(cleanup, view, cleanup.keys[at]) { return at }
+    if @takes_row(cleanup, view, cleanup.keys[at]) { return at }
   }
 
-  cleanup.keys[..start].find_where(key => @has_conflict_at(cleanup, view, key))
+  cleanup.keys[..start].find_where(key => @takes_row(cleanup, view, key))
 }
 
-pub fn Rows.has_conflict_at(self, cleanup: Cleanup, view: View, key: Text) -> Bool {
+// Whether the view has this key, and the cleanup removes the version of it that the view sees.
+pub fn Rows.takes_row(self, cleanup: Cleanup, view: View, key: Text) -> Bool {
   proved require @is_in_order_for(view.snapshot)
   claim result == (view.has(key) and @loses_row(cleanup, key, view.snapshot))
 

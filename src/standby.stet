@@ -349,7 +349,7 @@ pub fn Standby.has_conflict_at(self, name: Text, at: Size) -> Bool {
 
   @inbox.first() is some(next)
     and next.record is :cleanup(cleanup)
-    and @rows.has_conflict_at(cleanup, @readers[name], cleanup.keys[at])
+    and @rows.takes_row(cleanup, @readers[name], cleanup.keys[at])
 }
 
 pub spec fn Standby.is_overdue(self, now: Int, allowance: Allowance) -> Bool {
