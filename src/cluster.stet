@@ -195,7 +195,7 @@ fn Cluster.replay(edit self) {
         // The standby has the last word on who's in the way, so no slip in a pause can end it
         // early.
         if @pause is some(pause) {
-          if pause.readers.is_empty() { @pause = Pause.new(pause.since, readers) }
+          if pause.is_empty() { @pause = Pause.new(pause.since, readers) }
         } else {
           @start_pause(readers)
         }
@@ -377,7 +377,7 @@ fn Cluster.close(edit self, name: Text) {
       @standby.close_reader(name)
       edit pause = @pause else return
       pause.remove(name)
-      if pause.readers.is_empty() { @replay() }
+      if pause.is_empty() { @replay() }
     }
   }
 }
@@ -405,7 +405,7 @@ fn Cluster.release_on_standby(edit self, name: Text, range: KeyRange) {
 
   edit pause = @pause else return
   pause.note_release(@standby, name)
-  if pause.readers.is_empty() { @replay() }
+  if pause.is_empty() { @replay() }
 }
 
 fn Cluster.extend(edit self, name: Text, range: KeyRange) {

@@ -132,7 +132,7 @@ spec fn Cluster.is_pause_accurate(self) -> Bool {
   if @pause is some(pause) {
     @standby.inbox.first() is some(next)
       and next.at <= pause.since
-      and every name in pause.readers { @standby.is_in_the_way(name) }
+      and every name: Text { not pause.waits_for(name) or @standby.is_in_the_way(name) }
   }
 }
 
@@ -140,7 +140,7 @@ spec fn Cluster.is_pause_accurate(self) -> Bool {
 spec fn Cluster.is_pause_justified(self) -> Bool {
   @is_pause_accurate()
     and if @pause is some(pause) {
-      not pause.readers.is_empty() and not @standby.is_overdue(@now, @allowance)
+      not pause.is_empty() and not @standby.is_overdue(@now, @allowance)
     }
 }
 

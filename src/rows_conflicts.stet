@@ -30,21 +30,7 @@ pub fn Rows.has_conflict(self, cleanup: Cleanup, view: View) -> Bool {
   claim result == @takes_from(cleanup, view)
 
   cleanup.removes_any_seen_by(view.snapshot)
-    and (view.keys is none or @find_conflict(cleanup, view, 0) is not none)
-}
-
-// Returns the index of a key over which the view conflicts with the cleanup. The search goes round
-// from `start`, so that after a release it can go on from the key that it found before.
-pub fn Rows.find_conflict(self, cleanup: Cleanup, view: View, start: Size) -> Size? {
-  require start <= cleanup.keys.size
-  proved require view.keys is not none and @is_in_order_for(view.snapshot)
-  claim (result is not none) == @takes_from(cleanup, view)
-
-  for at in start..cleanup.keys.size {
-    if @takes_row(cleanup, view, cleanup.keys[at]) { return at }
-  }
-
-  cleanup.keys[..start].find_where(key => @takes_row(cleanup, view, key))
+    and (view.keys is none or cleanup.keys.any(key => @takes_row(cleanup, view, key)))
 }
 
 // Whether the view has this key, and the cleanup removes the version of it that the view sees.

@@ -321,15 +321,6 @@ pub proof fn Standby.ignores_keys_that_are_lacked(self, name: Text) {
   claim not @is_in_the_way(name)
 }
 
-// If a reader that lacks some keys is in the way, returns where to `start` the next such search.
-pub fn Standby.find_conflict(self, name: Text, start: Size) -> Size? {
-  proved require @readers.get(name) is some(view) and view.keys is not none
-  claim (result is not none) == @is_in_the_way(name)
-
-  :cleanup(cleanup) = (try @inbox.first()).record else return none
-  @rows.find_conflict(cleanup, @readers[name], start)
-}
-
 // Whether no transaction has ended since the reader opened. It then sees no old version.
 pub fn Standby.is_up_to_date(self, name: Text) -> Bool {
   require @readers.has(name)
@@ -337,19 +328,9 @@ pub fn Standby.is_up_to_date(self, name: Text) -> Bool {
   @transactions is some(known) and known.ended_count() == @readers[name].snapshot.ended_count()
 }
 
-// The keys of the cleanup that's next to be replayed.
-pub fn Standby.waiting_keys(self) -> [Text] {
-  if @inbox.first() is some(next) and next.record is :cleanup(cleanup) { cleanup.keys } else { [] }
-}
-
-// Whether the reader is in the way over that one of the `waiting_keys`.
-pub fn Standby.has_conflict_at(self, name: Text, at: Size) -> Bool {
-  require @readers.has(name)
-  claim if result { @is_in_the_way(name) }
-
-  @inbox.first() is some(next)
-    and next.record is :cleanup(cleanup)
-    and @rows.takes_row(cleanup, @readers[name], cleanup.keys[at])
+// The next record to be replayed, if it's a cleanup.
+pub fn Standby.waiting_cleanup(self) -> read Cleanup? {
+  if @inbox.first() is some(next) and next.record is :cleanup(cleanup) { cleanup } else { none }
 }
 
 pub spec fn Standby.is_overdue(self, now: Int, allowance: Allowance) -> Bool {
