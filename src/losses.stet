@@ -6,13 +6,13 @@ import ./cleanups { Cleanup }
 import ./key_sets { KeyRange }
 import ./log { Record }
 import ./rows { Rows }
-import ./snapshots { Lifespan, ReaderId, Snapshot, View }
+import ./snapshots { Lifespan, ReaderId, View }
 
 // Ids are given out in order, and a reader can't lose what had gone before it opened.
 data Loss { lifespan: Lifespan, newest_reader: ReaderId }
 
-fn Loss.is_of(self, snapshot: Snapshot, reader: ReaderId) -> Bool {
-  reader <= @newest_reader and snapshot.sees(@lifespan)
+fn Loss.is_of(self, view: View) -> Bool {
+  view.id <= @newest_reader and view.snapshot.sees(@lifespan)
 }
 
 // One list serves all of a store's readers.
@@ -47,57 +47,42 @@ spec fn is_filed(by_key: SortedMap<Text, List<Loss>>, key: Text, loss: Loss) -> 
   by_key.get(key) is some(losses) and losses.has(loss)
 }
 
-// Whether the reader has lost its snapshot's version of this key.
-pub spec fn Losses.has(self, snapshot: Snapshot, reader: ReaderId, key: Text) -> Bool {
-  any loss: Loss { @versions.has((key, loss)) and loss.is_of(snapshot, reader) }
+// Whether the view has lost its snapshot's version of this key. That goes by its snapshot and its
+// id, and not by the keys that it has now.
+pub spec fn Losses.has(self, view: View, key: Text) -> Bool {
+  any loss: Loss { @versions.has((key, loss)) and loss.is_of(view) }
 }
 
 // Whether a view that lacks some keys still has all the losses that it had.
 pub spec fn Losses.remembers(self, before: Losses, view: View) -> Bool {
   opaque
   every key: Text {
-    if view.keys is not none and before.has(view.snapshot, view.id, key) {
-      @has(view.snapshot, view.id, key)
-    }
+    if view.keys is not none and before.has(view, key) { @has(view, key) }
   }
 }
 
-// Whether it has each key whose row differs for this snapshot, whatever keys its reader has.
-pub spec fn Losses.accounts_for(
-  self,
-  before: Rows,
-  after: Rows,
-  snapshot: Snapshot,
-  reader: ReaderId,
-) -> Bool {
+// Whether it has each key whose row differs for the view's snapshot, whatever keys the view has.
+pub spec fn Losses.accounts_for(self, before: Rows, after: Rows, view: View) -> Bool {
   opaque
   every key: Text {
     every value: Text {
-      @has(snapshot, reader, key)
-        or after.shows(snapshot, key, value) == before.shows(snapshot, key, value)
+      @has(view, key)
+        or after.shows(view.snapshot, key, value) == before.shows(view.snapshot, key, value)
     }
   }
 }
 
-// Whether it has each key whose row the cleanup takes from this snapshot.
-pub spec fn Losses.covers(
-  self,
-  rows: Rows,
-  cleanup: Cleanup,
-  snapshot: Snapshot,
-  reader: ReaderId,
-) -> Bool {
+// Whether it has each key whose row the cleanup takes from the view's snapshot.
+pub spec fn Losses.covers(self, rows: Rows, cleanup: Cleanup, view: View) -> Bool {
   opaque
   every key in cleanup.keys {
-    if rows.loses_row(cleanup, key, snapshot) { @has(snapshot, reader, key) }
+    if rows.loses_row(cleanup, key, view.snapshot) { @has(view, key) }
   }
 }
 
 // Whether the view has lost the row of a key that it would gain with this range.
 pub spec fn Losses.rules_out(self, view: View, range: KeyRange) -> Bool {
-  any key: Text {
-    range.has(key) and not view.has(key) and @has(view.snapshot, view.id, key)
-  }
+  any key: Text { range.has(key) and not view.has(key) and @has(view, key) }
 }
 
 pub proof fn Losses.accounts_for_cleanup(
@@ -105,22 +90,15 @@ pub proof fn Losses.accounts_for_cleanup(
   before: Rows,
   after: Rows,
   cleanup: Cleanup,
-  snapshot: Snapshot,
-  reader: ReaderId,
+  view: View,
 ) {
-  require after.is_left_by(before, cleanup) and @covers(before, cleanup, snapshot, reader)
-  claim @accounts_for(before, after, snapshot, reader)
+  require after.is_left_by(before, cleanup) and @covers(before, cleanup, view)
+  claim @accounts_for(before, after, view)
 }
 
-pub proof fn Losses.accounts_for_no_change(
-  self,
-  before: Rows,
-  after: Rows,
-  snapshot: Snapshot,
-  reader: ReaderId,
-) {
-  require after.looks_like(before, View { snapshot })
-  claim @accounts_for(before, after, snapshot, reader)
+pub proof fn Losses.accounts_for_no_change(self, before: Rows, after: Rows, view: View) {
+  require after.looks_like(before, View { ..view, keys: none })
+  claim @accounts_for(before, after, view)
 }
 
 pub fn Losses.new() -> Losses { Losses {} }
@@ -139,7 +117,7 @@ pub fn Losses.apply(edit self, record: Record, edit rows: Rows, views: Map<Text,
       :commit(id, _) => not view.snapshot.has_ended(id)
       else => true
     } {
-      @accounts_for(old rows, rows, view.snapshot, view.id)
+      @accounts_for(old rows, rows, view)
     }
   }
 
@@ -148,20 +126,18 @@ pub fn Losses.apply(edit self, record: Record, edit rows: Rows, views: Map<Text,
 
   prove every _, view in views {
     if record is :cleanup(cleanup) and not (old rows).takes_from(cleanup, view) {
-      @accounts_for(old rows, rows, view.snapshot, view.id)
+      @accounts_for(old rows, rows, view)
     }
   } by {
-    if record is :cleanup(removal) {
-      @accounts_for_cleanup(old rows, rows, removal, view.snapshot, view.id)
-    }
+    if record is :cleanup(removal) { @accounts_for_cleanup(old rows, rows, removal, view) }
   }
 
   prove every _, view in views {
     if record is :commit(id, _) and not view.snapshot.has_ended(id) {
-      @accounts_for(old rows, rows, view.snapshot, view.id)
+      @accounts_for(old rows, rows, view)
     }
   } by {
-    @accounts_for_no_change(old rows, rows, view.snapshot, view.id)
+    @accounts_for_no_change(old rows, rows, view)
   }
 }
 
@@ -170,16 +146,15 @@ pub fn Losses.note(edit self, rows: Rows, cleanup: Cleanup, views: Map<Text, Vie
   claim every _, view in views {
     every key: Text {
       if view.keys is not none {
-        @has(view.snapshot, view.id, key)
-          == ((old self).has(view.snapshot, view.id, key)
+        @has(view, key)
+          == ((old self).has(view, key)
             or (cleanup.keys.has(key) and rows.loses_row(cleanup, key, view.snapshot)))
       }
     }
   }
 
   claim every _, view in views {
-    @remembers(old self, view)
-      and (rows.takes_from(cleanup, view) or @covers(rows, cleanup, view.snapshot, view.id))
+    @remembers(old self, view) and (rows.takes_from(cleanup, view) or @covers(rows, cleanup, view))
   }
 
   if views.all((_, view) => view.keys is none) { return }
@@ -194,8 +169,8 @@ pub fn Losses.note(edit self, rows: Rows, cleanup: Cleanup, views: Map<Text, Vie
 fn Losses.add(edit self, take removed: List<(Text, Lifespan)>, views: Map<Text, View>) {
   claim every _, view in views {
     every key: Text {
-      @has(view.snapshot, view.id, key)
-        == ((old self).has(view.snapshot, view.id, key) or any lifespan: Lifespan {
+      @has(view, key)
+        == ((old self).has(view, key) or any lifespan: Lifespan {
           (old removed).has((key, lifespan)) and view.snapshot.sees(lifespan)
         })
     }
@@ -225,9 +200,7 @@ fn Losses.prune(edit self, views: Map<Text, View>) {
 // Whether the reader has lost its version of any key in these ranges.
 pub fn Losses.has_any_in(edit self, view: View, ranges: [KeyRange]) -> Bool {
   claim identical(@versions, old @versions)
-  claim result == any key: Text {
-    ranges.any(range => range.has(key)) and @has(view.snapshot, view.id, key)
-  }
+  claim result == any key: Text { ranges.any(range => range.has(key)) and @has(view, key) }
 
   start = @versions.partition_point(version => version.1.newest_reader < view.id)
   @index_from(start)
@@ -236,7 +209,7 @@ pub fn Losses.has_any_in(edit self, view: View, ranges: [KeyRange]) -> Bool {
   recent = @versions[start..]
   ranges.any(range => {
     @search_index(view, range, most: recent.size)
-      else recent.any(((key, loss)) => loss.is_of(view.snapshot, view.id) and range.has(key))
+      else recent.any(((key, loss)) => loss.is_of(view) and range.has(key))
   })
 }
 
@@ -293,7 +266,7 @@ fn Losses.search_index(self, view: View, range: KeyRange, most: Size) -> Bool? {
 
     if not range.has(entry.key) { break }
     if entry.value.size > left { return none }
-    if entry.value.any(loss => loss.is_of(view.snapshot, view.id)) { return true }
+    if entry.value.any(loss => loss.is_of(view)) { return true }
     left -= entry.value.size
   }
 
@@ -301,7 +274,5 @@ fn Losses.search_index(self, view: View, range: KeyRange, most: Size) -> Bool? {
 }
 
 spec fn Losses.has_filed(self, view: View, key: Text) -> Bool {
-  any loss: Loss {
-    is_filed(@by_key, key, loss) and loss.is_of(view.snapshot, view.id)
-  }
+  any loss: Loss { is_filed(@by_key, key, loss) and loss.is_of(view) }
 }

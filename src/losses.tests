@@ -3,7 +3,11 @@ import ./rows { Write }
 
 // A reader with no keys, which opened once the first `count` transactions had ended.
 fn after(count: Size) -> View {
-  View { snapshot: Snapshot { next_id: count }, keys: Frozen.of(KeySet.of([])), id: count }
+  View {
+    snapshot: snapshots.Snapshot { next_id: count },
+    keys: Frozen.of(KeySet.of([])),
+    id: count,
+  }
 }
 
 fn readers(counts: [Size]) -> Map<Text, View> {

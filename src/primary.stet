@@ -99,8 +99,7 @@ pub type Primary {
   claim every pub method {
     every name, view in old @views {
       if @views.has(name) {
-        @losses.remembers(old @losses, view)
-          and @losses.accounts_for(old @rows, @rows, view.snapshot, view.id)
+        @losses.remembers(old @losses, view) and @losses.accounts_for(old @rows, @rows, view)
       }
     }
   }

@@ -93,8 +93,9 @@ pub fn View.release(edit self, range: KeyRange) {
 
 // Whether it's the earlier view, less just the keys in the range.
 pub spec fn View.is_left_by(self, earlier: View, range: KeyRange) -> Bool {
-  @keys is not none
-    and @is_within(earlier)
+  identical(@snapshot, earlier.snapshot)
+    and @id == earlier.id
+    and @keys is not none
     and every key: Text { @has(key) == (earlier.has(key) and not range.has(key)) }
 }
 
@@ -119,16 +120,6 @@ pub spec fn View.is_extension_of(self, earlier: View, range: KeyRange) -> Bool {
     and @id == earlier.id
     and (@keys is none) == (earlier.keys is none)
     and every key: Text { @has(key) == (earlier.has(key) or range.has(key)) }
-}
-
-// Whether it's the earlier view, perhaps with fewer keys.
-pub spec fn View.is_within(self, earlier: View) -> Bool {
-  identical(@snapshot, earlier.snapshot)
-    and @id == earlier.id
-    and (@keys is not none or earlier.keys is none)
-    and every key: Text {
-      if @has(key) { earlier.has(key) }
-    }
 }
 
 test "a snapshot sees what had ended, in whatever order it began" {

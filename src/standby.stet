@@ -63,8 +63,7 @@ pub type Standby {
   claim every pub method {
     every name, view in old @readers {
       if @readers.has(name) {
-        @losses.remembers(old @losses, view)
-          and @losses.accounts_for(old @rows, @rows, view.snapshot, view.id)
+        @losses.remembers(old @losses, view) and @losses.accounts_for(old @rows, @rows, view)
       }
     }
   }
@@ -424,8 +423,7 @@ fn Standby.apply(edit self, take record: Record) {
   claim identical(@readers, old @readers)
   claim every _, view in @readers { @rows.looks_like(old @rows, view) }
   claim every _, view in @readers {
-    @losses.remembers(old @losses, view)
-      and @losses.accounts_for(old @rows, @rows, view.snapshot, view.id)
+    @losses.remembers(old @losses, view) and @losses.accounts_for(old @rows, @rows, view)
   }
 
   claim if old @transactions is some(known) { @rows.adds_nothing_before(old @rows, known) }

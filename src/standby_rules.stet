@@ -7,7 +7,7 @@ import ./requests { Request }
 pub spec fn Standby.is_clear_of(self, cleanup: Cleanup) -> Bool {
   opaque
   every _, view in @readers {
-    not @rows.takes_from(cleanup, view) and @losses.covers(@rows, cleanup, view.snapshot, view.id)
+    not @rows.takes_from(cleanup, view) and @losses.covers(@rows, cleanup, view)
   }
 }
 
@@ -62,8 +62,7 @@ proof fn Standby.stays_safe_after_replay(self, before: Standby) {
     prove every cleanup: Cleanup {
       every _, view in @readers {
         if before.is_clear_of(cleanup) and cleanup.comes_after(known) {
-          not @rows.takes_from(cleanup, view)
-            and @losses.covers(@rows, cleanup, view.snapshot, view.id)
+          not @rows.takes_from(cleanup, view) and @losses.covers(@rows, cleanup, view)
         }
       }
     } by {
@@ -76,7 +75,6 @@ proof fn Standby.stays_clear(self, before: Standby, known: Snapshot, cleanup: Cl
   require @rows.adds_nothing_before(before.rows, known) and cleanup.comes_after(known)
   require @losses.remembers(before.losses, view)
   require not before.rows.takes_from(cleanup, view)
-    and before.losses.covers(before.rows, cleanup, view.snapshot, view.id)
-  claim not @rows.takes_from(cleanup, view)
-    and @losses.covers(@rows, cleanup, view.snapshot, view.id)
+    and before.losses.covers(before.rows, cleanup, view)
+  claim not @rows.takes_from(cleanup, view) and @losses.covers(@rows, cleanup, view)
 }
