@@ -13,7 +13,7 @@ import ./reader_search { ReaderSearch }
 import ./requests { Request }
 import ./rows { Write }
 import ./script { Command, Mistake, Store }
-import ./snapshots { ReaderId, View }
+import ./snapshots { SessionId, View }
 import ./standby { Allowance, Progress, Standby }
 
 const default_allowance: Allowance = :limited(30_000)
@@ -62,7 +62,7 @@ pub type Cluster {
   pause: Pause? = none,
   figures: Figures = Figures.new(),
   sessions: Map<Text, Session> = Map(),
-  last_reader: ReaderId = 0,
+  last_session: SessionId = 0,
 }
   // Each record that waits on the standby tells what the primary did at that position.
   claim @primary.log.start <= @standby.replayed <= @primary.log.end() - @standby.inbox.size
@@ -282,12 +282,14 @@ fn Cluster.set_allowance(edit self, allowance: Allowance) {
   @replay()
 }
 
-fn Cluster.add_session(edit self, name: Text, role: Role) {
+fn Cluster.add_session(edit self, name: Text, role: Role) -> SessionId {
   if @sessions.get(name) is some(session) and session.ending is none {
     fail Mistake { message: "{name} is already open" }
   }
 
   @sessions[name] = Session { role }
+  @last_session += 1
+  @last_session
 }
 
 fn Cluster.role(self, name: Text) -> Role {
@@ -320,8 +322,8 @@ fn Cluster.remove_session(edit self, name: Text) -> Bool {
 }
 
 fn Cluster.begin(edit self, name: Text) {
-  @add_session(name, :writer)
-  @primary.begin(name, @now)
+  id = @add_session(name, :writer)
+  @primary.begin(name, id, @now)
 }
 
 fn Cluster.write(edit self, name: Text, write: Write) {
@@ -356,14 +358,11 @@ fn Cluster.open(edit self, name: Text, store: Store, only: List<KeyRange>?) {
     }
   }
 
-  @add_session(name, :reader(store))
-  @last_reader += 1
+  id = @add_session(name, :reader(store))
   keys = only.map(ranges => Frozen.of(KeySet.of(ranges)))
   match store {
-    :primary => @primary.open_reader(name, keys, @last_reader)
-    :standby => if not @standby.open_reader(name, keys, @last_reader) {
-      @stop_session(name, :refused)
-    }
+    :primary => @primary.open_reader(name, id, keys)
+    :standby => if not @standby.open_reader(name, id, keys) { @stop_session(name, :refused) }
   }
 }
 

@@ -8,11 +8,11 @@ part of cluster
 // The standby's side of the exchange.
 type Feedback {
   is_on: Bool = false,
-  unsent_releases: List<(ReaderId, KeyRange)> = [],  // Those since the last request was sent.
-  search: ReaderSearch = ReaderSearch.new(),         // Of the readers in the primary's request.
+  unsent_releases: List<(SessionId, KeyRange)> = [],  // Those since the last request was sent.
+  search: ReaderSearch = ReaderSearch.new(),          // Of the readers in the primary's request.
 }
 
-fn Feedback.note_release(edit self, reader: ReaderId, range: KeyRange) {
+fn Feedback.note_release(edit self, reader: SessionId, range: KeyRange) {
   @unsent_releases.push((reader, range))
 }
 

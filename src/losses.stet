@@ -6,10 +6,10 @@ import ./cleanups { Cleanup }
 import ./key_sets { KeyRange }
 import ./log { Record }
 import ./rows { Rows }
-import ./snapshots { Lifespan, ReaderId, View }
+import ./snapshots { Lifespan, SessionId, View }
 
 // Ids are given out in order, and a reader can't lose what had gone before it opened.
-data Loss { lifespan: Lifespan, newest_reader: ReaderId }
+data Loss { lifespan: Lifespan, newest_reader: SessionId }
 
 fn Loss.is_of(self, view: View) -> Bool {
   view.id <= @newest_reader and view.snapshot.sees(@lifespan)
@@ -176,7 +176,7 @@ fn Losses.add(edit self, take removed: List<(Text, Lifespan)>, views: Map<Text, 
     }
   }
 
-  var newest_reader: ReaderId = @versions.last().map(last => last.1.newest_reader) else 0
+  var newest_reader: SessionId = @versions.last().map(last => last.1.newest_reader) else 0
   for _, view in views { newest_reader = max(newest_reader, view.id) }
   @versions.append(removed.map(((key, lifespan)) => (key, Loss { lifespan, newest_reader })))
 }

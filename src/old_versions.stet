@@ -2,7 +2,7 @@
 // keeps it, so a vacuum only has to look at it again once that has gone.
 import sorted { SortedMap }
 import ./key_sets { KeyRange, first_key_in }
-import ./snapshots { Lifespan, ReaderId, Snapshot, TransactionId, View }
+import ./snapshots { Lifespan, SessionId, Snapshot, TransactionId, View }
 import ./space { Space }
 
 // What a vacuum has to know of a version that has been replaced or deleted.
@@ -17,7 +17,7 @@ pub fn OldVersion.space(self) -> Space { Space { versions: 1, bytes: @key.size +
 
 // Sessions that have every key need the same versions if their snapshots have the same
 // `ended_count`, so they go by that. A reader that lacks some goes by its id.
-pub type Holder = snapshot(Int) | reader(ReaderId)
+pub type Holder = snapshot(Int) | reader(SessionId)
 
 pub fn Holder.of(view: View) -> Holder {
   if view.keys is none { :snapshot(view.snapshot.ended_count()) } else { :reader(view.id) }

@@ -11,7 +11,7 @@ import ./old_versions { Holder, Keeper, Milestone, OldVersion, OldVersions, Orig
 import ./reader_search { ReaderSearch }
 import ./requests { Request }
 import ./rows { Rows, Write }
-import ./snapshots { Lifespan, ReaderId, Snapshot, TransactionId, View }
+import ./snapshots { Lifespan, SessionId, Snapshot, TransactionId, View }
 import ./space { Space }
 
 // An open transaction. Its writes stay here until it commits, so an abort has nothing to undo.
@@ -169,7 +169,7 @@ pub fn Primary.restart(edit self, take recovered: Recovered, now: Millis) {
 
 pub fn Primary.forget_log_before(edit self, position: Position) { @log.forget_before(position) }
 
-pub fn Primary.open_reader(edit self, name: Text, keys: Frozen<KeySet>? = none, id: ReaderId = 0) {
+pub fn Primary.open_reader(edit self, name: Text, id: SessionId, keys: Frozen<KeySet>? = none) {
   require not @views.has(name)
   claim @views.get(name) is some(view) and identical(view.keys, keys) and every key: Text {
     every value: Text {
@@ -177,7 +177,7 @@ pub fn Primary.open_reader(edit self, name: Text, keys: Frozen<KeySet>? = none, 
     }
   }
 
-  @views[name] = View { snapshot: @transactions, keys, id }
+  @views[name] = View { id, snapshot: @transactions, keys }
 }
 
 pub fn Primary.close_reader(edit self, name: Text) {
@@ -215,8 +215,8 @@ pub fn Primary.extend(edit self, name: Text, range: KeyRange) -> Bool {
   true
 }
 
-pub fn Primary.begin(edit self, name: Text, now: Millis) {
-  @open_reader(name)
+pub fn Primary.begin(edit self, name: Text, session: SessionId, now: Millis) {
+  @open_reader(name, session)
   id = @transactions.next_id
   @writers[name] = Writer { id }
   @apply(:begin(id), now)
@@ -287,7 +287,7 @@ pub fn Primary.hear_request(edit self, take request: Request?) { @request = requ
 
 // Call this with each request, to say which keys the standby's readers have given up since the
 // last.
-pub fn Primary.hear_releases(edit self, releases: [(ReaderId, KeyRange)]) {
+pub fn Primary.hear_releases(edit self, releases: [(SessionId, KeyRange)]) {
   for (reader, range) in releases {
     @old_versions.release(:standby_reader(:reader(reader)), range)
   }

@@ -1,12 +1,17 @@
 import ./panics { panic_of }
 
+// Higher than the id of any session that's open.
+fn Primary.next_session(self) -> SessionId {
+  (@views.values().map(view => view.id).max() else 0) + 1
+}
+
 fn Primary.put(edit self, name: Text, key: Text, value: Text?) -> Bool {
   @write(name, Write { key, value })
 }
 
 // Commits one write in a transaction of its own.
 fn Primary.set(edit self, key: Text, value: Text?) {
-  @begin("setter", 0)
+  @begin("setter", @next_session(), 0)
   expect @put("setter", key, value)
   @commit("setter", 0)
 }
@@ -15,21 +20,21 @@ test "a writer sees its own writes, and others see them only in a later snapshot
   var primary = Primary.new()
   primary.set("b", "1")
   primary.set("c", "1")
-  primary.begin("w", 0)
+  primary.begin("w", primary.next_session(), 0)
   expect primary.put("w", "a", "2") and primary.put("w", "b", none)
-  primary.open_reader("early")
+  primary.open_reader("early", primary.next_session())
   expect primary.scan("w", KeyRange {}) == [("a", "2"), ("c", "1")]
   expect primary.get("w", "b") is none
 
   primary.commit("w", 0)
-  primary.open_reader("late")
+  primary.open_reader("late", primary.next_session())
   expect primary.scan("early", KeyRange {}) == [("b", "1"), ("c", "1")]
   expect primary.scan("late", KeyRange {}) == [("a", "2"), ("c", "1")]
 }
 
 test "of two transactions that write one key, the first wins" {
   var primary = Primary.new()
-  for name in ["first", "second", "third"] { primary.begin(name, 0) }
+  for name in ["first", "second", "third"] { primary.begin(name, primary.next_session(), 0) }
   expect primary.put("first", "a", "1")
   expect not primary.put("second", "a", "2")
   primary.commit("first", 0)
@@ -38,8 +43,8 @@ test "of two transactions that write one key, the first wins" {
 
 test "an abort frees its keys, and logs none of its writes" {
   var primary = Primary.new()
-  primary.begin("first", 0)
-  primary.begin("second", 0)
+  primary.begin("first", primary.next_session(), 0)
+  primary.begin("second", primary.next_session(), 0)
   expect primary.put("first", "a", "1")
   primary.abort("first", 0)
   expect primary.put("second", "a", "2")
@@ -51,7 +56,7 @@ test "an abort frees its keys, and logs none of its writes" {
 test "a vacuum keeps just the old versions that a snapshot sees" {
   var primary = Primary.new()
   primary.set("a", "first")
-  primary.open_reader("r")
+  primary.open_reader("r", primary.next_session())
   primary.set("a", "2")
   primary.set("a", "3")
   (first, second) = (Space { versions: 1, bytes: 6 }, Space { versions: 1, bytes: 2 })

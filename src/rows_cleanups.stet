@@ -150,8 +150,8 @@ pub fn Rows.clean(edit self, cleanup: Cleanup) {
       @results_from(old self, [])
     }
   } by {
-    prove not (old self).takes_from(cleanup, View { snapshot })
-    prove @looks_like(old self, View { snapshot })
+    prove not (old self).takes_from(cleanup, View { id: 0, snapshot })
+    prove @looks_like(old self, View { id: 0, snapshot })
     prove every key: Text {
       if @latest(key) is some(value) { (old self).shows(snapshot, key, value) }
     }

@@ -58,15 +58,15 @@ pub fn Snapshot.has_seen_deletion(self, lifespan: Lifespan) -> Bool {
   lifespan.deleted_by is some(id) and @has_ended(id)
 }
 
-// Tells a reader from every other in the run, even one that had the same name. A later reader's is
-// higher.
-pub type ReaderId = Int where it >= 0
+// Tells a reader or a writer from every other in the run, even one that had the same name. A later
+// one's has to be higher, since Losses goes by that.
+pub type SessionId = Int where it >= 0
 
 // What a session can read: its snapshot's rows, for the keys that it has.
 pub data View {
+  id: SessionId,
   snapshot: Snapshot,
   keys: Frozen<KeySet>? = none,  // With none, it has every key.
-  id: ReaderId = 0,              // A writer needs none.
 }
 
 pub fn View.has(self, key: Text) -> Bool { not (@keys is some(keys) and not keys.has(key)) }
@@ -140,7 +140,7 @@ test "a snapshot sees what had ended, in whatever order it began" {
 }
 
 test "a view can take back keys that it has released" {
-  var view = View { snapshot: Snapshot {} }
+  var view = View { id: 1, snapshot: Snapshot {} }
   view.extend(KeyRange { from: "a" })
   expect view.gaps_in(KeyRange {}).is_empty()
   view.release(KeyRange { from: "b" })

@@ -10,7 +10,7 @@ import ./losses { Losses }
 import ./reader_search { ReaderSearch }
 import ./requests { Request }
 import ./rows { Rows }
-import ./snapshots { Lifespan, ReaderId, Snapshot, View }
+import ./snapshots { Lifespan, SessionId, Snapshot, View }
 
 // How long a record that has been received may wait for the readers in its way.
 pub type Allowance = limited(Millis) | unlimited
@@ -155,15 +155,15 @@ pub fn Standby.take_unsaved_changes(edit self) -> List<Record> {
 pub fn Standby.open_reader(
   edit self,
   name: Text,
+  id: SessionId,
   keys: Frozen<KeySet>? = none,
-  id: ReaderId = 0,
 ) -> Bool {
   require not @readers.has(name)
   claim result == (@transactions is not none)
-  claim identical(@readers.get(name), @transactions.map(snapshot => View { snapshot, keys, id }))
+  claim identical(@readers.get(name), @transactions.map(snapshot => View { id, snapshot, keys }))
 
   snapshot = @transactions else return false
-  @readers[name] = View { snapshot, keys, id }
+  @readers[name] = View { id, snapshot, keys }
   true
 }
 

@@ -20,9 +20,9 @@ fn ready_standby() -> Standby {
 test "a reader doesn't see a transaction that was open, though a later one had committed" {
   var standby = ready_standby()
   standby.replay([:begin(0), :begin(1), put(1, "b", "1")])
-  expect standby.open_reader("early")
+  expect standby.open_reader("early", id: 1)
   standby.replay([put(0, "a", "0")])
-  expect standby.open_reader("late")
+  expect standby.open_reader("late", id: 2)
   expect standby.scan("early", KeyRange {}) == [("b", "1")]
   expect standby.scan("late", KeyRange {}) == [("a", "0"), ("b", "1")]
 }
@@ -30,10 +30,10 @@ test "a reader doesn't see a transaction that was open, though a later one had c
 test "a standby that missed some starts refuses readers until the log lists them" {
   var standby = Standby.new(Rows.new(), 3)
   standby.replay([put(1, "b", "1"), :begin(2)])
-  expect not standby.open_reader("r")
+  expect not standby.open_reader("r", id: 1)
 
   standby.replay([:open_transactions(Snapshot { next_id: 3, open: Set.of([0, 2]) })])
-  expect standby.open_reader("r")
+  expect standby.open_reader("r", id: 2)
   standby.replay([put(0, "a", "0"), :abort(2)])
   expect standby.scan("r", KeyRange {}) == [("b", "1")]
   expect standby.replayed == 8 and standby.replay_next(0, :unlimited) is :caught_up
@@ -50,11 +50,11 @@ test "only changes to the rows are saved" {
 // cleanup that removes it arrives at 1000.
 fn standby_with_a_conflict() -> Standby {
   var standby = ready_standby()
-  expect standby.open_reader("older")
+  expect standby.open_reader("older", id: 1)
   standby.replay([:begin(0), put(0, "a", "1")])
-  expect standby.open_reader("report")
+  expect standby.open_reader("report", id: 2)
   standby.replay([:begin(1), put(1, "a", "2")])
-  expect standby.open_reader("newer")
+  expect standby.open_reader("newer", id: 3)
   lifespans = Set.of([Lifespan { created_by: 0, deleted_by: 1 }])
   standby.receive(:cleanup(Cleanup { keys: ["a"], lifespans }), 1000)
   standby
@@ -83,11 +83,11 @@ test "an allowance that outlasts the clock never runs out" {
 test "a reader finds a row whose versions were committed out of the order of their ids" {
   var standby = ready_standby()
   standby.replay([:begin(0), :begin(1), :begin(2), put(1, "a", "1")])
-  expect standby.open_reader("first")
+  expect standby.open_reader("first", id: 1)
   standby.replay([put(2, "a", none)])
-  expect standby.open_reader("second")
+  expect standby.open_reader("second", id: 2)
   standby.replay([put(0, "a", "0")])
-  expect standby.open_reader("third")
+  expect standby.open_reader("third", id: 3)
   expect standby.get("first", "a") == "1" and standby.get("second", "a") is none
   expect standby.get("third", "a") == "0"
 }
