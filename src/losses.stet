@@ -108,36 +108,37 @@ fn may_be_missed(lifespan: Lifespan, views: Map<Text, View>) -> Bool {
   views.any((_, view) => view.keys is not none and view.snapshot.sees(lifespan))
 }
 
-// Makes the record's change to a store's rows, and notes what that takes from its open views.
-pub fn Losses.apply(edit self, record: Record, edit rows: Rows, views: Map<Text, View>) {
-  claim every _, view in views { @remembers(old self, view) }
+// Each running store changes its rows here and nowhere else, so that whatever a record takes from
+// its open views is noted first.
+pub fn change_rows(edit rows: Rows, record: Record, edit losses: Losses, views: Map<Text, View>) {
+  claim every _, view in views { losses.remembers(old losses, view) }
   claim every _, view in views {
     if match record {
       :cleanup(cleanup) => not (old rows).takes_from(cleanup, view)
       :commit(id, _) => not view.snapshot.has_ended(id)
       else => true
     } {
-      @accounts_for(old rows, rows, view)
+      losses.accounts_for(old rows, rows, view)
     }
   }
 
-  if record is :cleanup(cleanup) { @note(rows, cleanup, views) }
+  if record is :cleanup(cleanup) { losses.note(rows, cleanup, views) }
   record.apply_to(edit rows)
 
   prove every _, view in views {
     if record is :cleanup(cleanup) and not (old rows).takes_from(cleanup, view) {
-      @accounts_for(old rows, rows, view)
+      losses.accounts_for(old rows, rows, view)
     }
   } by {
-    if record is :cleanup(removal) { @accounts_for_cleanup(old rows, rows, removal, view) }
+    if record is :cleanup(removal) { losses.accounts_for_cleanup(old rows, rows, removal, view) }
   }
 
   prove every _, view in views {
     if record is :commit(id, _) and not view.snapshot.has_ended(id) {
-      @accounts_for(old rows, rows, view)
+      losses.accounts_for(old rows, rows, view)
     }
   } by {
-    @accounts_for_no_change(old rows, rows, view)
+    losses.accounts_for_no_change(old rows, rows, view)
   }
 }
 

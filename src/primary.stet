@@ -6,7 +6,7 @@ import ./cleanups { Cleanup }
 import ./clock { Millis }
 import ./key_sets { KeyRange, KeySet }
 import ./log { Entry, Log, Position, Record, Stage }
-import ./losses { Losses }
+import ./losses { Losses, change_rows }
 import ./old_versions { Holder, Keeper, Milestone, OldVersion, OldVersions, Origin }
 import ./reader_search { ReaderSearch }
 import ./requests { Request }
@@ -423,7 +423,7 @@ fn Primary.apply(edit self, take record: Record, now: Millis) {
     :cleanup(_) | :open_transactions(_) => {}
   }
 
-  @losses.apply(record, edit @rows, @views)
+  change_rows(edit @rows, record, edit @losses, @views)
   spec cleanup = record.as_cleanup()
   @log.append(
     now,

@@ -6,7 +6,7 @@ import ./cleanups { Cleanup }
 import ./clock { Millis }
 import ./key_sets { KeyRange, KeySet }
 import ./log { Log, Position, Record, Stage }
-import ./losses { Losses }
+import ./losses { Losses, change_rows }
 import ./reader_search { ReaderSearch }
 import ./requests { Request }
 import ./rows { Rows }
@@ -440,7 +440,7 @@ fn Standby.apply(edit self, take record: Record) {
   }
 
   follow_transactions(edit @transactions, record)
-  @losses.apply(record, edit @rows, @readers)
+  change_rows(edit @rows, record, edit @losses, @readers)
   @replayed += 1
   if record.changes_rows() { @unsaved_changes.push(record) }
 }
