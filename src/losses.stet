@@ -9,10 +9,10 @@ import ./rows { Rows }
 import ./snapshots { Lifespan, SessionId, View }
 
 // Ids are given out in order, and a reader can't lose what had gone before it opened.
-data Loss { lifespan: Lifespan, newest_reader: SessionId }
+data Loss { lifespan: Lifespan, newest_session: SessionId }
 
 fn Loss.is_of(self, view: View) -> Bool {
-  view.id <= @newest_reader and view.snapshot.sees(@lifespan)
+  view.id <= @newest_session and view.snapshot.sees(@lifespan)
 }
 
 // One list serves all of a store's readers.
@@ -38,7 +38,7 @@ pub type Losses {
 spec fn are_in_order(versions: [(Text, Loss)]) -> Bool {
   every later in 0..versions.size {
     every earlier in 0..later {
-      versions[earlier].1.newest_reader <= versions[later].1.newest_reader
+      versions[earlier].1.newest_session <= versions[later].1.newest_session
     }
   }
 }
@@ -177,9 +177,9 @@ fn Losses.add(edit self, take removed: List<(Text, Lifespan)>, views: Map<Text, 
     }
   }
 
-  var newest_reader: SessionId = @versions.last().map(last => last.1.newest_reader) else 0
-  for _, view in views { newest_reader = max(newest_reader, view.id) }
-  @versions.append(removed.map(((key, lifespan)) => (key, Loss { lifespan, newest_reader })))
+  var newest_session: SessionId = @versions.last().map(last => last.1.newest_session) else 0
+  for _, view in views { newest_session = max(newest_session, view.id) }
+  @versions.append(removed.map(((key, lifespan)) => (key, Loss { lifespan, newest_session })))
 }
 
 // Forgets what only mattered to readers that have gone.
@@ -203,7 +203,7 @@ pub fn Losses.has_any_in(edit self, view: View, ranges: [KeyRange]) -> Bool {
   claim identical(@versions, old @versions)
   claim result == any key: Text { ranges.any(range => range.has(key)) and @has(view, key) }
 
-  start = @versions.partition_point(version => version.1.newest_reader < view.id)
+  start = @versions.partition_point(version => version.1.newest_session < view.id)
   @index_from(start)
 
   // Others may have lost far more in a range than has been removed since this reader opened.
