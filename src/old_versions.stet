@@ -1,4 +1,4 @@
-// The primary's list of the versions that have been replaced or deleted. Each is filed under what
+// The primary's list of the versions that have been replaced or deleted. Each is listed under what
 // keeps it, so a vacuum only has to look at it again once that has gone.
 import sorted { SortedMap }
 import ./key_sets { KeyRange, first_key_in }
@@ -15,19 +15,19 @@ pub data OldVersion {
 
 pub fn OldVersion.space(self) -> Space { Space { versions: 1, bytes: @key.size + @value_size } }
 
-// Sessions that have every key need the same versions if their snapshots have the same
-// `ended_count`, so they go by that. A reader that lacks some goes by its id.
-pub type Holder = snapshot(Int) | reader(SessionId)
-
-pub fn Holder.of(view: View) -> Holder {
-  if view.keys is none { :snapshot(view.snapshot.ended_count()) } else { :reader(view.id) }
-}
-
 // What needs an old version.
 pub type Keeper =
-  | session(Holder)  // A reader or a writer on the primary.
-  | standby_reader(Holder)
+  | session(ViewGroup)  // A reader or a writer on the primary.
+  | standby_reader(ViewGroup)
   | standby_replay(Milestone)  // Its next reader would open before that.
+
+// Views that need just the same versions. Those that have every key do if their snapshots have the
+// same `ended_count`. A reader that lacks some keys is a group of its own.
+pub type ViewGroup = all_keys(ended_count: Int) | alone(SessionId)
+
+pub fn ViewGroup.of(view: View) -> ViewGroup {
+  if view.keys is none { :all_keys(view.snapshot.ended_count()) } else { :alone(view.id) }
+}
 
 // A transaction's start or end that the standby has yet to replay.
 pub type Milestone = start(TransactionId) | end(TransactionId)
@@ -54,45 +54,52 @@ pub fn Milestone.is_passed_by(self, replayed: Snapshot) -> Bool {
   }
 }
 
-// Who kept a version until now. A new one, or one that a session may just have gained, has
-// `nobody`.
-pub type Origin = nobody | session | standby
+// Why the next vacuum has to look at a version, which tells it where a keeper is likeliest.
+pub type Reason =
+  | unchecked  // It has only just become old, or a session may just have gained its key.
+  | freed_by_session
+  | freed_by_standby
 
-fn Keeper.origin(self) -> Origin {
-  if self is :session(_) { :session } else { :standby }
+fn Reason.freed_by(keeper: Keeper) -> Reason {
+  if keeper is :session(_) { :freed_by_session } else { :freed_by_standby }
 }
 
+// The versions that one keeper keeps.
 type Kept {
   versions: List<OldVersion> = [],
   by_key: SortedMap<Text, List<OldVersion>> = SortedMap.new(),  // `move_range` puts them here.
   space: Space = Space {},
-  old_since: Int = 0,  // The latest of any version that has been filed here.
+  old_since: Int = 0,  // The latest of any version that has been kept here.
 }
 
-pub type Unfiled = Map<Origin, List<OldVersion>>
+pub type Unkept = Map<Reason, List<OldVersion>>
 
-pub type OldVersions { unfiled: Unfiled, kept: Map<Keeper, Kept> = Map() }
+pub type OldVersions { unkept: Unkept, kept: Map<Keeper, Kept> = Map() }
 
 pub fn OldVersions.new(take versions: List<OldVersion>) -> OldVersions {
-  OldVersions { unfiled: Map.of_pairs([(Origin.nobody, versions)]) }
+  OldVersions { unkept: Map.of_pairs([(Reason.unchecked, versions)]) }
 }
 
 pub fn OldVersions.add(edit self, take version: OldVersion) {
-  @unfiled.get_or_insert(:nobody, []).push(version)
+  @unkept.get_or_insert(:unchecked, []).push(version)
 }
 
 // Removes and returns those that are new, or whose keeper has gone.
-pub fn OldVersions.take_unkept(edit self, holders: Set<Keeper>, replayed: Snapshot?) -> Unfiled {
-  var unkept = replace(edit @unfiled, Map())
+pub fn OldVersions.take_unkept(
+  edit self,
+  open_keepers: Set<Keeper>,
+  replayed: Snapshot?,
+) -> Unkept {
+  var unkept = replace(edit @unkept, Map())
   for keeper in @kept.keys() {
     stands = if keeper is :standby_replay(milestone) {
       replayed is some(snapshot) and not milestone.is_passed_by(snapshot)
     } else {
-      holders.has(keeper)
+      open_keepers.has(keeper)
     }
 
     if not stands and @kept.swap_remove(keeper) is some(freed) {
-      edit into = unkept.get_or_insert(keeper.origin(), [])
+      edit into = unkept.get_or_insert(Reason.freed_by(keeper), [])
       into.append(freed.versions)
       for (_, versions) in freed.by_key.pairs() { into.extend(versions) }
     }
@@ -111,15 +118,15 @@ pub fn OldVersions.keep(edit self, take version: OldVersion, keeper: Keeper) {
 // A reader has given up these keys, so the next vacuum has to look again at what it kept of them.
 pub fn OldVersions.release(edit self, reader: Keeper, range: KeyRange) {
   edit kept = @kept.get(reader) else return
-  kept.move_range(range, edit @unfiled.get_or_insert(reader.origin(), []))
+  kept.move_range(range, edit @unkept.get_or_insert(Reason.freed_by(reader), []))
 }
 
 // A reader on the primary has taken on these keys, so what's kept of them for the standby may no
 // longer be extra space.
 pub fn OldVersions.extend(edit self, snapshot: Snapshot, range: KeyRange) {
   // What the standby has just released has to be checked against the sessions again, too.
-  released = @unfiled.swap_remove(:standby) else []
-  edit into = @unfiled.get_or_insert(:nobody, [])
+  released = @unkept.swap_remove(:freed_by_standby) else []
+  edit into = @unkept.get_or_insert(:unchecked, [])
   into.append(released)
 
   for keeper, edit kept in @kept {

@@ -7,7 +7,7 @@ import ./clock { Millis }
 import ./key_sets { KeyRange, KeySet }
 import ./log { Entry, Log, Position, Record, Stage }
 import ./losses { Losses, change_rows }
-import ./old_versions { Holder, Keeper, Milestone, OldVersion, OldVersions, Origin }
+import ./old_versions { Keeper, Milestone, OldVersion, OldVersions, Reason, ViewGroup }
 import ./reader_search { ReaderSearch }
 import ./requests { Request }
 import ./rows { Rows, Write }
@@ -195,7 +195,7 @@ pub fn Primary.release(edit self, name: Text, range: KeyRange) {
 
   edit view = @views[name]
   view.release(range)
-  @old_versions.release(:session(Holder.of(view)), range)
+  @old_versions.release(:session(ViewGroup.of(view)), range)
 }
 
 // Returns false if a vacuum has taken any of the reader's rows in the range.
@@ -289,7 +289,7 @@ pub fn Primary.hear_request(edit self, take request: Request?) { @request = requ
 // last.
 pub fn Primary.hear_releases(edit self, releases: [(SessionId, KeyRange)]) {
   for (reader, range) in releases {
-    @old_versions.release(:standby_reader(:reader(reader)), range)
+    @old_versions.release(:standby_reader(:alone(reader)), range)
   }
 }
 
@@ -307,11 +307,11 @@ pub fn Primary.vacuum(edit self, now: Millis) -> VacuumReport {
   claim @log.end() <= (old @log).end() + 1
 
   var unneeded = List<OldVersion>()
-  unkept = @old_versions.take_unkept(@holders(), @request?.replayed)
-  for (origin, versions) in take unkept.into_list() {
+  unkept = @old_versions.take_unkept(@open_keepers(), @request?.replayed)
+  for (reason, versions) in take unkept.into_list() {
     invariant every version in unneeded { not @needs(version.key, version.lifespan) }
 
-    unneeded.append(@file(versions, origin))
+    unneeded.append(@assign_keepers(versions, reason))
   }
 
   var removed = Space {}
@@ -344,15 +344,19 @@ fn Primary.plan_vacuum(self, take unneeded: List<OldVersion>) -> Cleanup {
   @rows.plan_cleanup(unneeded, if any_lacks_keys { :by_version } else { :by_lifespan })
 }
 
-// Files each version under something that needs it, and returns those that nothing needs.
+// Lists each version under a keeper that needs it, and returns those that nothing needs.
 // `old_versions` only says which to look at, so no mistake there can cost a reader its rows.
-fn Primary.file(edit self, take versions: List<OldVersion>, origin: Origin) -> List<OldVersion> {
+fn Primary.assign_keepers(
+  edit self,
+  take versions: List<OldVersion>,
+  reason: Reason,
+) -> List<OldVersion> {
   claim every version in result { not @needs(version.key, version.lifespan) }
 
   // If the next keeper were chosen by any rule, readers that closed in that order would each hand
   // on all of the versions. At random, a version moves only a few times, whatever the order.
   var sessions = ReaderSearch.new(), readers = ReaderSearch.new()
-  if origin is not :nobody {
+  if reason is not :unchecked {
     sessions.draw(@views.size, edit @rng)
     if @request is some(request) { readers.draw(request.readers.size, edit @rng) }
   }
@@ -361,7 +365,7 @@ fn Primary.file(edit self, take versions: List<OldVersion>, origin: Origin) -> L
   for version in take versions {
     // The primary's own sessions come first, since what they keep isn't extra space. But if the
     // standby kept this one, they've been tried already.
-    found = if origin is :standby {
+    found = if reason is :freed_by_standby {
       @standby_keeper(version, edit readers) else @session_keeper(version, edit sessions)
     } else {
       @session_keeper(version, edit sessions) else @standby_keeper(version, edit readers)
@@ -377,7 +381,7 @@ fn Primary.session_keeper(self, version: OldVersion, edit search: ReaderSearch) 
   claim (result is not none) == @views.any((_, view) => view.sees(version.key, version.lifespan))
 
   at = try search.find(@views.size, at => @views.value_at(at).sees(version.key, version.lifespan))
-  :session(Holder.of(@views.value_at(at)))
+  :session(ViewGroup.of(@views.value_at(at)))
 }
 
 fn Primary.standby_keeper(self, version: OldVersion, edit search: ReaderSearch) -> Keeper? {
@@ -389,15 +393,15 @@ fn Primary.standby_keeper(self, version: OldVersion, edit search: ReaderSearch) 
     return :standby_replay(Milestone.toward(deleter, request.replayed))
   }
 
-  :standby_reader(Holder.of(try request.find_reader(version.key, version.lifespan, edit search)))
+  :standby_reader(ViewGroup.of(try request.find_reader(version.key, version.lifespan, edit search)))
 }
 
-// The sessions and the standby's readers.
-fn Primary.holders(self) -> Set<Keeper> {
+// The keepers that stand for the open sessions, and for the readers in the standby's request.
+fn Primary.open_keepers(self) -> Set<Keeper> {
   var keepers = Set<Keeper>()
-  for _, view in @views { keepers.add(:session(Holder.of(view))) }
+  for _, view in @views { keepers.add(:session(ViewGroup.of(view))) }
   if @request is some(request) {
-    for reader in request.readers { keepers.add(:standby_reader(Holder.of(reader))) }
+    for reader in request.readers { keepers.add(:standby_reader(ViewGroup.of(reader))) }
   }
 
   keepers
