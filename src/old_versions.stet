@@ -2,6 +2,7 @@
 // keeps it, so a vacuum only has to look at it again once that has gone.
 import sorted { SortedMap }
 import ./key_sets { KeyRange, first_key_in }
+import ./milestones { Milestone }
 import ./snapshots { Lifespan, SessionId, Snapshot, TransactionId, View }
 import ./space { Space }
 
@@ -27,31 +28,6 @@ pub type ViewGroup = all_keys(ended_count: Int) | alone(SessionId)
 
 pub fn ViewGroup.of(view: View) -> ViewGroup {
   if view.keys is none { :all_keys(view.snapshot.ended_count()) } else { :alone(view.id) }
-}
-
-// A transaction's start or end that the standby has yet to replay.
-pub type Milestone = start(TransactionId) | end(TransactionId)
-
-// Returns one that comes no later than the deleter's end. It's at the roundest id that will do, so
-// that versions share a few milestones, and each is looked at only a few times on the way there.
-pub fn Milestone.toward(deleter: TransactionId, replayed: Snapshot) -> Milestone {
-  require not replayed.has_ended(deleter)
-  claim not result.is_passed_by(replayed)
-  claim every later: Snapshot {
-    if later.has_ended(deleter) { result.is_passed_by(later) }
-  }
-
-  if deleter < replayed.next_id { return :end(deleter) }
-  var id = deleter
-  while id > 0 and (id & (id - 1)) >= replayed.next_id { id &= id - 1 }
-  :start(id)
-}
-
-pub fn Milestone.is_passed_by(self, replayed: Snapshot) -> Bool {
-  match self {
-    :start(id) => id < replayed.next_id
-    :end(id) => replayed.has_ended(id)
-  }
 }
 
 // Why the next vacuum has to look at a version, which tells it where a keeper is likeliest.

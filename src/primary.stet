@@ -7,7 +7,8 @@ import ./clock { Millis }
 import ./key_sets { KeyRange, KeySet }
 import ./log { Entry, Log, Position, Record, Stage }
 import ./losses { Losses, change_rows }
-import ./old_versions { Keeper, Milestone, OldVersion, OldVersions, Reason, ViewGroup }
+import ./milestones { Milestone }
+import ./old_versions { Keeper, OldVersion, OldVersions, Reason, ViewGroup }
 import ./reader_search { ReaderSearch }
 import ./requests { Request }
 import ./rows { Rows, Write }
