@@ -17,7 +17,7 @@ fn readers(counts: [Size]) -> Map<Text, View> {
 // Commits a write of the key, and cleans up the version that it replaces.
 fn Losses.replace_row(edit self, edit rows: Rows, id: Size, key: Text, views: Map<Text, View>) {
   rows.commit(id, [Write { key, value: "{id}" }])
-  cleanup = rows.plan_cleanup(rows.old_versions(), :by_lifespan)
+  cleanup = rows.plan_cleanup(rows.old_versions(old_since: id + 1), :by_lifespan)
   @note(rows, cleanup, views)
   rows.clean(cleanup)
 }

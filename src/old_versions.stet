@@ -3,16 +3,17 @@
 import sorted { SortedMap }
 import ./key_sets { KeyRange, first_key_in }
 import ./milestones { Milestone }
+import ./rows { Rows }
 import ./snapshots { Lifespan, SessionId, Snapshot, TransactionId, View }
 import ./space { Space }
 
+// The `ended_count` of a snapshot in which some versions were already old. No later snapshot sees
+// them either, so any later count is just as true, and at worst costs a vacuum a needless look.
+pub type OldSince = Int
+
 // What a vacuum has to know of a version that has been replaced or deleted.
-pub data OldVersion {
-  key: Text,
-  lifespan: Lifespan,
-  value_size: Size,
-  old_since: Int = 0,  // No open snapshot with at least this `ended_count` sees it.
-} where lifespan.deleted_by is not none
+pub data OldVersion { key: Text, lifespan: Lifespan, value_size: Size, old_since: OldSince }
+  where lifespan.deleted_by is not none
 
 pub fn OldVersion.space(self) -> Space { Space { versions: 1, bytes: @key.size + @value_size } }
 
@@ -45,14 +46,20 @@ type Kept {
   versions: List<OldVersion> = [],
   by_key: SortedMap<Text, List<OldVersion>> = SortedMap.new(),  // `move_range` puts them here.
   space: Space = Space {},
-  old_since: Int = 0,  // The latest of any version that has been kept here.
+  // It's raised to cover each new version, and never has to come down.
+  all_old_since: OldSince = 0,
 }
+
+// If not, the snapshot sees none of these versions.
+fn Kept.may_be_seen_by(self, snapshot: Snapshot) -> Bool { snapshot.ended_count() < @all_old_since }
 
 pub type Unkept = Map<Reason, List<OldVersion>>
 
 pub type OldVersions { unkept: Unkept, kept: Map<Keeper, Kept> = Map() }
 
-pub fn OldVersions.new(take versions: List<OldVersion>) -> OldVersions {
+// Lists those in the rows of a primary that's starting. They're all old in its first snapshot.
+pub fn OldVersions.new(rows: Rows, first: Snapshot) -> OldVersions {
+  versions = rows.old_versions(old_since: first.ended_count())
   OldVersions { unkept: Map.of_pairs([(Reason.unchecked, versions)]) }
 }
 
@@ -87,7 +94,7 @@ pub fn OldVersions.take_unkept(
 pub fn OldVersions.keep(edit self, take version: OldVersion, keeper: Keeper) {
   edit kept = @kept.get_or_insert(keeper, Kept {})
   kept.space.add(version.space())
-  kept.old_since = max(kept.old_since, version.old_since)
+  kept.all_old_since = max(kept.all_old_since, version.old_since)
   kept.versions.push(version)
 }
 
@@ -106,7 +113,7 @@ pub fn OldVersions.extend(edit self, snapshot: Snapshot, range: KeyRange) {
   into.append(released)
 
   for keeper, edit kept in @kept {
-    if keeper is not :session(_) and kept.old_since > snapshot.ended_count() {
+    if keeper is not :session(_) and kept.may_be_seen_by(snapshot) {
       kept.move_range(range, edit into)
     }
   }

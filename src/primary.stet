@@ -151,7 +151,7 @@ pub fn Primary.new(take recovered: Recovered = Recovered {}) -> Primary {
   transactions = Snapshot { next_id }
   rows.check_settled_at(transactions)
   log = Log.new(log_start, entries, proof_only(Stage { transactions, rows }))
-  Primary { old_versions: OldVersions.new(rows.old_versions()), rows, log, transactions }
+  Primary { old_versions: OldVersions.new(rows, transactions), rows, log, transactions }
 }
 
 // Starts again from the files, and logs that the transactions which were open are gone.
@@ -164,7 +164,7 @@ pub fn Primary.restart(edit self, take recovered: Recovered, now: Millis) {
   transactions = Snapshot { next_id }
   @log.reload(log_start, entries)
   @log.append(now, :open_transactions(transactions), proof_only(Stage { transactions, rows }))
-  old_versions = OldVersions.new(rows.old_versions())
+  old_versions = OldVersions.new(rows, transactions)
   self = Primary { rows, log: @log, transactions, old_versions }
 }
 
@@ -263,9 +263,12 @@ pub fn Primary.commit(edit self, name: Text, now: Millis) {
 
   writer = @end_writer(name)
   writes = writer.list_writes()
+
+  // What it replaces is old from this commit on, and this is the next transaction to end.
+  old_since = @transactions.next_ended_count()
   for write in writes {
-    if take @rows.replaced_by(writer.id, write.key) is some(version) {
-      @old_versions.add(OldVersion { ..version, old_since: @transactions.ended_count() + 1 })
+    if take @rows.replaced_by(writer.id, write.key, old_since) is some(version) {
+      @old_versions.add(version)
     }
   }
 

@@ -4,7 +4,7 @@ part rows_cleanups, rows_conflicts, rows_requests
 import sorted { SortedMap }
 import ./cleanups { Cleanup, CleanupForm }
 import ./key_sets { KeyRange }
-import ./old_versions { OldVersion }
+import ./old_versions { OldSince, OldVersion }
 import ./reader_search { ReaderSearch }
 import ./requests { Request }
 import ./snapshots { Lifespan, Snapshot, TransactionId, View }

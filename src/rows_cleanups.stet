@@ -10,12 +10,17 @@ pub spec fn Rows.has_all_named_by(self, cleanup: Cleanup) -> Bool {
   }
 }
 
-pub fn Rows.old_versions(self) -> List<OldVersion> {
+pub fn Rows.old_versions(self, old_since: OldSince) -> List<OldVersion> {
   var found = List<OldVersion>()
   for (key, versions) in @versions.pairs() {
     for version in versions {
       if version.is_old() {
-        found.push(OldVersion { key, lifespan: version.lifespan, value_size: version.value.size })
+        found.push(OldVersion {
+          key,
+          lifespan: version.lifespan,
+          value_size: version.value.size,
+          old_since,
+        })
       }
     }
   }
@@ -24,11 +29,11 @@ pub fn Rows.old_versions(self) -> List<OldVersion> {
 }
 
 // The version that becomes old if this transaction commits a write of the key.
-pub fn Rows.replaced_by(self, id: TransactionId, key: Text) -> OldVersion? {
+pub fn Rows.replaced_by(self, id: TransactionId, key: Text, old_since: OldSince) -> OldVersion? {
   latest = try (try @versions.get(key)).last()
   if latest.is_old() { return none }
   lifespan = Lifespan { ..latest.lifespan, deleted_by: id }
-  OldVersion { key, lifespan, value_size: latest.value.size }
+  OldVersion { key, lifespan, value_size: latest.value.size, old_since }
 }
 
 // A version is deleted by a transaction that saw it, so a key's versions are deleted by ascending

@@ -6,7 +6,7 @@ test "a cleanup conflicts only with the snapshots that see what it removes" {
   rows.clean(cleanup)
   expect rows.scan(KeyRange {}, after(1)).is_empty()
   expect rows.scan(KeyRange {}, after(3)) == [("a", "2"), ("b", "3")]
-  expect rows.old_versions().is_empty()
+  expect rows.all_old().is_empty()
 }
 
 test "a cleanup can spare a version that shares its key with one that goes, and its lifespan too" {
@@ -15,7 +15,7 @@ test "a cleanup can spare a version that shares its key with one that goes, and 
     rows.commit(id, ["a", "b"].map(key => Write { key, value: "{id}" }))
   }
 
-  unneeded = rows.old_versions().filter(it => it.key == "a" or it.lifespan.created_by == 1)
+  unneeded = rows.all_old().filter(it => it.key == "a" or it.lifespan.created_by == 1)
   rows.clean(rows.plan_cleanup(unneeded, :by_version))
   expect rows.scan(KeyRange {}, after(1)) == [("b", "0")]
   expect rows.scan(KeyRange {}, after(2)).is_empty()

@@ -14,6 +14,9 @@ pub fn Snapshot.has_ended(self, id: TransactionId) -> Bool { id < @next_id and n
 // Transactions end one after another, so a store's snapshots that agree on this see the same rows.
 pub fn Snapshot.ended_count(self) -> Int { @next_id - @open.size }
 
+// What that count will be once one more transaction has ended.
+pub fn Snapshot.next_ended_count(self) -> Int { @ended_count() + 1 }
+
 // Whether all that had ended in the earlier snapshot has ended in this one.
 pub fn Snapshot.follows(self, earlier: Snapshot) -> Bool {
   @next_id >= earlier.next_id and @open.all(id => not earlier.has_ended(id))
@@ -37,6 +40,7 @@ pub fn Snapshot.start_transaction(edit self) -> TransactionId {
 pub fn Snapshot.end_transaction(edit self, ended: TransactionId) {
   require ended < @next_id and @open.has(ended)
   claim every id: TransactionId { @has_ended(id) == (id == ended or (old self).has_ended(id)) }
+  claim @ended_count() == (old self).next_ended_count()
 
   _ = @open.swap_remove(ended)
   @open.shrink_to_fit()  // Each snapshot that's taken copies this, spare room and all.
