@@ -4,11 +4,11 @@ import sorted { SortedMap }
 import ./key_sets { KeyRange, first_key_in }
 import ./milestones { Milestone }
 import ./rows { Rows }
-import ./snapshots { Lifespan, SessionId, Snapshot, TransactionId, View }
+import ./snapshots { Lifespan, SessionId, Snapshot, View }
 import ./space { Space }
 
-// The `ended_count` of a snapshot in which some versions were already old. No later snapshot sees
-// them either, so any later count is just as true, and at worst costs a vacuum a needless look.
+// The `ended_count` of a snapshot in which some versions were already old, so that neither it nor a
+// later one sees them. A higher count is just as true, and at worst costs a vacuum a needless look.
 pub type OldSince = Int
 
 // What a vacuum has to know of a version that has been replaced or deleted.
@@ -46,11 +46,12 @@ type Kept {
   versions: List<OldVersion> = [],
   by_key: SortedMap<Text, List<OldVersion>> = SortedMap.new(),  // `move_range` puts them here.
   space: Space = Space {},
-  // It's raised to cover each new version, and never has to come down.
+
+  // The highest of any version that has been here, which is true of all those that are left.
   all_old_since: OldSince = 0,
 }
 
-// If not, the snapshot sees none of these versions.
+// Returns false only if the snapshot is too new to see any of these versions.
 fn Kept.may_be_seen_by(self, snapshot: Snapshot) -> Bool { snapshot.ended_count() < @all_old_since }
 
 pub type Unkept = Map<Reason, List<OldVersion>>
