@@ -94,7 +94,7 @@ fn search_round(rows: Rows, cleanup: Cleanup, view: View, start: Place) -> Place
 
 // Call this once the reader has gained the keys in this range.
 pub fn Pause.note_extension(edit self, standby: Standby, name: Text, range: KeyRange) {
-  claim @since == old @since
+  claim @since == old @since and if @is_empty() { (old self).is_empty() }
   claim every other: Text {
     if (old self).waits_for(other) {
       @waits_for(other)
