@@ -52,10 +52,9 @@
 - While the link is down, the primary keeps to the last request that it heard, with the keys that its
   readers had then, even after `feedback off`. A kill of the primary makes it forget that. An `extend`
   is then no longer refused for the link, and a reader can be canceled with feedback on.
-- Lag is the age of the oldest record that the standby hasn't replayed. It grows past the allowance
-  while the link is down, when the standby still answers from what it has.
-- Extra space is the bytes of the keys and values that the latest vacuum kept only for the standby.
-  So a version stops counting at the next vacuum, once a reader on the primary has extended to it.
+- Lag grows past the allowance while the link is down, when the standby still answers from what it has.
+- Once a reader on the primary has extended to a version, the next vacuum stops counting it as extra
+  space.
 - One `wait` logs the open transactions at most once, at the first multiple of 15s that it reaches.
   The primary also logs them whenever it starts.
 
