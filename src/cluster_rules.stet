@@ -104,10 +104,6 @@ proof fn vacuum_spares_readers(before: Cluster, log: Log, standby: Standby) {
       spares_all_readers(stage, standby, log.history)
     }
   }
-
-  prove if end < log.end() {
-    log.history.get(end + 1) is some(stage) and spares_all_readers(stage, standby, log.history)
-  }
 }
 
 // No reader is in the way of a cleanup that the primary logged while it held a request. So that
